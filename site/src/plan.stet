@@ -1,0 +1,105 @@
+// The plan says where each sensor is in each week. Sensors, sites and weeks are all known by their
+// positions, which count from 0.
+import json { Json }
+import time { Date }
+import ./sites { Name, Site }
+
+pub const weeks_in_year = 52
+
+// The whole year is traced again after each edit, and these limits keep that quick.
+pub const max_sensors = 40
+pub const max_sites = 200
+
+pub type WeekCount = Int where 1 <= it <= weeks_in_year, "must be from 1 to 52"
+pub type AgeLimit = Int where 1 <= it <= 26, "must be from 1 to 26"
+pub type LinkLimit = Int where 1 <= it <= 6, "must be from 1 to 6"
+pub type SeasonGoal = Int where 1 <= it <= 8, "must be from 1 to 8"
+pub type StartDate = Date where 2000 <= it.year <= 2100, "must be in a year from 2000 to 2100"
+
+pub data Settings is Json {
+  start: StartDate,
+  week_count: WeekCount,
+  // The most weeks that may pass between a check at a monitor and a reading that rests on it.
+  max_age: AgeLimit,
+  // The most comparisons in a chain, counting the one with the monitor.
+  max_links: LinkLimit,
+  // The covered weeks that a neighborhood needs in each season.
+  season_goal: SeasonGoal,
+}
+
+// A sensor that's unplanned or held is at the office. Only the first kind of week is free to fill.
+pub type Placement = unplanned | held | at(site: Size)
+pub Placement is Json
+
+// A sensor has one placement for each week, so there's no way to write down two sites at once. It
+// always has a whole year of them, so that shortening the campaign loses nothing.
+pub data Sensor is Json { name: Name, weeks: List<Placement> } where weeks.size == weeks_in_year
+
+pub type Plan {
+  pub settings: Settings,
+  pub readonly sites: List<Site>,
+  pub readonly sensors: List<Sensor>,
+} where sites.size <= max_sites and sensors.size <= max_sensors
+  // No sensor is sent to a site that doesn't exist.
+  claim every sensor in @sensors {
+    every placement in sensor.weeks {
+      if placement is :at(site) { site < @sites.size }
+    }
+  }
+
+pub Plan is Json
+
+pub fn Plan.new(settings: Settings) -> Plan { Plan { settings, sites: [], sensors: [] } }
+
+pub fn Plan.week_count(self) -> WeekCount { @settings.week_count }
+
+// It's none for a sensor at the office, which is where they all are outside the campaign.
+pub fn Plan.site_of(self, sensor: Int, week: Int) -> Size? {
+  if not (0 <= sensor < @sensors.size and 0 <= week < @week_count()) { return none }
+  if @sensors[sensor].weeks[week] is :at(site) { site } else { none }
+}
+
+pub fn Plan.is_at_monitor(self, sensor: Int, week: Int) -> Bool {
+  @site_of(sensor, week) is some(site) and @sites[site].kind == :monitor
+}
+
+// Sensors that share a shelf at the office aren't running, so that isn't a comparison.
+pub fn Plan.are_together(self, one: Int, other: Int, week: Int) -> Bool {
+  @site_of(one, week) is some(site) and @site_of(other, week) == site
+}
+
+pub fn Plan.place(edit self, sensor: Size, week: Size, placement: Placement) {
+  require sensor < @sensors.size and week < weeks_in_year
+  require if placement is :at(site) { site < @sites.size }
+
+  // The new placement replaces the old one, and nothing else changes.
+  claim @settings == old @settings and @sites == old @sites and @sensors.size == old @sensors.size
+  claim every s in 0..@sensors.size {
+    every w in 0..weeks_in_year {
+      @sensors[s].weeks[w]
+        == if s == sensor and w == week { placement } else { (old @sensors)[s].weeks[w] }
+    }
+  }
+
+  @sensors[sensor].weeks[week] = placement
+}
+
+pub fn Plan.clear_weeks(edit self) {
+  @sensors = @sensors.map(sensor => unplanned_sensor(sensor.name))
+}
+
+fn unplanned_sensor(name: Name) -> Sensor {
+  Sensor { name, weeks: List.filled(weeks_in_year, Placement.unplanned) }
+}
+
+pub fn Plan.add_sensor(edit self, name: Name) {
+  require @sensors.size < max_sensors
+
+  @sensors.push(unplanned_sensor(name))
+}
+
+pub fn Plan.add_site(edit self, site: Site) {
+  require @sites.size < max_sites
+
+  @sites.push(site)
+}

@@ -1,0 +1,40 @@
+import ./sketches { rows_of, sketch }
+
+test "sending a sensor to a second site takes it away from the first" {
+  var plan = sketch(["Maa", "bbb"])
+  plan.place(0, 1, :at(3))
+  expect rows_of(plan) == ["Mca", "bbb"]
+}
+
+test "sensors are together at a site, but not at the office" {
+  plan = sketch(["aa.-", "ab.-"])
+  expect List.filled_by(4, week => plan.are_together(0, 1, week)) == [true, false, false, false]
+}
+
+test "a shorter campaign hides its last weeks, and a longer one brings them back" {
+  var plan = sketch(["Mab"])
+  plan.settings.week_count = 2
+  expect plan.site_of(0, 2) is none
+  plan.settings.week_count = 3
+  expect plan.site_of(0, 2) == 2
+}
+
+test "clearing the weeks keeps the sensors" {
+  var plan = sketch(["Ma", "-b"])
+  plan.clear_weeks()
+  expect plan == sketch(["..", ".."])
+}
+
+test "a plan reads back from JSON, unless it breaks a rule" {
+  plan = sketch(["Mc-."])
+  text = json.encode(plan)
+  expect json.try_decode<Plan>(text) == plan
+
+  (good, bad) = each(
+    (`{"at":3}`, `{"at":4}`),
+    (`{"at":3}`, `{"at":[2,3]}`),
+    (`"held",`, ""),
+    (`"max_links":2`, `"max_links":0`),
+  )
+  expect json.try_decode<Plan>(text.replace(good, bad)) is none
+}

@@ -1,0 +1,35 @@
+// The places where a sensor can sit.
+import json { Json }
+
+// A name has to fit on the board and in a moving list.
+pub type Name = Text where not it.is_blank() and it.char_count() <= 40, "needs 1 to 40 characters"
+
+pub type Degrees = Decimal(3)
+
+// These are the edges of the map of Delhi.
+pub type Latitude = Degrees where 28.38 <= it <= 28.9, "must be from 28.38 to 28.9"
+pub type Longitude = Degrees where 76.8 <= it <= 77.4, "must be from 76.8 to 77.4"
+
+pub data Spot is Json { latitude: Latitude, longitude: Longitude }
+
+// The campaign wants readings from a neighborhood, and checks its sensors at a reference monitor.
+pub type Kind = neighborhood | monitor
+pub Kind is Json
+
+pub data Site is Json { name: Name, kind: Kind, spot: Spot }
+
+// These are the lengths of a thousandth of a degree, at Delhi's latitude.
+const km_per_unit_north = 0.1108
+const km_per_unit_east = 0.0978
+
+// The distance as the crow flies. A city is small enough to be treated as flat.
+pub fn Spot.km_to(self, other: Spot) -> F64 {
+  north = F64(other.latitude.units - @latitude.units) * km_per_unit_north
+  east = F64(other.longitude.units - @longitude.units) * km_per_unit_east
+  (north * north + east * east).sqrt()
+}
+
+test "the Qutub Minar is 15.6 km from the Red Fort" {
+  red_fort = Spot { latitude: 28.656, longitude: 77.241 }
+  expect red_fort.km_to(Spot { latitude: 28.524, longitude: 77.185 }).to_fixed(1) == "15.6"
+}
