@@ -1,4 +1,5 @@
 // Small plans for tests, drawn as text.
+import random
 import time { Date }
 import ./plan { AgeLimit, LinkLimit, Placement, Plan, Settings }
 import ./sites { Site, Spot }
@@ -48,4 +49,14 @@ fn letter_for(plan: Plan, placement: Placement) -> Text {
     :at(site) if plan.sites[site].kind == :monitor => "M"
     :at(site) => plan.sites[site].name.first_bytes(1).lower_ascii()
   }
+}
+
+// A generated plan, of five sensors and twelve weeks.
+pub data Doodle { seed: u32, max_age: AgeLimit, max_links: LinkLimit }
+
+pub fn Doodle.plan(self) -> Plan {
+  letters: List<Text> = ["M", "a", "a", "b", "b", "c", "c", ".", ".", ".", "-"]
+  var rng = random.new(@seed)
+  rows = List.filled_by(5, _ => List.filled_by(12, _ => letters[rng.below(letters.size)]).join(""))
+  sketch(rows, max_age: @max_age, max_links: @max_links)
 }

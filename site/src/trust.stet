@@ -1,0 +1,103 @@
+// Finds each sensor's best chain of comparisons, week by week.
+import ./chains { Chain, Link, has_no_circle, is_as_good, vouches_for }
+import ./plan { Plan }
+import ./waves { Wave }
+
+// There's an entry for each sensor, which is none if it can't be trusted that week.
+pub type WeekOfTrust = List<Chain?>
+
+// The sensor has a chain exactly when some chain vouches for it, and then it has the best one.
+pub spec fn is_best(plan: Plan, found: Chain?, sensor: Int, week: Int) -> Bool {
+  (if found is some(chain) {
+    vouches_for(plan, chain.links, sensor, week) and has_no_circle(chain.links)
+  })
+    and every links: [Link] {
+      if vouches_for(plan, links, sensor, week) {
+        found is some(chain) and is_as_good(chain.links, links)
+      }
+    }
+}
+
+pub spec fn is_traced(plan: Plan, chains: [Chain?], week: Int) -> Bool {
+  chains.size == plan.sensors.size
+    and every sensor in 0..chains.size { is_best(plan, chains[sensor], sensor, week) }
+}
+
+// Traces every week of the campaign.
+pub fn trace_campaign(plan: Plan) -> List<WeekOfTrust> {
+  claim result.size == plan.week_count()
+  claim every week in 0..result.size { is_traced(plan, result[week], week) }
+
+  var weeks = List<WeekOfTrust>(), waves = List<Wave>()
+  for week in 0..plan.week_count() {
+    invariant weeks.size == week and every done in 0..week { is_traced(plan, weeks[done], done) }
+    invariant waves.size == min(week, plan.settings.max_age + 1)
+      and are_current(plan, waves, week - 1)
+
+    waves = advance(plan, waves, week)
+    weeks.push(best_chains(plan, waves, week))
+  }
+
+  weeks
+}
+
+// The waves are exact up to `week`, and each one's position is its age.
+spec fn are_current(plan: Plan, waves: [Wave], week: Int) -> Bool {
+  every age in 0..waves.size {
+    waves[age].start == week - age
+      and waves[age].is_sound(plan, week)
+      and waves[age].is_complete(plan, week)
+  }
+}
+
+// Starts this week's wave, and spreads those of last week's that aren't too old.
+fn advance(plan: Plan, waves: [Wave], week: Size) -> List<Wave> {
+  proved require are_current(plan, waves, week - 1)
+  claim result.size == min(waves.size, plan.settings.max_age) + 1
+    and are_current(plan, result, week)
+
+  var next: List<Wave> = [Wave(plan, week)]
+  for age in 0..min(waves.size, plan.settings.max_age) { next.push(waves[age].spread(plan, week)) }
+
+  next
+}
+
+fn best_chains(plan: Plan, waves: [Wave], week: Size) -> WeekOfTrust {
+  proved require waves.size == min(week, plan.settings.max_age) + 1
+    and are_current(plan, waves, week)
+  claim is_traced(plan, result, week)
+
+  List.filled_by(plan.sensors.size, sensor => best_chain(plan, waves, sensor, week))
+}
+
+fn best_chain(plan: Plan, waves: [Wave], sensor: Size, week: Size) -> Chain? {
+  proved require waves.size == min(week, plan.settings.max_age) + 1
+    and are_current(plan, waves, week)
+  proved require sensor < plan.sensors.size
+  claim is_best(plan, result, sensor, week)
+
+  for wave in waves {
+    if wave.chains[sensor] is some(chain) and chain.links.size <= plan.settings.max_links {
+      return chain
+    }
+  }
+
+  none
+}
+
+// A sensor that helps to vouch for another always has a strictly better chain of its own. So the
+// chains of one week can't be joined into a circle either, of two sensors or of any number.
+pub proof fn trust_flows_one_way(
+  plan: Plan,
+  week: Size,
+  chains: [Chain?],
+  sensor: Size,
+  chain: Chain,
+  at: Size,
+) {
+  require is_traced(plan, chains, week) and sensor < chains.size and chains[sensor] == chain
+  require at < chain.links.size - 1
+  claim chains[chain.links[at].sensor] is some(helper) and not is_as_good(chain.links, helper.links)
+
+  prove vouches_for(plan, chain.links[..at + 1], chain.links[at].sensor, week)
+}
