@@ -1,0 +1,111 @@
+// Which weeks count at each neighborhood, and which seasons it misses.
+import ./calendar { Season }
+import ./chains { Link, has_no_circle, vouches_for }
+import ./plan { Plan, SeasonGoal }
+import ./trust { WeekOfTrust, is_traced }
+
+// What a site gets in one week.
+pub type Cover = empty | untrusted | covered
+
+// A plan together with its chains, which can't be those of any other plan.
+pub type Traced { pub readonly plan: Plan, pub readonly chains: List<WeekOfTrust> }
+  claim @chains.size == @plan.week_count()
+  claim every week in 0..@chains.size { is_traced(@plan, @chains[week], week) }
+
+pub fn Traced.new(plan: Plan) -> Traced { Traced { plan, chains: trust.trace_campaign(plan) } }
+
+pub fn Traced.cover(self, site: Size, week: Size) -> Cover {
+  require week < @chains.size
+
+  // A week is covered only if a sensor that's there traces back to a monitor, with no circle.
+  claim if result == :covered {
+    any sensor in 0..@plan.sensors.size {
+      @plan.site_of(sensor, week) == site
+        and @chains[week][sensor] is some(chain)
+        and vouches_for(@plan, chain.links, sensor, week)
+        and has_no_circle(chain.links)
+    }
+  }
+
+  // No week that should count is left out, whichever chain it rests on.
+  claim every sensor in 0..@plan.sensors.size {
+    every links: [Link] {
+      if @plan.site_of(sensor, week) == site and vouches_for(@plan, links, sensor, week) {
+        result == :covered
+      }
+    }
+  }
+
+  claim (result == :empty)
+    == every sensor in 0..@plan.sensors.size { @plan.site_of(sensor, week) != site }
+
+  // However the sensors are shuffled, nothing counts unless one has been to a monitor lately.
+  claim if result == :covered {
+    any visit in max(0, week - @plan.settings.max_age)..=week {
+      any sensor in 0..@plan.sensors.size { @plan.is_at_monitor(sensor, visit) }
+    }
+  }
+
+  var cover = Cover.empty
+  for sensor in 0..@plan.sensors.size {
+    if @plan.site_of(sensor, week) != site { continue }
+    if @chains[week][sensor] is not none { return :covered }
+    cover = :untrusted
+  }
+
+  cover
+}
+
+pub fn Traced.covers(self, site: Size) -> List<Cover> {
+  claim result.size == @plan.week_count()
+  claim every week in 0..result.size { result[week] == @cover(site, week) }
+
+  List.filled_by(@chains.size, week => @cover(site, week))
+}
+
+// How one site does in one season.
+pub data Score { key season: Season, covered: Int, needed: Int }
+
+pub fn Score.is_missed(self) -> Bool { @covered < @needed }
+
+// `covers` and `seasons` have an entry for each week. A season that has fewer weeks in the campaign
+// than the goal only needs those, so one that's outside the campaign is never missed.
+pub fn score(covers: [Cover], seasons: [Season], season: Season, goal: SeasonGoal) -> Score {
+  require covers.size == seasons.size
+  claim result.covered == range_list(0, covers.size)
+    .count(week => seasons[week] == season and covers[week] == :covered)
+  claim result.needed == min(goal, seasons.count(it => it == season))
+
+  // A season of the campaign never passes without a trusted reading in it.
+  claim if seasons.has(season) and not result.is_missed() {
+    any week in 0..covers.size { seasons[week] == season and covers[week] == :covered }
+  }
+
+  var covered = 0
+  for week in 0..covers.size {
+    if seasons[week] == season and covers[week] == :covered { covered += 1 }
+  }
+
+  Score { season, covered, needed: min(goal, seasons.count(it => it == season)) }
+}
+
+// One neighborhood's campaign. It has a score for each season that the campaign reaches.
+pub data Report { key site: Size, name: Text, covers: List<Cover>, scores: List<Score> }
+
+pub fn Report.missed(self) -> List<Season> {
+  @scores.filter(it => it.is_missed()).map(it => it.season)
+}
+
+pub fn Traced.reports(self) -> List<Report> {
+  seasons = calendar.seasons(@plan.settings)
+  reached = Season.all.filter(season => seasons.has(season))
+  var reports = List<Report>()
+  for site, place in @plan.sites {
+    if place.kind == :monitor { continue }
+    covers = @covers(site)
+    scores = reached.map(season => score(covers, seasons, season, @plan.settings.season_goal))
+    reports.push(Report { site, name: place.name, covers, scores })
+  }
+
+  reports
+}
