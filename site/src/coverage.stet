@@ -109,3 +109,7 @@ pub fn Traced.reports(self) -> List<Report> {
 
   reports
 }
+
+pub fn covered_weeks(reports: [Report]) -> Int {
+  reports.sum(report => report.covers.count(cover => cover == :covered))
+}

@@ -9,10 +9,11 @@ pub const weeks_in_year = 52
 // The whole year is traced again after each edit, and these limits keep that quick.
 pub const max_sensors = 40
 pub const max_sites = 200
+pub const most_links = 6
 
 pub type WeekCount = Int where 1 <= it <= weeks_in_year, "must be from 1 to 52"
 pub type AgeLimit = Int where 1 <= it <= 26, "must be from 1 to 26"
-pub type LinkLimit = Int where 1 <= it <= 6, "must be from 1 to 6"
+pub type LinkLimit = Int where 1 <= it <= most_links, "must be from 1 to 6"
 pub type SeasonGoal = Int where 1 <= it <= 8, "must be from 1 to 8"
 pub type StartDate = Date where 2000 <= it.year <= 2100, "must be in a year from 2000 to 2100"
 

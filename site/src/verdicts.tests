@@ -1,0 +1,28 @@
+import ./sketches { sketch }
+
+fn relay() -> Traced { Traced(sketch(["Ma-...", "cabbbc", "..bc.."])) }
+
+test "each week that isn't trusted has a reason" {
+  board = judge(relay())
+  expect board[1][0].verdict == :unchecked
+  expect board[1][4].verdict is :too_old(chain) and chain.age(4) == 4
+  expect board[2][3].verdict is :too_long(chain) and chain.links.size == 3
+}
+
+test "a week is marked by where the sensor is, and how it's trusted" {
+  board = judge(relay())
+  expect board[0][..4].map(it => it.mark) == [:monitor, :direct, :held, :unplanned]
+  expect board[1][2..5].map(it => it.mark) == [:relayed, :relayed, :untrusted]
+}
+
+test "a lapse ends when the sensor moves" {
+  found = lapses(judge(Traced(sketch(["Maaaaab", "cc....."]))))
+  expect found.map(it => "{it.sensor} at {it.site} in {it.weeks.label()}")
+    == ["1 at 3 in weeks 1–2", "0 at 1 in weeks 5–6", "0 at 2 in week 7"]
+}
+
+test "a missed check loses the weeks of every sensor that rests on it" {
+  expect weeks_at_stake(relay(), 0, 0) == 3
+  expect weeks_at_stake(relay(), 1, 1) == 2
+  expect weeks_at_stake(relay(), 2, 2) == 0
+}
