@@ -1,0 +1,157 @@
+// Fills a plan's unplanned weeks. It's greedy, and takes one week at a time, so it may miss a
+// better plan. What it proposes is judged by the same rules as a plan that's made by hand.
+import ./calendar
+import ./chains { Chain }
+import ./coverage { Traced }
+import ./plan { Plan, weeks_in_year }
+import ./sites { Kind }
+
+pub fn fill(edit plan: Plan) {
+  // Whatever the coordinator has decided stays as it was.
+  claim keeps_decisions(old plan, plan)
+
+  for week in 0..plan.week_count() {
+    invariant keeps_decisions(old plan, plan)
+
+    for sensor, choice in choose_sites(Traced(plan), week) {
+      invariant keeps_decisions(old plan, plan)
+
+      if choice is some(site) and plan.sensors[sensor].weeks[week] == :unplanned {
+        plan.place(sensor, week, :at(site))
+      }
+    }
+  }
+}
+
+spec fn keeps_decisions(before: Plan, after: Plan) -> Bool {
+  after.settings == before.settings
+    and after.sites == before.sites
+    and after.sensors.size == before.sensors.size
+    and every sensor in 0..before.sensors.size {
+      every week in 0..weeks_in_year {
+        before.sensors[sensor].weeks[week] == :unplanned
+          or after.sensors[sensor].weeks[week] == before.sensors[sensor].weeks[week]
+      }
+    }
+}
+
+// One week, while its sites are being chosen.
+type Round {
+  plan: Plan,
+  week: Size,
+  chains: List<Chain?>,  // These are each sensor's chain and site.
+  chosen: List<Size?>,
+  is_short: List<Bool>,  // This says whether each site needs more weeks this season.
+}
+
+fn choose_sites(traced: Traced, week: Size) -> List<Size?> {
+  var round = Round(traced, week), due = List<Size>(), ready = List<Size>()
+  for sensor, row in traced.plan.sensors {
+    if row.weeks[week] != :unplanned { continue }
+    if round.is_due(sensor, due) { due.push(sensor) } else { ready.push(sensor) }
+  }
+
+  // Those that are partway through a visit finish it, before any other can take their sites.
+  for sensor in ready { round.chosen[sensor] = round.unfinished_visit(sensor) }
+  for sensor in ready {
+    if round.chosen[sensor] is none { round.chosen[sensor] = round.next_neighborhood(sensor) }
+  }
+
+  // These go last, since they may join one of the others.
+  for sensor in due { round.chosen[sensor] = round.nearest_check(sensor) }
+
+  round.chosen
+}
+
+fn Round.new(traced: Traced, week: Size) -> Round {
+  plan = traced.plan
+  season = calendar.season_of(plan.settings, week)
+  var is_short = List.filled(plan.sites.size, false)
+  for report in traced.reports() { is_short[report.site] = report.missed().has(season) }
+
+  chosen = List.filled_by(plan.sensors.size, sensor => plan.site_of(sensor, week))
+  Round { plan, week, chains: traced.chains[week], chosen, is_short }
+}
+
+// Whether the sensor should spend this week being checked, given those that already will.
+fn Round.is_due(self, sensor: Size, due: [Size]) -> Bool {
+  chain = @chains[sensor] else return true
+  expiry = chain.monitor_week() + @plan.settings.max_age + 1
+  if expiry >= @plan.week_count() { return false }
+  if @last_booked_reading(sensor) >= expiry { return true }
+
+  // If many would expire together, some go early, so that the city is never left without readings.
+  expires_too = @chains.map(other => other?.monitor_week() == chain.monitor_week())
+  waiting = expires_too.count(it => it) - due.count(other => expires_too[other])
+  checks_a_week = @chains.size.ceil_div(@plan.settings.max_age + 1) + 1
+  waiting > checks_a_week * (expiry - @week)
+}
+
+// The last week of readings that the sensor is booked for before its next chance of a check.
+fn Round.last_booked_reading(self, sensor: Size) -> Int {
+  var last = @week
+  for week in @week + 1..@plan.week_count() {
+    if @plan.sensors[sensor].weeks[week] == :unplanned or @plan.is_at_monitor(sensor, week) {
+      break
+    }
+
+    if @plan.site_of(sensor, week) is not none { last = week }
+  }
+
+  last
+}
+
+fn Round.unfinished_visit(self, sensor: Size) -> Size? {
+  site = try @plan.site_of(sensor, @week - 1)
+  if @is_short[site] and not @is_covered(site) { site } else { none }
+}
+
+fn Round.next_neighborhood(self, sensor: Size) -> Size? {
+  open = @sites_of(:neighborhood).filter(site => not @is_covered(site))
+  open.min_by(site => (not @is_short[site], @meters_to(sensor, site)))
+}
+
+// A monitor is best, but a freshly checked sensor will do if it saves a journey.
+fn Round.nearest_check(self, sensor: Size) -> Size? {
+  if @week + 1 == @plan.week_count() { return none }
+  var places = @sites_of(:monitor)
+  for other, chain in @chains {
+    if chain is some(offered)
+        and @is_worth_borrowing(offered, sensor)
+        and @chosen[other] is some(site) {
+      places.push(site)
+    }
+  }
+
+  places.min_by(site => @meters_to(sensor, site))
+}
+
+fn Round.is_worth_borrowing(self, chain: Chain, sensor: Size) -> Bool {
+  limits = @plan.settings
+  chain.links.size < limits.max_links
+    and chain.age(@week) * 4 <= limits.max_age
+    and chain.age(@last_booked_reading(sensor)) <= limits.max_age
+    and chain.monitor_week() > (@chains[sensor].map(own => Int(own.monitor_week())) else -1)
+}
+
+fn Round.is_covered(self, site: Size) -> Bool {
+  for sensor, choice in @chosen {
+    if choice == site and @chains[sensor] is not none { return true }
+  }
+
+  false
+}
+
+fn Round.sites_of(self, kind: Kind) -> List<Size> {
+  List
+    .filled_by(@plan.sites.size, site => Size(site))
+    .filter(site => @plan.sites[site].kind == kind)
+}
+
+// The office isn't on the map, so each sensor that's there starts from a different site, which
+// spreads them over the city.
+fn Round.meters_to(self, sensor: Size, site: Size) -> Int {
+  from = @plan.site_of(sensor, @week - 1) else (sensor * @plan.sites.size / @plan.sensors.size)
+  (@plan.sites[from].spot.km_to(@plan.sites[site].spot) * 1000.0).to_int()
+    else panic("Delhi is finite")
+}
