@@ -2,18 +2,23 @@
 // better plan. What it proposes is judged by the same rules as a plan that's made by hand.
 import ./calendar
 import ./chains { Chain }
-import ./coverage { Traced }
+import ./coverage { Report, Traced }
 import ./plan { Plan, weeks_in_year }
 import ./sites { Kind }
+import ./trust
 
 pub fn fill(edit plan: Plan) {
   // Whatever the coordinator has decided stays as it was.
   claim keeps_decisions(old plan, plan)
 
+  var reports = Traced(plan).reports()
   for week in 0..plan.week_count() {
     invariant keeps_decisions(old plan, plan)
 
-    for sensor, choice in choose_sites(Traced(plan), week) {
+    var round = Round(plan, week, reports)
+    round.choose_sites()
+    round.record_covers(edit reports)
+    for sensor, choice in round.chosen {
       invariant keeps_decisions(old plan, plan)
 
       if choice is some(site) and plan.sensors[sensor].weeks[week] == :unplanned {
@@ -44,33 +49,39 @@ type Round {
   is_short: List<Bool>,  // This says whether each site needs more weeks this season.
 }
 
-fn choose_sites(traced: Traced, week: Size) -> List<Size?> {
-  var round = Round(traced, week), due = List<Size>(), ready = List<Size>()
-  for sensor, row in traced.plan.sensors {
-    if row.weeks[week] != :unplanned { continue }
-    if round.is_due(sensor, due) { due.push(sensor) } else { ready.push(sensor) }
+fn Round.new(plan: Plan, week: Size, reports: [Report]) -> Round {
+  seasons = calendar.seasons(plan.settings)
+  var is_short = List.filled(plan.sites.size, false)
+  for report in reports {
+    score = coverage.score(report.covers, seasons, seasons[week], plan.settings.season_goal)
+    is_short[report.site] = score.is_missed()
+  }
+
+  chosen = List.filled_by(plan.sensors.size, sensor => plan.site_of(sensor, week))
+  Round { plan, week, chains: trust.trace_week(plan, week), chosen, is_short }
+}
+
+fn Round.choose_sites(edit self) {
+  var due = List<Size>(), ready = List<Size>()
+  for sensor, row in @plan.sensors {
+    if row.weeks[@week] != :unplanned { continue }
+    if @is_due(sensor, due) { due.push(sensor) } else { ready.push(sensor) }
   }
 
   // Those that are partway through a visit finish it, before any other can take their sites.
-  for sensor in ready { round.chosen[sensor] = round.unfinished_visit(sensor) }
+  for sensor in ready { @chosen[sensor] = @unfinished_visit(sensor) }
   for sensor in ready {
-    if round.chosen[sensor] is none { round.chosen[sensor] = round.next_neighborhood(sensor) }
+    if @chosen[sensor] is none { @chosen[sensor] = @next_neighborhood(sensor) }
   }
 
   // These go last, since they may join one of the others.
-  for sensor in due { round.chosen[sensor] = round.nearest_check(sensor) }
-
-  round.chosen
+  for sensor in due { @chosen[sensor] = @nearest_check(sensor) }
 }
 
-fn Round.new(traced: Traced, week: Size) -> Round {
-  plan = traced.plan
-  season = calendar.season_of(plan.settings, week)
-  var is_short = List.filled(plan.sites.size, false)
-  for report in traced.reports() { is_short[report.site] = report.missed().has(season) }
-
-  chosen = List.filled_by(plan.sensors.size, sensor => plan.site_of(sensor, week))
-  Round { plan, week, chains: traced.chains[week], chosen, is_short }
+fn Round.record_covers(self, edit reports: List<Report>) {
+  for edit report in reports {
+    if @is_covered(report.site) { report.covers[@week] = :covered }
+  }
 }
 
 // Whether the sensor should spend this week being checked, given those that already will.

@@ -41,6 +41,21 @@ pub fn trace_campaign(plan: Plan) -> List<WeekOfTrust> {
   weeks
 }
 
+// Traces just one week, which only needs the weeks that are within the allowed age of it.
+pub fn trace_week(plan: Plan, week: Size) -> WeekOfTrust {
+  claim is_traced(plan, result, week)
+
+  first = max(0, week - plan.settings.max_age)
+  var waves = List<Wave>()
+  for next in first..week + 1 {
+    invariant waves.size == next - first and are_current(plan, waves, next - 1)
+
+    waves = advance(plan, waves, next)
+  }
+
+  best_chains(plan, waves, week)
+}
+
 // The waves are exact up to `week`, and each one's position is its age.
 spec fn are_current(plan: Plan, waves: [Wave], week: Int) -> Bool {
   every age in 0..waves.size {
