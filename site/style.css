@@ -8,7 +8,7 @@
   --chain: light-dark(#b4480b, #ffb067);
 }
 
-body { background: var(--paper) }
+html, body { background: var(--paper) }
 
 /* A mark has the same colors on the board, the map and the strips. --fill is for an area that has
    text in --ink, and --solid is for a small shape. */

@@ -1,7 +1,6 @@
 import icons { Icon }
 import widgets/tooltips
-import ./board { Board }
-import ./legend { MarkLegend }
+import ./plan_tab { PlanTab }
 import ./summary { Summary }
 
 view Page() {
@@ -15,7 +14,7 @@ view Page() {
     </header>
     <main>
       <div class="overview"><Summary/></div>
-      <section class="panel stack"><Board/><MarkLegend/></section>
+      <PlanTab/>
     </main>
     <tooltips.Tooltips/>
   </div>

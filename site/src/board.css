@@ -3,7 +3,7 @@
   --week-width: 3.25rem;
   --row-height: 2.1rem;
   overflow-x: auto;
-  padding-bottom: 0.4rem;
+  padding-bottom: 0.7rem;
   scroll-padding-left: var(--name-width);
   user-select: none;
   isolation: isolate;

@@ -1,15 +1,51 @@
 // The board has a row for each sensor and a column for each week.
+import extra/data_table/cells { Cell }
+import ./board_overlay { BoardOverlay }
 import ./campaign
-import ./rules/calendar { Span }
+import ./rules/calendar
 import ./rules/verdicts { SensorWeek }
+import ./selection
 import ./words
 
+var is_dragging = false
+
+// The button may be let go anywhere, and not just over the board.
+task end_drag {
+  loop {
+    await Window.wait_for(["pointerup", "pointercancel", "blur"])
+    @is_dragging = false
+  }
+}
+
+// A finger that's put down may be about to scroll, so it only selects when it's lifted.
+fn begin_drag(cell: Cell, event: PointerEvent) {
+  if event.touch or event.button != 0 { return }
+  selection.select(cell, extend: event.shift)
+  @is_dragging = true
+}
+
+fn press(event: KeyEvent) {
+  direction = cells.move_for(event.key, event.ctrl or event.meta, false) else return
+  event.prevent_default()
+  selection.move(direction, event.shift)
+}
+
 pub view Board() {
-  <div id="board" class="board" role="grid" aria-label="Sensors by week" tabindex="0">
+  <div
+    id="board"
+    class="board"
+    role="grid"
+    aria-label="Sensors by week"
+    tabindex="0"
+    aria-multiselectable="true"
+    aria-activedescendant={selection.cell_id(selection.cursor)}
+    on.keydown={press(event)}
+  >
     <div class="sheet" style.--weeks={campaign.plan.week_count()}>
       <Headings/>
       <div class="rows" role="rowgroup">
         for sensor, row in campaign.board key sensor { <SensorRow sensor={sensor} row={row}/> }
+        <BoardOverlay/>
       </div>
     </div>
   </div>
@@ -48,15 +84,21 @@ view SensorRow(sensor: Size, row: List<SensorWeek>) {
       place = words.placement_name(campaign.plan, row[stay.first].placement)
       for week in stay.first..=stay.last {
         entry = row[week]
+        cell = Cell { line: sensor, column: week }
         about = if entry.placement is :at(_) { "{place}. {entry.mark.label}" } else { place }
         <div
-          id="cell-{sensor}-{week}"
+          id={selection.cell_id(cell)}
           role="gridcell"
           class="cell mark-{entry.mark.name}"
           class.starts={week == stay.first}
           class.ends={week == stay.last}
           aria-label="{@name}, week {week + 1}: {about}"
+          aria-selected={selection.block.has(cell)}
           data-tip="{about}"
+          on.pointerdown={begin_drag(cell, event)}
+          on.pointerenter={if @is_dragging { selection.select(cell, extend: true) }}
+          on.pointerup={if event.touch { selection.select(cell) }}
+          on.dblclick={selection.select_weeks(sensor, stay)}
         >
           if week == stay.first and entry.mark != :unplanned {
             <span class="place" style.--length={stay.size()}>{place}</span>

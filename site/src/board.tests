@@ -1,5 +1,5 @@
 import test_tabs { css }
-import ./pages { cell, figures, open_plan }
+import ./pages { cell, figures, open_plan, selected_count }
 import ./rules/sketches { sketch }
 
 with test_tabs
@@ -17,4 +17,26 @@ test "the board shows each stay once, and says how each week is trusted" {
 
 test "the figures count a shared week once, and leave out the monitor" {
   expect figures(open_plan(sketch(["Maaabb", "-acc.-"]))) == ["2 of 3", "5", "2", "1"]
+}
+
+test "a drag selects a block, and ends even if it's let go off the board" {
+  tab = open_plan(sketch(["Maaab", "-acc."]))
+  tab.hover(cell(1, 2))
+  tab.pointer_down()
+  tab.hover(cell(2, 4))
+  tab.hover(css("h1"))
+  tab.pointer_up()
+  tab.hover(cell(1, 5))
+  expect selected_count(tab) == 6
+}
+
+test "a double click selects a stay, and the keys move and stop at the edges" {
+  tab = open_plan(sketch(["Maaab", "-acc."]))
+  tab.double_click(cell(1, 3))
+  expect selected_count(tab) == 3
+  for key in ["left", "left", "down", "down", "shift+right"] {
+    tab.press_in("Sensors by week", key)
+  }
+
+  expect selected_count(tab) == 2 and tab.is_visible("S2, week 2")
 }

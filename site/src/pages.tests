@@ -14,3 +14,5 @@ pub fn open_plan(plan: Plan) -> BrowserTab {
 pub fn cell(sensor: Int, week: Int) -> Text { css("#cell-{sensor - 1}-{week - 1}") }
 
 pub fn figures(tab: BrowserTab) -> List<Text> { tab.texts(css(".summary dd")) }
+
+pub fn selected_count(tab: BrowserTab) -> Int { tab.count(css(".cell[aria-selected=true]")) }

@@ -1,5 +1,7 @@
 // How the page puts a plan into words.
+import ./rules/chains { Chain }
 import ./rules/plan { Placement, Plan }
+import ./rules/verdicts { Verdict }
 
 pub fn placement_name(plan: Plan, placement: Placement) -> Text {
   match placement {
@@ -7,4 +9,46 @@ pub fn placement_name(plan: Plan, placement: Placement) -> Text {
     :held => "Held at the office"
     :at(site) => plan.sites[site].name
   }
+}
+
+pub fn site_name(plan: Plan, site: Size?) -> Text { plan.sites[site else return "Office"].name }
+
+// Describes the comparison that's at this position in the chain.
+pub fn comparison(plan: Plan, chain: Chain, position: Size) -> Text {
+  link = chain.links[position]
+  place = site_name(plan, plan.site_of(link.sensor, link.week))
+  source = if position == 0 {
+    "the monitor"
+  } else {
+    "{plan.sensors[chain.links[position - 1].sensor].name}"
+  }
+
+  "{plan.sensors[link.sensor].name} beside {source} at {place}"
+}
+
+pub table headline(verdict: Verdict) -> Str {
+  :trusted(_)  => "Trusted"
+  :too_long(_) => "Too many links"
+  :too_old(_)  => "Check too old"
+  :unchecked   => "Not checked yet"
+}
+
+pub fn explanation(plan: Plan, verdict: Verdict, week: Size) -> Text {
+  (max_age, max_links) = (plan.settings.max_age, plan.settings.max_links)
+  match verdict {
+    :trusted(chain) => "Its chain has {links(chain)} and is {age(chain, week)} old. "
+      + "It's good through {last_good_week(plan, chain)}."
+    :too_long(chain) => "Its chain has {links(chain)}, and the limit is {max_links}."
+    :too_old(chain) => "Its last good chain is {age(chain, week)} old, and the limit is {max_age}."
+    :unchecked => "It needs a week at a monitor, or beside a sensor that was recently at one."
+  }
+}
+
+fn links(chain: Chain) -> Text { chain.links.size.with_noun("link", "links") }
+
+fn age(chain: Chain, week: Size) -> Text { chain.age(week).with_noun("week", "weeks") }
+
+fn last_good_week(plan: Plan, chain: Chain) -> Text {
+  last = chain.monitor_week() + plan.settings.max_age
+  if last < plan.week_count() { "week {last + 1}" } else { "the end of the campaign" }
 }

@@ -1,0 +1,40 @@
+import test_tabs { BrowserTab, css }
+import ./pages { cell, open_plan }
+import ./rules/sketches { sketch }
+
+with test_tabs
+
+fn open_relay() -> BrowserTab { open_plan(sketch(["Ma-...", "cabbbc", "..bc.."])) }
+
+fn verdict_at(tab: BrowserTab, sensor: Int, week: Int) -> List<Text> {
+  tab.click(cell(sensor, week))
+  tab.texts(css(".inspector .badge, .explanation"))
+}
+
+test "a trusted week shows its chain, in words and on the board" {
+  tab = open_relay()
+  expect verdict_at(tab, 2, 3)
+    == ["Trusted", "Its chain has 2 links and is 2 weeks old. It's good through week 4."]
+  expect tab.is_visible("Bawana · 15 Mar – 21 Mar 2027")
+  expect tab.texts(css(".steps li"))
+    == ["Week 1: S1 beside the monitor at Monitor", "Week 2: S2 beside S1 at Alipur"]
+  expect tab.attribute(css(".thread"), "d") == "M0.5 1 H1.5 V2 H2.5"
+  expect tab.count(css(".thread.broken")) == 0
+}
+
+test "an untrusted week says which rule it breaks" {
+  tab = open_relay()
+  expect verdict_at(tab, 2, 5)
+    == ["Check too old", "Its last good chain is 4 weeks old, and the limit is 3."]
+  expect verdict_at(tab, 3, 4) == ["Too many links", "Its chain has 3 links, and the limit is 2."]
+  expect tab.count(css(".thread.broken")) == 1
+  expect verdict_at(tab, 2, 1)[0] == "Not checked yet" and tab.count(css(".thread")) == 0
+}
+
+test "a check says how many weeks rest on it" {
+  tab = open_relay()
+  tab.click(cell(1, 1))
+  expect tab.texts(css(".stake")) == ["If this visit is missed, 3 covered weeks are lost."]
+  tab.click(cell(2, 4))
+  expect tab.count(css(".stake")) == 0
+}
