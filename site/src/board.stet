@@ -2,6 +2,7 @@
 import extra/data_table/cells { Cell }
 import ./board_overlay { BoardOverlay }
 import ./campaign
+import ./picker
 import ./rules/calendar
 import ./rules/verdicts { SensorWeek }
 import ./selection
@@ -25,9 +26,20 @@ fn begin_drag(cell: Cell, event: PointerEvent) {
 }
 
 fn press(event: KeyEvent) {
-  direction = cells.move_for(event.key, event.ctrl or event.meta, false) else return
+  is_command = event.ctrl or event.meta
+  if event.alt { return }
+  if cells.move_for(event.key, is_command, false) is some(direction) {
+    selection.move(direction, event.shift)
+  } else {
+    match event.key {
+      "Delete" | "Backspace" => selection.assign(:unplanned)
+      "Enter" | " " => picker.start_search("")
+      typed if typed.char_count() == 1 and not is_command => picker.start_search(typed)
+      else => return
+    }
+  }
+
   event.prevent_default()
-  selection.move(direction, event.shift)
 }
 
 pub view Board() {

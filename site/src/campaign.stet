@@ -1,13 +1,41 @@
 // The plan that's open, which is saved in the browser, and all that follows from it.
 import storage
+import extra/undo
 import ./rules/coverage { Traced }
 import ./rules/example
+import ./rules/plan { Plan }
 import ./rules/verdicts
 
-live saved = storage.slot("plan", example.campaign)
+var history = undo.History<Plan>.new(max_steps: 200)
+
+// Once another tab has saved, Undo here would erase its work.
+live saved = storage.slot("plan", example.campaign, on.outside_change: @history.clear())
 
 pub live plan = @saved.value
 pub live traced = Traced(@plan)
 pub live board = verdicts.judge(@traced)
 pub live lapses = verdicts.lapses(@board)
 pub live reports = @traced.reports()
+
+pub live can_undo = @history.can_undo()
+pub live can_redo = @history.can_redo()
+
+// Every edit goes through here, and is one step for Undo.
+pub fn change(make_change: fn(edit Plan)) {
+  @saved.read_again()
+  var changed = copy @plan
+  make_change(edit changed)
+  if changed == @plan { return }
+  @history.record(@plan)
+  @saved.set(changed)
+}
+
+pub fn undo_change() {
+  var earlier = copy @plan
+  if @history.undo(edit earlier) { @saved.set(earlier) }
+}
+
+pub fn redo_change() {
+  var later = copy @plan
+  if @history.redo(edit later) { @saved.set(later) }
+}

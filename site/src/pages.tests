@@ -2,6 +2,7 @@
 import json
 import test_tabs { BrowserTab, css, open_blank_tab }
 import ./rules/plan { Plan }
+import ./rules/sketches { rows_of }
 
 pub fn open_plan(plan: Plan) -> BrowserTab {
   tab = open_blank_tab()
@@ -16,3 +17,14 @@ pub fn cell(sensor: Int, week: Int) -> Text { css("#cell-{sensor - 1}-{week - 1}
 pub fn figures(tab: BrowserTab) -> List<Text> { tab.texts(css(".summary dd")) }
 
 pub fn selected_count(tab: BrowserTab) -> Int { tab.count(css(".cell[aria-selected=true]")) }
+
+pub fn saved_plan(tab: BrowserTab) -> Plan {
+  json.try_decode<Plan>(tab.stored(:local, "plan") else "") else panic("no plan is saved")
+}
+
+pub fn saved_rows(tab: BrowserTab) -> List<Text> { rows_of(saved_plan(tab)) }
+
+pub fn send_to(tab: BrowserTab, site: Str) {
+  tab.type("Send to", site)
+  tab.press("enter")
+}

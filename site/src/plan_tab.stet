@@ -1,6 +1,7 @@
 import ./board { Board }
 import ./inspector { Inspector }
 import ./legend { MarkLegend }
+import ./picker { Picker }
 import ./selection
 
 pub view PlanTab() {
@@ -12,6 +13,7 @@ pub view PlanTab() {
       </section>
       <aside class="panel stack" aria-label="Selection">
         <Inspector entry={entry}/>
+        <Picker/>
       </aside>
     </div>
   } else {

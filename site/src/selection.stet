@@ -3,6 +3,7 @@
 import extra/data_table/cells { Block, Cell, Move }
 import ./campaign
 import ./rules/calendar { Span }
+import ./rules/plan { Placement }
 
 // These are opposite corners. They may be off the board if the plan has shrunk since.
 var fixed_corner = first_trouble()
@@ -47,3 +48,19 @@ pub fn move(direction: Move, extend: Bool) {
 pub fn cell_id(cell: Cell) -> HtmlName { "cell-{cell.line}-{cell.column}" }
 
 pub fn scroll_to_cursor() { Window.scroll_into_view(cell_id(@cursor)) }
+
+// Adds weeks to the end of the selection, or takes them off.
+pub fn lengthen(change: Int) {
+  was = copy @block
+  @moving_corner = Cell { line: was.top, column: was.left }
+  @fixed_corner = Cell { line: was.bottom, column: max(was.left, was.right + change) }
+}
+
+pub fn assign(placement: Placement) {
+  chosen = copy @block
+  campaign.change(plan => {
+    for sensor in chosen.top..=chosen.bottom {
+      for week in chosen.left..=chosen.right { plan.place(sensor, week, placement) }
+    }
+  })
+}

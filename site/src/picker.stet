@@ -1,0 +1,89 @@
+// The controls that send the selected sensors somewhere.
+import icons { Icon }
+import text_search
+import widgets/combobox { Combobox }
+import ./campaign
+import ./rules/destinations { Destination }
+import ./selection
+
+var search = ""
+
+// Moves the focus to the search field, which starts with `typed`.
+pub fn start_search(typed: Str) {
+  @search = typed
+  Window.focus("destination")
+  Window.click_match("#destination", 0)
+}
+
+fn pick(destination: Destination) {
+  selection.assign(destination.placement)
+  leave()
+}
+
+fn leave() {
+  @search = ""
+  Window.focus("board")
+}
+
+pub view Picker() {
+  live block = selection.block
+  live offered = destinations.destinations(campaign.traced, @block.top, @block.bottom, @block.left)
+  live matches = @offered.filter(it => text_search.contains(it.name, @search.trim()))
+
+  <div class="picker">
+    <Scope/>
+    <Combobox
+      id="destination"
+      aria-label="Send to"
+      placeholder="Choose a site…"
+      text={@search}
+      options={@matches}
+      mode={:auto_highlight}
+      on.input={@search = value}
+      on.pick={pick(value)}
+      on.keydown.escape={leave()}
+    >
+      view heading(option, at) {
+        if @matches.get(at - 1)?.purpose != option.purpose {
+          <div class="purpose">{option.purpose.heading}</div>
+        }
+      }
+      view row(option) {
+        <span class="option">"{option.name} "<small class="muted">{option.note}</small></span>
+      }
+    </Combobox>
+    <button on.click={selection.assign(:unplanned)}><Icon name={icons.eraser}/>"Clear"</button>
+  </div>
+}
+
+// Says what's selected. Its buttons do for a finger what dragging does for a mouse.
+view Scope() {
+  live block = selection.block
+  live who = if @block.top == @block.bottom {
+    "{campaign.plan.sensors[@block.top].name}"
+  } else {
+    "{@block.bottom - @block.top + 1} sensors"
+  }
+
+  <strong class="scope">"Send {@who} for {selection.weeks.label()}"</strong>
+  <div class="lengths">
+    <button
+      class="icon small ghost"
+      aria-label="One week fewer"
+      data-tip="One week fewer"
+      disabled={@block.left == @block.right}
+      on.click={selection.lengthen(-1)}
+    >
+      <Icon name={icons.minus}/>
+    </button>
+    <button
+      class="icon small ghost"
+      aria-label="One week more"
+      data-tip="One week more"
+      disabled={@block.right + 1 == campaign.plan.week_count()}
+      on.click={selection.lengthen(1)}
+    >
+      <Icon name={icons.plus}/>
+    </button>
+  </div>
+}
