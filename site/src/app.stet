@@ -1,5 +1,6 @@
 import icons { Icon }
 import widgets/shortcuts { Command }
+import widgets/toasts
 import widgets/tooltips
 import ./campaign
 import ./plan_tab { PlanTab }
@@ -36,6 +37,7 @@ view Page() {
       <div class="overview"><Summary/></div>
       <PlanTab/>
     </main>
+    <toasts.ToastList/>
     <tooltips.Tooltips/>
   </div>
 }

@@ -4,7 +4,7 @@ import extra/undo
 import ./rules/coverage { Traced }
 import ./rules/example
 import ./rules/plan { Plan }
-import ./rules/verdicts
+import ./rules/verdicts { Mark }
 
 var history = undo.History<Plan>.new(max_steps: 200)
 
@@ -19,6 +19,8 @@ pub live reports = @traced.reports()
 
 pub live can_undo = @history.can_undo()
 pub live can_redo = @history.can_redo()
+
+pub fn weeks_marked(mark: Mark) -> Int { @board.sum(row => row.count(entry => entry.mark == mark)) }
 
 // Every edit goes through here, and is one step for Undo.
 pub fn change(make_change: fn(edit Plan)) {

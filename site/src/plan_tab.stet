@@ -2,6 +2,7 @@ import ./board { Board }
 import ./inspector { Inspector }
 import ./legend { MarkLegend }
 import ./picker { Picker }
+import ./problems { Lapses, MissedSeasons }
 import ./selection
 
 pub view PlanTab() {
@@ -15,6 +16,7 @@ pub view PlanTab() {
         <Inspector entry={entry}/>
         <Picker/>
       </aside>
+      <div class="problems"><Lapses/><MissedSeasons/></div>
     </div>
   } else {
     <p class="panel empty">"There are no sensors to plan for. Add one under Setup."</p>

@@ -1,15 +1,10 @@
 // The figures that say how good the plan is.
 import ./campaign
 import ./rules/coverage
-import ./rules/verdicts { Mark }
-
-fn weeks_marked(mark: Mark) -> Int {
-  campaign.board.sum(row => row.count(entry => entry.mark == mark))
-}
 
 pub view Summary() {
   live complete = campaign.reports.count(report => report.missed().is_empty())
-  live untrusted = weeks_marked(:untrusted)
+  live untrusted = campaign.weeks_marked(:untrusted)
 
   <dl class="summary">
     <div>
@@ -20,6 +15,6 @@ pub view Summary() {
     </div>
     <div><dt>"Covered weeks"</dt><dd>{coverage.covered_weeks(campaign.reports)}</dd></div>
     <div><dt>"Untrusted sensor-weeks"</dt><dd class.danger={@untrusted > 0}>{@untrusted}</dd></div>
-    <div><dt>"Unplanned sensor-weeks"</dt><dd>{weeks_marked(:unplanned)}</dd></div>
+    <div><dt>"Unplanned sensor-weeks"</dt><dd>{campaign.weeks_marked(:unplanned)}</dd></div>
   </dl>
 }

@@ -1,6 +1,22 @@
 // The buttons that act on the whole plan.
 import icons { Icon }
+import widgets/toasts
 import ./campaign
+import ./rules/planner
+
+fn fill_weeks() {
+  before = campaign.weeks_marked(:unplanned)
+  campaign.change(plan => planner.fill(edit plan))
+  left = campaign.weeks_marked(:unplanned)
+  filled = "Filled {(before - left).with_noun("sensor-week", "sensor-weeks")}"
+  if campaign.plan.sites.all(site => site.kind != :monitor) {
+    toasts.show("Nothing can be trusted without a monitor. Add one under Setup.", kind: :warning)
+  } else if left > 0 {
+    toasts.show("{filled}, and found no use for {left}.")
+  } else {
+    toasts.show("{filled}.", kind: :success)
+  }
+}
 
 pub view Toolbar() {
   <div class="row toolbar">
@@ -21,6 +37,14 @@ pub view Toolbar() {
       on.click={campaign.redo_change()}
     >
       <Icon name={icons.redo_2}/>
+    </button>
+    <button
+      class="primary"
+      data-tip="Plans checks and visits around what's already decided"
+      disabled={campaign.weeks_marked(:unplanned) == 0}
+      on.click={fill_weeks()}
+    >
+      <Icon name={icons.sparkles}/>"Fill unplanned weeks"
     </button>
   </div>
 }

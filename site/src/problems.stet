@@ -1,0 +1,52 @@
+// What's still wrong with the plan.
+import extra/data_table/cells { Cell }
+import ./campaign
+import ./chain_steps { VerdictBadge }
+import ./rules/calendar { Season }
+import ./selection
+
+pub view Lapses() {
+  <section class="panel stack" aria-label="Untrusted readings">
+    <h2>"Untrusted readings"</h2>
+    if campaign.lapses.is_empty() {
+      <p class="status success">"The plan has no untrusted readings."</p>
+    }
+    <ul class="lapses">
+      for lapse in campaign.lapses key (lapse.sensor, lapse.weeks.first) {
+        <li>
+          <button
+            class="plain"
+            on.click={
+              selection.select(Cell { line: lapse.sensor, column: lapse.weeks.first })
+              selection.scroll_to_cursor()
+            }
+          >
+            <span>
+              <b>{campaign.plan.sensors[lapse.sensor].name}</b>
+              " at {campaign.plan.sites[lapse.site].name}, {lapse.weeks.label()} "
+            </span>
+            <VerdictBadge verdict={campaign.board[lapse.sensor][lapse.weeks.first].verdict}/>
+          </button>
+        </li>
+      }
+    </ul>
+  </section>
+}
+
+pub view MissedSeasons() {
+  <section class="panel stack" aria-label="Missed seasons">
+    <h2>"Missed seasons"</h2>
+    if campaign.reports.all(report => report.missed().is_empty()) {
+      <p class="status success">"No neighborhood misses a season."</p>
+    }
+
+    for season in Season.all {
+      names = campaign.reports.filter(it => it.missed().has(season)).map(it => it.name).sorted()
+      if names.is_empty() { continue }
+      <p class="missed">
+        <b class="warning">"{season.label} ({names.size}): "</b>
+        {names.join(", ")}
+      </p>
+    }
+  </section>
+}

@@ -1,0 +1,33 @@
+import test_tabs { css }
+import ./pages { open_plan, saved_rows, send_to }
+import ./rules/sketches { sketch }
+
+with test_tabs
+
+test "a lapse leads to its first week, and leaves the list when that's mended" {
+  tab = open_plan(sketch(["Maaabbb", "cc....."]))
+  expect tab.texts(css(".lapses li"))
+    == ["S2 at Chhawla, weeks 1–2 Not checked yet", "S1 at Bawana, weeks 5–7 Check too old"]
+  expect tab.texts(css(".missed")) == ["Summer (2): Bawana, Chhawla"]
+  tab.click(css(".lapses li:last-child button"))
+  send_to(tab, "monitor")
+  expect tab.count(css(".lapses li")) == 1
+  expect tab.texts(css(".missed")) == ["Summer (1): Chhawla"]
+}
+
+test "filling plans around what's decided, says what it did, and is one step to undo" {
+  tab = open_plan(sketch(["..-c....."], max_age: 8))
+  tab.click("Fill unplanned weeks")
+  expect saved_rows(tab) == ["Ma-ccabbb"]
+  expect tab.is_visible("Filled 7 sensor-weeks.") and tab.is_disabled("Fill unplanned weeks")
+  expect tab.is_visible("No neighborhood misses a season.")
+  expect tab.is_visible("The plan has no untrusted readings.")
+  tab.click("Undo")
+  expect saved_rows(tab) == ["..-c....."]
+}
+
+test "a last week that could only be a check is left unplanned" {
+  tab = open_plan(sketch(["Maa.."]))
+  tab.click("Fill unplanned weeks")
+  expect tab.is_visible("Filled 1 sensor-week, and found no use for 1.")
+}
