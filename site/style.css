@@ -16,6 +16,7 @@ html, body { background: var(--paper) }
 .mark-direct, .mark-covered { --fill: light-dark(#bfe5d3, #1c4d3e); --ink: light-dark(#0c3d30, #d3f3e4); --solid: light-dark(#1f8f70, #43bd98) }
 .mark-relayed { --fill: light-dark(#d3e4f8, #23415f); --ink: light-dark(#16395f, #d9e9fb); --solid: light-dark(#4b8bd6, #76aef0) }
 .mark-untrusted { --fill: light-dark(#fbd2cb, #6b241d); --ink: light-dark(#7d150b, #ffe0db); --solid: light-dark(#d63a28, #ff7a68) }
+.mark-short { --fill: transparent; --solid: var(--warning-mark) }
 .mark-held { --fill: var(--secondary); --ink: var(--muted-foreground); --solid: var(--input) }
 .mark-unplanned, .mark-empty { --fill: transparent; --ink: var(--muted-foreground); --solid: var(--accent) }
 
@@ -39,3 +40,6 @@ html, body { background: var(--paper) }
 @media (max-width: 62rem) {
   .with-side { grid-template-columns: minmax(0, 1fr) }
 }
+
+/* The map's zoom buttons go in the corner that the city doesn't reach. */
+.week-map .zoomable-buttons { inset: 0 auto auto 0; flex-direction: column }

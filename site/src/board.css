@@ -9,12 +9,12 @@
   isolation: isolate;
 }
 
-.sheet { min-width: calc(var(--name-width) + var(--weeks) * var(--week-width)) }
+.sheet { padding-right: 0.4rem; min-width: calc(var(--name-width) + var(--weeks) * var(--week-width)) }
 .rows { position: relative }
 .line { display: grid; grid-template-columns: var(--name-width) repeat(var(--weeks), minmax(0, 1fr)) }
 .sensor { height: var(--row-height) }
 
-.name { position: sticky; left: 0; z-index: 3; display: flex; align-items: center; padding-right: 0.4rem; background: var(--card); font-size: 0.8rem; font-weight: 600 }
+.name { position: sticky; left: 0; z-index: 3; display: flex; align-items: center; margin-right: 3px; background: var(--card); font-size: 0.8rem; font-weight: 600 }
 .name span { overflow: hidden; text-overflow: ellipsis; white-space: nowrap }
 
 .season { grid-column: span var(--length); margin-right: 2px; border-bottom: 3px solid var(--season); overflow: clip; font-size: 0.78rem; font-weight: 600; white-space: nowrap }
@@ -50,3 +50,9 @@
   color: var(--ink);
   pointer-events: none;
 }
+
+/* With the whole campaign in view, only the longer stays have room for a name. */
+.fitted { --week-width: 0.8rem }
+.fitted .week span, .fitted .starts.ends .place { display: none }
+.fitted .week b { font-size: 0.6rem; font-weight: 400 }
+.fitted .place { padding-left: 0.2rem; font-size: 0.62rem }

@@ -42,10 +42,11 @@ fn press(event: KeyEvent) {
   event.prevent_default()
 }
 
-pub view Board() {
+pub view Board(is_fitted: Bool) {
   <div
     id="board"
     class="board"
+    class.fitted={is_fitted}
     role="grid"
     aria-label="Sensors by week"
     tabindex="0"
@@ -81,7 +82,7 @@ view Headings() {
     for week in 0..@settings.week_count {
       <div class="week" role="columnheader">
         <b>"{week + 1} "</b>
-        {calendar.day_and_month(calendar.first_day(@settings, week))}
+        <span>{calendar.day_and_month(calendar.first_day(@settings, week))}</span>
       </div>
     }
   </div>

@@ -7,10 +7,12 @@
   pointer-events: none;
 }
 
-.selected { position: absolute; top: calc(var(--sensor) * var(--down)); left: calc(var(--week) * var(--across)); width: calc(var(--length) * var(--across)); height: calc(var(--height) * var(--down)); border: 2.5px solid var(--foreground); border-radius: 8px }
+.selected { position: absolute; top: calc(var(--sensor) * var(--down)); left: calc(var(--week) * var(--across)); width: calc(var(--length) * var(--across)); height: calc(var(--height) * var(--down)); outline: 2.5px solid var(--foreground); border-radius: 8px }
 
 svg { position: absolute; width: 100%; height: 100%; overflow: visible }
-.thread { fill: none; stroke: var(--chain); stroke-width: 3px; stroke-linejoin: round; vector-effect: non-scaling-stroke }
+.thread { fill: none; stroke: var(--chain); stroke-width: 2.5px; stroke-linejoin: round; vector-effect: non-scaling-stroke }
 .broken { stroke-dasharray: 6 4 }
 
-.knot { position: absolute; top: calc((var(--sensor) + 1) * var(--down)); left: calc((var(--week) + 0.5) * var(--across)); translate: -50% -50%; width: 1rem; border-radius: 50%; outline: 2px solid var(--card); background: var(--chain); color: var(--card); font: 700 0.65rem / 1rem var(--font-sans); text-align: center }
+.knot { position: absolute; top: calc(var(--sensor) * var(--down)); left: calc(var(--week) * var(--across)); width: var(--across); height: var(--down); border: 2px solid var(--chain); border-radius: 8px }
+
+.knot b { position: absolute; right: -0.4rem; bottom: -0.3rem; width: 1rem; border-radius: 50%; background: var(--chain); color: var(--card); font: 700 0.65rem / 1rem var(--font-sans); text-align: center }

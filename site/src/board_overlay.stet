@@ -27,16 +27,16 @@ pub view BoardOverlay() {
       </svg>
       for position, link in chain.links key position {
         <span class="knot" style.--sensor={link.sensor} style.--week={link.week}>
-          {position + 1}
+          <b>{position + 1}</b>
         </span>
       }
     }
   </div>
 }
 
-// The line runs along the bottom edge of each sensor's row, where it's clear of the names, and
-// crosses to the next in the middle of the week that they meet. A cell is one unit each way.
+// The line runs along each sensor's row, and crosses to the next in the week that they meet. A cell
+// is one unit each way, and the line keeps to its bottom right corner, clear of the names.
 fn thread(chain: Chain, week: Size) -> Text {
-  steps = chain.links[1..].map(link => "H{link.week}.5 V{link.sensor + 1} ").join("")
-  "M{chain.monitor_week()}.5 {chain.links[0].sensor + 1} {steps}H{week}.5"
+  steps = chain.links[1..].map(link => "H{link.week}.85 V{link.sensor}.85 ").join("")
+  "M{chain.monitor_week()}.85 {chain.links[0].sensor}.85 {steps}H{week}.85"
 }

@@ -18,7 +18,7 @@ test "a trusted week shows its chain, in words and on the board" {
   expect tab.is_visible("Bawana · 15 Mar – 21 Mar 2027")
   expect tab.texts(css(".steps li"))
     == ["Week 1: S1 beside the monitor at Monitor", "Week 2: S2 beside S1 at Alipur"]
-  expect tab.attribute(css(".thread"), "d") == "M0.5 1 H1.5 V2 H2.5"
+  expect tab.attribute(css(".thread"), "d") == "M0.85 0.85 H1.85 V1.85 H2.85"
   expect tab.count(css(".thread.broken")) == 0
 }
 

@@ -32,26 +32,28 @@ pub view Picker() {
 
   <div class="picker">
     <Scope/>
-    <Combobox
-      id="destination"
-      aria-label="Send to"
-      placeholder="Choose a site…"
-      text={@search}
-      options={@matches}
-      mode={:auto_highlight}
-      on.input={@search = value}
-      on.pick={pick(value)}
-      on.keydown.escape={leave()}
-    >
-      view heading(option, at) {
-        if @matches.get(at - 1)?.purpose != option.purpose {
-          <div class="purpose">{option.purpose.heading}</div>
+    <div>
+      <Combobox
+        id="destination"
+        aria-label="Send to"
+        placeholder="Choose a site…"
+        text={@search}
+        options={@matches}
+        mode={:auto_highlight}
+        on.input={@search = value}
+        on.pick={pick(value)}
+        on.keydown.escape={leave()}
+      >
+        view heading(option, at) {
+          if @matches.get(at - 1)?.purpose != option.purpose {
+            <div class="purpose">{option.purpose.heading}</div>
+          }
         }
-      }
-      view row(option) {
-        <span class="option">"{option.name} "<small class="muted">{option.note}</small></span>
-      }
-    </Combobox>
+        view row(option) {
+          <span class="option">"{option.name} "<small class="muted">{option.note}</small></span>
+        }
+      </Combobox>
+    </div>
     <button on.click={selection.assign(:unplanned)}><Icon name={icons.eraser}/>"Clear"</button>
   </div>
 }

@@ -4,17 +4,29 @@ import ./legend { MarkLegend }
 import ./picker { Picker }
 import ./problems { Lapses, MissedSeasons }
 import ./selection
+import ./week_map { WeekMap }
+
+var fits_all_weeks = false
 
 pub view PlanTab() {
   if selection.entry is some(entry) {
     <div class="with-side">
       <section class="panel stack" aria-label="Board">
-        <Board/>
+        <div class="row above">
+          <p class="muted">
+            "Pick a week to see its chain. Drag over several, and type a site to send them there."
+          </p>
+          <label class="end wide-only">
+            <input type="checkbox" role="switch" checked={edit @fits_all_weeks}/>"Fit all weeks"
+          </label>
+        </div>
+        <Board is_fitted={@fits_all_weeks}/>
         <MarkLegend/>
       </section>
       <aside class="panel stack" aria-label="Selection">
         <Inspector entry={entry}/>
         <Picker/>
+        <WeekMap/>
       </aside>
       <div class="problems"><Lapses/><MissedSeasons/></div>
     </div>

@@ -1,0 +1,44 @@
+// The city in the selected week. A click on a site sends the selected sensors there.
+import extra/zoomable { Zoomable }
+import ./campaign
+import ./delhi { DelhiMap, Pin, PinName }
+import ./legend { Legend, Swatch }
+import ./rules/calendar
+import ./selection
+
+pub view WeekMap() {
+  live plan = campaign.plan
+  live week = selection.cursor.column
+  live season = calendar.season_of(@plan.settings, @week)
+  live short_sites = campaign.reports.filter(it => it.missed().has(@season)).map(it => it.site)
+
+  <small class="muted">
+    "Or click a site on this map of week {@week + 1}. Diamonds are monitors."
+  </small>
+  <Zoomable label="Map" class="week-map">
+    <DelhiMap aria-label="The sites in week {@week + 1}">
+      for position, site in @plan.sites key position {
+        present = @plan.sensors.count(sensor => sensor.weeks[@week] == :at(position))
+        <Pin
+          site={site}
+          caption={
+            if present > 1 or (present == 1 and site.kind == :monitor) { "{present}" } else { "" }
+          }
+          class="mark-{campaign.traced.cover(position, @week).name}"
+          class.short={@short_sites.has(position)}
+          style.cursor="pointer"
+          on.click={selection.assign(:at(position))}
+        />
+      }
+
+      if @plan.site_of(selection.cursor.line, @week) is some(site) {
+        <PinName site={@plan.sites[site]}/>
+      }
+    </DelhiMap>
+  </Zoomable>
+  <Legend>
+    <Swatch mark="covered">"Covered"</Swatch>
+    <Swatch mark="untrusted">"Not trusted"</Swatch>
+    <Swatch mark="short">"Short this season"</Swatch>
+  </Legend>
+}

@@ -1,0 +1,25 @@
+import test_tabs { css }
+import ./pages { cell, open_plan, saved_rows }
+import ./rules/sketches { sketch }
+
+with test_tabs
+
+test "the map shows what each site gets in the selected week" {
+  tab = open_plan(sketch(["Maa", ".a.", ".b."]))
+  tab.click(cell(3, 2))
+  expect tab.attribute(css(".pin.mark-covered"), "data-tip") == "Alipur"
+  expect tab.attribute(css(".pin.mark-covered"), "transform") == "translate(391 222)"
+  expect tab.texts(css(".pin.mark-covered")) == ["2"]
+  expect tab.attribute(css(".pin.mark-untrusted"), "data-tip") == "Bawana"
+  expect tab.attribute(css(".pin.mark-empty.short"), "data-tip") == "Chhawla"
+  expect tab.texts(css(".named")) == ["Bawana"]
+}
+
+test "a click on a site sends the selected sensor there" {
+  tab = open_plan(sketch(["M.."]))
+  tab.click(cell(1, 3))
+  tab.hover(css(".pin[data-tip=Chhawla]"))
+  tab.pointer_down()
+  tab.pointer_up()
+  expect saved_rows(tab) == ["M.c"]
+}
