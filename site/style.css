@@ -43,3 +43,7 @@ html, body { background: var(--paper) }
 
 /* The map's zoom buttons go in the corner that the city doesn't reach. */
 .week-map .zoomable-buttons { inset: 0 auto auto 0; flex-direction: column }
+
+@media screen and (min-width: 44rem) {
+  .long-table { max-height: max(24rem, 100dvh - 20rem) }
+}

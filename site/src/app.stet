@@ -1,11 +1,18 @@
 import icons { Icon }
 import widgets/shortcuts { Command }
+import widgets/tabs
 import widgets/toasts
 import widgets/tooltips
 import ./campaign
+import ./coverage_tab { CoverageTab }
 import ./plan_tab { PlanTab }
 import ./summary { Summary }
 import ./toolbar { Toolbar }
+
+table Tab  | label: Str {
+  plan     | "Plan"
+  coverage | "Coverage"
+}
 
 type Shortcut = undo | redo
 
@@ -14,6 +21,7 @@ const commands = [
   Command { id: Shortcut.redo, label: "Redo", keys: "mod+shift+z" },
 ]
 
+var current_tab = Tab.plan
 var listener = shortcuts.Listener()
 
 fn press(event: KeyEvent) {
@@ -34,8 +42,24 @@ view Page() {
       <Toolbar/>
     </header>
     <main>
-      <div class="overview"><Summary/></div>
-      <PlanTab/>
+      <div class="overview">
+        <tabs.Tabs
+          id="views"
+          aria-label="Views"
+          items={Tab.all}
+          selected={@current_tab}
+          on.select={@current_tab = value}
+        >
+          view label(tab) { {tab.label} }
+        </tabs.Tabs>
+        <Summary/>
+      </div>
+      <tabs.Panel id="views">
+        match @current_tab {
+          :plan => <PlanTab/>
+          :coverage => <CoverageTab/>
+        }
+      </tabs.Panel>
     </main>
     <toasts.ToastList/>
     <tooltips.Tooltips/>
