@@ -47,3 +47,10 @@ html, body { background: var(--paper) }
 @media screen and (min-width: 44rem) {
   .long-table { max-height: max(24rem, 100dvh - 20rem) }
 }
+
+@media print {
+  html, body { background: none }
+  .screen-only { display: none !important }
+  .panel { padding: 0; border: 0 }
+  aside.panel { max-width: 20rem; break-inside: avoid }
+}

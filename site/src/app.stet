@@ -5,6 +5,7 @@ import widgets/toasts
 import widgets/tooltips
 import ./campaign
 import ./coverage_tab { CoverageTab }
+import ./moves_tab { MovesTab }
 import ./plan_tab { PlanTab }
 import ./summary { Summary }
 import ./toolbar { Toolbar }
@@ -12,6 +13,7 @@ import ./toolbar { Toolbar }
 table Tab  | label: Str {
   plan     | "Plan"
   coverage | "Coverage"
+  moves    | "Moving lists"
 }
 
 type Shortcut = undo | redo
@@ -33,7 +35,7 @@ fn press(event: KeyEvent) {
 
 view Page() {
   <div class="app" on.keydown={press(event)}>
-    <header>
+    <header class="screen-only">
       <span class="logo"><Icon name={icons.wind}/></span>
       <hgroup>
         <h1>"Air Sensor Rotation"</h1>
@@ -42,7 +44,7 @@ view Page() {
       <Toolbar/>
     </header>
     <main>
-      <div class="overview">
+      <div class="overview screen-only">
         <tabs.Tabs
           id="views"
           aria-label="Views"
@@ -58,6 +60,7 @@ view Page() {
         match @current_tab {
           :plan => <PlanTab/>
           :coverage => <CoverageTab/>
+          :moves => <MovesTab/>
         }
       </tabs.Panel>
     </main>

@@ -1,0 +1,49 @@
+// A week's moves, written out for the volunteers who carry the sensors.
+import fields
+import ./rules/calendar
+import ./rules/coverage { Traced }
+import ./rules/moves { Move }
+import ./words
+
+pub data Errand { sensor: Text, from: Text, to: Text, job: Text, km: F64? }
+pub Errand is fields.Fields
+
+pub fn errands_for(traced: Traced, week: Size) -> List<Errand> {
+  plan = traced.plan
+  moves.moves_for(plan, week).map(move => Errand {
+    sensor: plan.sensors[move.sensor].name,
+    from: words.site_name(plan, move.from),
+    to: words.site_name(plan, move.to),
+    job: job(traced, move, week),
+    km: move.km(plan),
+  })
+}
+
+// The plan counts any shared week as a comparison, so the list always says who else is there.
+fn job(traced: Traced, move: Move, week: Size) -> Text {
+  plan = traced.plan
+  if move.to is none { return "Bring it back" }
+  if plan.is_at_monitor(move.sensor, week) { return "Set it beside the monitor" }
+
+  var others = List<Text>()
+  for other, sensor in plan.sensors {
+    if other != move.sensor and plan.are_together(other, move.sensor, week) {
+      others.push(sensor.name)
+    }
+  }
+
+  task = if others.is_empty() { "Take readings" } else { "Set it beside {others.join(" and ")}" }
+  if traced.chains[week][move.sensor] is none { "{task} (not trusted)" } else { task }
+}
+
+pub fn title(traced: Traced, week: Size) -> Text {
+  day = calendar.first_day(traced.plan.settings, week)
+  name = if week == traced.plan.week_count() { "Final collection" } else { "Week {week + 1}" }
+  "{name}, {calendar.day_and_month(day)} {day.year}"
+}
+
+// The list as plain text, to paste into a group chat.
+pub fn message(traced: Traced, week: Size) -> Text {
+  lines = errands_for(traced, week).map(it => "{it.sensor}: {it.from} → {it.to}. {it.job}.")
+  "Sensor moves: {title(traced, week)}\n{lines.join("\n")}"
+}

@@ -1,0 +1,56 @@
+import csv
+import test_tabs { BrowserTab, css }
+import ./pages { open_plan }
+import ./rules/sketches { sketch }
+
+with test_tabs
+
+fn open_week(title: Str) -> BrowserTab {
+  tab = open_plan(sketch(["Maa", "ca-", "bbb", ".cc"]))
+  tab.click("Moving lists")
+  tab.type("Week", title)
+  tab
+}
+
+test "a week's list says where each sensor goes and why, and the map draws the journeys" {
+  tab = open_week("Week 2, 8 Mar 2027")
+  expect tab.texts(css("h2")) == ["Week 2, 8 Mar 2027: 3 moves"]
+  expect tab.texts(css("tbody td"))
+      .filter(it => not it.is_empty())
+      .chunks(5)
+      .map(it => it.join("|"))
+    == [
+      "S1|Monitor|Alipur|Set it beside S2|11.1 km",
+      "S2|Chhawla|Alipur|Set it beside S1|22.5 km",
+      "S4|Office|Chhawla|Take readings (not trusted)|–",
+    ]
+  expect tab.texts(css(".staying")) == ["Staying put: S3 at Bawana."]
+  expect tab.count(css(".route")) == 2
+  expect tab.attribute(css(".route:last-of-type"), "d") == "M196,332 q70,-103.75 195,-110"
+}
+
+test "the last list brings every sensor back" {
+  tab = open_week("Week 3, 15 Mar 2027")
+  tab.click("Copy as a message")
+  expect tab.copied() == "Sensor moves: Week 3, 15 Mar 2027\nS2: Alipur → Office. Bring it back."
+  tab.click("Later week")
+  expect tab.texts(css("h2")) == ["Final collection, 22 Mar 2027: 3 moves"]
+  expect tab.is_disabled("Later week")
+}
+
+test "during the campaign, the tab opens at the next list that's due" {
+  var plan = sketch(["Maab"])
+  plan.settings.start = time.date(Clock.now() - 24h * 10)
+  tab = open_plan(plan)
+  tab.click("Moving lists")
+  expect tab.texts(css("h2"))[0].starts_with("Week 3,")
+}
+
+test "the spreadsheet has every week's moves" {
+  tab = open_week("Week 1, 1 Mar 2027")
+  tab.click("All weeks (CSV)")
+  rows = csv.rows(tab.downloads()[0].text(), ',')
+  expect rows.size == 1 + 3 + 3 + 1 + 3
+  expect rows[1] == ["1", "2027-03-01", "S1", "Office", "Monitor", "Set it beside the monitor"]
+  expect rows[10] == ["4", "2027-03-22", "S4", "Chhawla", "Office", "Bring it back"]
+}
