@@ -4,6 +4,7 @@ import widgets/tabs
 import widgets/toasts
 import widgets/tooltips
 import ./campaign
+import ./chains_tab { ChainsTab }
 import ./coverage_tab { CoverageTab }
 import ./moves_tab { MovesTab }
 import ./plan_tab { PlanTab }
@@ -14,6 +15,7 @@ table Tab  | label: Str {
   plan     | "Plan"
   coverage | "Coverage"
   moves    | "Moving lists"
+  chains   | "Chains"
 }
 
 type Shortcut = undo | redo
@@ -61,6 +63,7 @@ view Page() {
           :plan => <PlanTab/>
           :coverage => <CoverageTab/>
           :moves => <MovesTab/>
+          :chains => <ChainsTab/>
         }
       </tabs.Panel>
     </main>

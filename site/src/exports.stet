@@ -3,6 +3,10 @@ import csv
 import ./errands
 import ./rules/calendar
 import ./rules/coverage { Traced }
+import ./rules/chains { Chain }
+import ./rules/plan { Plan }
+import ./rules/verdicts { Board }
+import ./words
 
 // Excel needs the byte order mark to read names in Hindi.
 fn finish(take sheet: csv.Writer) -> Text { "\u{feff}{sheet.take_text()}" }
@@ -18,4 +22,33 @@ pub fn moving_lists(traced: Traced) -> Text {
   }
 
   finish(sheet)
+}
+
+// There's a row for each week that a sensor is at a site, to publish beside the readings.
+pub fn chain_records(plan: Plan, board: Board) -> Text {
+  var sheet = csv.Writer.for_people(',', [:words, :general, :general, :words])
+  sheet.write_row(["Sensor", "Week", "Date", "Site", "Verdict", "Chain"])
+  for sensor, row in board {
+    for week, entry in row {
+      :at(site) = entry.placement else continue
+      sheet.write_row([
+        plan.sensors[sensor].name,
+        "{week + 1}",
+        "{calendar.first_day(plan.settings, week)}",
+        plan.sites[site].name,
+        words.headline(entry.verdict),
+        entry.verdict.chain().map(chain => chain_text(plan, chain)) else "",
+      ])
+    }
+  }
+
+  finish(sheet)
+}
+
+fn chain_text(plan: Plan, chain: Chain) -> Text {
+  steps = List.filled_by(chain.links.size, position => {
+    "Week {chain.links[position].week + 1}: {words.comparison(plan, chain, position)}"
+  })
+
+  steps.join(" → ")
 }

@@ -1,0 +1,43 @@
+import csv
+import test_tabs { BrowserTab, css }
+import ./pages { open_plan }
+import ./rules/sketches { sketch }
+
+with test_tabs
+
+fn open_second_sensor() -> BrowserTab {
+  tab = open_plan(sketch(["Ma-....", "cabbbMc"]))
+  tab.click("Chains")
+  tab.click("S2")
+  tab
+}
+
+test "a sensor's record has a row for each chain that it rests on" {
+  tab = open_second_sensor()
+  expect tab.texts(css("h2")) == ["S2 is trusted in 5 of 7 weeks"]
+  expect tab.texts(css("tr:has(.badge) td:first-child"))
+    == ["week 1", "weeks 2–4", "week 5", "weeks 6–7"]
+  expect tab.texts(css("td .badge")) == ["Not checked yet", "Trusted", "Check too old", "Trusted"]
+  expect tab.is_visible("Alipur → Bawana")
+  expect tab.texts(css(".steps li")).last() == "Week 6: S2 beside the monitor at Monitor"
+}
+
+test "the diagram runs each chain from the monitors' lane to the sensor's" {
+  tab = open_second_sensor()
+  expect tab.texts(css(".lane")) == ["Monitors", "S1", "S2"]
+  expect tab.count(css("rect.mark-relayed")) == 3 and tab.count(css("rect.mark-direct")) == 2
+
+  // A week is 170 wide, so the middles of the first two are at 195 and 365.
+  expect tab.count(css(".descent")) == 2
+  expect tab.attribute(css(".descent:first-of-type"), "d") == "M195 20 H195 V60 H365 V100"
+}
+
+test "the spreadsheet has the chain for every week at a site" {
+  tab = open_second_sensor()
+  tab.click("All sensors (CSV)")
+  rows = csv.rows(tab.downloads()[0].text(), ',')
+  chain = "Week 1: S1 beside the monitor at Monitor → Week 2: S2 beside S1 at Alipur"
+  expect rows.size == 1 + 2 + 7
+  expect rows[6] == ["S2", "4", "2027-03-22", "Bawana", "Trusted", chain]
+  expect rows[7] == ["S2", "5", "2027-03-29", "Bawana", "Check too old", chain]
+}
