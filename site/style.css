@@ -24,6 +24,7 @@ html, body { background: var(--paper) }
 .mark-untrusted { --stripes: repeating-linear-gradient(135deg, transparent 0 4px, light-dark(#ffffff90, #00000050) 4px 7px) }
 
 .panel {
+  --background: var(--card);
   min-width: 0;
   padding: 1rem;
   border: 1px solid var(--border);

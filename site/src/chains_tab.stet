@@ -82,8 +82,8 @@ view SensorChoice() {
 
 view PeriodTable(weeks: List<SensorWeek>) {
   live columns = [
-    data_table.column("when", "When", has_data: false),
-    data_table.column("verdict", "Verdict", has_data: false),
+    data_table.column("when", "When", width: 130, has_data: false),
+    data_table.column("verdict", "Verdict", width: 160, has_data: false),
     data_table.column("chain", "Chain of comparisons", has_data: false),
     data_table.column("places", "Where it is", sortable: false, cell_class: "wrap"),
   ]

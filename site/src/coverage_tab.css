@@ -1,4 +1,4 @@
-.strip { display: flex; align-items: end; gap: 1px; width: clamp(12rem, 42vw, 52rem); height: 1.1rem }
+.strip { display: flex; align-items: end; gap: 1px; width: 100%; height: 1.1rem }
 .strip i { flex: 1; max-width: 2rem; height: 100%; border-radius: 2px; background: var(--solid) }
 .strip .mark-untrusted { height: 60% }
 .strip .mark-empty { height: 30% }

@@ -20,15 +20,15 @@ live rows = campaign.reports.map(report => Row {
 
 fn columns_for(weekly: [Season]) -> List<data_table.Column> {
   var columns: List<data_table.Column> = [
-    data_table.column("name", "Neighborhood"),
-    data_table.column("missed", "Seasons missed", searchable: false),
+    data_table.column("name", "Neighborhood", width: 170),
+    data_table.column("missed", "Seasons missed", width: 160, searchable: false),
   ]
 
   for season in Season.all.filter(it => weekly.has(it)) {
-    columns.push(data_table.column(season.name, season.label, numeric: true, has_data: false))
+    columns.push(data_table.column(season.name, season.label, width: 112, numeric: true, has_data: false))
   }
 
-  columns + [data_table.column("weeks", "Week by week", has_data: false)]
+  columns + [data_table.column("weeks", "Week by week", cell_class: "whole-line", has_data: false)]
 }
 
 pub view CoverageTab() {
