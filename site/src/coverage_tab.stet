@@ -25,7 +25,9 @@ fn columns_for(weekly: [Season]) -> List<data_table.Column> {
   ]
 
   for season in Season.all.filter(it => weekly.has(it)) {
-    columns.push(data_table.column(season.name, season.label, width: 112, numeric: true, has_data: false))
+    columns.push(
+      data_table.column(season.name, season.label, width: 112, numeric: true, has_data: false)
+    )
   }
 
   columns + [data_table.column("weeks", "Week by week", cell_class: "whole-line", has_data: false)]

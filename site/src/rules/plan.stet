@@ -47,6 +47,13 @@ pub type Plan {
       if placement is :at(site) { site < @sites.size }
     }
   }
+  // A name on a moving list can only mean one sensor, or one site.
+  claim every i in 0..@sensors.size {
+    every j in 0..i { @sensors[j].name != @sensors[i].name }
+  }
+  claim every i in 0..@sites.size {
+    every j in 0..i { @sites[j].name != @sites[i].name }
+  }
 
 pub Plan is Json
 
@@ -94,13 +101,58 @@ fn unplanned_sensor(name: Name) -> Sensor {
 }
 
 pub fn Plan.add_sensor(edit self, name: Name) {
-  require @sensors.size < max_sensors
+  require @sensors.size < max_sensors and @sensors.all(other => other.name != name)
 
   @sensors.push(unplanned_sensor(name))
 }
 
+pub fn Plan.rename_sensor(edit self, sensor: Size, name: Name) {
+  require every other in 0..@sensors.size { other == sensor or @sensors[other].name != name }
+
+  @sensors[sensor].name = name
+}
+
+pub fn Plan.remove_sensor(edit self, sensor: Size) { _ = @sensors.remove(sensor) }
+
 pub fn Plan.add_site(edit self, site: Site) {
-  require @sites.size < max_sites
+  require @sites.size < max_sites and @sites.all(other => other.name != site.name)
 
   @sites.push(site)
+}
+
+pub fn Plan.replace_site(edit self, position: Size, site: Site) {
+  require every other in 0..@sites.size { other == position or @sites[other].name != site.name }
+
+  @sites[position] = site
+}
+
+pub fn Plan.remove_site(edit self, removed: Size) {
+  require removed < @sites.size
+
+  // The weeks at that site become unplanned, and every other week stays where it was.
+  claim @sites.size == old @sites.size - 1 and @sensors.size == old @sensors.size
+  claim every sensor in 0..@sensors.size {
+    every week in 0..weeks_in_year {
+      match (old @sensors)[sensor].weeks[week] {
+        :at(was) if was == removed => @sensors[sensor].weeks[week] == :unplanned
+        :at(was) => @sensors[sensor].weeks[week] is :at(now) and @sites[now] == (old @sites)[was]
+        office => @sensors[sensor].weeks[week] == office
+      }
+    }
+  }
+
+  _ = @sites.remove(removed)
+  @sensors = @sensors.map(sensor => Sensor {
+    ..sensor,
+    weeks: sensor.weeks.map(it => it.without_site(removed)),
+  })
+}
+
+// The sites after the one that's removed all move up a place.
+fn Placement.without_site(self, removed: Size) -> Placement {
+  match self {
+    :at(site) if site == removed => :unplanned
+    :at(site) if site > removed => :at(site - 1)
+    else => self
+  }
 }

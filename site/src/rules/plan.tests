@@ -34,7 +34,14 @@ test "a plan reads back from JSON, unless it breaks a rule" {
     (`{"at":3}`, `{"at":4}`),
     (`{"at":3}`, `{"at":[2,3]}`),
     (`"held",`, ""),
+    ("Bawana", "Alipur"),
     (`"max_links":2`, `"max_links":0`),
   )
   expect json.try_decode<Plan>(text.replace(good, bad)) is none
+}
+
+test "removing a site frees its weeks, and leaves the others where they were" {
+  var plan = sketch(["Mabc-"])
+  plan.remove_site(2)
+  expect rows_of(plan) == ["Ma.c-"]
 }
