@@ -8,6 +8,7 @@ import ./chains_tab { ChainsTab }
 import ./coverage_tab { CoverageTab }
 import ./moves_tab { MovesTab }
 import ./plan_tab { PlanTab }
+import ./setup_tab { SetupTab }
 import ./summary { Summary }
 import ./toolbar { Toolbar }
 
@@ -16,6 +17,7 @@ table Tab  | label: Str {
   coverage | "Coverage"
   moves    | "Moving lists"
   chains   | "Chains"
+  setup    | "Setup"
 }
 
 type Shortcut = undo | redo
@@ -64,6 +66,7 @@ view Page() {
           :coverage => <CoverageTab/>
           :moves => <MovesTab/>
           :chains => <ChainsTab/>
+          :setup => <SetupTab/>
         }
       </tabs.Panel>
     </main>

@@ -45,6 +45,7 @@ pub view DelhiMap(children: view(), ...svg) {
 pub view Pin(site: Site, caption: Str = "", ...g) {
   <g
     class="pin"
+    role="presentation"
     transform="translate({x_of(site.spot)} {y_of(site.spot)})"
     data-tip="{site.name}"
     ...

@@ -1,0 +1,7 @@
+import ./settings_form { SettingsForm }
+
+pub view SetupTab() {
+  <div class="columns" style.--column-width="21rem" style.--gap="1rem" style.align-items="start">
+    <SettingsForm/>
+  </div>
+}
