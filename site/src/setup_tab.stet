@@ -1,7 +1,9 @@
+import ./sensor_list { SensorList }
 import ./settings_form { SettingsForm }
 
 pub view SetupTab() {
   <div class="columns" style.--column-width="21rem" style.--gap="1rem" style.align-items="start">
     <SettingsForm/>
+    <SensorList/>
   </div>
 }

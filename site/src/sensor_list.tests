@@ -1,0 +1,42 @@
+import test_tabs { open_tab, role }
+import ./pages { figures, open_plan, saved_plan, saved_rows }
+import ./rules/sketches { sketch }
+
+with test_tabs
+
+test "a new sensor needs a name of its own, and a renamed one keeps its weeks" {
+  tab = open_plan(sketch(["Ma"]))
+  tab.click("Setup")
+  tab.click("Add a sensor")
+  tab.type(role(:field, "Name"), "s1")
+  tab.click("Save")
+  expect tab.texts(role(:alert)) == ["That name is taken."]
+  tab.type(role(:field, "Name"), "Koel")
+  tab.click("Save")
+  tab.click("Edit the sensor S1")
+  tab.type(role(:field, "Name"), "s1")
+  tab.click("Save")
+  expect saved_plan(tab).sensors.map(it => it.name) == ["s1", "Koel"]
+  expect saved_rows(tab) == ["Ma", ".."]
+}
+
+test "removing a sensor breaks the chains that ran through it, until that's undone" {
+  tab = open_plan(sketch(["Ma.", ".ab"]))
+  tab.click("Setup")
+  tab.click("Edit the sensor S1")
+  tab.click("Remove")
+  expect figures(tab) == ["0 of 3", "0", "2", "1"]
+  tab.click("Undo")
+  expect saved_rows(tab) == ["Ma.", ".ab"]
+}
+
+test "a dialog closes if another tab removes its sensor" {
+  tabs = [open_plan(sketch(["Ma", "bb"])), open_tab("/")]
+  for tab in tabs {
+    tab.click("Setup")
+    tab.click("Edit the sensor S1")
+  }
+
+  tabs[1].click("Remove")
+  expect not tabs[0].is_visible("Remove") and saved_rows(tabs[0]) == ["bb"]
+}
