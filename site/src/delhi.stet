@@ -1,12 +1,12 @@
 // A sketch map of Delhi, on which one unit is 100 meters.
-import ./rules/sites { Site, Spot }
+import ./rules/sites { Degrees, Latitude, Longitude, Site, Spot }
 
 const width = 587.0
 const height = 576.0
 
-// These are how far a thousandth of a degree goes, and the degrees at the top left corner.
-const step_east = 0.978
-const step_south = 1.108
+// These are how far a millionth of a degree goes, and the degrees at the top left corner.
+const step_east = 0.000978
+const step_south = 0.001108
 const corner = Spot { latitude: 28.9, longitude: 76.8 }
 
 const boundary = """
@@ -28,6 +28,16 @@ pub fn x_of(spot: Spot) -> F64 {
 
 pub fn y_of(spot: Spot) -> F64 {
   (F64(corner.latitude.units - spot.latitude.units) * step_south).round()
+}
+
+// Finds the spot that's at these fractions of the map's width and height.
+pub fn spot_at(across: F64, down: F64) -> Spot? {
+  east = Degrees.units(try (across * width / step_east).round().to_int())
+  south = Degrees.units(try (down * height / step_south).round().to_int())
+  Spot {
+    latitude: try Latitude.of(corner.latitude - south),
+    longitude: try Longitude.of(corner.longitude + east),
+  }
 }
 
 pub view DelhiMap(children: view(), ...svg) {
@@ -60,14 +70,14 @@ pub view Pin(site: Site, caption: Str = "", ...g) {
 }
 
 // A name near the edge of the map runs inward, so that it isn't cut off.
-pub view PinName(site: Site) {
-  x = x_of(site.spot)
+pub view PinName(name: Str, spot: Spot) {
+  x = x_of(spot)
   anchor: Literal = if x < 90.0 { "start" } else if x > width - 90.0 { "end" } else { "middle" }
 
-  <g class="named" transform="translate({x} {y_of(site.spot)})">
+  <g class="named" transform="translate({x} {y_of(spot)})">
     <circle r="20"/>
-    <text y={if y_of(site.spot) < 50.0 { 44 } else { -28 }} text-anchor={anchor}>
-      {site.name}
+    <text y={if y_of(spot) < 50.0 { 44 } else { -28 }} text-anchor={anchor}>
+      {name}
     </text>
   </g>
 }

@@ -23,15 +23,14 @@ test "the plan is judged again as each limit changes" {
 
 test "an entry that's out of range isn't saved" {
   tab = open_plan(sketch(["Ma"]))
-  (field, text) = each(
-    ("#max-age", "0"),
-    ("#max-links", "7"),
-    ("#week-count", ""),
-    ("#start", "9999-12-31"),
+  entries = [
+    ("#max-age", "0"), ("#max-links", "7"), ("#week-count", ""), ("#start", "9999-12-31"),
     ("#start", ""),
-  )
-  enter(tab, field, text)
-  expect saved_plan(tab) == sketch(["Ma"])
+  ]
+  for (field, text) in entries {
+    enter(tab, field, text)
+    expect saved_plan(tab) == sketch(["Ma"])
+  }
 }
 
 test "a new start moves the seasons, and a shorter campaign pulls the selection in" {

@@ -32,7 +32,7 @@ pub view WeekMap() {
       }
 
       if @plan.site_of(selection.cursor.line, @week) is some(site) {
-        <PinName site={@plan.sites[site]}/>
+        <PinName name={@plan.sites[site].name} spot={@plan.sites[site].spot}/>
       }
     </DelhiMap>
   </Zoomable>

@@ -1,6 +1,7 @@
 // How the page puts a plan into words.
 import ./rules/chains { Chain }
 import ./rules/plan { Placement, Plan }
+import ./rules/sites { Kind }
 import ./rules/verdicts { Verdict }
 
 pub fn placement_name(plan: Plan, placement: Placement) -> Text {
@@ -51,4 +52,9 @@ fn age(chain: Chain, week: Size) -> Text { chain.age(week).with_noun("week", "we
 fn last_good_week(plan: Plan, chain: Chain) -> Text {
   last = chain.monitor_week() + plan.settings.max_age
   if last < plan.week_count() { "week {last + 1}" } else { "the end of the campaign" }
+}
+
+pub table kind_name(kind: Kind) -> Str {
+  :neighborhood => "Neighborhood"
+  :monitor      => "Reference monitor"
 }

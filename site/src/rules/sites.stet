@@ -4,7 +4,8 @@ import json { Json }
 // A name has to fit on the board and in a moving list.
 pub type Name = Text where not it.is_blank() and it.char_count() <= 40, "needs 1 to 40 characters"
 
-pub type Degrees = Decimal(3)
+// A position that's copied from a phone usually has six places.
+pub type Degrees = Decimal(6)
 
 // These are the edges of the map of Delhi.
 pub type Latitude = Degrees where 28.38 <= it <= 28.9, "must be from 28.38 to 28.9"
@@ -18,9 +19,9 @@ pub Kind is Json
 
 pub data Site is Json { name: Name, kind: Kind, spot: Spot }
 
-// These are the lengths of a thousandth of a degree, at Delhi's latitude.
-const km_per_unit_north = 0.1108
-const km_per_unit_east = 0.0978
+// These are the lengths of a millionth of a degree, at Delhi's latitude.
+const km_per_unit_north = 0.0001108
+const km_per_unit_east = 0.0000978
 
 // The distance as the crow flies. A city is small enough to be treated as flat.
 pub fn Spot.km_to(self, other: Spot) -> F64 {

@@ -1,0 +1,98 @@
+// The dialog that adds, changes or removes a site.
+import widgets/dialog { Dialog }
+import ./campaign
+import ./delhi { DelhiMap, Pin, PinName }
+import ./names
+import ./rules/sites { Kind, Latitude, Longitude, Site, Spot }
+import ./words
+
+// For a new site, `position` is the one after the last.
+pub view SiteDialog(position: Size, on.close) {
+  live original: Site? = campaign.plan.sites.get(position)
+  live others = campaign.plan.sites.filter(site => @original != site)
+  live title = if @original is none { "New site" } else { "Edit site" }
+
+  var typed = @original.map(it => "{it.name}") else ""
+  var kind = @original?.kind else Kind.neighborhood
+  var latitude: Latitude? = @original?.spot.latitude
+  var longitude: Longitude? = @original?.spot.longitude
+  var problem = ""
+
+  fn save() {
+    name = names.read_name(@typed, @others.map(it => it.name)) catch error {
+      @problem = error.message
+      return
+    }
+
+    spot = spot_of(@latitude, @longitude) else {
+      @problem = "Click the map, or type a latitude and a longitude."
+      return
+    }
+
+    site = Site { name, kind: @kind, spot }
+    campaign.change(plan => if @original is none {
+      plan.add_site(site)
+    } else {
+      plan.replace_site(position, site)
+    })
+
+    on.close()
+  }
+
+  fn remove() {
+    campaign.change(plan => plan.remove_site(position))
+    on.close()
+  }
+
+  <Dialog aria-label={@title} on.close={on.close()}>
+    <form on.submit={save()} on.input={@problem = ""}>
+      <h2>{@title}</h2>
+      <div class="pair">
+        <label>"Name" <input value={edit @typed}/></label>
+        <label>
+          "Kind"
+          <select value={edit @kind}>
+            for choice in Kind.all {
+              <option value={choice.name}>{words.kind_name(choice)}</option>
+            }
+          </select>
+        </label>
+      </div>
+      <SpotFields others={@others} latitude={edit @latitude} longitude={edit @longitude}/>
+      if not @problem.is_empty() { <p class="danger" role="alert">{@problem}</p> }
+      <footer>
+        if @original is not none {
+          <button type="button" class="ghost danger" on.click={remove()}>"Remove"</button>
+        }
+        <button type="button" on.click={on.close()}>"Cancel"</button>
+        <button class="primary">"Save"</button>
+      </footer>
+    </form>
+  </Dialog>
+}
+
+fn spot_of(latitude: Latitude?, longitude: Longitude?) -> Spot? {
+  Spot { latitude: try latitude, longitude: try longitude }
+}
+
+view SpotFields(others: List<Site>, edit latitude: Latitude?, edit longitude: Longitude?) {
+  fn point_at(event: PointerEvent) {
+    spot = delhi.spot_at(event.x / event.width, event.y / event.height) else return
+    (@latitude, @longitude) = (spot.latitude, spot.longitude)
+  }
+
+  <div class="locator" role="presentation" on.click={point_at(event)}>
+    <DelhiMap aria-label="Where the site is">
+      for other in others key other.name { <Pin site={other} class="mark-empty"/> }
+      if spot_of(@latitude, @longitude) is some(spot) { <PinName name="Here" spot={spot}/> }
+    </DelhiMap>
+  </div>
+  <div class="pair">
+    <label>
+      "Latitude" <input inputmode="decimal" placeholder="28.614" value={edit @latitude}/>
+    </label>
+    <label>
+      "Longitude" <input inputmode="decimal" placeholder="77.209" value={edit @longitude}/>
+    </label>
+  </div>
+}
