@@ -8,3 +8,4 @@ hgroup p { margin: 0; font-size: 0.85rem }
 
 main { padding: 0 }
 .overview { display: flex; flex-wrap: wrap-reverse; align-items: start; justify-content: space-between; gap: 0.75rem 2rem; margin: 0.9rem 0 }
+.alert { margin-top: 0.9rem }

@@ -1,4 +1,5 @@
 import icons { Icon }
+import widgets/dialog
 import widgets/shortcuts { Command }
 import widgets/tabs
 import widgets/toasts
@@ -48,6 +49,11 @@ view Page() {
       <Toolbar/>
     </header>
     <main>
+      if campaign.is_unreadable {
+        <p class="alert warning">
+          "The plan that was saved in this browser couldn't be read, so this is the example."
+        </p>
+      }
       <div class="overview screen-only">
         <tabs.Tabs
           id="views"
@@ -70,6 +76,7 @@ view Page() {
         }
       </tabs.Panel>
     </main>
+    <dialog.ConfirmDialog/>
     <toasts.ToastList/>
     <tooltips.Tooltips/>
   </div>

@@ -12,6 +12,7 @@ var history = undo.History<Plan>.new(max_steps: 200)
 live saved = storage.slot("plan", example.campaign, on.outside_change: @history.clear())
 
 pub live plan = @saved.value
+pub live is_unreadable = @saved.is_unreadable
 pub live traced = Traced(@plan)
 pub live board = verdicts.judge(@traced)
 pub live lapses = verdicts.lapses(@board)

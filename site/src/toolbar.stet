@@ -2,6 +2,7 @@
 import icons { Icon }
 import widgets/toasts
 import ./campaign
+import ./plan_files { PlanFiles }
 import ./rules/planner
 
 fn fill_weeks() {
@@ -19,7 +20,7 @@ fn fill_weeks() {
 }
 
 pub view Toolbar() {
-  <div class="row toolbar">
+  <div class="row" style.--gap="0.2rem">
     <button
       class="icon ghost"
       aria-label="Undo"
@@ -38,6 +39,7 @@ pub view Toolbar() {
     >
       <Icon name={icons.redo_2}/>
     </button>
+    <PlanFiles/>
     <button
       class="primary"
       data-tip="Plans checks and visits around what's already decided"

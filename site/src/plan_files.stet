@@ -1,0 +1,81 @@
+// Saving the plan as a file, opening one, and starting over.
+import browser
+import icons { Icon }
+import json
+import uploads { FileButton }
+import widgets/dialog
+import widgets/menus { Menu, MenuItem }
+import widgets/toasts
+import ./campaign
+import ./rules/example
+import ./rules/plan { Plan }
+
+fn save_file() {
+  Files.download(File([json.encode(campaign.plan)], "sensor-plan.json"))
+}
+
+action open_file(file: File) {
+  queue if running
+
+  if json.try_decode<Plan>(await Files.read_text(file) else "") is some(opened) {
+    replace_plan("Replace the plan with this file's?", opened)
+  } else {
+    toasts.show("That file isn't a plan that this page can read.", kind: :error)
+  }
+}
+
+action replace_plan(question: Text, replacement: Plan) {
+  skip if running
+
+  if await confirm(question, "Replace") { campaign.change(plan => plan = copy replacement) }
+}
+
+action clear_weeks() {
+  skip if running
+
+  if await confirm("Clear every week?", "Clear them") {
+    campaign.change(plan => plan.clear_weeks())
+  }
+}
+
+fn confirm(question: Str, accept: Str) -> Bool {
+  await dialog.confirm(
+    question,
+    detail: "You can undo this until you reload or close the page.",
+    accept: accept,
+    is_destructive: true,
+  )
+}
+
+pub view PlanFiles() {
+  <FileButton
+    class="icon ghost"
+    aria-label="Open a plan"
+    data-tip="Open a plan"
+    accept=".json"
+    multiple={false}
+    on.files={for file in value { open_file(file) }}
+  >
+    <Icon name={icons.folder_open}/>
+  </FileButton>
+  <button
+    class="icon ghost"
+    aria-label="Save as a file"
+    data-tip="Save as a file"
+    on.click={save_file()}
+  >
+    <Icon name={icons.save}/>
+  </button>
+  <Menu class="icon ghost" aria-label="Start over" data-tip="Start over">
+    view label() { <Icon name={icons.file_plus}/> }
+    <MenuItem on.click={clear_weeks()}>"Clear every week"</MenuItem>
+    <MenuItem
+      on.click={replace_plan("Replace the plan with an empty one?", Plan(campaign.plan.settings))}
+    >
+      "Start with no sensors or sites"
+    </MenuItem>
+    <MenuItem on.click={replace_plan("Replace the plan with the example?", example.campaign)}>
+      "Load the Delhi example"
+    </MenuItem>
+  </Menu>
+}

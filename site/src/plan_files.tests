@@ -1,0 +1,50 @@
+import test_tabs { BrowserTab, css, role }
+import ./pages { figures, open_plan, saved_plan, saved_rows }
+import ./rules/sketches { sketch }
+
+with test_tabs
+
+fn choose_file(tab: BrowserTab, text: Str) {
+  tab.add_file("plan.json", "application/json", text.bytes)
+  tab.type(css("input[type=file]"), "plan.json")
+}
+
+test "a plan that was saved as a file can be opened after it's cleared" {
+  tab = open_plan(sketch(["Ma-"]))
+  tab.click("Save as a file")
+  tab.click("Start over")
+  tab.click("Clear every week")
+  tab.click("Clear them")
+  expect saved_rows(tab) == ["..."]
+  choose_file(tab, tab.downloads()[0].text())
+  tab.click("Replace")
+  expect saved_plan(tab) == sketch(["Ma-"])
+}
+
+test "the plan is left alone if a file breaks a rule, or the answer is no" {
+  tab = open_plan(sketch(["Ma"]))
+  choose_file(tab, json.encode(sketch(["c"])).replace(`{"at":3}`, `{"at":9}`))
+  expect tab.is_visible("That file isn't a plan that this page can read.")
+  choose_file(tab, json.encode(sketch(["c"])))
+  tab.click("Cancel")
+  expect saved_rows(tab) == ["Ma"]
+}
+
+test "an empty campaign says what to do next" {
+  tab = open_plan(sketch(["Ma"]))
+  tab.click("Start over")
+  tab.click("Start with no sensors or sites")
+  tab.click("Replace")
+  expect figures(tab) == ["0 of 0", "0", "0", "0"]
+  for name in ["Plan", "Coverage", "Chains"] {
+    tab.click(role(:tab, name))
+    expect tab.has_text(role(:tabpanel), "Add one under Setup.")
+  }
+}
+
+test "the page says so if its saved plan is damaged" {
+  tab = open_plan(sketch(["Ma"]))
+  tab.store(:local, "plan", "[")
+  tab.reload()
+  expect tab.has_text(css(".alert"), "couldn't be read")
+}
