@@ -7,6 +7,7 @@ import widgets/tooltips
 import ./campaign
 import ./chains_tab { ChainsTab }
 import ./coverage_tab { CoverageTab }
+import ./help { Help }
 import ./moves_tab { MovesTab }
 import ./plan_tab { PlanTab }
 import ./setup_tab { SetupTab }
@@ -29,6 +30,7 @@ const commands = [
 ]
 
 var current_tab = Tab.plan
+var shows_help = false
 var listener = shortcuts.Listener()
 
 fn press(event: KeyEvent) {
@@ -44,7 +46,10 @@ view Page() {
       <span class="logo"><Icon name={icons.wind}/></span>
       <hgroup>
         <h1>"Air Sensor Rotation"</h1>
-        <p>"Move a few sensors around Delhi, and keep every reading traceable."</p>
+        <p>
+          "Move a few sensors around Delhi, and keep every reading traceable. "
+          <button class="link" on.click={@shows_help = true}>"How it works"</button>
+        </p>
       </hgroup>
       <Toolbar/>
     </header>
@@ -76,6 +81,9 @@ view Page() {
         }
       </tabs.Panel>
     </main>
+    if @shows_help {
+      <Help on.close={@shows_help = false}><shortcuts.Sheet commands={commands}/></Help>
+    }
     <dialog.ConfirmDialog/>
     <toasts.ToastList/>
     <tooltips.Tooltips/>
