@@ -1,5 +1,5 @@
-import test_tabs { css, role }
-import ./pages { open_plan }
+import test_tabs { css, open_tab, role }
+import ./pages { cell, figures, open_plan, saved_rows, send_to }
 import ./rules/sketches { sketch }
 
 with test_tabs
@@ -10,4 +10,14 @@ test "the help gives this plan's limits" {
   expect tab.has_text(css(".limits"), "at most 1 link, begun at most 5 weeks before")
   tab.click("Close")
   expect tab.count(css(".limits")) == 0
+}
+
+test "the example can be mended by clearing its lapses and filling the gaps" {
+  set_time_limit(120s)
+  tab = open_tab("/")
+  covered = figures(tab)[1]
+  tab.click("Clear these weeks")
+  expect figures(tab)[1..3] == [covered, "0"]
+  tab.click("Fill unplanned weeks")
+  expect figures(tab)[0] == "40 of 40" and figures(tab)[2] == "0"
 }

@@ -5,9 +5,31 @@ import ./chain_steps { VerdictBadge }
 import ./rules/calendar { Season }
 import ./selection
 
+// No good chain runs through an untrusted week, so this loses no coverage.
+fn clear_lapses() {
+  campaign.change(plan => {
+    for lapse in campaign.lapses {
+      for week in lapse.weeks.first..=lapse.weeks.last {
+        plan.place(lapse.sensor, week, :unplanned)
+      }
+    }
+  })
+}
+
 pub view Lapses() {
   <section class="panel stack" aria-label="Untrusted readings">
-    <h2>"Untrusted readings"</h2>
+    <div class="row">
+      <h2>"Untrusted readings"</h2>
+      if not campaign.lapses.is_empty() {
+        <button
+          class="small end"
+          data-tip="Makes them unplanned, so that they can be filled again"
+          on.click={clear_lapses()}
+        >
+          "Clear these weeks"
+        </button>
+      }
+    </div>
     if campaign.lapses.is_empty() {
       <p class="status success">"The plan has no untrusted readings."</p>
     }
