@@ -4,6 +4,7 @@
 
 :root {
   --font-heading: "Iowan Old Style", "Palatino Linotype", Charter, Georgia, serif;
+  --background: var(--card);
   --paper: light-dark(#f8f5ef, #161513);
   --chain: light-dark(#b4480b, #ffb067);
 }
@@ -24,7 +25,6 @@ html, body { background: var(--paper) }
 .mark-untrusted { --stripes: repeating-linear-gradient(135deg, transparent 0 4px, light-dark(#ffffff90, #00000050) 4px 7px) }
 
 .panel {
-  --background: var(--card);
   min-width: 0;
   padding: 1rem;
   border: 1px solid var(--border);
@@ -32,8 +32,9 @@ html, body { background: var(--paper) }
   background: var(--card);
 }
 
-.panel h2 { font-size: 1.2rem }
-.panel h3 { font: 600 0.72rem var(--font-sans); letter-spacing: 0.06em; text-transform: uppercase; color: var(--muted-foreground) }
+.panel h2 { font-size: 1.2rem; overflow-wrap: anywhere }
+
+.panels { display: grid; grid-template-columns: repeat(auto-fit, minmax(min(20rem, 100%), 1fr)); gap: 1rem; align-items: start }
 
 /* A wide column with a narrow one beside it, which goes underneath on a small screen. */
 .with-side { display: grid; grid-template-columns: minmax(0, 1fr) 23rem; gap: 1rem; align-items: start }

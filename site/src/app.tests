@@ -21,3 +21,14 @@ test "the example can be mended by clearing its lapses and filling the gaps" {
   tab.click("Fill unplanned weeks")
   expect figures(tab)[0] == "40 of 40" and figures(tab)[2] == "0"
 }
+
+test "every tab fits a phone, with its panels one above another" {
+  set_time_limit(120s)
+  tab = open_plan(sketch(["Maaabbbbcc", ".abbbb--.."]))
+  tab.resize(360, 740)
+  for name in ["Plan", "Coverage", "Moving lists", "Chains", "Setup"] {
+    tab.click(role(:tab, name))
+    expect not tab.overflows_horizontally(css("html"))
+    expect tab.bounding_boxes(css(".panel")).all(box => box.width > 300.0)
+  }
+}

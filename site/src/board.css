@@ -2,14 +2,21 @@
   --name-width: 5rem;
   --week-width: 3.25rem;
   --row-height: 2.1rem;
-  overflow-x: auto;
+  max-height: 80dvh;
+  overflow: auto;
   padding-bottom: 0.7rem;
-  scroll-padding-left: var(--name-width);
+  scroll-padding: 4rem 1rem 0.5rem var(--name-width);
   user-select: none;
   isolation: isolate;
 }
 
+/* Here the selection's panel is below the board, and should be in sight of it. */
+@media screen and (max-width: 62rem) {
+  .board { max-height: 50dvh }
+}
+
 .sheet { padding-right: 0.4rem; min-width: calc(var(--name-width) + var(--weeks) * var(--week-width)) }
+.headings { position: sticky; top: 0; z-index: 4; background: var(--card) }
 .rows { position: relative }
 .line { display: grid; grid-template-columns: var(--name-width) repeat(var(--weeks), minmax(0, 1fr)) }
 .sensor { height: var(--row-height) }

@@ -43,6 +43,12 @@ fn press(event: KeyEvent) {
 }
 
 pub view Board(is_fitted: Bool) {
+  task show_cursor {
+    restart on is_fitted
+
+    selection.scroll_to_cursor()
+  }
+
   <div
     id="board"
     class="board"
@@ -55,7 +61,7 @@ pub view Board(is_fitted: Bool) {
     on.keydown={press(event)}
   >
     <div class="sheet" style.--weeks={campaign.plan.week_count()}>
-      <Headings/>
+      <div class="headings" role="rowgroup"><Headings/></div>
       <div class="rows" role="rowgroup">
         for sensor, row in campaign.board key sensor { <SensorRow sensor={sensor} row={row}/> }
         <BoardOverlay/>

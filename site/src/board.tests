@@ -40,3 +40,11 @@ test "a double click selects a stay, and the keys move and stop at the edges" {
 
   expect selected_count(tab) == 2 and tab.is_visible("S2, week 2")
 }
+
+test "a tap selects a week, and a touch that turns into a scroll doesn't" {
+  tab = open_plan(sketch(["Maa"]))
+  tab.tap(cell(1, 2))
+  tab.finger_down(cell(1, 3), 5.0, 5.0)
+  tab.cancel_touch()
+  expect tab.is_visible("S1, week 2") and selected_count(tab) == 1
+}

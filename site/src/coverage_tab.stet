@@ -30,7 +30,7 @@ fn columns_for(weekly: [Season]) -> List<data_table.Column> {
     )
   }
 
-  columns + [data_table.column("weeks", "Week by week", cell_class: "whole-line", has_data: false)]
+  columns + [data_table.column("weeks", "Week by week", has_data: false)]
 }
 
 pub view CoverageTab() {

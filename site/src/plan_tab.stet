@@ -28,7 +28,7 @@ pub view PlanTab() {
         <Picker/>
         <WeekMap/>
       </aside>
-      <div class="problems"><Lapses/><MissedSeasons/></div>
+      <div class="panels"><Lapses/><MissedSeasons/></div>
     </div>
   } else {
     <p class="panel empty">"There are no sensors to plan for. Add one under Setup."</p>

@@ -3,7 +3,7 @@ import ./settings_form { SettingsForm }
 import ./site_list { SiteList }
 
 pub view SetupTab() {
-  <div class="columns" style.--column-width="21rem" style.--gap="1rem" style.align-items="start">
+  <div class="panels">
     <SettingsForm/>
     <SensorList/>
     <SiteList/>

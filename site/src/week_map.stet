@@ -12,9 +12,7 @@ pub view WeekMap() {
   live season = calendar.season_of(@plan.settings, @week)
   live short_sites = campaign.reports.filter(it => it.missed().has(@season)).map(it => it.site)
 
-  <small class="muted">
-    "Or click a site on this map of week {@week + 1}. Diamonds are monitors."
-  </small>
+  <small class="muted">"Or click a site on this map of week {@week + 1}."</small>
   <Zoomable label="Map" class="week-map">
     <DelhiMap aria-label="The sites in week {@week + 1}">
       for position, site in @plan.sites key position {
@@ -37,6 +35,7 @@ pub view WeekMap() {
     </DelhiMap>
   </Zoomable>
   <Legend>
+    <Swatch mark="monitor">"Monitor"</Swatch>
     <Swatch mark="covered">"Covered"</Swatch>
     <Swatch mark="untrusted">"Not trusted"</Swatch>
     <Swatch mark="short">"Short this season"</Swatch>
