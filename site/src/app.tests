@@ -32,3 +32,10 @@ test "every tab fits a phone, with its panels one above another" {
     expect tab.bounding_boxes(css(".panel")).all(box => box.width > 300.0)
   }
 }
+
+test "random use never breaks the page" {
+  set_time_limit(240s)
+  tab = open_plan(sketch(["Maab", "ca-."]))
+  tab.click(role(:tab, each("Plan", "Moving lists", "Setup")))
+  tab.run_random_steps(40)
+}

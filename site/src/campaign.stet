@@ -1,6 +1,7 @@
 // The plan that's open, which is saved in the browser, and all that follows from it.
 import storage
 import extra/undo
+import widgets/toasts
 import ./rules/coverage { Traced }
 import ./rules/example
 import ./rules/plan { Plan }
@@ -23,9 +24,18 @@ pub live can_redo = @history.can_redo()
 
 pub fn weeks_marked(mark: Mark) -> Int { @board.sum(row => row.count(entry => entry.mark == mark)) }
 
+// An edit names sensors and sites by position, so it only makes sense for the plan that's shown.
+fn is_up_to_date() -> Bool {
+  shown = copy @plan
+  @saved.read_again()
+  if @plan == shown { return true }
+  toasts.show("Another tab has just changed the plan. Check it, and try again.", kind: :warning)
+  false
+}
+
 // Every edit goes through here, and is one step for Undo.
 pub fn change(make_change: fn(edit Plan)) {
-  @saved.read_again()
+  if not is_up_to_date() { return }
   var changed = copy @plan
   make_change(edit changed)
   if changed == @plan { return }
@@ -34,11 +44,13 @@ pub fn change(make_change: fn(edit Plan)) {
 }
 
 pub fn undo_change() {
+  if not is_up_to_date() { return }
   var earlier = copy @plan
   if @history.undo(edit earlier) { @saved.set(earlier) }
 }
 
 pub fn redo_change() {
+  if not is_up_to_date() { return }
   var later = copy @plan
   if @history.redo(edit later) { @saved.set(later) }
 }

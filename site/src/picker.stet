@@ -25,10 +25,16 @@ fn leave() {
   Window.focus("board")
 }
 
+// Names that start with what's typed come first, since Enter picks the first.
+fn matching(offered: [Destination], typed: Str) -> List<Destination> {
+  found = offered.filter(it => text_search.contains(it.name, typed))
+  found.sorted_by(it => not text_search.fold(it.name).starts_with(text_search.fold(typed)))
+}
+
 pub view Picker() {
   live block = selection.block
   live offered = destinations.destinations(campaign.traced, @block.top, @block.bottom, @block.left)
-  live matches = @offered.filter(it => text_search.contains(it.name, @search.trim()))
+  live matches = matching(@offered, @search.trim())
 
   <div class="picker">
     <Scope/>

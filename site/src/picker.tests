@@ -1,3 +1,4 @@
+import json
 import test_tabs { css, open_tab }
 import ./pages { cell, figures, open_plan, saved_rows, send_to }
 import ./rules/sketches { sketch }
@@ -68,4 +69,27 @@ test "edits add up even when the browser can't save them" {
   tab.click(cell(1, 2))
   send_to(tab, "alipur")
   expect tab.texts(css(".place")) == ["Monitor", "Alipur"]
+}
+
+test "Enter picks a name that starts with what's typed, before one that only has it" {
+  tab = open_plan(sketch([".."]))
+  send_to(tab, "h")
+  expect saved_rows(tab) == ["-."]
+}
+
+test "an edit isn't applied to a plan that another tab has changed unseen" {
+  tab = open_plan(sketch(["..", "bb"]))
+  tab.click(cell(1, 1))
+  tab.store(:local, "plan", json.encode(sketch(["bb"])), is_heard: false)
+  send_to(tab, "monitor")
+  expect saved_rows(tab) == ["bb"] and tab.is_disabled("Undo")
+  expect tab.is_visible("Another tab has just changed the plan. Check it, and try again.")
+}
+
+test "Undo doesn't erase a change that hasn't been heard of yet" {
+  tab = open_plan(sketch([".."]))
+  send_to(tab, "monitor")
+  tab.store(:local, "plan", json.encode(sketch(["Mb"])), is_heard: false)
+  tab.click("Undo")
+  expect saved_rows(tab) == ["Mb"]
 }
