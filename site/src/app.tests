@@ -1,5 +1,7 @@
 import test_tabs { css, open_tab, role }
-import ./pages { cell, figures, open_plan, saved_rows, send_to }
+import ./pages { cell, figures, open_plan }
+import ./rules/plan { Plan, Settings, max_sensors, max_sites }
+import ./rules/sites { Degrees, Site, Spot }
 import ./rules/sketches { sketch }
 
 with test_tabs
@@ -38,4 +40,27 @@ test "random use never breaks the page" {
   tab = open_plan(sketch(["Maab", "ca-."]))
   tab.click(role(:tab, each("Plan", "Moving lists", "Setup")))
   tab.run_random_steps(40)
+}
+
+fn largest_plan() -> Plan {
+  var plan = Plan(Settings { ..sketch(["."]).settings, week_count: 52, max_age: 26, max_links: 6 })
+  for number in 0..max_sensors { plan.add_sensor("Sensor {number}") }
+  for number in 0..max_sites {
+    latitude = Degrees.units(28_450_000 + number / 15 * 30_000)
+    longitude = Degrees.units(76_900_000 + number % 15 * 30_000)
+    kind: sites.Kind = if number == 0 { :monitor } else { :neighborhood }
+    plan.add_site(Site { name: "Site {number}", kind, spot: Spot { latitude, longitude } })
+  }
+
+  plan
+}
+
+test "the largest plan can be filled and edited" {
+  set_time_limit(240s)
+  tab = open_plan(largest_plan())
+  tab.click("Fill unplanned weeks")
+  expect figures(tab)[2] == "0"
+  tab.click(cell(2, 1))
+  tab.press("delete")
+  expect figures(tab)[2] != "0"
 }
