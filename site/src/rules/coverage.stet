@@ -12,7 +12,11 @@ pub type Traced { pub readonly plan: Plan, pub readonly chains: List<WeekOfTrust
   claim @chains.size == @plan.week_count()
   claim every week in 0..@chains.size { is_traced(@plan, @chains[week], week) }
 
-pub fn Traced.new(plan: Plan) -> Traced { Traced { plan, chains: trust.trace_campaign(plan) } }
+pub fn Traced.new(plan: Plan) -> Traced {
+  claim result.plan == plan
+
+  Traced { plan, chains: trust.trace_campaign(plan) }
+}
 
 pub fn Traced.cover(self, site: Size, week: Size) -> Cover {
   require week < @chains.size
@@ -97,10 +101,21 @@ pub fn Report.missed(self) -> List<Season> {
 }
 
 pub fn Traced.reports(self) -> List<Report> {
+  // Every neighborhood has a report, and it shows that neighborhood's own weeks.
+  claim every site in 0..@plan.sites.size {
+    @plan.sites[site].kind == :monitor or any report in result { report.site == site }
+  }
+
+  claim every report in result { report.covers == @covers(report.site) }
+
   seasons = calendar.seasons(@plan.settings)
   reached = Season.all.filter(season => seasons.has(season))
   var reports = List<Report>()
   for site, place in @plan.sites {
+    invariant every done in 0..site {
+      @plan.sites[done].kind == :monitor or any report in reports { report.site == done }
+    }
+
     if place.kind == :monitor { continue }
     covers = @covers(site)
     scores = reached.map(season => score(covers, seasons, season, @plan.settings.season_goal))

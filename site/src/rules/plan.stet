@@ -63,6 +63,13 @@ pub fn Plan.week_count(self) -> WeekCount { @settings.week_count }
 
 // It's none for a sensor at the office, which is where they all are outside the campaign.
 pub fn Plan.site_of(self, sensor: Int, week: Int) -> Size? {
+  claim every site: Size {
+    (result == site)
+      == (0 <= sensor < @sensors.size
+        and 0 <= week < @settings.week_count
+        and @sensors[sensor].weeks[week] == :at(site))
+  }
+
   if not (0 <= sensor < @sensors.size and 0 <= week < @week_count()) { return none }
   if @sensors[sensor].weeks[week] is :at(site) { site } else { none }
 }
