@@ -38,3 +38,21 @@ test "a check says how many weeks rest on it" {
   tab.click(cell(2, 4))
   expect tab.count(css(".stake")) == 0
 }
+
+test "a chain that outlasts the campaign doesn't name a week beyond it" {
+  expect verdict_at(open_plan(sketch(["Maa"])), 1, 2)[1].ends_with("the end of the campaign.")
+}
+
+test "the links and the selection are drawn over their own cells" {
+  tab = open_plan(sketch([".Mca.", "...ab"]))
+  tab.click(cell(2, 4))
+  tab.press("shift+right")
+  pairs = [
+    (".knot:first-of-type", cell(1, 2)), (".knot:last-of-type", cell(2, 4)),
+    (".selected", cell(2, 4)),
+  ]
+  for (selector, under) in pairs {
+    (drawn, wanted) = (tab.bounding_box(css(selector)), tab.bounding_box(under))
+    expect (drawn.x - wanted.x).abs() < 1.0 and (drawn.y - wanted.y).abs() < 1.0
+  }
+}

@@ -31,3 +31,12 @@ test "a last week that could only be a check is left unplanned" {
   tab.click("Fill unplanned weeks")
   expect tab.is_visible("Filled 1 sensor-week, and found no use for 1.")
 }
+
+test "with no monitor, filling says what's missing" {
+  var plan = sketch(["..."])
+  plan.remove_site(0)
+  tab = open_plan(plan)
+  tab.click("Fill unplanned weeks")
+  expect tab.is_visible("Nothing can be trusted without a monitor. Add one under Setup.")
+  expect saved_rows(tab) == ["..."]
+}

@@ -1,4 +1,4 @@
-import test_tabs { open_tab, role }
+import test_tabs { css, open_tab, role }
 import ./pages { figures, open_plan, saved_plan, saved_rows }
 import ./rules/sketches { sketch }
 
@@ -39,4 +39,10 @@ test "a dialog closes if another tab removes its sensor" {
 
   tabs[1].click("Remove")
   expect not tabs[0].is_visible("Remove") and saved_rows(tabs[0]) == ["bb"]
+}
+
+test "a sensor's weeks at a site leave out those at the office" {
+  tab = open_plan(sketch(["Ma-.b"]))
+  tab.click("Setup")
+  expect tab.texts(css("tr:has([aria-label='Edit the sensor S1']) td"))[..2] == ["S1", "3"]
 }

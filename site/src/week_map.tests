@@ -23,3 +23,10 @@ test "a click on a site sends the selected sensor there" {
   tab.pointer_up()
   expect saved_rows(tab) == ["M.c"]
 }
+
+test "a site is only marked as short in the seasons that it misses" {
+  tab = open_plan(sketch(["Maa................"]))
+  expect tab.count(css(".pin.short")) == 2
+  tab.click(cell(1, 19))
+  expect tab.count(css(".pin.short")) == 3
+}
