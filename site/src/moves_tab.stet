@@ -11,14 +11,13 @@ import ./exports
 import ./moves_map { MovesMap }
 import ./words
 
-// While the campaign is running, this starts at the next list that's due.
-var chosen_week = time.days_between(campaign.plan.settings.start, today()).ceil_div(7)
+var today = locale.local_date(Clock.now()) else time.date(Clock.now())
+var chosen_week: Int? = none
 
+live next_due = time.days_between(campaign.plan.settings.start, @today).ceil_div(7)
 live final_week = Int(campaign.plan.week_count())
-live week = @chosen_week.clamp(0, @final_week)
+live week = (@chosen_week else @next_due).clamp(0, @final_week)
 live list = errands.errands_for(campaign.traced, @week)
-
-fn today() -> time.Date { locale.local_date(Clock.now()) else time.date(Clock.now()) }
 
 action copy_message() {
   skip if running

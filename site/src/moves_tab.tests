@@ -1,4 +1,5 @@
 import csv
+import json
 import test_tabs { BrowserTab, css }
 import ./pages { open_plan }
 import ./rules/sketches { sketch }
@@ -25,7 +26,7 @@ test "a week's list says where each sensor goes and why, and the map draws the j
       "S4|Office|Chhawla|Take readings (not trusted)|–",
     ]
   expect tab.texts(css(".staying")) == ["Staying put: S3 at Bawana."]
-  expect tab.count(css(".route")) == 2
+  expect tab.count(css(".route")) == 2 and tab.count(css(".arrival[data-tip=Alipur]")) == 1
   expect tab.attribute(css(".route:last-of-type"), "d") == "M196,332 q70,-103.75 195,-110"
 }
 
@@ -44,6 +45,10 @@ test "during the campaign, the tab opens at the next list that's due" {
   tab = open_plan(plan)
   tab.click("Moving lists")
   expect tab.texts(css("h2"))[0].starts_with("Week 3,")
+
+  plan.settings.start = time.date(Clock.now() - 24h * 3)
+  tab.store(:local, "plan", json.encode(plan))
+  expect tab.texts(css("h2"))[0].starts_with("Week 2,")
 }
 
 test "the spreadsheet has every week's moves" {
