@@ -13,16 +13,43 @@ html, body { background: var(--paper) }
 
 /* A mark has the same colors on the board, the map and the strips. --fill is for an area that has
    text in --ink, and --solid is for a small shape. */
-.mark-monitor { --fill: light-dark(#2b3556, #c5cdf0); --ink: light-dark(#fff, #171c31); --solid: var(--fill) }
-.mark-direct, .mark-covered { --fill: light-dark(#bfe5d3, #1c4d3e); --ink: light-dark(#0c3d30, #d3f3e4); --solid: light-dark(#1f8f70, #43bd98) }
-.mark-relayed { --fill: light-dark(#d3e4f8, #23415f); --ink: light-dark(#16395f, #d9e9fb); --solid: light-dark(#4b8bd6, #76aef0) }
-.mark-untrusted { --fill: light-dark(#fbd2cb, #6b241d); --ink: light-dark(#7d150b, #ffe0db); --solid: light-dark(#d63a28, #ff7a68) }
+.mark-monitor {
+  --fill: light-dark(#2b3556, #c5cdf0);
+  --ink: light-dark(#fff, #171c31);
+  --solid: var(--fill);
+}
+
+.mark-direct, .mark-covered {
+  --fill: light-dark(#bfe5d3, #1c4d3e);
+  --ink: light-dark(#0c3d30, #d3f3e4);
+  --solid: light-dark(#1f8f70, #43bd98);
+}
+
+.mark-relayed {
+  --fill: light-dark(#d3e4f8, #23415f);
+  --ink: light-dark(#16395f, #d9e9fb);
+  --solid: light-dark(#4b8bd6, #76aef0);
+}
+
+.mark-untrusted {
+  --fill: light-dark(#fbd2cb, #6b241d);
+  --ink: light-dark(#7d150b, #ffe0db);
+  --solid: light-dark(#d63a28, #ff7a68);
+}
+
 .mark-short { --fill: transparent; --solid: var(--warning-mark) }
 .mark-held { --fill: var(--secondary); --ink: var(--muted-foreground); --solid: var(--input) }
-.mark-unplanned, .mark-empty { --fill: transparent; --ink: var(--muted-foreground); --solid: var(--accent) }
+
+.mark-unplanned, .mark-empty {
+  --fill: transparent;
+  --ink: var(--muted-foreground);
+  --solid: var(--accent);
+}
 
 /* Stripes tell the untrusted weeks apart without relying on color. */
-.mark-untrusted { --stripes: repeating-linear-gradient(135deg, transparent 0 4px, light-dark(#ffffff90, #00000050) 4px 7px) }
+.mark-untrusted {
+  --stripes: repeating-linear-gradient(135deg, transparent 0 4px, light-dark(#ffffff90, #00000050) 4px 7px);
+}
 
 .panel {
   min-width: 0;
@@ -34,10 +61,20 @@ html, body { background: var(--paper) }
 
 .panel h2 { font-size: 1.2rem; overflow-wrap: anywhere }
 
-.panels { display: grid; grid-template-columns: repeat(auto-fit, minmax(min(20rem, 100%), 1fr)); gap: 1rem; align-items: start }
+.panels {
+  display: grid;
+  grid-template-columns: repeat(auto-fit, minmax(min(20rem, 100%), 1fr));
+  gap: 1rem;
+  align-items: start;
+}
 
 /* A wide column with a narrow one beside it, which goes underneath on a small screen. */
-.with-side { display: grid; grid-template-columns: minmax(0, 1fr) 23rem; gap: 1rem; align-items: start }
+.with-side {
+  display: grid;
+  grid-template-columns: minmax(0, 1fr) 23rem;
+  gap: 1rem;
+  align-items: start;
+}
 
 @media (max-width: 62rem) {
   .with-side { grid-template-columns: minmax(0, 1fr) }

@@ -15,31 +15,81 @@
   .board { max-height: 50dvh }
 }
 
-.sheet { padding-right: 0.4rem; min-width: calc(var(--name-width) + var(--weeks) * var(--week-width)) }
+.sheet {
+  padding-right: 0.4rem;
+  min-width: calc(var(--name-width) + var(--weeks) * var(--week-width));
+}
+
 .headings { position: sticky; top: 0; z-index: 4; background: var(--card) }
 .rows { position: relative }
-.line { display: grid; grid-template-columns: var(--name-width) repeat(var(--weeks), minmax(0, 1fr)) }
+
+.line {
+  display: grid;
+  grid-template-columns: var(--name-width) repeat(var(--weeks), minmax(0, 1fr));
+}
+
 .sensor { height: var(--row-height) }
 
-.name { position: sticky; left: 0; z-index: 3; display: flex; align-items: center; margin-right: 3px; background: var(--card); font-size: 0.8rem; font-weight: 600 }
+.name {
+  position: sticky;
+  left: 0;
+  z-index: 3;
+  display: flex;
+  align-items: center;
+  margin-right: 3px;
+  background: var(--card);
+  font-size: 0.8rem;
+  font-weight: 600;
+}
+
 .name span { overflow: hidden; text-overflow: ellipsis; white-space: nowrap }
 
-.season { grid-column: span var(--length); margin-right: 2px; border-bottom: 3px solid var(--season); overflow: clip; font-size: 0.78rem; font-weight: 600; white-space: nowrap }
+.season {
+  grid-column: span var(--length);
+  margin-right: 2px;
+  border-bottom: 3px solid var(--season);
+  overflow: clip;
+  font-size: 0.78rem;
+  font-weight: 600;
+  white-space: nowrap;
+}
+
 .season span { position: sticky; left: var(--name-width) }
 .season-summer { --season: #e7a325 }
 .season-monsoon { --season: #3d9bb5 }
 .season-post_monsoon { --season: #b9693c }
 .season-winter { --season: #8683b8 }
 
-.week { padding: 0.2rem 0; font-size: 0.66rem; line-height: 1.25; text-align: center; white-space: nowrap; color: var(--muted-foreground) }
+.week {
+  padding: 0.2rem 0;
+  font-size: 0.66rem;
+  line-height: 1.25;
+  text-align: center;
+  white-space: nowrap;
+  color: var(--muted-foreground);
+}
+
 .week b { display: block; font-size: 0.78rem; color: var(--foreground) }
 
 /* The weeks of one stay join up into a bar. */
 .cell { position: relative; cursor: cell }
-.cell::before { content: ""; position: absolute; inset: 2px 0; background: var(--stripes, none), var(--fill) }
+
+.cell::before {
+  content: "";
+  position: absolute;
+  inset: 2px 0;
+  background: var(--stripes, none), var(--fill);
+}
+
 .starts::before { left: 1px; border-start-start-radius: 6px; border-end-start-radius: 6px }
 .ends::before { right: 1px; border-start-end-radius: 6px; border-end-end-radius: 6px }
-.cell.mark-unplanned::before { inset: 2px 1px; border: 1px dashed var(--border); border-radius: 6px }
+
+.cell.mark-unplanned::before {
+  inset: 2px 1px;
+  border: 1px dashed var(--border);
+  border-radius: 6px;
+}
+
 .cell:hover::before { filter: brightness(0.93) }
 
 .place {

@@ -1,3 +1,19 @@
-.legend { display: flex; flex-wrap: wrap; gap: 0.25rem 1rem; margin: 0; padding: 0; font-size: 0.78rem; color: var(--muted-foreground) }
+.legend {
+  display: flex;
+  flex-wrap: wrap;
+  gap: 0.25rem 1rem;
+  margin: 0;
+  padding: 0;
+  font-size: 0.78rem;
+  color: var(--muted-foreground);
+}
+
 li { display: flex; align-items: center; gap: 0.35rem; margin: 0 }
-.swatch { width: 0.9rem; height: 0.9rem; border: 2px solid var(--solid); border-radius: 4px; background: var(--stripes, none), var(--fill) }
+
+.swatch {
+  width: 0.9rem;
+  height: 0.9rem;
+  border: 2px solid var(--solid);
+  border-radius: 4px;
+  background: var(--stripes, none), var(--fill);
+}
