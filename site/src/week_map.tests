@@ -1,4 +1,4 @@
-import test_tabs { css }
+import test_tabs { css, wait }
 import ./pages { cell, open_plan, saved_rows }
 import ./rules/sketches { sketch }
 
@@ -29,4 +29,15 @@ test "a site is only marked as short in the seasons that it misses" {
   expect tab.count(css(".pin.short")) == 2
   tab.click(cell(1, 19))
   expect tab.count(css(".pin.short")) == 3
+}
+
+test "dragging the zoomed map by a site doesn't send a sensor there" {
+  tab = open_plan(sketch(["..."]))
+  tab.click("Zoom in")
+  wait(1s)
+  tab.hover(css(".pin[data-tip=Chhawla]"))
+  tab.pointer_down()
+  tab.hover(css(".pin[data-tip=Monitor]"))
+  tab.pointer_up()
+  expect saved_rows(tab) == ["..."]
 }
