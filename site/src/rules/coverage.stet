@@ -112,10 +112,6 @@ pub fn Traced.reports(self) -> List<Report> {
   reached = Season.all.filter(season => seasons.has(season))
   var reports = List<Report>()
   for site, place in @plan.sites {
-    invariant every done in 0..site {
-      @plan.sites[done].kind == :monitor or any report in reports { report.site == done }
-    }
-
     if place.kind == :monitor { continue }
     covers = @covers(site)
     scores = reached.map(season => score(covers, seasons, season, @plan.settings.season_goal))

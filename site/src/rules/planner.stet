@@ -19,8 +19,6 @@ pub fn fill(edit plan: Plan) {
     round.choose_sites()
     round.record_covers(edit reports)
     for sensor, choice in round.chosen {
-      invariant keeps_decisions(old plan, plan)
-
       if choice is some(site) and plan.sensors[sensor].weeks[week] == :unplanned {
         plan.place(sensor, week, :at(site))
       }

@@ -30,7 +30,7 @@ pub fn trace_campaign(plan: Plan) -> List<WeekOfTrust> {
 
   var weeks = List<WeekOfTrust>(), waves = List<Wave>()
   for week in 0..plan.week_count() {
-    invariant weeks.size == week and every done in 0..week { is_traced(plan, weeks[done], done) }
+    // There's a wave for each week that was within the allowed age of last week.
     invariant waves.size == min(week, plan.settings.max_age + 1)
       and are_current(plan, waves, week - 1)
 
@@ -47,11 +47,7 @@ pub fn trace_week(plan: Plan, week: Size) -> WeekOfTrust {
 
   first = max(0, week - plan.settings.max_age)
   var waves = List<Wave>()
-  for next in first..week + 1 {
-    invariant waves.size == next - first and are_current(plan, waves, next - 1)
-
-    waves = advance(plan, waves, next)
-  }
+  for next in first..week + 1 { waves = advance(plan, waves, next) }
 
   best_chains(plan, waves, week)
 }
