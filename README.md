@@ -37,7 +37,7 @@ The rules are in site/src/rules, where chains.stet defines a good chain. These h
 - A week is covered exactly when a sensor at that site has a good chain. None counts without one, and no good chain is overlooked. Nothing counts unless some sensor was at a monitor within the allowed age (coverage.stet).
 - The chain that's found is the best there is, and has no sensor in it twice. Each sensor that helps to vouch for another has a strictly better chain that week, so a week's chains can't be joined into a circle either (trust.stet).
 - A sensor has one slot for each week, so two sites can't be written down. A slot never names a site that doesn't exist, filling one changes no other, and removing a site only frees its own weeks (plan.stet).
-- A season's count is the number of covered weeks in it, and a season of the campaign never passes with none (coverage.stet). Finding each week's season, and gathering the counts into lists of missed seasons, are only tested.
+- A season's count is the number of covered weeks in it, and a season of the campaign that has none always scores as missed (coverage.stet). Finding each week's season, and gathering the counts into lists of missed seasons, are only tested.
 - A week's moves have just the sensors whose site changes, once each, with the right start and end (moves.stet). Their wording is only tested.
 - Filling only changes weeks that were unplanned (planner.stet).
 

@@ -80,7 +80,7 @@ pub fn score(covers: [Cover], seasons: [Season], season: Season, goal: SeasonGoa
     .count(week => seasons[week] == season and covers[week] == :covered)
   claim result.needed == min(goal, seasons.count(it => it == season))
 
-  // A season of the campaign never passes without a trusted reading in it.
+  // A season of the campaign that has no trusted reading in it always counts as missed.
   claim if seasons.has(season) and not result.is_missed() {
     any week in 0..covers.size { seasons[week] == season and covers[week] == :covered }
   }
