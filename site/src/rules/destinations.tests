@@ -9,10 +9,13 @@ test "a trusted sensor is offered the sites in need first, and an untrusted one 
 }
 
 test "a place that's offered as a check does make the sensor trusted" (doodle: Doodle) {
-  for offer in destinations(Traced(doodle.plan()), 0, 0, 6) {
+  drawn = doodle.plan()
+  (sensor, week) =
+    each((0, min(6, drawn.week_count() - 1)), (drawn.sensors.size - 1, drawn.week_count() - 1))
+  for offer in destinations(Traced(drawn), sensor, sensor, week) {
     if offer.purpose is not :monitor | :comparison { continue }
-    var plan = doodle.plan()
-    plan.place(0, 6, offer.placement)
-    expect Traced(plan).chains[6][0] is not none
+    var plan = copy drawn
+    plan.place(sensor, week, offer.placement)
+    expect Traced(plan).chains[week][sensor] is not none
   }
 }

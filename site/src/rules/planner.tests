@@ -27,8 +27,9 @@ test "with no sites, nothing is planned" {
 }
 
 test "filling never adds an untrusted reading, or spoils a trusted one" (doodle: Doodle) {
-  before = verdicts.judge(Traced(doodle.plan()))
-  for sensor, row in verdicts.judge(Traced(filled(doodle.plan()))) {
+  plan = doodle.plan()
+  before = verdicts.judge(Traced(plan))
+  for sensor, row in verdicts.judge(Traced(filled(plan))) {
     for week, entry in row {
       expect entry.mark != :untrusted or before[sensor][week].mark == :untrusted
     }

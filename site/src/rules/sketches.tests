@@ -1,8 +1,9 @@
 // Small plans for tests, drawn as text.
 import random
 import time { Date }
-import ./plan { AgeLimit, LinkLimit, Placement, Plan, Settings }
-import ./sites { Site, Spot }
+import ./calendar
+import ./plan { AgeLimit, LinkLimit, Placement, Plan, SeasonGoal, Settings, weeks_in_year }
+import ./sites { Degrees, Site, Spot }
 
 const sketch_sites = [
   Site { name: "Monitor", kind: :monitor, spot: Spot { latitude: 28.6, longitude: 77.2 } },
@@ -51,12 +52,67 @@ fn letter_for(plan: Plan, placement: Placement) -> Text {
   }
 }
 
-// A generated plan, of five sensors and twelve weeks.
-pub data Doodle { seed: u32, max_age: AgeLimit, max_links: LinkLimit }
+// What generated plans are drawn from.
+pub data Doodle { seed: u32, max_age: AgeLimit, max_links: LinkLimit, season_goal: SeasonGoal }
 
+// A test that calls this runs on both kinds of plan.
 pub fn Doodle.plan(self) -> Plan {
+  if each(true, false) { @crowded() } else { @varied() }
+}
+
+// Five sensors share four sites for twelve weeks, so they meet often.
+pub fn Doodle.crowded(self) -> Plan {
   letters: List<Text> = ["M", "a", "a", "b", "b", "c", "c", ".", ".", ".", "-"]
   var rng = random.new(@seed)
   rows = List.filled_by(5, _ => List.filled_by(12, _ => letters[rng.below(letters.size)]).join(""))
   sketch(rows, max_age: @max_age, max_links: @max_links)
+}
+
+// This has any start and length, up to eight sensors, and up to twelve sites, any of which may be
+// monitors. It's anything from empty to full, including the weeks after the campaign's end.
+pub fn Doodle.varied(self) -> Plan {
+  var rng = random.new(@seed)
+  start = Date { year: 2000, month: 1, day: 1 }.plus_days(rng.below(36_890)) else panic("a date")
+  var plan = Plan(Settings {
+    start,
+    week_count: 1 + rng.below(weeks_in_year),
+    max_age: @max_age,
+    max_links: @max_links,
+    season_goal: @season_goal,
+  })
+
+  for site in 0..1 + rng.below(12) {
+    latitude = Degrees.units(28_400_000 + rng.below(6) * 100_000)
+    longitude = Degrees.units(76_800_000 + rng.below(7) * 100_000)
+    kind: sites.Kind = if rng.below(4) == 0 { :monitor } else { :neighborhood }
+    plan.add_site(Site { name: "Site {site + 1}", kind, spot: Spot { latitude, longitude } })
+  }
+
+  tenths_planned = rng.below(11)
+  for sensor in 0..1 + rng.below(8) {
+    plan.add_sensor("S{sensor + 1}")
+    for week in 0..weeks_in_year {
+      if rng.below(10) >= tenths_planned { continue }
+      site = rng.below(plan.sites.size)
+      plan.place(sensor, week, if rng.below(8) == 0 { :held } else { :at(site) })
+    }
+  }
+
+  plan
+}
+
+fn season_count(plan: Plan) -> Int { Set.of(calendar.seasons(plan.settings)).size }
+
+fn monitor_count(plan: Plan) -> Int { plan.sites.count(site => site.kind == :monitor) }
+
+test "varied plans often have several monitors and several seasons, and sometimes just one" {
+  plans = List.filled_by(100, seed => {
+    Doodle { seed: u32(seed), max_age: 3, max_links: 2, season_goal: 2 }.varied()
+  })
+
+  expect plans.count(plan => monitor_count(plan) > 1 and season_count(plan) > 1) >= 25
+  expect plans.count(plan => monitor_count(plan) > 0 and plan.sites[0].kind != :monitor) >= 25
+  for count in 0..=3 { expect plans.any(plan => monitor_count(plan) == count) }
+  for count in 1..=4 { expect plans.any(plan => season_count(plan) == count) }
+  for count in 1..=8 { expect plans.any(plan => plan.sensors.size == count) }
 }

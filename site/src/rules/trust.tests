@@ -55,7 +55,7 @@ fn ways_back(plan: Plan, sensor: Int, latest: Int, links_left: Int) -> List<(Int
 }
 
 test "the chains match a search of every way back" (doodle: Doodle) {
-  plan = doodle.plan()
+  plan = doodle.crowded()
   for week, chains in trace_campaign(plan) {
     for sensor, chain in chains {
       ways = ways_back(plan, sensor, week, plan.settings.max_links)
