@@ -1,0 +1,113 @@
+// A slow, plain version of the page's answers, written from README.md. It calls none of the code
+// that it checks, so it would also notice a slip in a definition that the claims share with the
+// code.
+import time
+import ./calendar { Season }
+import ./coverage { Cover, Score, Traced }
+import ./plan { Plan }
+import ./sketches { Doodle }
+import ./verdicts { Mark }
+
+// The sensor has some chain of this many links, which starts in that week.
+data Calibration { sensor: Int, monitor_week: Int, links: Int }
+
+// Gives the calibrations that are good in each week.
+fn calibrations(plan: Plan) -> List<List<Calibration>> {
+  var weeks = List<List<Calibration>>()
+  for week in 0..plan.settings.week_count {
+    earlier: List<Calibration> = weeks.last() else []
+    kept = earlier.filter(it => week - it.monitor_week <= plan.settings.max_age)
+    var good = Set.of(kept)
+    for sensor, row in plan.sensors {
+      :at(site) = row.weeks[week] else continue
+      if plan.sites[site].kind == :monitor {
+        good.add(Calibration { sensor, monitor_week: week, links: 1 })
+      }
+
+      for offered in kept {
+        is_beside = plan.sensors[offered.sensor].weeks[week] == :at(site)
+        if is_beside and offered.links < plan.settings.max_links {
+          good.add(Calibration { ..offered, sensor, links: offered.links + 1 })
+        }
+      }
+    }
+
+    weeks.push(good.map(it => it))
+  }
+
+  weeks
+}
+
+fn expected_mark(plan: Plan, good: [Calibration], sensor: Int, week: Int) -> Mark {
+  placement = plan.sensors[sensor].weeks[week]
+  :at(site) = placement else return if placement == :held { :held } else { :unplanned }
+  if plan.sites[site].kind == :monitor { return :monitor }
+  own = good.filter(it => it.sensor == sensor)
+  best = own.min_by(it => (-it.monitor_week, it.links)) else return :untrusted
+  if best.links == 1 { :direct } else { :relayed }
+}
+
+fn expected_cover(plan: Plan, good: [Calibration], site: Size, week: Int) -> Cover {
+  if good.any(it => plan.sensors[it.sensor].weeks[week] == :at(site)) { return :covered }
+  if plan.sensors.any(it => it.weeks[week] == :at(site)) { :untrusted } else { :empty }
+}
+
+const season_by_month: List<Season> = [
+  :winter, :winter, :summer, :summer, :summer, :summer, :monsoon, :monsoon, :monsoon,
+  :post_monsoon, :post_monsoon, :winter,
+]
+
+// The weeks of the campaign that have at least four of their days in the season.
+fn weeks_of(plan: Plan, season: Season) -> List<Int> {
+  var weeks = List<Int>(), date: time.Date = plan.settings.start
+  for week in 0..plan.settings.week_count {
+    var days = 0
+    for _ in 0..7 {
+      if season_by_month[date.month - 1] == season { days += 1 }
+      date = date.plus_days(1) else panic("a date")
+    }
+
+    if days >= 4 { weeks.push(week) }
+  }
+
+  weeks
+}
+
+test "the reports agree with the model" (doodle: Doodle) {
+  plan = doodle.plan()
+  good = calibrations(plan)
+  var reports = Traced(plan).reports()
+  for site, place in plan.sites {
+    if place.kind == :monitor { continue }
+    covers = List.filled_by(good.size, week => expected_cover(plan, good[week], site, week))
+    var scores = List<Score>(), missed = List<Season>()
+    for season in Season.all {
+      weeks = weeks_of(plan, season)
+      if weeks.is_empty() { continue }
+      covered = weeks.count(week => covers[week] == :covered)
+      scores.push(Score { season, covered, needed: min(weeks.size, plan.settings.season_goal) })
+      if covered < plan.settings.season_goal and covered < weeks.size { missed.push(season) }
+    }
+
+    report = reports.remove(0)
+    expect report == coverage.Report { site, name: place.name, covers, scores }
+    expect report.missed() == missed
+  }
+
+  expect reports.is_empty()
+}
+
+test "the board and the list of untrusted readings agree with the model" (doodle: Doodle) {
+  plan = doodle.plan()
+  board = verdicts.judge(Traced(plan))
+  lapses = verdicts.lapses(board)
+  for week, good in calibrations(plan) {
+    for sensor, row in plan.sensors {
+      mark = expected_mark(plan, good, sensor, week)
+      expect board[sensor][week].mark == mark
+      listed = lapses.filter(it => it.sensor == sensor and it.weeks.first <= week <= it.weeks.last)
+      expect listed.size == if mark == :untrusted { 1 } else { 0 }
+      expect listed.all(lapse => row.weeks[week] == :at(lapse.site))
+    }
+  }
+}
