@@ -83,12 +83,17 @@ pub fn Plan.are_together(self, one: Int, other: Int, week: Int) -> Bool {
   @site_of(one, week) is some(site) and @site_of(other, week) == site
 }
 
+spec fn have_same_names(sensors: [Sensor], others: [Sensor]) -> Bool {
+  sensors.size == others.size and every i in 0..sensors.size { sensors[i].name == others[i].name }
+}
+
 pub fn Plan.place(edit self, sensor: Size, week: Size, placement: Placement) {
   require sensor < @sensors.size and week < weeks_in_year
   require if placement is :at(site) { site < @sites.size }
 
   // The new placement replaces the old one, and nothing else changes.
-  claim @settings == old @settings and @sites == old @sites and @sensors.size == old @sensors.size
+  claim @settings == old @settings and @sites == old @sites
+  claim have_same_names(@sensors, old @sensors)
   claim every s in 0..@sensors.size {
     every w in 0..weeks_in_year {
       @sensors[s].weeks[w]
@@ -100,6 +105,10 @@ pub fn Plan.place(edit self, sensor: Size, week: Size, placement: Placement) {
 }
 
 pub fn Plan.clear_weeks(edit self) {
+  claim @settings == old @settings and @sites == old @sites
+  claim have_same_names(@sensors, old @sensors)
+  claim every sensor in @sensors { sensor.weeks.all(week => week == :unplanned) }
+
   @sensors = @sensors.map(sensor => unplanned_sensor(sensor.name))
 }
 
@@ -110,25 +119,54 @@ fn unplanned_sensor(name: Name) -> Sensor {
 pub fn Plan.add_sensor(edit self, name: Name) {
   require @sensors.size < max_sensors and @sensors.all(other => other.name != name)
 
+  // The new sensor comes last and has nothing planned, and nothing else changes.
+  spec count = old @sensors.size
+  claim @settings == old @settings and @sites == old @sites
+  claim @sensors.size == count + 1 and @sensors[..count] == old @sensors
+  claim @sensors[count].name == name and @sensors[count].weeks.all(week => week == :unplanned)
+
   @sensors.push(unplanned_sensor(name))
 }
 
 pub fn Plan.rename_sensor(edit self, sensor: Size, name: Name) {
   require every other in 0..@sensors.size { other == sensor or @sensors[other].name != name }
 
+  // Only that name changes.
+  claim @settings == old @settings and @sites == old @sites and @sensors.size == old @sensors.size
+  claim every s in 0..@sensors.size {
+    @sensors[s].weeks == (old @sensors)[s].weeks
+      and @sensors[s].name == if s == sensor { name } else { (old @sensors)[s].name }
+  }
+
   @sensors[sensor].name = name
 }
 
-pub fn Plan.remove_sensor(edit self, sensor: Size) { _ = @sensors.remove(sensor) }
+pub fn Plan.remove_sensor(edit self, sensor: Size) {
+  // The others keep their names, their weeks and their order.
+  claim @settings == old @settings and @sites == old @sites
+  claim @sensors == (old @sensors)[..sensor] + (old @sensors)[sensor + 1..]
+
+  _ = @sensors.remove(sensor)
+}
 
 pub fn Plan.add_site(edit self, site: Site) {
   require @sites.size < max_sites and @sites.all(other => other.name != site.name)
+
+  // The new site comes last, so every week still names the site that it did.
+  claim @settings == old @settings and @sensors == old @sensors
+  claim @sites == old @sites + [site]
 
   @sites.push(site)
 }
 
 pub fn Plan.replace_site(edit self, position: Size, site: Site) {
   require every other in 0..@sites.size { other == position or @sites[other].name != site.name }
+
+  // The site keeps its weeks, and nothing else changes.
+  claim @settings == old @settings and @sensors == old @sensors and @sites.size == old @sites.size
+  claim every s in 0..@sites.size {
+    @sites[s] == if s == position { site } else { (old @sites)[s] }
+  }
 
   @sites[position] = site
 }
@@ -137,7 +175,8 @@ pub fn Plan.remove_site(edit self, removed: Size) {
   require removed < @sites.size
 
   // The weeks at that site become unplanned, and every other week stays where it was.
-  claim @sites.size == old @sites.size - 1 and @sensors.size == old @sensors.size
+  claim @settings == old @settings and have_same_names(@sensors, old @sensors)
+  claim @sites == (old @sites)[..removed] + (old @sites)[removed + 1..]
   claim every sensor in 0..@sensors.size {
     every week in 0..weeks_in_year {
       match (old @sensors)[sensor].weeks[week] {

@@ -45,3 +45,15 @@ test "removing a site frees its weeks, and leaves the others where they were" {
   plan.remove_site(2)
   expect rows_of(plan) == ["Ma.c-"]
 }
+
+test "editing the sensors and the sites leaves the other weeks where they were" {
+  var plan = sketch(["Mab", "cc-", "b.a"])
+  plan.add_sensor("Koel")
+  plan.rename_sensor(2, "Myna")
+  plan.remove_sensor(0)
+  plan.add_site(Site { ..plan.sites[1], name: "Aya Nagar" })
+  plan.replace_site(2, Site { ..plan.sites[2], name: "Dwarka" })
+  expect plan.sensors.map(it => it.name) == ["S2", "Myna", "Koel"]
+  expect plan.sites.map(it => it.name) == ["Monitor", "Alipur", "Dwarka", "Chhawla", "Aya Nagar"]
+  expect rows_of(plan) == ["cc-", "d.a", "..."]
+}
