@@ -1,6 +1,6 @@
 // The dates and seasons of a campaign's weeks.
 import time { Date }
-import ./plan { Settings }
+import ./plan { Settings, weeks_in_year }
 
 pub table Season | label: Str     | months: Str {
   summer         | "Summer"       | "March to June"
@@ -28,11 +28,26 @@ pub fn first_day(settings: Settings, week: Int) -> Date { day_of(settings, week,
 
 // A week belongs to the season that has most of its days.
 pub fn season_of(settings: Settings, week: Int) -> Season {
+  require 0 <= week < weeks_in_year
+
+  spec month = time.date_of_epoch_day(time.epoch_day(settings.start) + 7 * week + 3).month
+  claim match result {
+    :summer => month is 3 | 4 | 5 | 6
+    :monsoon => month is 7 | 8 | 9
+    :post_monsoon => month is 10 | 11
+    :winter => month is 12 | 1 | 2
+  }
+
+  claim never panics
+
   season_in(day_of(settings, week, 3).month)
 }
 
 // The season of each week of the campaign.
 pub fn seasons(settings: Settings) -> List<Season> {
+  claim result.size == settings.week_count
+  claim every week in 0..result.size { result[week] == season_of(settings, week) }
+
   List.filled_by(settings.week_count, week => season_of(settings, week))
 }
 

@@ -76,6 +76,7 @@ pub fn Score.is_missed(self) -> Bool { @covered < @needed }
 // than the goal only needs those, so one that's outside the campaign is never missed.
 pub fn score(covers: [Cover], seasons: [Season], season: Season, goal: SeasonGoal) -> Score {
   require covers.size == seasons.size
+  claim result.season == season
   claim result.covered == range_list(0, covers.size)
     .count(week => seasons[week] == season and covers[week] == :covered)
   claim result.needed == min(goal, seasons.count(it => it == season))
@@ -97,25 +98,87 @@ pub fn score(covers: [Cover], seasons: [Season], season: Season, goal: SeasonGoa
 pub data Report { key site: Size, name: Text, covers: List<Cover>, scores: List<Score> }
 
 pub fn Report.missed(self) -> List<Season> {
+  claim every season: Season {
+    result.has(season) == any it in @scores { it.season == season and it.covered < it.needed }
+  }
+
+  claim result.size == @scores.count(it => it.covered < it.needed)
+
   @scores.filter(it => it.is_missed()).map(it => it.season)
 }
 
+// How many of the campaign's weeks are in the season.
+spec fn Traced.weeks_in(self, season: Season) -> Int {
+  range_list(0, @plan.settings.week_count)
+    .count(week => calendar.season_of(@plan.settings, week) == season)
+}
+
+// How many of those are covered at the site.
+spec fn Traced.covered_in(self, site: Size, season: Season) -> Int {
+  range_list(0, @plan.settings.week_count).count(
+    week => calendar.season_of(@plan.settings, week) == season and @cover(site, week) == :covered
+  )
+}
+
+// The site has fewer covered weeks in the season than the goal, and could have had more.
+spec fn Traced.misses(self, site: Size, season: Season) -> Bool {
+  covered = @covered_in(site, season)
+  covered < @plan.settings.season_goal and covered < @weeks_in(season)
+}
+
+// The report has a neighborhood's own name and weeks, one true score for each season that the
+// campaign reaches, and just the seasons that it misses.
+spec fn Traced.is_told_by(self, report: Report) -> Bool {
+  report.site < @plan.sites.size
+    and @plan.sites[report.site].kind == :neighborhood
+    and report.name == @plan.sites[report.site].name
+    and report.covers == @covers(report.site)
+    and report.scores.map(it => it.season) == Season.all.filter(season => @weeks_in(season) > 0)
+    and every it in report.scores {
+      it.covered == @covered_in(report.site, it.season)
+        and it.needed == min(@plan.settings.season_goal, @weeks_in(it.season))
+    }
+    and every season: Season { report.missed().has(season) == @misses(report.site, season) }
+}
+
 pub fn Traced.reports(self) -> List<Report> {
-  // Every neighborhood has a report, and it shows that neighborhood's own weeks.
+  claim every report in result { @is_told_by(report) }
+
+  // Every neighborhood has a report, and none has a second.
   claim every site in 0..@plan.sites.size {
     @plan.sites[site].kind == :monitor or any report in result { report.site == site }
   }
 
-  claim every report in result { report.covers == @covers(report.site) }
+  claim every i in 1..result.size { result[i - 1].site < result[i].site }
 
   seasons = calendar.seasons(@plan.settings)
   reached = Season.all.filter(season => seasons.has(season))
+  prove every season: Season { seasons.count(it => it == season) == @weeks_in(season) }
+  prove every season: Season { seasons.has(season) == (@weeks_in(season) > 0) }
+  prove reached == Season.all.filter(season => @weeks_in(season) > 0)
   var reports = List<Report>()
   for site, place in @plan.sites {
+    invariant every report in reports { @is_told_by(report) }
+
     if place.kind == :monitor { continue }
     covers = @covers(site)
+    prove every season: Season {
+      range_list(0, covers.size).count(week => seasons[week] == season and covers[week] == :covered)
+        == @covered_in(site, season)
+    }
+
     scores = reached.map(season => score(covers, seasons, season, @plan.settings.season_goal))
-    reports.push(Report { site, name: place.name, covers, scores })
+    report = Report { site, name: place.name, covers, scores }
+    prove report.scores.map(it => it.season) == reached
+    prove every it in report.scores { it.covered == @covered_in(site, it.season) }
+    prove every season: Season {
+      if @weeks_in(season) > 0 {
+        any it in report.scores { it.season == season }
+      }
+    }
+
+    prove @is_told_by(report)
+    reports.push(report)
   }
 
   reports

@@ -1,3 +1,4 @@
+import time
 import ./sketches { sketch }
 
 test "a week counts once, if any sensor there is trusted" {
@@ -11,4 +12,11 @@ test "each season is scored by itself, and a short one only needs the weeks that
   reports = Traced(sketch(["Maab.......cc..M.b"])).reports()
   expect reports.map(it => it.name) == ["Alipur", "Bawana", "Chhawla"]
   expect reports.map(it => it.missed()) == [[:monsoon], [:summer], [:summer, :monsoon]]
+}
+
+test "a season at both ends of the campaign counts as one" {
+  // From 1 June, summer has the first four weeks and the last thirteen.
+  var plan = sketch(["Ma{".".repeat(48)}Ma"])
+  plan.settings.start = time.Date { year: 2027, month: 6, day: 1 }
+  expect Traced(plan).reports()[0].missed() == [:monsoon, :post_monsoon, :winter]
 }
