@@ -3,6 +3,7 @@ import extra/data_table/cells { Cell }
 import ./campaign
 import ./chain_steps { VerdictBadge }
 import ./rules/calendar { Season }
+import ./rules/coverage
 import ./selection
 
 // No good chain runs through an untrusted week, so this loses no coverage.
@@ -58,12 +59,12 @@ pub view Lapses() {
 pub view MissedSeasons() {
   <section class="panel stack" aria-label="Missed seasons">
     <h2>"Missed seasons"</h2>
-    if campaign.reports.all(report => report.missed().is_empty()) {
+    if coverage.complete_count(campaign.reports) == campaign.reports.size {
       <p class="status success">"No neighborhood misses a season."</p>
     }
 
     for season in Season.all {
-      names = campaign.reports.filter(it => it.missed().has(season)).map(it => it.name).sorted()
+      names = coverage.names_missing(campaign.reports, season)
       if names.is_empty() { continue }
       <p class="missed">
         <b class="warning">"{season.label} ({names.size}): "</b>

@@ -40,3 +40,11 @@ test "with no monitor, filling says what's missing" {
   expect tab.is_visible("Nothing can be trusted without a monitor. Add one under Setup.")
   expect saved_rows(tab) == ["..."]
 }
+
+test "each season lists the neighborhoods that miss it, and no monitor" {
+  // The monsoon has the last three of these weeks.
+  tab = open_plan(sketch(["Maab.......cc..Maabb"], max_age: 4))
+  expect tab.texts(css(".missed"))
+    == ["Summer (2): Bawana, Chhawla", "Monsoon (2): Alipur, Chhawla"]
+  expect not tab.is_visible("No neighborhood misses a season.")
+}

@@ -3,7 +3,7 @@ import ./campaign
 import ./rules/coverage
 
 pub view Summary() {
-  live complete = campaign.reports.count(report => report.missed().is_empty())
+  live complete = coverage.complete_count(campaign.reports)
   live untrusted = campaign.weeks_marked(:untrusted)
 
   <dl class="summary">
