@@ -40,11 +40,6 @@ fn trusted_chains(verdicts: [Verdict]) -> List<Chain> {
     .filter_map(span => if verdicts[span.first] is :trusted(chain) { some(chain) } else { none })
 }
 
-fn mark_of(verdict: Verdict) -> Str {
-  :trusted(chain) = verdict else return "untrusted"
-  if chain.links.size == 1 { "direct" } else { "relayed" }
-}
-
 pub view ChainDiagram(sensor: Size, verdicts: List<Verdict>) {
   live trusted = trusted_chains(verdicts)
   live layout = Layout(sensor, @trusted, verdicts.size)
@@ -59,7 +54,7 @@ pub view ChainDiagram(sensor: Size, verdicts: List<Verdict>) {
 
       for week, verdict in verdicts key week {
         <rect
-          class="mark-{mark_of(verdict)}"
+          class="mark-{verdict.mark().name}"
           x={@layout.x(week) - @layout.week_width / 2.0 + 1.0}
           y={@bottom - 13}
           width={@layout.week_width - 2.0}

@@ -1,6 +1,6 @@
 // Whether each sensor can be trusted in each week, and if it can't, why not.
 import ./calendar { Span }
-import ./chains { Chain }
+import ./chains { Chain, Link, has_no_circle, vouches_for }
 import ./coverage { Traced }
 import ./plan { Placement, Plan, most_links }
 import ./trust { WeekOfTrust }
@@ -28,23 +28,79 @@ pub table Mark | label: Str {
   unplanned    | "Unplanned"
 }
 
+// How a reading with this verdict is drawn.
+pub fn Verdict.mark(self) -> Mark {
+  :trusted(chain) = self else return :untrusted
+  if chain.links.size == 1 { :direct } else { :relayed }
+}
+
 pub data SensorWeek { placement: Placement, verdict: Verdict, mark: Mark }
 
 // There's a row for each sensor, with an entry for each week of the campaign.
 pub type Board = List<List<SensorWeek>>
 
+// The entry has the plan's placement and the chain that was traced, and its mark means what it
+// says.
+pub spec fn SensorWeek.shows(self, traced: Traced, sensor: Int, week: Int) -> Bool {
+  found = traced.chains[week][sensor]
+  is_reading = @placement is :at(_) and not traced.plan.is_at_monitor(sensor, week)
+  @placement == traced.plan.sensors[sensor].weeks[week]
+    and found == (if @verdict is :trusted(chain) { some(chain) } else { none })
+    and match @mark {
+      :monitor => traced.plan.is_at_monitor(sensor, week) and found is not none
+      :direct => is_reading and found is some(chain) and chain.links.size == 1
+      :relayed => is_reading and found is some(chain) and chain.links.size > 1
+      :untrusted => is_reading and found is none
+      :held => @placement == :held
+      :unplanned => @placement == :unplanned
+    }
+}
+
+pub spec fn is_board_of(board: [List<SensorWeek>], traced: Traced) -> Bool {
+  board.size == traced.plan.sensors.size and every sensor in 0..board.size {
+    board[sensor].size == traced.plan.week_count()
+      and every week in 0..board[sensor].size { board[sensor][week].shows(traced, sensor, week) }
+  }
+}
+
 pub fn judge(traced: Traced) -> Board {
+  claim is_board_of(result, traced)
+
   var lenient = copy traced.plan
   lenient.settings.max_links = most_links
   long_chains = trust.trace_campaign(lenient)
 
   List.filled_by(traced.plan.sensors.size, sensor => {
-    List.filled_by(traced.plan.week_count(), week => {
-      placement = traced.plan.sensors[sensor].weeks[week]
-      verdict = verdict_for(traced.chains, long_chains, sensor, week)
-      SensorWeek { placement, verdict, mark: mark_for(traced.plan, placement, verdict) }
-    })
+    List.filled_by(traced.plan.week_count(), week => judge_week(traced, long_chains, sensor, week))
   })
+}
+
+fn judge_week(traced: Traced, long_chains: [WeekOfTrust], sensor: Size, week: Size) -> SensorWeek {
+  proved require sensor < traced.plan.sensors.size and week < traced.plan.week_count()
+  claim result.shows(traced, sensor, week)
+
+  // A week at a monitor is a chain by itself.
+  prove if traced.plan.is_at_monitor(sensor, week) {
+    vouches_for(traced.plan, [Link { sensor, week }], sensor, week)
+  }
+
+  placement = traced.plan.sensors[sensor].weeks[week]
+  verdict = verdict_for(traced.chains, long_chains, sensor, week)
+  SensorWeek { placement, verdict, mark: mark_for(traced.plan, placement, verdict) }
+}
+
+// No week is drawn as trusted without a good chain, or as untrusted if any chain vouches for it.
+pub proof fn colors_are_earned(traced: Traced, sensor: Size, week: Size, links: [Link]) {
+  require sensor < traced.plan.sensors.size and week < traced.plan.week_count()
+
+  spec entry = judge(traced)[sensor][week]
+  claim if entry.mark is :monitor | :direct | :relayed {
+    entry.verdict is :trusted(chain)
+      and vouches_for(traced.plan, chain.links, sensor, week)
+      and has_no_circle(chain.links)
+  }
+
+  claim if vouches_for(traced.plan, links, sensor, week) { entry.mark != :untrusted }
 }
 
 fn verdict_for(
@@ -70,8 +126,7 @@ fn mark_for(plan: Plan, placement: Placement, verdict: Verdict) -> Mark {
     (:unplanned, _) => :unplanned
     (:held, _) => :held
     (:at(site), _) if plan.sites[site].kind == :monitor => :monitor
-    (_, :trusted(chain)) => if chain.links.size == 1 { :direct } else { :relayed }
-    else => :untrusted
+    else => verdict.mark()
   }
 }
 
