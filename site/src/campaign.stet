@@ -22,7 +22,7 @@ pub live reports = @traced.reports()
 pub live can_undo = @history.can_undo()
 pub live can_redo = @history.can_redo()
 
-pub fn weeks_marked(mark: Mark) -> Int { @board.sum(row => row.count(entry => entry.mark == mark)) }
+pub fn weeks_marked(mark: Mark) -> Int { verdicts.weeks_marked(@board, mark) }
 
 // An edit names sensors and sites by position, so it only makes sense for the plan that's shown.
 fn is_up_to_date() -> Bool {

@@ -63,6 +63,8 @@ pub data Span { key first: Size, last: Size } where first <= last
 
 pub fn Span.size(self) -> Int { @last - @first + 1 }
 
+pub fn Span.has(self, week: Int) -> Bool { @first <= week <= @last }
+
 // People count weeks from 1.
 pub fn Span.label(self) -> Text {
   if @first == @last { "week {@first + 1}" } else { "weeks {@first + 1}–{@last + 1}" }
@@ -70,8 +72,30 @@ pub fn Span.label(self) -> Text {
 
 // Splits a value for each week into the longest runs that have the same value.
 pub fn runs<T: Equal>(weekly: [T]) -> List<Span> {
+  // Each week is in just one run, and has the same value as the rest of it.
+  claim every week in 0..weekly.size {
+    any span in result { span.has(week) }
+  }
+
+  claim every later in 0..result.size {
+    every earlier in 0..later { result[earlier].last < result[later].first }
+  }
+
+  claim every span in result {
+    span.last < weekly.size
+      and every week in span.first..=span.last { weekly[week] == weekly[span.first] }
+  }
+
   var spans = List<Span>(), first = 0
   for week in 0..weekly.size {
+    invariant 0 <= first <= week and (week < weekly.size or first == week)
+    invariant every w in first..min(week + 1, weekly.size) { weekly[w] == weekly[first] }
+    invariant every w in 0..first {
+      any span in spans { span.has(w) }
+    }
+
+    invariant every span in spans { span.last < first }
+
     if week + 1 < weekly.size and weekly[week + 1] == weekly[week] { continue }
     spans.push(Span { first, last: week })
     first = week + 1

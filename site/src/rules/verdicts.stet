@@ -133,18 +133,116 @@ fn mark_for(plan: Plan, placement: Placement, verdict: Verdict) -> Mark {
 // Some weeks in a row in which a sensor takes readings at one site that can't be trusted.
 pub data Lapse { sensor: Size, site: Size, weeks: Span }
 
+pub fn Lapse.has(self, sensor: Int, week: Int) -> Bool { @sensor == sensor and @weeks.has(week) }
+
+// The sensor whose row this is spends all of those weeks at that site, and isn't trusted in any.
+spec fn Lapse.is_true_of(self, row: [SensorWeek]) -> Bool {
+  @weeks.last < row.size and every week in @weeks.first..=@weeks.last {
+    row[week].mark == :untrusted and row[week].placement == :at(@site)
+  }
+}
+
+spec fn Lapse.is_apart_from(self, other: Lapse) -> Bool {
+  @sensor != other.sensor or @weeks.last < other.weeks.first or other.weeks.last < @weeks.first
+}
+
+spec fn are_apart(found: [Lapse]) -> Bool {
+  every i in 0..found.size {
+    every j in 0..i { found[j].is_apart_from(found[i]) }
+  }
+}
+
 // The earliest comes first.
 pub fn lapses(board: Board) -> List<Lapse> {
-  var found = List<Lapse>()
-  for sensor, row in board {
-    for weeks in calendar.runs(row.map(it => (it.placement, it.mark))) {
-      if row[weeks.first].mark == :untrusted and row[weeks.first].placement is :at(site) {
-        found.push(Lapse { sensor, site, weeks })
+  // Every untrusted reading is listed just once, and nothing else is.
+  claim every sensor in 0..board.size {
+    every week in 0..board[sensor].size {
+      if board[sensor][week].mark == :untrusted and board[sensor][week].placement is :at(_) {
+        any lapse in result { lapse.has(sensor, week) }
       }
     }
   }
 
+  claim are_apart(result)
+  claim every lapse in result {
+    lapse.sensor < board.size and lapse.is_true_of(board[lapse.sensor])
+  }
+
+  claim every i in 1..result.size { result[i - 1].weeks.first <= result[i].weeks.first }
+
+  var found = List<Lapse>()
+  for sensor, row in board {
+    invariant every lapse in found { lapse.sensor < sensor }
+    invariant are_apart(found)
+
+    found.append(lapses_of(sensor, row))
+  }
+
   found.sorted_by(lapse => lapse.weeks.first)
+}
+
+fn lapses_of(sensor: Size, row: [SensorWeek]) -> List<Lapse> {
+  claim every week in 0..row.size {
+    if row[week].mark == :untrusted and row[week].placement is :at(_) {
+      any lapse in result { lapse.has(sensor, week) }
+    }
+  }
+
+  claim are_apart(result)
+  claim every lapse in result { lapse.sensor == sensor and lapse.is_true_of(row) }
+
+  spans = calendar.runs(row.map(it => (it.placement, it.mark)))
+  var found = List<Lapse>()
+  for at, weeks in spans {
+    invariant every lapse in found {
+      every later in at..spans.size { lapse.weeks.last < spans[later].first }
+    }
+
+    invariant every done in spans[..at] {
+      if row[done.first].mark == :untrusted and row[done.first].placement is :at(_) {
+        any lapse in found { lapse.weeks == done }
+      }
+    }
+
+    if row[weeks.first].mark == :untrusted and row[weeks.first].placement is :at(site) {
+      found.push(Lapse { sensor, site, weeks })
+    }
+  }
+
+  found
+}
+
+// The sensor is at a site, and no chain vouches for it.
+pub spec fn is_untrusted_reading(traced: Traced, sensor: Int, week: Int) -> Bool {
+  traced.plan.site_of(sensor, week) is not none and traced.chains[week][sensor] is none
+}
+
+// From the plan to the page's list, which also names the right site.
+pub proof fn lists_what_is_untrusted(traced: Traced, sensor: Size, week: Size) {
+  spec listed = lapses(judge(traced))
+  claim (any lapse in listed { lapse.has(sensor, week) })
+    == is_untrusted_reading(traced, sensor, week)
+  claim every lapse in listed {
+    if lapse.has(sensor, week) { traced.plan.site_of(sensor, week) == lapse.site }
+  }
+}
+
+pub fn weeks_marked(board: Board, mark: Mark) -> Int {
+  board.sum(row => row.count(entry => entry.mark == mark))
+}
+
+pub proof fn counts_what_is_untrusted(traced: Traced) {
+  claim weeks_marked(judge(traced), :untrusted) == range_list(0, traced.plan.sensors.size).sum(
+    sensor => range_list(0, traced.plan.week_count())
+      .count(week => is_untrusted_reading(traced, sensor, week))
+  )
+
+  board = judge(traced)
+  prove every sensor in 0..board.size {
+    board[sensor].count(entry => entry.mark == :untrusted)
+      == range_list(0, traced.plan.week_count())
+        .count(week => is_untrusted_reading(traced, sensor, week))
+  }
 }
 
 // How many covered weeks would be lost if the sensor didn't turn up in this week.
