@@ -3,18 +3,12 @@ import extra/data_table/cells { Cell }
 import ./campaign
 import ./chain_steps { VerdictBadge }
 import ./rules/calendar { Season }
+import ./rules/clearing
 import ./rules/coverage
 import ./selection
 
-// No good chain runs through an untrusted week, so this loses no coverage.
 fn clear_lapses() {
-  campaign.change(plan => {
-    for lapse in campaign.lapses {
-      for week in lapse.weeks.first..=lapse.weeks.last {
-        plan.place(lapse.sensor, week, :unplanned)
-      }
-    }
-  })
+  campaign.change(plan => plan = clearing.without_lapses(campaign.traced))
 }
 
 pub view Lapses() {

@@ -48,3 +48,12 @@ test "each season lists the neighborhoods that miss it, and no monitor" {
     == ["Summer (2): Bawana, Chhawla", "Monsoon (2): Alipur, Chhawla"]
   expect not tab.is_visible("No neighborhood misses a season.")
 }
+
+test "clearing frees just the listed weeks, and is one step to undo" {
+  tab = open_plan(sketch(["Maaabbb", "cac-..M"]))
+  tab.click("Clear these weeks")
+  expect saved_rows(tab) == ["Maaa...", ".ac-..M"]
+  expect tab.is_visible("The plan has no untrusted readings.")
+  tab.click("Undo")
+  expect saved_rows(tab) == ["Maaabbb", "cac-..M"]
+}

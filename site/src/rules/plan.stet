@@ -87,13 +87,17 @@ spec fn have_same_names(sensors: [Sensor], others: [Sensor]) -> Bool {
   sensors.size == others.size and every i in 0..sensors.size { sensors[i].name == others[i].name }
 }
 
+// The two plans differ in nothing but their weeks.
+pub spec fn Plan.has_setup_of(self, other: Plan) -> Bool {
+  @settings == other.settings and @sites == other.sites and have_same_names(@sensors, other.sensors)
+}
+
 pub fn Plan.place(edit self, sensor: Size, week: Size, placement: Placement) {
   require sensor < @sensors.size and week < weeks_in_year
   require if placement is :at(site) { site < @sites.size }
 
   // The new placement replaces the old one, and nothing else changes.
-  claim @settings == old @settings and @sites == old @sites
-  claim have_same_names(@sensors, old @sensors)
+  claim @has_setup_of(old self)
   claim every s in 0..@sensors.size {
     every w in 0..weeks_in_year {
       @sensors[s].weeks[w]
@@ -105,8 +109,7 @@ pub fn Plan.place(edit self, sensor: Size, week: Size, placement: Placement) {
 }
 
 pub fn Plan.clear_weeks(edit self) {
-  claim @settings == old @settings and @sites == old @sites
-  claim have_same_names(@sensors, old @sensors)
+  claim @has_setup_of(old self)
   claim every sensor in @sensors { sensor.weeks.all(week => week == :unplanned) }
 
   @sensors = @sensors.map(sensor => unplanned_sensor(sensor.name))
