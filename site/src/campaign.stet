@@ -2,6 +2,7 @@
 import storage
 import extra/undo
 import widgets/toasts
+import ./old_plans
 import ./rules/coverage { Traced }
 import ./rules/example
 import ./rules/plan { Plan }
@@ -10,7 +11,12 @@ import ./rules/verdicts { Mark }
 var history = undo.History<Plan>.new(max_steps: 200)
 
 // Once another tab has saved, Undo here would erase its work.
-live saved = storage.slot("plan", example.campaign, on.outside_change: @history.clear())
+live saved = storage.slot(
+  "plan",
+  example.campaign(),
+  from_text: old_plans.read_kept,
+  on.outside_change: @history.clear(),
+)
 
 pub live plan = @saved.value
 pub live is_unreadable = @saved.is_unreadable

@@ -74,7 +74,7 @@ pub view PlanFiles() {
     >
       "Start with no sensors or sites"
     </MenuItem>
-    <MenuItem on.click={replace_plan("Replace the plan with the example?", example.campaign)}>
+    <MenuItem on.click={replace_plan("Replace the plan with the example?", example.campaign())}>
       "Load the Delhi example"
     </MenuItem>
   </Menu>

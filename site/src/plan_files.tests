@@ -1,5 +1,5 @@
 import test_tabs { BrowserTab, css, role }
-import ./pages { figures, open_plan, saved_plan, saved_rows }
+import ./pages { cell, figures, open_plan, saved_plan, saved_rows }
 import ./rules/sketches { sketch }
 
 with test_tabs
@@ -47,4 +47,14 @@ test "the page says so if its saved plan is damaged" {
   tab.store(:local, "plan", "[")
   tab.reload()
   expect tab.has_text(css(".alert"), "couldn't be read")
+}
+
+test "a plan that the browser kept with a site named Office still opens" {
+  tab = open_plan(sketch(["."]))
+  tab.store(:local, "plan", json.encode(sketch(["Mab"])).replace("Alipur", "Office"))
+  tab.reload()
+  expect tab.texts(css(".place")) == ["Monitor", "Office (2)", "Bawana"]
+  tab.click(cell(1, 3))
+  tab.press("delete")
+  expect saved_rows(tab) == ["Mo."]
 }

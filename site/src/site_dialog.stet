@@ -19,7 +19,7 @@ pub view SiteDialog(position: Size, on.close) {
   var problem = ""
 
   fn save() {
-    name = names.read_name(@typed, @others.map(it => it.name)) catch error {
+    name = names.read_site_name(@typed, @others.map(it => it.name)) catch error {
       @problem = error.message
       return
     }

@@ -42,3 +42,13 @@ test "a canceled edit is forgotten, and removing a site frees its weeks" {
   tab.click("Remove")
   expect saved_rows(tab) == ["M.b"]
 }
+
+test "a site can't be given the office's name" {
+  tab = open_plan(sketch(["Ma"]))
+  tab.click("Setup")
+  tab.click(each("Add a site", "Edit the site Alipur"))
+  tab.type(role(:field, "Name"), "office")
+  tab.click("Save")
+  expect tab.texts(role(:alert)) == ["The moving lists use that name for the campaign's office."]
+  expect saved_plan(tab) == sketch(["Ma"])
+}

@@ -1,7 +1,7 @@
 // How the page puts a plan into words.
 import ./rules/chains { Chain }
 import ./rules/plan { Placement, Plan }
-import ./rules/sites { Kind }
+import ./rules/sites { Kind, office_name }
 import ./rules/verdicts { Verdict }
 
 pub fn placement_name(plan: Plan, placement: Placement) -> Text {
@@ -12,7 +12,7 @@ pub fn placement_name(plan: Plan, placement: Placement) -> Text {
   }
 }
 
-pub fn site_name(plan: Plan, site: Size?) -> Text { plan.sites[site else return "Office"].name }
+pub fn site_name(plan: Plan, site: Size?) -> Text { plan.sites[site else return office_name].name }
 
 // Describes the comparison that's at this position in the chain.
 pub fn comparison(plan: Plan, chain: Chain, position: Size) -> Text {

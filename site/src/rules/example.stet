@@ -1,5 +1,6 @@
 // The campaign that the page starts with. The places are real, but their positions are rough and
 // the plan is made up.
+import json
 import time { Date }
 import ./plan { Plan, Settings, weeks_in_year }
 import ./planner
@@ -60,7 +61,13 @@ const sensors: List<Name> = [
   "Myna", "Oriole", "Parakeet", "Shikra", "Sunbird",
 ]
 
-pub const campaign: Plan = build()
+// This is worked out when the page is built. It's kept as text, since the prover doesn't accept a
+// constant Plan once its names are compared by the unicode library.
+const campaign_json: Text = json.encode(build())
+
+pub fn campaign() -> Plan {
+  json.try_decode<Plan>(campaign_json) else panic("a plan reads back")
+}
 
 fn build() -> Plan {
   start = Date { year: 2027, month: 3, day: 1 }

@@ -2,7 +2,7 @@
 // positions, which count from 0.
 import json { Json }
 import time { Date }
-import ./sites { Name, Site }
+import ./sites { Name, Site, name_key, office_name }
 
 pub const weeks_in_year = 52
 
@@ -47,15 +47,25 @@ pub type Plan {
       if placement is :at(site) { site < @sites.size }
     }
   }
-  // A name on a moving list can only mean one sensor, or one site.
-  claim every i in 0..@sensors.size {
-    every j in 0..i { @sensors[j].name != @sensors[i].name }
-  }
-  claim every i in 0..@sites.size {
-    every j in 0..i { @sites[j].name != @sites[i].name }
-  }
+  // A name on a moving list can only mean one sensor, one site or the office.
+  claim are_distinct(@sensors.map(it => name_key(it.name)))
+  claim are_distinct(@sites.map(it => name_key(it.name)))
+  claim every sensor in @sensors { can_name_sensor(sensor.name) }
+  claim every site in @sites { can_name_site(site.name) }
 
 pub Plan is Json
+
+spec fn are_distinct(keys: [Text]) -> Bool {
+  every i in 0..keys.size {
+    every j in 0..i { keys[j] != keys[i] }
+  }
+}
+
+pub fn can_name_sensor(name: Str) -> Bool { not name_key(name).is_empty() }
+
+pub fn can_name_site(name: Str) -> Bool {
+  can_name_sensor(name) and name_key(name) != name_key(office_name)
+}
 
 pub fn Plan.new(settings: Settings) -> Plan { Plan { settings, sites: [], sensors: [] } }
 
@@ -120,7 +130,8 @@ fn unplanned_sensor(name: Name) -> Sensor {
 }
 
 pub fn Plan.add_sensor(edit self, name: Name) {
-  require @sensors.size < max_sensors and @sensors.all(other => other.name != name)
+  require @sensors.size < max_sensors and can_name_sensor(name)
+  require @sensors.all(other => name_key(other.name) != name_key(name))
 
   // The new sensor comes last and has nothing planned, and nothing else changes.
   spec count = old @sensors.size
@@ -132,7 +143,10 @@ pub fn Plan.add_sensor(edit self, name: Name) {
 }
 
 pub fn Plan.rename_sensor(edit self, sensor: Size, name: Name) {
-  require every other in 0..@sensors.size { other == sensor or @sensors[other].name != name }
+  require can_name_sensor(name)
+  require every other in 0..@sensors.size {
+    other == sensor or name_key(@sensors[other].name) != name_key(name)
+  }
 
   // Only that name changes.
   claim @settings == old @settings and @sites == old @sites and @sensors.size == old @sensors.size
@@ -153,7 +167,8 @@ pub fn Plan.remove_sensor(edit self, sensor: Size) {
 }
 
 pub fn Plan.add_site(edit self, site: Site) {
-  require @sites.size < max_sites and @sites.all(other => other.name != site.name)
+  require @sites.size < max_sites and can_name_site(site.name)
+  require @sites.all(other => name_key(other.name) != name_key(site.name))
 
   // The new site comes last, so every week still names the site that it did.
   claim @settings == old @settings and @sensors == old @sensors
@@ -163,7 +178,10 @@ pub fn Plan.add_site(edit self, site: Site) {
 }
 
 pub fn Plan.replace_site(edit self, position: Size, site: Site) {
-  require every other in 0..@sites.size { other == position or @sites[other].name != site.name }
+  require can_name_site(site.name)
+  require every other in 0..@sites.size {
+    other == position or name_key(@sites[other].name) != name_key(site.name)
+  }
 
   // The site keeps its weeks, and nothing else changes.
   claim @settings == old @settings and @sensors == old @sensors and @sites.size == old @sites.size

@@ -26,7 +26,7 @@ test "clearing the weeks keeps the sensors" {
 }
 
 test "a plan reads back from JSON, unless it breaks a rule" {
-  plan = sketch(["Mc-."])
+  plan = sketch(["Mc-.", "...."])
   text = json.encode(plan)
   expect json.try_decode<Plan>(text) == plan
 
@@ -35,6 +35,13 @@ test "a plan reads back from JSON, unless it breaks a rule" {
     (`{"at":3}`, `{"at":[2,3]}`),
     (`"held",`, ""),
     ("Bawana", "Alipur"),
+    ("Bawana", "ALIPUR"),
+    ("Bawana", "Office"),
+    ("Monitor", " office"),
+    ("S2", "S1"),
+    ("S2", "s1"),
+    ("S2", "S1 "),
+    ("S2", "\u{200e}"),
     (`"max_links":2`, `"max_links":0`),
   )
   expect json.try_decode<Plan>(text.replace(good, bad)) is none

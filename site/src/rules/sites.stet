@@ -1,8 +1,19 @@
 // The places where a sensor can sit.
 import json { Json }
+import unicode
 
 // A name has to fit on the board and in a moving list.
 pub type Name = Text where not it.is_blank() and it.char_count() <= 40, "needs 1 to 40 characters"
+
+// Names that differ only in case, spacing or invisible characters would be mixed up on a moving
+// list, so they have the same key.
+pub fn name_key(name: Str) -> Text {
+  visible = unicode.split_where(name, unicode.is_default_ignorable).join("")
+  unicode.name_key(unicode.words(visible).join(" "))
+}
+
+// The moving lists' word for where a sensor is when it isn't at a site.
+pub const office_name: Name = "Office"
 
 // A position that's copied from a phone usually has six places.
 pub type Degrees = Decimal(6)
@@ -29,6 +40,20 @@ pub fn Spot.km_to(self, other: Spot) -> F64 {
   east = F64(other.longitude.units - @longitude.units) * km_per_unit_east
   (north * north + east * east).sqrt()
 }
+
+test "names are alike if they read the same" {
+  (one, other) = each(
+    ("S0", "s0"),
+    ("S0", "S\u{200b}0"),
+    ("S0", "S0 "),
+    ("S0", "\u{a0}S0"),
+    ("Aya Nagar", "Aya  Nagar"),
+    ("\u{e9}", "e\u{301}"),
+  )
+  expect name_key(one) == name_key(other)
+}
+
+expect name_key("S1 1") != name_key("S11") and name_key("मैना") != name_key("मीना")
 
 test "the Qutub Minar is 15.6 km from the Red Fort" {
   red_fort = Spot { latitude: 28.656, longitude: 77.241 }

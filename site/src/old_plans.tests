@@ -1,0 +1,42 @@
+import ./rules/sketches { Doodle, sketch }
+
+fn with_names(plan: Plan, sensor_names: [Name], site_names: [Name]) -> Text {
+  var saved = OldPlan { settings: plan.settings, sites: plan.sites, sensors: plan.sensors }
+  for at, edit sensor in saved.sensors { sensor.name = sensor_names.get(at) else sensor.name }
+  for at, edit site in saved.sites { site.name = site_names.get(at) else site.name }
+
+  json.encode(saved)
+}
+
+test "a name that isn't allowed gets a number that no other has" {
+  text = with_names(sketch(["Ma", "bc", "-."]), ["S0", "s0 ", "S0 (2)"], ["Office", "\u{200e}"])
+  plan = read_kept(text) else panic("it wasn't read")
+  expect plan.sensors.map(it => it.name) == ["S0", "s0 (3)", "S0 (2)"]
+  expect plan.sites.map(it => it.name) == ["Office (2)", "\u{200e} (2)", "Bawana", "Chhawla"]
+}
+
+table Awkward | spelling: Str {
+  office      | "Office"
+  padded      | " office "
+  numbered    | "Office (2)"
+  invisible   | "\u{200e}"
+  longest     | "A name that takes all its forty letters."
+}
+
+test "whatever its names, a kept plan loses nothing else" (
+  doodle: Doodle,
+  picks: List<Awkward>,
+  others: List<Name>,
+) {
+  plan = doodle.varied()
+  names = picks.map(it => Name(it.spelling)) + others
+  kept = read_kept(with_names(plan, names, names)) else panic("it wasn't read")
+  expect kept.settings == plan.settings
+  expect kept.sensors.map(it => it.weeks) == plan.sensors.map(it => it.weeks)
+  expect kept.sites.map(it => (it.kind, it.spot)) == plan.sites.map(it => (it.kind, it.spot))
+}
+
+test "a kept plan that breaks another rule still isn't read" {
+  expect read_kept(with_names(sketch(["c"]), [], ["Office"]).replace(`{"at":3}`, `{"at":4}`))
+    is none
+}
