@@ -1,4 +1,4 @@
-// The page used to accept names that a Plan now refuses, so a browser may still hold such a plan.
+// The page used to accept names that a Plan now refuses, so a browser or a file may still have them.
 import json { Json }
 import unicode
 import ./rules/plan { Plan, Sensor, Settings, max_sensors, max_sites }
@@ -14,6 +14,19 @@ pub fn read_kept(text: Str) -> Plan? {
   if json.try_decode<Plan>(text) is some(plan) { return plan }
   json.try_decode<Plan>(json.encode(renamed(try json.try_decode<OldPlan>(text))))
 }
+
+// The first name that would have to change for this text to be a Plan.
+pub fn refused_name(text: Str) -> Name? {
+  plan = try json.try_decode<OldPlan>(text)
+  mended = renamed(plan).names()
+  for position, name in plan.names() {
+    if name != mended[position] { return name }
+  }
+
+  none
+}
+
+fn OldPlan.names(self) -> List<Name> { @sensors.map(it => it.name) + @sites.map(it => it.name) }
 
 fn renamed(take plan: OldPlan) -> OldPlan {
   sensor_names = told_apart(plan.sensors.map(it => it.name), [""])

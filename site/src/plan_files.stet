@@ -7,6 +7,7 @@ import widgets/dialog
 import widgets/menus { Menu, MenuItem }
 import widgets/toasts
 import ./campaign
+import ./old_plans
 import ./rules/example
 import ./rules/plan { Plan }
 
@@ -17,8 +18,14 @@ fn save_file() {
 action open_file(file: File) {
   queue if running
 
-  if json.try_decode<Plan>(await Files.read_text(file) else "") is some(opened) {
+  text = await Files.read_text(file) else ""
+  if json.try_decode<Plan>(text) is some(opened) {
     replace_plan("Replace the plan with this file's?", opened)
+  } else if old_plans.refused_name(text) is some(name) {
+    toasts.show(
+      "The name “{name}” would be unclear on a moving list. Change it in the file, and try again.",
+      kind: :error,
+    )
   } else {
     toasts.show("That file isn't a plan that this page can read.", kind: :error)
   }

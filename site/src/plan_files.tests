@@ -58,3 +58,11 @@ test "a plan that the browser kept with a site named Office still opens" {
   tab.press("delete")
   expect saved_rows(tab) == ["Mo."]
 }
+
+test "a file with a name that Setup would refuse is refused too, and the page says which" {
+  (good, bad) = each(("S2", "s1"), ("S2", "S1 "), ("Bawana", "alipur"), ("Alipur", "Office"))
+  tab = open_plan(sketch(["Ma"]))
+  choose_file(tab, json.encode(sketch(["a", "b"])).replace(good, bad))
+  expect tab.screen().contains("The name “{bad}” would be unclear on a moving list.")
+  expect not tab.is_visible("Replace") and saved_rows(tab) == ["Ma"]
+}
