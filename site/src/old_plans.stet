@@ -1,4 +1,5 @@
-// The page used to accept names that a Plan now refuses, so a browser or a file may still have them.
+// The page used to accept names that a Plan now refuses, so a browser or a file may still have
+// them.
 import json { Json }
 import unicode
 import ./rules/plan { Plan, Sensor, Settings, max_sensors, max_sites }

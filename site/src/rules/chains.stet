@@ -44,6 +44,10 @@ pub spec fn vouches_for(plan: Plan, links: [Link], sensor: Int, week: Int) -> Bo
     and links.size <= plan.settings.max_links
 }
 
+pub spec fn is_trusted(plan: Plan, sensor: Int, week: Int) -> Bool {
+  any links: [Link] { vouches_for(plan, links, sensor, week) }
+}
+
 // A newer chain is better, and of two that are as old as each other, the shorter is.
 pub spec fn is_as_good(links: [Link], other: [Link]) -> Bool {
   links[0].week > other[0].week or (links[0].week == other[0].week and links.size <= other.size)

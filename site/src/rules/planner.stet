@@ -1,41 +1,59 @@
 // Fills a plan's unplanned weeks. It's greedy, and takes one week at a time, so it may miss a
 // better plan. What it proposes is judged by the same rules as a plan that's made by hand.
 import ./calendar
-import ./chains { Chain }
+import ./chains { Chain, Link, is_trusted, vouches_for }
 import ./coverage { Report, Traced }
 import ./plan { Plan, weeks_in_year }
 import ./sites { Kind }
 import ./trust
 
+part proofs/planner
+
 pub fn fill(edit plan: Plan) {
   // Whatever the coordinator has decided stays as it was.
   claim keeps_decisions(old plan, plan)
 
+  // No reading loses its trust, and every one that's added is trusted.
+  claim keeps_trust(old plan, plan)
+  claim adds_only_trusted(old plan, plan)
+
   var reports = Traced(plan).reports()
   for week in 0..plan.week_count() {
-    invariant keeps_decisions(old plan, plan)
+    invariant keeps_decisions(old plan, plan) and adds_only_trusted(old plan, plan)
 
     var round = Round(plan, week, reports)
     round.choose_sites()
     round.record_covers(edit reports)
-    for sensor, choice in round.chosen {
-      if choice is some(site) and plan.sensors[sensor].weeks[week] == :unplanned {
-        plan.place(sensor, week, :at(site))
-      }
+    round.book(edit plan)
+    proof booking_is_safe(old plan, round, plan)
+  }
+
+  proof decisions_keep_trust(old plan, plan)
+}
+
+spec fn keeps_decisions(before: Plan, after: Plan) -> Bool {
+  after.has_setup_of(before) and every sensor in 0..before.sensors.size {
+    every week in 0..weeks_in_year {
+      before.sensors[sensor].weeks[week] == :unplanned
+        or after.sensors[sensor].weeks[week] == before.sensors[sensor].weeks[week]
     }
   }
 }
 
-spec fn keeps_decisions(before: Plan, after: Plan) -> Bool {
-  after.settings == before.settings
-    and after.sites == before.sites
-    and after.sensors.size == before.sensors.size
-    and every sensor in 0..before.sensors.size {
-      every week in 0..weeks_in_year {
-        before.sensors[sensor].weeks[week] == :unplanned
-          or after.sensors[sensor].weeks[week] == before.sensors[sensor].weeks[week]
-      }
+spec fn keeps_trust(before: Plan, after: Plan) -> Bool {
+  every sensor in 0..before.sensors.size {
+    every week in 0..weeks_in_year {
+      if is_trusted(before, sensor, week) { is_trusted(after, sensor, week) }
     }
+  }
+}
+
+spec fn adds_only_trusted(before: Plan, after: Plan) -> Bool {
+  every sensor in 0..before.sensors.size {
+    every week in 0..weeks_in_year {
+      after.site_of(sensor, week) == before.site_of(sensor, week) or is_trusted(after, sensor, week)
+    }
+  }
 }
 
 // One week, while its sites are being chosen.
@@ -48,6 +66,9 @@ type Round {
 }
 
 fn Round.new(plan: Plan, week: Size, reports: [Report]) -> Round {
+  proved require week < plan.week_count()
+  claim result.plan == plan and result.week == week and result.is_sound()
+
   seasons = calendar.seasons(plan.settings)
   var is_short = List.filled(plan.sites.size, false)
   for report in reports {
@@ -60,20 +81,62 @@ fn Round.new(plan: Plan, week: Size, reports: [Report]) -> Round {
 }
 
 fn Round.choose_sites(edit self) {
+  proved require @is_sound()
+  claim @follows(old self)
+
   var due = List<Size>(), ready = List<Size>()
   for sensor, row in @plan.sensors {
+    invariant every it in due { it < @chosen.size and @is_free(it) }
+    invariant every it in ready {
+      it < @chosen.size and @is_free(it) and @chains[it] is not none
+    }
+
     if row.weeks[@week] != :unplanned { continue }
     if @is_due(sensor, due) { due.push(sensor) } else { ready.push(sensor) }
   }
 
   // Those that are partway through a visit finish it, before any other can take their sites.
-  for sensor in ready { @chosen[sensor] = @unfinished_visit(sensor) }
   for sensor in ready {
-    if @chosen[sensor] is none { @chosen[sensor] = @next_neighborhood(sensor) }
+    invariant @follows(old self)
+
+    @choose(sensor, @unfinished_visit(sensor))
+  }
+
+  for sensor in ready {
+    invariant @follows(old self)
+
+    if @chosen[sensor] is none { @choose(sensor, @next_neighborhood(sensor)) }
   }
 
   // These go last, since they may join one of the others.
-  for sensor in due { @chosen[sensor] = @nearest_check(sensor) }
+  for sensor in due {
+    invariant @follows(old self)
+
+    @choose(sensor, @nearest_check(sensor))
+  }
+}
+
+// A choice is final, since another sensor may be sent to join this one.
+fn Round.choose(edit self, sensor: Size, choice: Size?) {
+  require sensor < @chosen.size and @chosen[sensor] is none
+  proved require @is_sound() and @is_free(sensor)
+  proved require if choice is some(site) { @is_safe(sensor, site) }
+  claim @follows(old self)
+
+  @chosen[sensor] = choice
+}
+
+fn Round.book(self, edit plan: Plan) {
+  proved require @is_sound() and plan == @plan
+  claim @is_booked(plan, @chosen.size)
+
+  for sensor, choice in @chosen {
+    invariant @is_booked(plan, sensor)
+
+    if choice is some(site) and plan.sensors[sensor].weeks[@week] == :unplanned {
+      plan.place(sensor, @week, :at(site))
+    }
+  }
 }
 
 fn Round.record_covers(self, edit reports: List<Report>) {
@@ -122,9 +185,14 @@ fn Round.next_neighborhood(self, sensor: Size) -> Size? {
 
 // A monitor is best, but a freshly checked sensor will do if it saves a journey.
 fn Round.nearest_check(self, sensor: Size) -> Size? {
+  proved require @is_sound() and sensor < @chosen.size
+  claim if result is some(site) { @offers_check(site) }
+
   if @week + 1 == @plan.week_count() { return none }
   var places = @sites_of(:monitor)
   for other, chain in @chains {
+    invariant every place in places { @offers_check(place) }
+
     if chain is some(offered)
         and @is_worth_borrowing(offered, sensor)
         and @chosen[other] is some(site) {
