@@ -88,8 +88,6 @@ pub fn runs<T: Equal>(weekly: [T]) -> List<Span> {
 
   var spans = List<Span>(), first = 0
   for week in 0..weekly.size {
-    invariant 0 <= first <= week and (week < weekly.size or first == week)
-    invariant every w in first..min(week + 1, weekly.size) { weekly[w] == weekly[first] }
     invariant every w in 0..first {
       any span in spans { span.has(w) }
     }

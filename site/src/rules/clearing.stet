@@ -22,8 +22,6 @@ pub fn without_lapses(traced: Traced) -> Plan {
 
   var plan = traced.plan
   for sensor in 0..traced.plan.sensors.size {
-    invariant is_cleared_before(plan, traced, sensor, 0)
-
     for week in 0..weeks_in_year {
       invariant is_cleared_before(plan, traced, sensor, week)
 

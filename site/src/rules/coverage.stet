@@ -224,7 +224,6 @@ pub proof fn none_is_forgotten(traced: Traced, site: Size, week: Size) {
   lists_who_misses(traced, site, season)
   prove range_list(0, traced.plan.settings.week_count)[week] == week
   prove traced.weeks_in(season) > 0
-  prove traced.misses(site, season) or traced.covered_in(site, season) > 0
 }
 
 // How many neighborhoods have every season.

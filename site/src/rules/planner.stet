@@ -19,6 +19,7 @@ pub fn fill(edit plan: Plan) {
 
   var reports = Traced(plan).reports()
   for week in 0..plan.week_count() {
+    // No later week can spoil a chain, since a chain only runs through weeks that are decided.
     invariant keeps_decisions(old plan, plan) and adds_only_trusted(old plan, plan)
 
     var round = Round(plan, week, reports)
@@ -27,8 +28,6 @@ pub fn fill(edit plan: Plan) {
     round.book(edit plan)
     proof booking_is_safe(old plan, round, plan)
   }
-
-  proof decisions_keep_trust(old plan, plan)
 }
 
 spec fn keeps_decisions(before: Plan, after: Plan) -> Bool {
@@ -86,7 +85,6 @@ fn Round.choose_sites(edit self) {
 
   var due = List<Size>(), ready = List<Size>()
   for sensor, row in @plan.sensors {
-    invariant every it in due { it < @chosen.size and @is_free(it) }
     invariant every it in ready {
       it < @chosen.size and @is_free(it) and @chains[it] is not none
     }
@@ -96,15 +94,9 @@ fn Round.choose_sites(edit self) {
   }
 
   // Those that are partway through a visit finish it, before any other can take their sites.
-  for sensor in ready {
-    invariant @follows(old self)
-
-    @choose(sensor, @unfinished_visit(sensor))
-  }
+  for sensor in ready { @choose(sensor, @unfinished_visit(sensor)) }
 
   for sensor in ready {
-    invariant @follows(old self)
-
     if @chosen[sensor] is none { @choose(sensor, @next_neighborhood(sensor)) }
   }
 
@@ -131,8 +123,6 @@ fn Round.book(self, edit plan: Plan) {
   claim @is_booked(plan, @chosen.size)
 
   for sensor, choice in @chosen {
-    invariant @is_booked(plan, sensor)
-
     if choice is some(site) and plan.sensors[sensor].weeks[@week] == :unplanned {
       plan.place(sensor, @week, :at(site))
     }

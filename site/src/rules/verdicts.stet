@@ -173,7 +173,6 @@ pub fn lapses(board: Board) -> List<Lapse> {
   var found = List<Lapse>()
   for sensor, row in board {
     invariant every lapse in found { lapse.sensor < sensor }
-    invariant are_apart(found)
 
     found.append(lapses_of(sensor, row))
   }

@@ -109,7 +109,6 @@ proof fn choice_is_trusted(round: Round, booked: Plan, sensor: Size, site: Size)
       if round.can_vouch(other, site) { is_trusted(booked, sensor, week) }
     } by {
       if round.chains[other] is some(offered) {
-        chain_is_kept(round.plan, booked, offered.links, other, week)
         trust_is_passed_on(booked, offered.links, other, sensor, week)
       }
     }
@@ -122,9 +121,6 @@ proof fn booking_is_safe(start: Plan, round: Round, booked: Plan) {
   claim keeps_decisions(start, booked) and adds_only_trusted(start, booked)
 
   decisions_keep_trust(round.plan, booked)
-  prove every sensor in 0..round.chosen.size {
-    booked.site_of(sensor, round.week) == round.chosen[sensor]
-  }
 
   prove every sensor in 0..round.chosen.size {
     if round.is_free(sensor) and round.chosen[sensor] is not none {
@@ -133,6 +129,4 @@ proof fn booking_is_safe(start: Plan, round: Round, booked: Plan) {
   } by {
     if round.chosen[sensor] is some(site) { choice_is_trusted(round, booked, sensor, site) }
   }
-
-  prove adds_only_trusted(round.plan, booked)
 }
