@@ -48,3 +48,20 @@ test "a tap selects a week, and a touch that turns into a scroll doesn't" {
   tab.cancel_touch()
   expect tab.is_visible("S1, week 2") and selected_count(tab) == 1
 }
+
+test "each week has its own color, and the untrusted ones are listed and counted" {
+  tab = open_plan(sketch(["Maaab", "ca-c."]))
+  colors: List<Text> = [
+    "monitor direct direct direct untrusted",
+    "untrusted relayed held relayed unplanned",
+  ]
+  for sensor, row in colors {
+    for week, mark in row.words().list() {
+      expect tab.count(css("#cell-{sensor}-{week}.mark-{mark}")) == 1
+    }
+  }
+
+  expect tab.texts(css(".lapses li"))
+    == ["S2 at Chhawla, week 1 Not checked yet", "S1 at Bawana, week 5 Check too old"]
+  expect figures(tab)[2] == "2"
+}

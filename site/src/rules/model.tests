@@ -111,3 +111,25 @@ test "the board and the list of untrusted readings agree with the model" (doodle
     }
   }
 }
+
+test "the reason that's given for an untrusted week agrees with the model" (doodle: Doodle) {
+  plan = doodle.plan()
+  var lenient = copy plan
+  lenient.settings.max_links = 6
+  (good, long) = (calibrations(plan), calibrations(lenient))
+  for sensor, row in verdicts.judge(Traced(plan)) {
+    var was_trusted = false
+    for week, entry in row {
+      is_recent = long[week].any(it => it.sensor == sensor)
+      expect match entry.verdict {
+        :trusted(_) => good[week].any(it => it.sensor == sensor)
+        :too_long(chain) => is_recent and chain.links.size > plan.settings.max_links
+        :too_old(chain) =>
+          not is_recent and was_trusted and week - chain.links[0].week > plan.settings.max_age
+        :unchecked => not is_recent and not was_trusted
+      }
+
+      was_trusted = was_trusted or good[week].any(it => it.sensor == sensor)
+    }
+  }
+}
