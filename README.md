@@ -29,22 +29,45 @@ The brief leaves these open, so they were decided here.
 - **A season is missed** if it has fewer covered weeks than the goal, which starts at 2. If the campaign has fewer weeks than that in a season, it needs just those. Summer is March to June, the monsoon July to September, post-monsoon October and November, and winter the rest. A week goes by its middle day, and a season at both ends of the campaign counts as one.
 - **A monitor** is always working, and has room for any number of sensors.
 - **A plan holds** up to 52 weeks, 40 sensors and 200 sites, which have to be on the map. The map is a rough sketch, and distances are straight lines.
+- **Names** have to be clear on a moving list. No two sensors, and no two sites, may differ only in case, spacing or invisible characters, and no site may be named Office. Setup refuses such a name, and a file that has one isn't opened until it's changed there. If the browser kept such a plan from before this rule, it opens with those names numbered, as in "Office (2)".
 
 ## What's proved
 
 The rules are in site/src/rules, where chains.stet defines a good chain. These hold for every plan.
 
+**Trust**
+
 - A week is covered exactly when a sensor at that site has a good chain. None counts without one, and no good chain is overlooked. Nothing counts unless some sensor was at a monitor within the allowed age (coverage.stet).
 - The chain that's found is the best there is, and has no sensor in it twice. Each sensor that helps to vouch for another has a strictly better chain that week, so a week's chains can't be joined into a circle either (trust.stet).
-- A sensor has one slot for each week, so two sites can't be written down. A slot never names a site that doesn't exist, filling one changes no other, and removing a site only frees its own weeks (plan.stet).
-- A season's count is the number of covered weeks in it, and a season of the campaign that has none always scores as missed (coverage.stet). Finding each week's season, and gathering the counts into lists of missed seasons, are only tested.
+- The board marks a week at a site as trusted exactly when it has a good chain, and a reading as direct exactly when that chain has one link. The list of untrusted readings has each one once, at its own site, and nothing else. Their total is right (verdicts.stet).
+
+**Seasons**
+
+- A week's season is that of its middle day (calendar.stet).
+- Each neighborhood has one report, and no monitor has any. A report has one score for each season of the campaign, with the weeks that are covered and the weeks that are needed (coverage.stet).
+- A neighborhood is listed as missing a season exactly when it has fewer covered weeks than it needs, so one with none is always listed. The count of those with every season follows the same scores (coverage.stet).
+
+**Edits and moves**
+
+- A sensor has one slot for each week, so two sites can't be written down. Filling a slot changes no other. Adding, renaming or removing a sensor, and adding or editing a site, leave every other week where it was. Removing a site only frees its own weeks (plan.stet).
+- **Clear these weeks** frees just the untrusted readings. The same weeks are covered afterwards, and no untrusted reading is left (clearing.stet).
+- **Fill unplanned weeks** only changes weeks that were unplanned. Every reading that it adds is trusted, and none that was trusted stops being so (planner.stet). That it fills anything is only tested.
 - A week's moves have just the sensors whose site changes, once each, with the right start and end (moves.stet). Their wording is only tested.
-- Filling only changes weeks that were unplanned (planner.stet).
+
+The proofs stop at the values that the views are given. They don't say that a view draws them, or that a button makes the right edit. They're about calls that finish, so they don't rule out a panic, and they rely on Stet's own date and Unicode libraries.
+
+## What's checked as the page runs
+
+- No slot names a site that doesn't exist, and the rule on names holds. A plan is checked when it's read from a file or the browser, and an edit checks the site or the name that it's given on every call. It's proved that nothing else could break either rule, and that a name which Setup's reader accepts is allowed and unlike the others that it was given (plan.stet, names.stet).
+- The limits on a plan's size, settings and positions.
+- The planner never changes a choice that it has made in the same week, which its proof relies on.
 
 ## What's only tested
 
-- The rest of the planner. On generated plans it adds no untrusted reading, and it gives every neighborhood of the example every season. It's greedy, so it can miss a full plan where one exists, and it doesn't find the shortest journeys.
-- The reason that's given for an untrusted week, the weeks at stake in a visit, the suggested sites, the totals, dates and distances.
+- That the claims' definitions say what the rules above do. The reports, the marks and the list of untrusted readings are compared with a separate, plain model (model.tests). Its generated plans have any start, length and goal, up to eight sensors, and up to twelve sites, any of which may be monitors.
+- How well the planner does. It gives every neighborhood of the example every season. It's greedy, so it can miss a full plan where one exists, and it doesn't find the shortest journeys.
+- Which names count as alike, that Setup accepts a good one, and the numbering of an older plan's names. Letters of different alphabets that look the same aren't caught.
+- The reason that's given for an untrusted week, that untrusted weeks in a row share a line of the list, the weeks at stake in a visit, the suggested sites, the totals of covered and unplanned weeks, and the dates and distances that are shown.
 - All that the page draws, saves, copies and downloads, and its controls. Its layout for paper has only been looked at. It has been tried in Chromium alone, and not with a screen reader.
 
 ## Stet's parts
