@@ -29,7 +29,7 @@ The brief leaves these open, so they were decided here.
 - **A season is missed** if it has fewer covered weeks than the goal, which starts at 2. If the campaign has fewer weeks than that in a season, it needs just those. Summer is March to June, the monsoon July to September, post-monsoon October and November, and winter the rest. A week goes by its middle day, and a season at both ends of the campaign counts as one.
 - **A monitor** is always working, and has room for any number of sensors.
 - **A plan holds** up to 52 weeks, 40 sensors and 200 sites, which have to be on the map. The map is a rough sketch, and distances are straight lines.
-- **Names** have to be clear on a moving list. No two sensors, and no two sites, may differ only in case, spacing or invisible characters, and no site may be named Office. Setup refuses such a name, and a file that has one isn't opened until it's changed there. If the browser kept such a plan from before this rule, it opens with those names numbered, as in "Office (2)".
+- **Names** have to be clear on a moving list. No two sensors, and no two sites, may differ only in case, spacing or invisible characters, and no site may be named Office. A sensor may share a name with a site, since the lists keep those apart. Setup refuses a name that breaks this rule, and a file that has one isn't opened until it's changed there. If the browser kept such a plan from before this rule, it opens with those names numbered, as in "Office (2)".
 
 ## What's proved
 
