@@ -2,6 +2,7 @@ import json
 import test_tabs { css, open_tab }
 import ./pages { cell, figures, open_plan, saved_rows, send_to }
 import ./rules/sketches { sketch }
+import ./rules/sites
 
 with test_tabs
 
@@ -75,6 +76,14 @@ test "Enter picks a name that starts with what's typed, before one that only has
   tab = open_plan(sketch([".."]))
   send_to(tab, "h")
   expect saved_rows(tab) == ["-."]
+}
+
+test "Enter picks the site whose whole name is typed, before one with a longer name" {
+  var plan = sketch([".."])
+  plan.replace_site(0, sites.Site { ..plan.sites[0], name: "Alipur DPCC" })
+  tab = open_plan(plan)
+  send_to(tab, "Alipur")
+  expect saved_rows(tab) == ["a."]
 }
 
 test "an edit isn't applied to a plan that another tab has changed unseen" {
