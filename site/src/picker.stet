@@ -4,6 +4,7 @@ import text_search
 import widgets/combobox { Combobox }
 import ./campaign
 import ./rules/destinations { Destination }
+import ./rules/sites { name_key }
 import ./selection
 
 var search = ""
@@ -27,6 +28,11 @@ fn leave() {
 
 // Names that start with what's typed come first, since Enter picks the first.
 fn matching(offered: [Destination], typed: Str) -> List<Destination> {
+  // A place's whole name leads to that place, whatever the others are called.
+  claim if offered.any(it => name_key(it.name) == name_key(typed)) {
+    result.size > 0 and name_key(result[0].name) == name_key(typed)
+  }
+
   found = offered.filter(it => text_search.contains(it.name, typed))
   found.sorted_by(it => not text_search.fold(it.name).starts_with(text_search.fold(typed)))
 }
