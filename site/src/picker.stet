@@ -26,15 +26,17 @@ fn leave() {
   Window.focus("board")
 }
 
-// Names that start with what's typed come first, since Enter picks the first.
+// Enter picks the first, so the name that's typed comes first, and then those that start with it.
 fn matching(offered: [Destination], typed: Str) -> List<Destination> {
   // A place's whole name leads to that place, whatever the others are called.
   claim if offered.any(it => name_key(it.name) == name_key(typed)) {
     result.size > 0 and name_key(result[0].name) == name_key(typed)
   }
 
-  found = offered.filter(it => text_search.contains(it.name, typed))
-  found.sorted_by(it => not text_search.fold(it.name).starts_with(text_search.fold(typed)))
+  key = name_key(typed)
+  named = offered.filter(it => name_key(it.name) == key)
+  others = offered.filter(it => text_search.contains(it.name, typed) and not named.has(it))
+  named + others.sorted_by(it => not text_search.fold(it.name).starts_with(text_search.fold(typed)))
 }
 
 pub view Picker() {
