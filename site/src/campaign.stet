@@ -10,16 +10,21 @@ import ./rules/verdicts { Mark }
 
 var history = undo.History<Plan>.new(max_steps: 200)
 
-// Once another tab has saved, Undo here would erase its work.
+// Only this area outlasts a crash. Once another tab has saved, Undo here would erase its work.
 live saved = storage.slot(
   "plan",
   example.campaign(),
   from_text: old_plans.read_kept,
+  area: :unsent,
   on.outside_change: @history.clear(),
 )
 
-pub live plan = @saved.value
-pub live is_unreadable = @saved.is_unreadable
+// An earlier version of the page may have left a plan here, which is used until the first edit.
+live left_over = storage.slot("plan", example.campaign(), from_text: old_plans.read_kept)
+live has_saved = @saved.found is not none or @saved.is_unreadable
+
+pub live plan = if @has_saved { @saved.value } else { @left_over.value }
+pub live is_unreadable = if @has_saved { @saved.is_unreadable } else { @left_over.is_unreadable }
 pub live traced = Traced(@plan)
 pub live board = verdicts.judge(@traced)
 pub live lapses = verdicts.lapses(@board)

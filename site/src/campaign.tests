@@ -1,5 +1,5 @@
 import json
-import test_tabs
+import test_tabs { css, open_blank_tab }
 import ./pages { open_plan, send_to }
 import ./rules/sketches { sketch }
 
@@ -10,4 +10,13 @@ test "an edit is saved in the one area that outlasts a crash" {
   tab = open_plan(sketch([".."]))
   send_to(tab, "monitor")
   expect tab.stored(:unsent, "plan") == json.encode(sketch(["M."]))
+}
+
+test "a plan that an earlier version saved opens, and doesn't come back over later edits" {
+  tab = open_blank_tab()
+  tab.store(:local, "plan", json.encode(sketch([".-"])))
+  tab.visit("/")
+  send_to(tab, "monitor")
+  tab.reload()
+  expect tab.texts(css(".place")) == ["Monitor", "Held at the office"]
 }

@@ -47,7 +47,7 @@ test "during the campaign, the tab opens at the next list that's due" {
   expect tab.texts(css("h2"))[0].starts_with("Week 3,")
 
   plan.settings.start = time.date(Clock.now() - 24h * 3)
-  tab.store(:local, "plan", json.encode(plan))
+  tab.store(:unsent, "plan", json.encode(plan))
   expect tab.texts(css("h2"))[0].starts_with("Week 2,")
 }
 

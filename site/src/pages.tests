@@ -4,10 +4,13 @@ import test_tabs { BrowserTab, css, open_blank_tab }
 import ./rules/plan { Plan }
 import ./rules/sketches { rows_of }
 
+// A test can't reach :unsent until the page is open, so the page starts from a copy in :local.
 pub fn open_plan(plan: Plan) -> BrowserTab {
   tab = open_blank_tab()
   tab.store(:local, "plan", json.encode(plan))
   tab.visit("/")
+  tab.store(:unsent, "plan", json.encode(plan))
+  tab.store(:local, "plan", none)
   tab
 }
 
@@ -19,7 +22,7 @@ pub fn figures(tab: BrowserTab) -> List<Text> { tab.texts(css(".summary dd")) }
 pub fn selected_count(tab: BrowserTab) -> Int { tab.count(css(".cell[aria-selected=true]")) }
 
 pub fn saved_plan(tab: BrowserTab) -> Plan {
-  json.try_decode<Plan>(tab.stored(:local, "plan") else "") else panic("no plan is saved")
+  json.try_decode<Plan>(tab.stored(:unsent, "plan") else "") else panic("no plan is saved")
 }
 
 pub fn saved_rows(tab: BrowserTab) -> List<Text> { rows_of(saved_plan(tab)) }

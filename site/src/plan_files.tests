@@ -1,4 +1,4 @@
-import test_tabs { BrowserTab, css, role }
+import test_tabs { BrowserTab, css, open_tab, role }
 import ./pages { cell, figures, open_plan, saved_plan, saved_rows }
 import ./rules/sketches { sketch }
 
@@ -44,13 +44,13 @@ test "an empty campaign says what to do next" {
 
 test "the page says so if its saved plan is damaged" {
   tab = open_plan(sketch(["Ma"]))
-  tab.store(:local, "plan", "[")
+  tab.store(:unsent, "plan", "[")
   tab.reload()
   expect tab.has_text(css(".alert"), "couldn't be read")
 }
 
 test "a plan that the browser kept with a site named Office still opens" {
-  tab = open_plan(sketch(["."]))
+  tab = open_tab("/")
   tab.store(:local, "plan", json.encode(sketch(["Mab"])).replace("Alipur", "Office"))
   tab.reload()
   expect tab.texts(css(".place")) == ["Monitor", "Office (2)", "Bawana"]
