@@ -20,3 +20,13 @@ test "a plan that an earlier version saved opens, and doesn't come back over lat
   tab.reload()
   expect tab.texts(css(".place")) == ["Monitor", "Held at the office"]
 }
+
+test "a saved plan that can't be read can still be downloaded after an edit of the example" {
+  damaged = json.encode(sketch(["Mc"])).replace(`{"at":3}`, `{"at":9}`)
+  tab = open_plan(sketch(["."]))
+  tab.store(:unsent, "plan", damaged)
+  tab.reload()
+  tab.click("Clear these weeks")
+  tab.click("Download it")
+  expect tab.downloads()[0].text() == damaged
+}
