@@ -1,6 +1,6 @@
 import json
-import test_tabs { css, open_blank_tab }
-import ./pages { open_plan, send_to }
+import test_tabs { TabStorageArea, css, open_blank_tab, open_tab }
+import ./pages { cell, open_plan, send_to }
 import ./rules/sketches { sketch }
 
 with test_tabs
@@ -27,6 +27,23 @@ test "a saved plan that can't be read can still be downloaded after an edit of t
   tab.store(:unsent, "plan", damaged)
   tab.reload()
   tab.click("Clear these weeks")
+  tab.click("Download it")
+  expect tab.downloads()[0].text() == damaged
+}
+
+type Step = change | reload | change_elsewhere
+
+test "wherever an unreadable plan is, and whatever is done next, the page offers all of it" {
+  set_time_limit(120s)
+  damaged = "{json.encode(sketch(["Mc"]))}]"
+  tab = open_tab("/")
+  tab.store(each(TabStorageArea.unsent, :local), "plan", damaged)
+  for sensor, step in [each(Step.all), each(Step.change, :reload)] {
+    actor = if step == :change_elsewhere { open_tab("/") } else { tab }
+    actor.click(cell(sensor + 1, 1))
+    if step == :reload { actor.reload() } else { actor.press("delete") }
+  }
+
   tab.click("Download it")
   expect tab.downloads()[0].text() == damaged
 }
