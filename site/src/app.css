@@ -31,5 +31,3 @@ main { padding: 0 }
   gap: 0.75rem 2rem;
   margin: 0.9rem 0;
 }
-
-.alert { margin-top: 0.9rem }

@@ -13,6 +13,7 @@ import ./plan_tab { PlanTab }
 import ./setup_tab { SetupTab }
 import ./summary { Summary }
 import ./toolbar { Toolbar }
+import ./unread_plan { UnreadPlan }
 
 table Tab  | label: Str {
   plan     | "Plan"
@@ -54,11 +55,7 @@ view Page() {
       <Toolbar/>
     </header>
     <main>
-      if campaign.is_unreadable {
-        <p class="alert warning">
-          "The plan that was saved in this browser couldn't be read, so this is the example."
-        </p>
-      }
+      <UnreadPlan/>
       <div class="overview screen-only">
         <tabs.Tabs
           id="views"

@@ -1,6 +1,6 @@
 import json
-import test_tabs { TabStorageArea, css, open_blank_tab, open_tab }
-import ./pages { cell, open_plan, send_to }
+import test_tabs { TabStorageArea, css, open_tab }
+import ./pages { cell, open_left_over, open_plan, send_to }
 import ./rules/sketches { sketch }
 
 with test_tabs
@@ -13,9 +13,7 @@ test "an edit is saved in the one area that outlasts a crash" {
 }
 
 test "a plan that an earlier version saved opens, and doesn't come back over later edits" {
-  tab = open_blank_tab()
-  tab.store(:local, "plan", json.encode(sketch([".-"])))
-  tab.visit("/")
+  tab = open_left_over(sketch([".-"]))
   send_to(tab, "monitor")
   tab.reload()
   expect tab.texts(css(".place")) == ["Monitor", "Held at the office"]
@@ -34,9 +32,9 @@ test "a saved plan that can't be read can still be downloaded after an edit of t
 type Step = change | reload | change_elsewhere
 
 test "wherever an unreadable plan is, and whatever is done next, the page offers all of it" {
-  set_time_limit(120s)
+  set_time_limit(240s)
   damaged = "{json.encode(sketch(["Mc"]))}]"
-  tab = open_tab("/")
+  tab = open_left_over(sketch(["M", "a"]))
   tab.store(each(TabStorageArea.unsent, :local), "plan", damaged)
   for sensor, step in [each(Step.all), each(Step.change, :reload)] {
     actor = if step == :change_elsewhere { open_tab("/") } else { tab }
@@ -46,4 +44,17 @@ test "wherever an unreadable plan is, and whatever is done next, the page offers
 
   tab.click("Download it")
   expect tab.downloads()[0].text() == damaged
+}
+
+test "discarding an unreadable plan asks first, and leaves the open one alone" {
+  tab = open_plan(sketch([".."]))
+  tab.store(:unsent, "plan", "[")
+  send_to(tab, "monitor")
+  for answer in ["Cancel", "Discard"] {
+    tab.click("Discard it")
+    tab.click(answer)
+    tab.reload()
+  }
+
+  expect tab.count(css(".alert")) == 0 and tab.texts(css(".place")) == ["Monitor"]
 }

@@ -4,11 +4,17 @@ import test_tabs { BrowserTab, css, open_blank_tab }
 import ./rules/plan { Plan }
 import ./rules/sketches { rows_of }
 
-// A test can't reach :unsent until the page is open, so the page starts from a copy in :local.
-pub fn open_plan(plan: Plan) -> BrowserTab {
+// Opens the page on a plan that its earlier version has left in the browser.
+pub fn open_left_over(plan: Plan) -> BrowserTab {
   tab = open_blank_tab()
   tab.store(:local, "plan", json.encode(plan))
   tab.visit("/")
+  tab
+}
+
+// A test can't reach :unsent until the page is open, and the example is slow to draw.
+pub fn open_plan(plan: Plan) -> BrowserTab {
+  tab = open_left_over(plan)
   tab.store(:unsent, "plan", json.encode(plan))
   tab.store(:local, "plan", none)
   tab
