@@ -58,3 +58,14 @@ test "discarding an unreadable plan asks first, and leaves the open one alone" {
 
   expect tab.count(css(".alert")) == 0 and tab.texts(css(".place")) == ["Monitor"]
 }
+
+test "the browser asks before the page is left, just while it has edits that aren't saved" {
+  has_room_again = each(false, true)
+  tab = open_plan(sketch([".."]))
+  tab.set_storage_full(true)
+  send_to(tab, "monitor")
+  tab.set_storage_full(not has_room_again)
+  send_to(tab, "alipur")
+  tab.reload()
+  expect tab.browser_messages().has("Leave site?") == not has_room_again
+}
