@@ -1,4 +1,5 @@
 // The plan that's open, which is saved in the browser, and all that follows from it.
+import router
 import storage
 import extra/undo
 import widgets/toasts
@@ -32,6 +33,12 @@ pub live reports = @traced.reports()
 
 pub live can_undo = @history.can_undo()
 pub live can_redo = @history.can_redo()
+
+task guard_unsaved_edits {
+  run while @saved.has_failed
+
+  await router.ask_before_leaving("The plan couldn't be saved in this browser. Leave anyway?")
+}
 
 pub fn weeks_marked(mark: Mark) -> Int { verdicts.weeks_marked(@board, mark) }
 
