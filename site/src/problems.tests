@@ -1,3 +1,4 @@
+import json
 import test_tabs { css }
 import ./pages { open_plan, saved_rows, send_to }
 import ./rules/sketches { sketch }
@@ -56,4 +57,13 @@ test "clearing frees just the listed weeks, and is one step to undo" {
   expect tab.is_visible("The plan has no untrusted readings.")
   tab.click("Undo")
   expect saved_rows(tab) == ["Maaabbb", "cac-..M"]
+}
+
+test "filling doesn't report another tab's change as its own work" {
+  tab = open_plan(sketch(["..."]))
+  tab.store(:unsent, "plan", json.encode(sketch(["......"])), is_heard: false)
+  tab.click("Fill unplanned weeks")
+  expect not tab.screen().contains("Filled")
+  tab.click("Fill unplanned weeks")
+  expect tab.is_visible("Filled 6 sensor-weeks.")
 }

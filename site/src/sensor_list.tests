@@ -1,3 +1,4 @@
+import json
 import test_tabs { css, open_tab, role }
 import ./pages { figures, open_plan, saved_plan, saved_rows }
 import ./rules/sketches { sketch }
@@ -45,4 +46,13 @@ test "a sensor's weeks at a site leave out those at the office" {
   tab = open_plan(sketch(["Ma-.b"]))
   tab.click("Setup")
   expect tab.texts(css("tr:has([aria-label='Edit the sensor S1']) td"))[..2] == ["S1", "3"]
+}
+
+test "a name that's being typed isn't lost when another tab changes a week" {
+  tab = open_plan(sketch(["Ma"]))
+  tab.click("Setup")
+  tab.click("Add a sensor")
+  tab.type(role(:field, "Name"), "Koel")
+  tab.store(:unsent, "plan", json.encode(sketch(["Mb"])))
+  expect tab.value(role(:field, "Name")) == "Koel"
 }
