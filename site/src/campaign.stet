@@ -51,14 +51,18 @@ fn is_up_to_date() -> Bool {
   false
 }
 
-// Every edit goes through here, and is one step for Undo.
-pub fn change(make_change: fn(edit Plan)) {
-  if not is_up_to_date() { return }
+// Every edit goes through here, and is one step for Undo. It returns false if the edit is refused,
+// and has then said why.
+pub fn change(make_change: fn(edit Plan)) -> ignorable Bool {
+  if not is_up_to_date() { return false }
   var changed = copy @plan
   make_change(edit changed)
-  if changed == @plan { return }
-  @history.record(@plan)
-  @saved.set(changed)
+  if changed != @plan {
+    @history.record(@plan)
+    @saved.set(changed)
+  }
+
+  true
 }
 
 pub fn undo_change() {

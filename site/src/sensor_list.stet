@@ -7,20 +7,21 @@ import ./campaign
 import ./names { NameError }
 import ./rules/plan { max_sensors }
 
-data Row { position: Size, name: Text, weeks_out: Int }
+data Row { name: Text, weeks_out: Int }
 Row is fields.Fields
 
 live sensors = campaign.plan.sensors
 
 live rows = List.filled_by(@sensors.size, position => Row {
-  position,
   name: @sensors[position].name,
   weeks_out: campaign.board[position].count(it => it.placement is :at(_)),
 })
 
 pub view SensorList() {
-  // For a new sensor, this is the position after the last.
-  var editing: Size? = none
+  var is_adding = false
+
+  // This is a name, since another tab may change the sensor's position.
+  var editing: Text? = none
 
   live columns = [
     data_table.column("name", "Name"),
@@ -29,18 +30,19 @@ pub view SensorList() {
   ]
   live table = data_table.table(@rows, row => row.name, @columns, is_paged: false)
 
-  // If another tab changes the plan, the position may no longer be the same sensor's.
+  // Another tab may remove the sensor, or take the last place.
   task close_if_outdated {
     restart on @sensors
 
-    @editing = none
+    if not @sensors.any(it => @editing == it.name) { @editing = none }
+    if @sensors.size == max_sensors { @is_adding = false }
   }
 
   <section class="panel stack">
     <div class="row">
       <h2>{@sensors.size.with_noun("sensor", "sensors")}</h2>
       if @sensors.size < max_sensors {
-        <button class="end" on.click={@editing = @sensors.size}>
+        <button class="end" on.click={@is_adding = true}>
           <Icon name={icons.plus}/>"Add a sensor"
         </button>
       } else {
@@ -59,7 +61,7 @@ pub view SensorList() {
           <button
             class="icon small ghost"
             aria-label="Edit the sensor {row.name}"
-            on.click={@editing = row.position}
+            on.click={@editing = row.name}
           >
             <Icon name={icons.pencil}/>
           </button>
@@ -69,38 +71,43 @@ pub view SensorList() {
       }
     </data_table.Table>
   </section>
-  if @editing is some(position) {
-    <SensorDialog position={position} on.close={@editing = none}/>
+  if @is_adding {
+    <SensorDialog original={none} on.close={@is_adding = false}/>
+  }
+  if @editing is some(name) {
+    <SensorDialog original={name} on.close={@editing = none}/>
   }
 }
 
-view SensorDialog(position: Size, on.close) {
-  live is_new = position >= @sensors.size
-  live title = if @is_new { "New sensor" } else { "Edit sensor" }
+fn position_of(name: Str) -> Size {
+  @sensors.find_where(it => it.name == name) else panic("a sensor's dialog closes when it goes")
+}
 
-  var typed = @sensors.get(position).map(it => "{it.name}") else ""
+// `original` is the sensor's name, or none for a new one.
+view SensorDialog(original: Text?, on.close) {
+  live title = if original is none { "New sensor" } else { "Edit sensor" }
+
+  var typed: Text = original else ""
   var problem: NameError? = none
 
   fn save() {
-    var taken = @sensors.map(it => it.name)
-    if not @is_new { _ = taken.remove(position) }
+    taken = @sensors.map(it => it.name).filter(it => original != it)
     name = names.read_name(@typed, taken) catch error {
       @problem = error
       return
     }
 
-    campaign.change(plan => if @is_new {
-      plan.add_sensor(name)
+    is_done = campaign.change(plan => if original is some(was) {
+      plan.rename_sensor(position_of(was), name)
     } else {
-      plan.rename_sensor(position, name)
+      plan.add_sensor(name)
     })
 
-    on.close()
+    if is_done { on.close() }
   }
 
-  fn remove() {
-    campaign.change(plan => plan.remove_sensor(position))
-    on.close()
+  fn remove(name: Str) {
+    if campaign.change(plan => plan.remove_sensor(position_of(name))) { on.close() }
   }
 
   <Dialog aria-label={@title} on.close={on.close()}>
@@ -109,8 +116,8 @@ view SensorDialog(position: Size, on.close) {
       <label>"Name" <input value={edit @typed} on.input={@problem = none}/></label>
       if @problem is some(problem) { <p class="danger" role="alert">{problem.message}</p> }
       <footer>
-        if not @is_new {
-          <button type="button" class="ghost danger" on.click={remove()}>"Remove"</button>
+        if original is some(name) {
+          <button type="button" class="ghost danger" on.click={remove(name)}>"Remove"</button>
         }
         <button type="button" on.click={on.close()}>"Cancel"</button>
         <button class="primary">"Save"</button>

@@ -1,5 +1,5 @@
 import json
-import test_tabs { role }
+import test_tabs { BrowserTab, role }
 import ./pages { open_plan, saved_plan }
 import ./rules/sites { Site }
 import ./rules/sketches { sketch }
@@ -17,11 +17,18 @@ type Elsewhere = edit_week | remove_sensor | remove_site
 
 test "a dialog's edit and another tab's edit of something else are both kept" {
   set_time_limit(240s)
-  (form, elsewhere, is_heard) = (each(Form.all), each(Elsewhere.all), each(true, false))
+  is_heard = each(true, false)
+  tab = open_plan(sketch(["."]))
+  tab.click("Setup")
+  for form in Form.all {
+    for elsewhere in Elsewhere.all { expect_both_kept(tab, form, elsewhere, is_heard) }
+  }
+}
+
+fn expect_both_kept(tab: BrowserTab, form: Form, elsewhere: Elsewhere, is_heard: Bool) {
   var plan = sketch(["Ma", "bc"])
   site = Site { ..plan.sites[3], name: "Koel" }
-  tab = open_plan(plan)
-  tab.click("Setup")
+  tab.store(:unsent, "plan", json.encode(plan))
   tab.click(form.button)
   tab.type(role(:field, "Name"), "Koel")
   if form == :add_site {
@@ -49,4 +56,5 @@ test "a dialog's edit and another tab's edit of something else are both kept" {
   }
 
   expect saved_plan(tab) == plan and not tab.is_visible("Save")
+  if not is_heard { tab.click("Dismiss") }
 }

@@ -6,16 +6,19 @@ import ./names
 import ./rules/sites { Kind, Latitude, Longitude, Site, Spot }
 import ./words
 
-// For a new site, `position` is the one after the last.
-pub view SiteDialog(position: Size, on.close) {
-  live original: Site? = campaign.plan.sites.get(position)
-  live others = campaign.plan.sites.filter(site => @original != site)
-  live title = if @original is none { "New site" } else { "Edit site" }
+fn position_of(site: Site) -> Size {
+  campaign.plan.sites.find(site) else panic("a site's dialog closes when it changes")
+}
 
-  var typed = @original.map(it => "{it.name}") else ""
-  var kind = @original?.kind else Kind.neighborhood
-  var latitude: Latitude? = @original?.spot.latitude
-  var longitude: Longitude? = @original?.spot.longitude
+// `original` is none for a new site.
+pub view SiteDialog(original: Site?, on.close) {
+  live others = campaign.plan.sites.filter(site => original != site)
+  live title = if original is none { "New site" } else { "Edit site" }
+
+  var typed = original.map(it => "{it.name}") else ""
+  var kind = original?.kind else Kind.neighborhood
+  var latitude: Latitude? = original?.spot.latitude
+  var longitude: Longitude? = original?.spot.longitude
   var problem = ""
 
   fn save() {
@@ -30,18 +33,17 @@ pub view SiteDialog(position: Size, on.close) {
     }
 
     site = Site { name, kind: @kind, spot }
-    campaign.change(plan => if @original is none {
-      plan.add_site(site)
+    is_done = campaign.change(plan => if original is some(was) {
+      plan.replace_site(position_of(was), site)
     } else {
-      plan.replace_site(position, site)
+      plan.add_site(site)
     })
 
-    on.close()
+    if is_done { on.close() }
   }
 
-  fn remove() {
-    campaign.change(plan => plan.remove_site(position))
-    on.close()
+  fn remove(site: Site) {
+    if campaign.change(plan => plan.remove_site(position_of(site))) { on.close() }
   }
 
   <Dialog aria-label={@title} on.close={on.close()}>
@@ -61,8 +63,8 @@ pub view SiteDialog(position: Size, on.close) {
       <SpotFields others={@others} latitude={edit @latitude} longitude={edit @longitude}/>
       if not @problem.is_empty() { <p class="danger" role="alert">{@problem}</p> }
       <footer>
-        if @original is not none {
-          <button type="button" class="ghost danger" on.click={remove()}>"Remove"</button>
+        if original is some(site) {
+          <button type="button" class="ghost danger" on.click={remove(site)}>"Remove"</button>
         }
         <button type="button" on.click={on.close()}>"Cancel"</button>
         <button class="primary">"Save"</button>

@@ -4,6 +4,7 @@ import icons { Icon }
 import extra/data_table
 import ./campaign
 import ./rules/plan { max_sites }
+import ./rules/sites { Site }
 import ./site_dialog { SiteDialog }
 import ./words
 
@@ -19,8 +20,10 @@ live rows = List.filled_by(@sites.size, position => Row {
 })
 
 pub view SiteList() {
-  // For a new site, this is the position after the last.
-  var editing: Size? = none
+  var is_adding = false
+
+  // This is the whole site, since another tab may change its position.
+  var editing: Site? = none
 
   live columns = [
     data_table.column("name", "Name"), data_table.column("kind", "Kind"),
@@ -29,18 +32,19 @@ pub view SiteList() {
   live table =
     data_table.table(@rows, row => row.name, @columns, default_sort: "-kind,name", is_paged: false)
 
-  // If another tab changes the plan, the position may no longer be the same site's.
+  // Another tab may change or remove the site, or take the last place.
   task close_if_outdated {
     restart on @sites
 
-    @editing = none
+    if not @sites.any(it => @editing == it) { @editing = none }
+    if @sites.size == max_sites { @is_adding = false }
   }
 
   <section class="panel stack">
     <div class="row">
       <h2>{@sites.size.with_noun("site", "sites")}</h2>
       if @sites.size < max_sites {
-        <button class="end" on.click={@editing = @sites.size}>
+        <button class="end" on.click={@is_adding = true}>
           <Icon name={icons.plus}/>"Add a site"
         </button>
       } else {
@@ -59,7 +63,7 @@ pub view SiteList() {
           <button
             class="icon small ghost"
             aria-label="Edit the site {row.name}"
-            on.click={@editing = row.position}
+            on.click={@editing = @sites[row.position]}
           >
             <Icon name={icons.pencil}/>
           </button>
@@ -69,7 +73,8 @@ pub view SiteList() {
       }
     </data_table.Table>
   </section>
-  if @editing is some(position) {
-    <SiteDialog position={position} on.close={@editing = none}/>
+  if @is_adding {
+    <SiteDialog original={none} on.close={@is_adding = false}/>
   }
+  if @editing is some(site) { <SiteDialog original={site} on.close={@editing = none}/> }
 }

@@ -1,3 +1,4 @@
+import json
 import test_tabs { css, role }
 import ./pages { figures, open_plan, saved_plan, saved_rows }
 import ./rules/sites { Site, Spot }
@@ -51,4 +52,15 @@ test "a site can't be given the office's name" {
   tab.click("Save")
   expect tab.texts(role(:alert)) == ["The moving lists use that name for the campaign's office."]
   expect saved_plan(tab) == sketch(["Ma"])
+}
+
+test "a dialog doesn't save over another tab's edit of the same site" {
+  var plan = sketch(["Ma"])
+  tab = open_plan(plan)
+  tab.click("Setup")
+  tab.click("Edit the site Alipur")
+  plan.replace_site(1, Site { ..plan.sites[1], kind: :monitor })
+  tab.store(:unsent, "plan", json.encode(plan), is_heard: false)
+  tab.click("Save")
+  expect not tab.is_visible("Save") and saved_plan(tab) == plan
 }

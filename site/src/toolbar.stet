@@ -7,7 +7,7 @@ import ./rules/planner
 
 fn fill_weeks() {
   before = campaign.weeks_marked(:unplanned)
-  campaign.change(plan => planner.fill(edit plan))
+  if not campaign.change(plan => planner.fill(edit plan)) { return }
   left = campaign.weeks_marked(:unplanned)
   filled = "Filled {(before - left).with_noun("sensor-week", "sensor-weeks")}"
   if campaign.plan.sites.all(site => site.kind != :monitor) {
