@@ -1,6 +1,6 @@
 import csv
 import json
-import test_tabs { BrowserTab, css }
+import test_tabs { BrowserTab, css, wait }
 import ./pages { open_plan }
 import ./rules/sketches { sketch }
 
@@ -49,6 +49,13 @@ test "during the campaign, the tab opens at the next list that's due" {
   plan.settings.start = time.date(Clock.now() - 24h * 3)
   tab.store(:unsent, "plan", json.encode(plan))
   expect tab.texts(css("h2"))[0].starts_with("Week 2,")
+}
+
+test "a page that's been open for two weeks offers the list that's due now" {
+  tab = open_plan(sketch(["Maab"]))
+  wait(24h * 14)
+  tab.click("Moving lists")
+  expect tab.texts(css("h2"))[0].starts_with("Week 3,")
 }
 
 test "the spreadsheet has every week's moves" {
