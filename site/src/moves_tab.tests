@@ -1,6 +1,6 @@
 import csv
 import json
-import test_tabs { BrowserTab, css, wait }
+import test_tabs { BrowserTab, css, open_blank_tab, wait }
 import ./pages { open_plan }
 import ./rules/sketches { sketch }
 
@@ -56,6 +56,22 @@ test "a page that's been open for two weeks offers the list that's due now" {
   wait(24h * 14)
   tab.click("Moving lists")
   expect tab.texts(css("h2"))[0].starts_with("Week 3,")
+}
+
+test "however the coordinator comes back to the lists, they go by that day's date in Delhi" {
+  leaves_page = each(true, false)
+  tab = open_blank_tab()
+  tab.set_time_zone("Asia/Kolkata")
+  tab.visit("/")
+  tab.click("Moving lists")
+
+  // It starts at 14:30 on the campaign's first day. These stop on each side of two midnights.
+  for (hours, due) in [(9, 1), (1, 2), (167, 2), (1, 3)] {
+    if leaves_page { tab.hide() } else { tab.click("Setup") }
+    wait(1h * hours)
+    if leaves_page { tab.show() } else { tab.click("Moving lists") }
+    expect tab.texts(css("h2"))[0].starts_with("Week {due},")
+  }
 }
 
 test "the spreadsheet has every week's moves" {
