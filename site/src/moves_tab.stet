@@ -11,13 +11,15 @@ import ./exports
 import ./moves_map { MovesMap }
 import ./words
 
-var today = locale.local_date(Clock.now()) else time.date(Clock.now())
+var today = current_date()
 var chosen_week: Int? = none
 
 live next_due = time.days_between(campaign.plan.settings.start, @today).ceil_div(7)
 live final_week = Int(campaign.plan.week_count())
 live week = (@chosen_week else @next_due).clamp(0, @final_week)
 live list = errands.errands_for(campaign.traced, @week)
+
+fn current_date() -> time.Date { locale.local_date(Clock.now()) else time.date(Clock.now()) }
 
 action copy_message() {
   skip if running
@@ -30,6 +32,14 @@ action copy_message() {
 }
 
 pub view MovesTab() {
+  // The page may be left open for weeks.
+  task follow_date {
+    loop {
+      @today = current_date()
+      await Window.wait_for(["focus", "visibilitychange"])
+    }
+  }
+
   <div class="with-side">
     <section class="panel stack">
       <Controls/>
