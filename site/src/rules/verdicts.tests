@@ -9,6 +9,17 @@ test "each week that isn't trusted has a reason" {
   expect board[2][3].verdict is :too_long(chain) and chain.links.size == 3
 }
 
+test "a chain of seven links is too long, even at the highest limit" {
+  rows: List<Text> = ["Ma.....", ".ab....", "..ba...", "...ab..", "....ba.", ".....ab", "......b"]
+  board = judge(Traced(sketch(rows, max_age: 8, max_links: 6)))
+  expect board[6][6].verdict is :too_long(chain) and chain.links.size == 7
+}
+
+test "a chain that was too long becomes too old, and isn't forgotten" {
+  board = judge(Traced(sketch(["Ma...", ".abbb"], max_links: 1)))
+  expect board[1][3].verdict is :too_long(_) and board[1][4].verdict is :too_old(_)
+}
+
 test "a week is marked by where the sensor is, and how it's trusted" {
   board = judge(relay())
   expect board[0][..4].map(it => it.mark) == [:monitor, :direct, :held, :unplanned]
