@@ -48,6 +48,19 @@ pub spec fn is_trusted(plan: Plan, sensor: Int, week: Int) -> Bool {
   any links: [Link] { vouches_for(plan, links, sensor, week) }
 }
 
+// These links trace the sensor back to a monitor, however old and however many they are.
+pub spec fn leads_to(plan: Plan, links: [Link], sensor: Int, week: Int) -> Bool {
+  has_happened(plan, links, week) and links[links.size - 1].sensor == sensor
+}
+
+pub spec fn is_recent(plan: Plan, links: [Link], sensor: Int, week: Int) -> Bool {
+  leads_to(plan, links, sensor, week) and week - links[0].week <= plan.settings.max_age
+}
+
+pub spec fn has_no_recent_chain(plan: Plan, sensor: Int, week: Int) -> Bool {
+  every links: [Link] { not is_recent(plan, links, sensor, week) }
+}
+
 // A newer chain is better, and of two that are as old as each other, the shorter is.
 pub spec fn is_as_good(links: [Link], other: [Link]) -> Bool {
   links[0].week > other[0].week or (links[0].week == other[0].week and links.size <= other.size)

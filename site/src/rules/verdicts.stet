@@ -1,6 +1,8 @@
 // Whether each sensor can be trusted in each week, and if it can't, why not.
 import ./calendar { Span }
-import ./chains { Chain, Link, has_no_circle, vouches_for }
+import ./chains {
+  Chain, Link, has_no_circle, has_no_recent_chain, is_recent, leads_to, vouches_for,
+}
 import ./coverage { Traced }
 import ./plan { Placement, Plan, most_links }
 import ./trust { WeekOfTrust }
@@ -15,6 +17,18 @@ pub fn Verdict.chain(self) -> Chain? {
   match self {
     :trusted(chain) | :too_long(chain) | :too_old(chain) => chain
     :unchecked => none
+  }
+}
+
+// The reason that's given is true, and the chain that's shown with it is real.
+spec fn Verdict.is_true_of(self, plan: Plan, sensor: Int, week: Int) -> Bool {
+  match self {
+    :trusted(chain) => vouches_for(plan, chain.links, sensor, week)
+    :too_long(chain) =>
+      is_recent(plan, chain.links, sensor, week) and chain.links.size > plan.settings.max_links
+    :too_old(chain) =>
+      leads_to(plan, chain.links, sensor, week) and has_no_recent_chain(plan, sensor, week)
+    :unchecked => every earlier in 0..=week { has_no_recent_chain(plan, sensor, earlier) }
   }
 }
 
@@ -65,6 +79,11 @@ pub spec fn is_board_of(board: [List<SensorWeek>], traced: Traced) -> Bool {
 
 pub fn judge(traced: Traced) -> Board {
   claim is_board_of(result, traced)
+  claim every sensor in 0..result.size {
+    every week in 0..result[sensor].size {
+      result[sensor][week].verdict.is_true_of(traced.plan, sensor, week)
+    }
+  }
 
   var lenient = copy traced.plan
   lenient.settings.max_links = most_links
