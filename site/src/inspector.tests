@@ -25,7 +25,7 @@ test "a trusted week shows its chain, in words and on the board" {
 test "an untrusted week says which rule it breaks" {
   tab = open_relay()
   expect verdict_at(tab, 2, 5)
-    == ["Check too old", "Its last good chain is 4 weeks old, and the limit is 3."]
+    == ["Check too old", "Its last chain is 4 weeks old, and the limit is 3."]
   expect verdict_at(tab, 3, 4) == ["Too many links", "Its chain has 3 links, and the limit is 2."]
   expect tab.count(css(".thread.broken")) == 1
   expect verdict_at(tab, 2, 1)[0] == "Not checked yet" and tab.count(css(".thread")) == 0

@@ -40,7 +40,7 @@ pub fn explanation(plan: Plan, verdict: Verdict, week: Size) -> Text {
     :trusted(chain) => "Its chain has {links(chain)} and is {age(chain, week)} old. "
       + "It's good through {last_good_week(plan, chain)}."
     :too_long(chain) => "Its chain has {links(chain)}, and the limit is {max_links}."
-    :too_old(chain) => "Its last good chain is {age(chain, week)} old, and the limit is {max_age}."
+    :too_old(chain) => "Its last chain is {age(chain, week)} old, and the limit is {max_age}."
     :unchecked => "It needs a week at a monitor, or beside a sensor that was recently at one."
   }
 }

@@ -12,7 +12,7 @@ import ./verdicts { Mark }
 data Calibration { sensor: Int, monitor_week: Int, links: Int }
 
 // Gives the calibrations that are good in each week.
-fn calibrations(plan: Plan) -> List<List<Calibration>> {
+fn calibrations(plan: Plan, max_links: Int) -> List<List<Calibration>> {
   var weeks = List<List<Calibration>>()
   for week in 0..plan.settings.week_count {
     earlier: List<Calibration> = weeks.last() else []
@@ -26,7 +26,7 @@ fn calibrations(plan: Plan) -> List<List<Calibration>> {
 
       for offered in kept {
         is_beside = plan.sensors[offered.sensor].weeks[week] == :at(site)
-        if is_beside and offered.links < plan.settings.max_links {
+        if is_beside and offered.links < max_links {
           good.add(Calibration { ..offered, sensor, links: offered.links + 1 })
         }
       }
@@ -75,7 +75,7 @@ fn weeks_of(plan: Plan, season: Season) -> List<Int> {
 
 test "the reports agree with the model" (doodle: Doodle) {
   plan = doodle.plan()
-  good = calibrations(plan)
+  good = calibrations(plan, plan.settings.max_links)
   var reports = Traced(plan).reports()
   for site, place in plan.sites {
     if place.kind == :monitor { continue }
@@ -101,7 +101,7 @@ test "the board and the list of untrusted readings agree with the model" (doodle
   plan = doodle.plan()
   board = verdicts.judge(Traced(plan))
   lapses = verdicts.lapses(board)
-  for week, good in calibrations(plan) {
+  for week, good in calibrations(plan, plan.settings.max_links) {
     for sensor, row in plan.sensors {
       mark = expected_mark(plan, good, sensor, week)
       expect board[sensor][week].mark == mark
@@ -114,22 +114,21 @@ test "the board and the list of untrusted readings agree with the model" (doodle
 
 test "the reason that's given for an untrusted week agrees with the model" (doodle: Doodle) {
   plan = doodle.plan()
-  var lenient = copy plan
-  lenient.settings.max_links = 6
-  (good, long) = (calibrations(plan), calibrations(lenient))
+  (good, long) =
+    (calibrations(plan, plan.settings.max_links), calibrations(plan, plan.sensors.size))
   for sensor, row in verdicts.judge(Traced(plan)) {
-    var was_trusted = false
+    var was_recent = false
     for week, entry in row {
       is_recent = long[week].any(it => it.sensor == sensor)
       expect match entry.verdict {
         :trusted(_) => good[week].any(it => it.sensor == sensor)
         :too_long(chain) => is_recent and chain.links.size > plan.settings.max_links
         :too_old(chain) =>
-          not is_recent and was_trusted and week - chain.links[0].week > plan.settings.max_age
-        :unchecked => not is_recent and not was_trusted
+          not is_recent and was_recent and week - chain.links[0].week > plan.settings.max_age
+        :unchecked => not is_recent and not was_recent
       }
 
-      was_trusted = was_trusted or good[week].any(it => it.sensor == sensor)
+      was_recent = was_recent or is_recent
     }
   }
 }

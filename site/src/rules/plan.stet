@@ -9,7 +9,7 @@ pub const weeks_in_year = 52
 // The whole year is traced again after each edit, and these limits keep that quick.
 pub const max_sensors = 40
 pub const max_sites = 200
-pub const most_links = 6
+const most_links = 6
 
 pub type WeekCount = Int where 1 <= it <= weeks_in_year, "must be from 1 to 52"
 pub type AgeLimit = Int where 1 <= it <= 26, "must be from 1 to 26"

@@ -1,5 +1,5 @@
 // Finds each sensor's best chain of comparisons, week by week.
-import ./chains { Chain, Link, has_no_circle, is_as_good, vouches_for }
+import ./chains { Chain, Link, has_no_circle, has_no_recent_chain, is_as_good, is_recent, vouches_for }
 import ./plan { Plan }
 import ./waves { Wave }
 
@@ -52,6 +52,37 @@ pub fn trace_week(plan: Plan, week: Size) -> WeekOfTrust {
   best_chains(plan, waves, week)
 }
 
+// Each sensor has a chain exactly when one of any length is within the allowed age.
+pub spec fn are_recent(plan: Plan, chains: [Chain?], week: Int) -> Bool {
+  chains.size == plan.sensors.size and every sensor in 0..chains.size {
+    is_recent_if_any(plan, chains[sensor], sensor, week)
+  }
+}
+
+spec fn is_recent_if_any(plan: Plan, found: Chain?, sensor: Int, week: Int) -> Bool {
+  match found {
+    some(chain) => is_recent(plan, chain.links, sensor, week)
+    none => has_no_recent_chain(plan, sensor, week)
+  }
+}
+
+// Traces every week as if any number of links were allowed, to explain those that aren't trusted.
+pub fn trace_any_length(plan: Plan) -> List<List<Chain?>> {
+  claim result.size == plan.week_count()
+  claim every week in 0..result.size { are_recent(plan, result[week], week) }
+
+  var weeks = List<List<Chain?>>(), waves = List<Wave>()
+  for week in 0..plan.week_count() {
+    invariant waves.size == min(week, plan.settings.max_age + 1)
+      and are_current(plan, waves, week - 1)
+
+    waves = advance(plan, waves, week)
+    weeks.push(List.filled_by(plan.sensors.size, sensor => newest_chain(plan, waves, sensor, week)))
+  }
+
+  weeks
+}
+
 // The waves are exact up to `week`, and each one's position is its age.
 spec fn are_current(plan: Plan, waves: [Wave], week: Int) -> Bool {
   every age in 0..waves.size {
@@ -91,6 +122,19 @@ fn best_chain(plan: Plan, waves: [Wave], sensor: Size, week: Size) -> Chain? {
     if wave.chains[sensor] is some(chain) and chain.links.size <= plan.settings.max_links {
       return chain
     }
+  }
+
+  none
+}
+
+fn newest_chain(plan: Plan, waves: [Wave], sensor: Size, week: Size) -> Chain? {
+  proved require waves.size == min(week, plan.settings.max_age) + 1
+    and are_current(plan, waves, week)
+  proved require sensor < plan.sensors.size
+  claim is_recent_if_any(plan, result, sensor, week)
+
+  for wave in waves {
+    if wave.chains[sensor] is some(chain) { return chain }
   }
 
   none

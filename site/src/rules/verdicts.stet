@@ -4,13 +4,13 @@ import ./chains {
   Chain, Link, has_no_circle, has_no_recent_chain, is_recent, leads_to, vouches_for,
 }
 import ./coverage { Traced }
-import ./plan { Placement, Plan, most_links }
-import ./trust { WeekOfTrust }
+import ./plan { Placement, Plan }
+import ./trust
 
 pub type Verdict =
   | trusted(Chain)
   | too_long(Chain)  // It's recent enough, but has too many links.
-  | too_old(Chain)   // This is the last chain that the sensor was trusted by.
+  | too_old(Chain)   // This is the sensor's last chain that was recent enough.
   | unchecked
 
 pub fn Verdict.chain(self) -> Chain? {
@@ -85,18 +85,22 @@ pub fn judge(traced: Traced) -> Board {
     }
   }
 
-  var lenient = copy traced.plan
-  lenient.settings.max_links = most_links
-  long_chains = trust.trace_campaign(lenient)
-
+  recent = trust.trace_any_length(traced.plan)
   List.filled_by(traced.plan.sensors.size, sensor => {
-    List.filled_by(traced.plan.week_count(), week => judge_week(traced, long_chains, sensor, week))
+    List.filled_by(traced.plan.week_count(), week => judge_week(traced, recent, sensor, week))
   })
 }
 
-fn judge_week(traced: Traced, long_chains: [WeekOfTrust], sensor: Size, week: Size) -> SensorWeek {
-  proved require sensor < traced.plan.sensors.size and week < traced.plan.week_count()
-  claim result.shows(traced, sensor, week)
+spec fn can_judge(plan: Plan, recent: [List<Chain?>], sensor: Int, week: Int) -> Bool {
+  sensor < plan.sensors.size
+    and week < recent.size
+    and recent.size == plan.week_count()
+    and every w in 0..recent.size { trust.are_recent(plan, recent[w], w) }
+}
+
+fn judge_week(traced: Traced, recent: [List<Chain?>], sensor: Size, week: Size) -> SensorWeek {
+  proved require can_judge(traced.plan, recent, sensor, week)
+  claim result.shows(traced, sensor, week) and result.verdict.is_true_of(traced.plan, sensor, week)
 
   // A week at a monitor is a chain by itself.
   prove if traced.plan.is_at_monitor(sensor, week) {
@@ -104,7 +108,7 @@ fn judge_week(traced: Traced, long_chains: [WeekOfTrust], sensor: Size, week: Si
   }
 
   placement = traced.plan.sensors[sensor].weeks[week]
-  verdict = verdict_for(traced.chains, long_chains, sensor, week)
+  verdict = verdict_for(traced, recent, sensor, week)
   SensorWeek { placement, verdict, mark: mark_for(traced.plan, placement, verdict) }
 }
 
@@ -122,19 +126,17 @@ pub proof fn colors_are_earned(traced: Traced, sensor: Size, week: Size, links: 
   claim if vouches_for(traced.plan, links, sensor, week) { entry.mark != :untrusted }
 }
 
-fn verdict_for(
-  chains: [WeekOfTrust],
-  long_chains: [WeekOfTrust],
-  sensor: Size,
-  week: Size,
-) -> Verdict {
-  // Looking for a reason never changes who is trusted.
-  claim chains[week][sensor] == if result is :trusted(chain) { some(chain) } else { none }
+fn verdict_for(traced: Traced, recent: [List<Chain?>], sensor: Size, week: Size) -> Verdict {
+  proved require can_judge(traced.plan, recent, sensor, week)
+  claim result.is_true_of(traced.plan, sensor, week)
 
-  if chains[week][sensor] is some(chain) { return :trusted(chain) }
-  if long_chains[week][sensor] is some(chain) { return :too_long(chain) }
+  // Looking for a reason never changes who is trusted.
+  claim traced.chains[week][sensor] == if result is :trusted(chain) { some(chain) } else { none }
+
+  if traced.chains[week][sensor] is some(chain) { return :trusted(chain) }
+  if recent[week][sensor] is some(chain) { return :too_long(chain) }
   for earlier in reverse 0..week {
-    if chains[earlier][sensor] is some(chain) { return :too_old(chain) }
+    if recent[earlier][sensor] is some(chain) { return :too_old(chain) }
   }
 
   :unchecked
