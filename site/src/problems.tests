@@ -16,6 +16,12 @@ test "a lapse leads to its first week, and leaves the list when that's mended" {
   expect tab.texts(css(".missed")) == ["Summer (1): Chhawla"]
 }
 
+test "a stay whose reason changes has a line for each" {
+  tab = open_plan(sketch(["Ma....", ".aaaaa"], max_links: 1))
+  expect tab.texts(css(".lapses li"))
+    == ["S2 at Alipur, weeks 2–4 Too many links", "S2 at Alipur, weeks 5–6 Check too old"]
+}
+
 test "filling plans around what's decided, says what it did, and is one step to undo" {
   tab = open_plan(sketch(["..-c....."], max_age: 8))
   tab.click("Fill unplanned weeks")
