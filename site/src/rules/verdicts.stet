@@ -156,10 +156,13 @@ pub data Lapse { sensor: Size, site: Size, weeks: Span }
 
 pub fn Lapse.has(self, sensor: Int, week: Int) -> Bool { @sensor == sensor and @weeks.has(week) }
 
-// The sensor whose row this is spends all of those weeks at that site, and isn't trusted in any.
+// The sensor whose row this is spends all of those weeks at that site, and isn't trusted in any,
+// for the same reason.
 spec fn Lapse.is_true_of(self, row: [SensorWeek]) -> Bool {
   @weeks.last < row.size and every week in @weeks.first..=@weeks.last {
-    row[week].mark == :untrusted and row[week].placement == :at(@site)
+    row[week].mark == :untrusted
+      and row[week].placement == :at(@site)
+      and row[week].verdict == row[@weeks.first].verdict
   }
 }
 
