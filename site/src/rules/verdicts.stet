@@ -151,7 +151,7 @@ fn mark_for(plan: Plan, placement: Placement, verdict: Verdict) -> Mark {
   }
 }
 
-// Some weeks in a row in which a sensor takes readings at one site that can't be trusted.
+// Some weeks in a row in which a sensor's readings at one site can't be trusted, for one reason.
 pub data Lapse { sensor: Size, site: Size, weeks: Span }
 
 pub fn Lapse.has(self, sensor: Int, week: Int) -> Bool { @sensor == sensor and @weeks.has(week) }
@@ -214,7 +214,7 @@ fn lapses_of(sensor: Size, row: [SensorWeek]) -> List<Lapse> {
   claim are_apart(result)
   claim every lapse in result { lapse.sensor == sensor and lapse.is_true_of(row) }
 
-  spans = calendar.runs(row.map(it => (it.placement, it.mark)))
+  spans = calendar.runs(row.map(it => (it.placement, it.mark, it.verdict)))
   var found = List<Lapse>()
   for at, weeks in spans {
     invariant every lapse in found {
