@@ -39,6 +39,16 @@ test "the last list brings every sensor back" {
   expect tab.is_disabled("Later week")
 }
 
+test "a line break in a file's name for a sensor doesn't make a move for another" {
+  var plan = sketch(["M", "."])
+  plan.rename_sensor(0, "Old\nS2")
+  tab = open_plan(plan)
+  tab.click("Moving lists")
+  tab.click("Copy as a message")
+  expect (tab.copied() else "").lines()[1..]
+    == ["Old S2: Office → Monitor. Set it beside the monitor."]
+}
+
 test "during the campaign, the tab opens at the next list that's due" {
   var plan = sketch(["Maab"])
   plan.settings.start = time.date(Clock.now() - 24h * 10)

@@ -39,3 +39,5 @@ expect read_name("x".repeat(41), []) fails NameError.too_long
 expect read_site_name("Aya  Nagar", ["Aya Nagar"]) fails NameError.taken
 expect read_site_name(" office", []) fails NameError.office
 expect read_site_name("Post Office", []) == "Post Office"
+expect read_name("Ko\u{1}el", ["Koel"]) fails NameError.taken
+expect read_site_name("Office\u{2800}", []) fails NameError.office
