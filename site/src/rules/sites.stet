@@ -53,6 +53,16 @@ test "names are alike if they read the same" {
   expect name_key(one) == name_key(other)
 }
 
+test "no control, format or spacing character tells two names apart" {
+  ranges = unicode.category_ranges(each("Cc", "Cf", "Zs", "Zl", "Zp")) else panic("a category")
+  for range in ranges.chunks(2) {
+    for code in range[0]..=range[1] {
+      unseen = Char(code)
+      expect name_key("{unseen}Aya {unseen}Nagar{unseen}") == name_key("Aya Nagar")
+    }
+  }
+}
+
 expect name_key("S1 1") != name_key("S11") and name_key("मैना") != name_key("मीना")
 
 test "the Qutub Minar is 15.6 km from the Red Fort" {

@@ -1,0 +1,40 @@
+import unicode
+import ./rules/sites { Name, Site, name_key }
+import ./rules/sketches { Doodle }
+import ./rules/plan { Placement }
+
+// The spaces in a name from a file may be of any kind.
+table Gap   | text: Str {
+  space     | " "
+  tab       | "\t"
+  new_line  | "\n"
+  line_end  | "\r\n"
+  separator | "\u{2028}"
+}
+
+test "volunteers who follow each message put every sensor where it's planned" (
+  doodle: Doodle,
+  gap: Gap,
+) {
+  var plan = doodle.varied()
+  plan.rename_sensor(0, Name("Old{gap.text}S2"))
+  plan.replace_site(0, Site { ..plan.sites[0], name: Name("Site 2{gap.text}East") })
+
+  var whereabouts = Map.of(plan.sensors, it => (name_key(it.name), name_key("Office")))
+  traced = Traced(plan)
+  for week in 0..=plan.week_count() {
+    lines = unicode.split_where(message(traced, week), c => c is '\n' | '\r' | '\u{2028}')
+    for line in lines[1..].filter(it => not it.is_empty()) {
+      (sensor, some(rest)) = line.cut_text(": ") else panic("a line names no sensor")
+      (from, some(to)) = rest.cut_text(". ").0.cut_text(" → ") else panic("a line has no journey")
+      expect whereabouts.get(name_key(sensor)) == name_key(from)
+      whereabouts[name_key(sensor)] = name_key(to)
+    }
+
+    for sensor in plan.sensors {
+      placement: Placement = if week < plan.week_count() { sensor.weeks[week] } else { :held }
+      planned: Text = if placement is :at(site) { plan.sites[site].name } else { "Office" }
+      expect whereabouts.get(name_key(sensor.name)) == name_key(planned)
+    }
+  }
+}
