@@ -1,5 +1,6 @@
 // A week's moves, written out for the volunteers who carry the sensors.
 import fields
+import unicode
 import ./rules/calendar
 import ./rules/coverage { Traced }
 import ./rules/moves { Move }
@@ -42,8 +43,9 @@ pub fn title(traced: Traced, week: Size) -> Text {
   "{name}, {calendar.day_and_month(day)} {day.year}"
 }
 
-// The list as plain text, to paste into a group chat.
+// The list as plain text, to paste into a group chat. Each move is one line, even if a name isn't.
 pub fn message(traced: Traced, week: Size) -> Text {
-  lines = errands_for(traced, week).map(it => "{it.sensor}: {it.from} → {it.to}. {it.job}.")
+  lines = errands_for(traced, week)
+    .map(it => unicode.words("{it.sensor}: {it.from} → {it.to}. {it.job}.").join(" "))
   "Sensor moves: {title(traced, week)}\n{lines.join("\n")}"
 }

@@ -20,6 +20,8 @@ table Awkward | spelling: Str {
   padded      | " office "
   numbered    | "Office (2)"
   invisible   | "\u{200e}"
+  control     | "Office\u{1}"
+  braille     | "\u{2800}"
   longest     | "A name that takes all its forty letters."
 }
 

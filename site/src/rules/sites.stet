@@ -8,8 +8,16 @@ pub type Name = Text where not it.is_blank() and it.char_count() <= 40, "needs 1
 // Names that differ only in case, spacing or invisible characters would be mixed up on a moving
 // list, so they have the same key.
 pub fn name_key(name: Str) -> Text {
-  visible = unicode.split_where(name, unicode.is_default_ignorable).join("")
+  visible = unicode.split_where(name, is_invisible).join("").replace(blank_braille, " ")
   unicode.name_key(unicode.words(visible).join(" "))
+}
+
+// This looks like a space, though Unicode doesn't count it as one.
+const blank_braille = "\u{2800}"
+
+fn is_invisible(c: Char) -> Bool {
+  unicode.is_default_ignorable(c)
+    or (unicode.category(c) is :control | :format and not c.is_space())
 }
 
 // The moving lists' word for where a sensor is when it isn't at a site.

@@ -1,5 +1,7 @@
 // Finds each sensor's best chain of comparisons, week by week.
-import ./chains { Chain, Link, has_no_circle, has_no_recent_chain, is_as_good, is_recent, vouches_for }
+import ./chains {
+  Chain, Link, has_no_circle, has_no_recent_chain, is_as_good, is_recent, vouches_for,
+}
 import ./plan { Plan }
 import ./waves { Wave }
 
@@ -54,9 +56,8 @@ pub fn trace_week(plan: Plan, week: Size) -> WeekOfTrust {
 
 // Each sensor has a chain exactly when one of any length is within the allowed age.
 pub spec fn are_recent(plan: Plan, chains: [Chain?], week: Int) -> Bool {
-  chains.size == plan.sensors.size and every sensor in 0..chains.size {
-    is_recent_if_any(plan, chains[sensor], sensor, week)
-  }
+  chains.size == plan.sensors.size
+    and every sensor in 0..chains.size { is_recent_if_any(plan, chains[sensor], sensor, week) }
 }
 
 spec fn is_recent_if_any(plan: Plan, found: Chain?, sensor: Int, week: Int) -> Bool {
