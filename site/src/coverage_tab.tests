@@ -1,4 +1,4 @@
-import test_tabs { css, wait }
+import test_tabs { css, role, wait }
 import ./pages { open_plan }
 import ./rules/sketches { sketch }
 
@@ -14,4 +14,18 @@ test "the neighborhoods that miss most come first, with their weeks in each seas
   wait(1s)
   expect tab.name_of(css(".strip")) == "Covered in weeks 2–3, weeks 17–19"
   expect tab.count(css(".strip .mark-covered")) == 5
+}
+
+test "the keyboard can find out which weeks are covered" {
+  tab = open_plan(sketch(["Maab"]))
+  tab.click("Coverage")
+  tab.focus("Find a neighborhood")
+  var tips = List<Text>()
+  for _ in 0..6 {
+    tab.press("tab")
+    wait(1s)
+    tips.append(tab.texts(role(:tooltip)))
+  }
+
+  expect tips[..min(3, tips.size)] == ["Never covered", "Covered in week 4", "Covered in weeks 2–3"]
 }
