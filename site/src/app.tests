@@ -35,6 +35,16 @@ test "every tab fits a phone, with its panels one above another" {
   }
 }
 
+test "the keyboard can reach every tooltip that says something of its own" {
+  // The side panel repeats the board's tips, and a list or a table repeats a drawing's.
+  mouse_only = css("[data-tip]:not(button, [tabindex='0'], #board *, svg *)")
+  tab = open_plan(sketch(["Maab", "ca-."]))
+  for name in ["Plan", "Coverage", "Moving lists", "Chains", "Setup"] {
+    tab.click(role(:tab, name))
+    expect tab.count(mouse_only) == 0
+  }
+}
+
 test "random use never breaks the page" {
   set_time_limit(240s)
   tab = open_plan(sketch(["Maab", "ca-."]))
