@@ -91,7 +91,7 @@ view Strip(report: Report) {
   live covered = @spans.map(span => span.label()).join(", ")
   live summary = if @spans.is_empty() { "Never covered" } else { "Covered in {@covered}" }
 
-  <div class="strip" role="img" aria-label={@summary} data-tip="{@summary}">
+  <div class="strip" role="img" tabindex="0" aria-label={@summary} data-tip="{@summary}">
     for week, cover in report.covers key week {
       <i
         class="mark-{cover.name}"

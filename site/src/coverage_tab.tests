@@ -27,5 +27,5 @@ test "the keyboard can find out which weeks are covered" {
     tips.append(tab.texts(role(:tooltip)))
   }
 
-  expect tips[..min(3, tips.size)] == ["Never covered", "Covered in week 4", "Covered in weeks 2–3"]
+  expect tips == ["Covered in week 4", "Never covered", "Covered in weeks 2–3"]
 }
