@@ -38,7 +38,7 @@ The rules are in site/src/rules, where chains.stet defines a good chain. These h
 **Trust**
 
 - A week is covered exactly when a sensor at that site has a good chain. None counts without one, and no good chain is overlooked. Nothing counts unless some sensor was at a monitor within the allowed age (coverage.stet).
-- The chain that's found is the best there is, and has no sensor in it twice. Each sensor that helps to vouch for another has a strictly better chain that week, so a week's chains can't be joined into a circle either (trust.stet).
+- The chain that's found is the best there is, and has no sensor in it twice. A sensor that's in another's chain has a strictly better one of its own that week, so no sensors are in each other's chains, as a pair or round a longer circle (trust.stet). Two chains may still pass between the same two sensors in opposite directions.
 - The board marks a week at a site as trusted exactly when it has a good chain, and a reading as direct exactly when that chain has one link. The list of untrusted readings has each one once, at its own site, and nothing else. Their total is right (verdicts.stet).
 
 **Seasons**

@@ -141,8 +141,8 @@ fn newest_chain(plan: Plan, waves: [Wave], sensor: Size, week: Size) -> Chain? {
   none
 }
 
-// A sensor that helps to vouch for another always has a strictly better chain of its own. So the
-// chains of one week can't be joined into a circle either, of two sensors or of any number.
+// A sensor that's in another's chain always has a strictly better chain of its own. So in any one
+// week, no sensors are in each other's chains, as a pair or round a longer circle.
 pub proof fn trust_flows_one_way(
   plan: Plan,
   week: Size,

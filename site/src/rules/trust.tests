@@ -38,6 +38,14 @@ test "an older, shorter chain is passed on when the newest has no links to spare
   expect link_counts(plan) == ["112222", ".11111", "...22."]
 }
 
+test "one meeting can count in both directions, for chains from different checks" {
+  // The first and the fourth sensor meet in the fifth week.
+  rows: List<Text> = ["M...c..", ".Ma....", "..ab...", "...bca.", ".....ab", "......b"]
+  chains = trace_campaign(sketch(rows, max_age: 8, max_links: 4))[6]
+  expect chains[0].map(chain => chain.links.map(it => it.sensor)) == [1, 2, 3, 0]
+  expect chains[5].map(chain => chain.links.map(it => it.sensor)) == [0, 3, 4, 5]
+}
+
 // Tries every way back from a sensor to a monitor, and gives each one's first week and its links.
 fn ways_back(plan: Plan, sensor: Int, latest: Int, links_left: Int) -> List<(Int, Int)> {
   var ways = List<(Int, Int)>()
