@@ -1,3 +1,6 @@
+import ./exports
+import ./rules/coverage { Traced }
+import ./rules/verdicts
 import ./rules/sketches { Doodle, sketch }
 
 fn with_names(plan: Plan, sensor_names: [Name], site_names: [Name]) -> Text {
@@ -41,4 +44,17 @@ test "whatever its names, a kept plan loses nothing else" (
 test "a kept plan that breaks another rule still isn't read" {
   expect read_kept(with_names(sketch(["c"]), [], ["Office"]).replace(`{"at":3}`, `{"at":4}`))
     is none
+}
+
+test "a plan with one digit changed is refused, or can be judged and listed" (
+  doodle: Doodle,
+  choice: u16,
+  digit: u8,
+) {
+  var bytes = json.encode(doodle.varied()).into_bytes()
+  digits = List.filled_by(bytes.size, at => at).filter(at => bytes[at].is_digit())
+  bytes[digits[choice % digits.size]] = '0' + digit % 10
+  traced = Traced(read_kept(bytes.utf8_lossy()) else return)
+  expect exports.chain_records(traced.plan, verdicts.judge(traced)).contains("Verdict")
+  expect exports.moving_lists(traced).contains("Take to")
 }
