@@ -13,7 +13,15 @@ It opens on a made-up year for fifteen sensors and forty neighborhoods, with two
 - **Chains** has each sensor's comparisons, to print or download.
 - **Setup** has the limits, the dates, the sensors and the sites.
 
-The plan is kept in the browser, and can be saved as a file. Undo goes back 200 edits, and is forgotten on a reload or when another tab changes the plan.
+The plan is kept in the browser, where it outlasts a crash, and can be saved as a file. If the browser can't keep it, the page says so, and asks before it's closed. A kept plan that can't be read is offered as a file until it's discarded. Undo goes back 200 edits, and is forgotten on a reload or when another tab changes the plan.
+
+## Questions for the owner
+
+1. **Should past weeks be locked?** The page knows what's planned, and not what was done. Filling can put a monitor visit in a week that's over, and changing a site's kind applies to all its weeks. Readings that were never checked then count as covered, and the chains' spreadsheet calls them trusted. **Don't publish that sheet as a record until this is settled.** The alternative is to lock each week as it ends, or to have someone confirm each visit.
+2. **May one meeting count in both directions?** With four or more links allowed, one chain can have A check B, while another has B check A in the same week. Each starts from its own check at a monitor, so this isn't treated as a circle. The alternative is to give each meeting one direction, which would cover fewer weeks.
+3. **Should names be kept to certain alphabets?** "Office" with a Cyrillic O is accepted as a site, and so is a name with a mark that reverses its letters.
+4. **Should an older plan's clashing names be treated alike everywhere?** A file that has them is refused, and the browser's plan has them numbered with no notice. The alternative is to number both, and say so.
+5. **Should a position with more than six decimal places be rounded?** Setup refuses it, and only says that it isn't valid.
 
 ## The rules
 
@@ -29,7 +37,7 @@ The brief leaves these open, so they were decided here.
 - **A season is missed** if it has fewer covered weeks than the goal, which starts at 2. If the campaign has fewer weeks than that in a season, it needs just those. Summer is March to June, the monsoon July to September, post-monsoon October and November, and winter the rest. A week goes by its middle day, and a season at both ends of the campaign counts as one.
 - **A monitor** is always working, and has room for any number of sensors.
 - **A plan holds** up to 52 weeks, 40 sensors and 200 sites, which have to be on the map. The map is a rough sketch, and distances are straight lines.
-- **Names** have to be clear on a moving list. No two sensors, and no two sites, may differ only in case, spacing or invisible characters, and no site may be named Office. A sensor may share a name with a site, since the lists keep those apart. Setup refuses a name that breaks this rule, and a file that has one isn't opened until it's changed there. If the browser kept such a plan from before this rule, it opens with those names numbered, as in "Office (2)".
+- **Names** have to be clear on a moving list. No two sensors, and no two sites, may differ only in case, extra spaces or invisible characters, and no site may be named Office. A sensor may share a name with a site, since the lists keep those apart. Setup refuses a name that breaks this rule, and a file that has one isn't opened until it's changed there. If the browser kept such a plan from before this rule, it opens with those names numbered, as in "Office (2)".
 
 ## What's proved
 
@@ -40,6 +48,7 @@ The rules are in site/src/rules, where chains.stet defines a good chain. These h
 - A week is covered exactly when a sensor at that site has a good chain. None counts without one, and no good chain is overlooked. Nothing counts unless some sensor was at a monitor within the allowed age (coverage.stet).
 - The chain that's found is the best there is, and has no sensor in it twice. A sensor that's in another's chain has a strictly better one of its own that week, so no sensors are in each other's chains, as a pair or round a longer circle (trust.stet). Two chains may still pass between the same two sensors in opposite directions.
 - The board marks a week at a site as trusted exactly when it has a good chain, and a reading as direct exactly when that chain has one link. The list of untrusted readings has each one once, at its own site, and nothing else. Their total is right (verdicts.stet).
+- The reason that's given for an untrusted week is true, and its chain is in the plan. "Too many links" has a recent chain that's over the limit. "Check too old" has a chain, and no recent one of any length. "Not checked yet" has never had a recent one. Weeks that share a line of the list have the same reason (verdicts.stet).
 
 **Seasons**
 
@@ -53,6 +62,7 @@ The rules are in site/src/rules, where chains.stet defines a good chain. These h
 - **Clear these weeks** frees just the untrusted readings. The same weeks are covered afterwards, and no untrusted reading is left (clearing.stet).
 - **Fill unplanned weeks** only changes weeks that were unplanned. Every reading that it adds is trusted, and none that was trusted stops being so (planner.stet). That it fills anything is only tested.
 - A week's moves have just the sensors whose site changes, once each, with the right start and end (moves.stet). Their wording is only tested.
+- If the whole name of a place on offer is typed, the first match has that name (picker.stet).
 
 The proofs stop at the values that the views are given. They don't say that a view draws them, or that a button makes the right edit. They're about calls that finish, so they don't rule out a panic, and they rely on Stet's own date and Unicode libraries.
 
@@ -66,9 +76,9 @@ The proofs stop at the values that the views are given. They don't say that a vi
 
 - That the claims' definitions say what the rules above do. The reports, the marks and the list of untrusted readings are compared with a separate, plain model (model.tests). Its generated plans have any start, length and goal, up to eight sensors, and up to twelve sites, any of which may be monitors.
 - How well the planner does. It gives every neighborhood of the example every season. It's greedy, so it can miss a full plan where one exists, and it doesn't find the shortest journeys.
-- Which names count as alike, that Setup accepts a good one, and the numbering of an older plan's names. Letters of different alphabets that look the same aren't caught.
-- The reason that's given for an untrusted week, that untrusted weeks in a row share a line of the list, the weeks at stake in a visit, the suggested sites, the totals of covered and unplanned weeks, and the dates and distances that are shown.
-- All that the page draws, saves, copies and downloads, and its controls. Its layout for paper has only been looked at. It has been tried in Chromium alone, and not with a screen reader.
+- Which names count as alike, that Setup accepts a good one, and the numbering of an older plan's names.
+- Which chain is shown for an untrusted week, that weeks in a row with the same reason share a line of the list, the weeks at stake in a visit, the suggested sites, the totals of covered and unplanned weeks, and the dates and distances that are shown.
+- All that the page draws, saves, copies and downloads, and its controls. Its layout for paper has only been looked at, and killing the browser has only been tried by hand. It has been tried in Chromium alone, and not with a screen reader.
 
 ## Stet's parts
 
