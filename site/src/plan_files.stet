@@ -15,12 +15,22 @@ fn save_file() {
   Files.download(File([json.encode(campaign.plan)], "sensor-plan.json"))
 }
 
+// The plan from a file, until the coordinator has been asked about it.
+var offered: Plan? = none
+
+// A question from the file button's own handler may be withdrawn when its field is replaced.
+task ask_about_file {
+  run while @offered is not none
+
+  if @offered.take() is some(opened) { replace_plan("Replace the plan with this file's?", opened) }
+}
+
 action open_file(file: File) {
   queue if running
 
   text = await Files.read_text(file) else ""
   if json.try_decode<Plan>(text) is some(opened) {
-    replace_plan("Replace the plan with this file's?", opened)
+    @offered = opened
   } else if old_plans.refused_name(text) is some(name) {
     toasts.show(
       "The name “{name}” would be unclear on a moving list. Change it in the file, and try again.",

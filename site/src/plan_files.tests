@@ -30,6 +30,19 @@ test "the plan is left alone if a file breaks a rule, or the answer is no" {
   expect saved_rows(tab) == ["Ma"]
 }
 
+test "the plan can be replaced again and again, from a file or the menu" {
+  tab = open_plan(sketch(["."]))
+  for row in ["Ma", "Mb", "Mc"] {
+    choose_file(tab, json.encode(sketch([row])))
+    tab.click("Replace")
+    expect saved_rows(tab) == [row]
+    tab.click("Start over")
+    tab.click("Start with no sensors or sites")
+    tab.click("Replace")
+    expect saved_rows(tab).is_empty()
+  }
+}
+
 test "an empty campaign says what to do next" {
   tab = open_plan(sketch(["Ma"]))
   tab.click("Start over")
