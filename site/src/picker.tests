@@ -1,6 +1,6 @@
 import json
 import test_tabs { css, open_tab }
-import ./pages { cell, figures, open_plan, saved_rows, send_to }
+import ./pages { cell, figures, open_left_over, open_plan, saved_rows, send_to }
 import ./rules/sketches { sketch }
 import ./rules/sites
 
@@ -64,7 +64,8 @@ test "Undo doesn't erase what another tab has done" {
 }
 
 test "edits add up even when the browser can't save them" {
-  tab = open_plan(sketch([".."]))
+  has_saved_before = each(true, false)
+  tab = if has_saved_before { open_plan(sketch([".."])) } else { open_left_over(sketch([".."])) }
   tab.set_storage_full(true)
   send_to(tab, "monitor")
   tab.click(cell(1, 2))
