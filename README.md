@@ -15,29 +15,25 @@ It opens on a made-up year for fifteen sensors and forty neighborhoods, with two
 
 The plan is kept in the browser, where it outlasts a crash, and can be saved as a file. If the browser can't keep it, the page says so, and asks before it's closed. A kept plan that can't be read is offered as a file until it's discarded. Undo goes back 200 edits, and is forgotten on a reload or when another tab changes the plan.
 
-## Questions for the owner
-
-1. **Should past weeks be locked?** The page knows what's planned, and not what was done. Filling can put a monitor visit in a week that's over, and changing a site's kind applies to all its weeks. Readings that were never checked then count as covered, and the chains' spreadsheet calls them trusted. **Don't publish that sheet as a record until this is settled.** The alternative is to lock each week as it ends, or to have someone confirm each visit.
-2. **May one meeting count in both directions?** With four or more links allowed, one chain can have A check B, while another has B check A in the same week. Each starts from its own check at a monitor, so this isn't treated as a circle. The alternative is to give each meeting one direction, which would cover fewer weeks.
-3. **Should names be kept to certain alphabets?** "Office" with a Cyrillic O is accepted as a site, and so is a name with a mark that reverses its letters.
-4. **Should an older plan's clashing names be treated alike everywhere?** A file that has them is refused, and the browser's plan has them numbered with no notice. The alternative is to number both, and say so.
-5. **Should a position with more than six decimal places be rounded?** Setup refuses it, and only says that it isn't valid.
-
 ## The rules
 
 1. A week counts as covered only if its sensor traces back to a monitor within the allowed age and number of links.
 2. Sensors never vouch for each other in a circle.
 3. Each sensor has at most one site a week.
 
-The brief leaves these open, so they were decided here.
+The brief leaves these open, and the owner has settled them.
 
+- **The page is a plan, and not a record.** No week is locked, and today's date changes no verdict. So filling can put a monitor visit in a week that's over, and changing a site's kind applies to all its weeks. Recording what was done is left for later.
 - **Age** is counted from the check at the monitor, and passing a check on doesn't renew it. With a limit of 8, a check in week 1 is good through week 9.
 - **Links** include that check. Sharing a site for a week adds one, and each link has to be in a later week than the one before. A check does nothing for earlier readings, and sensors at the office aren't compared.
+- **One meeting may count in both directions,** in chains that start from different checks at a monitor. No sensor's trust may rest on itself.
 - **Of several good chains,** the page shows the newest, and then the shortest.
 - **A season is missed** if it has fewer covered weeks than the goal, which starts at 2. If the campaign has fewer weeks than that in a season, it needs just those. Summer is March to June, the monsoon July to September, post-monsoon October and November, and winter the rest. A week goes by its middle day, and a season at both ends of the campaign counts as one.
 - **A monitor** is always working, and has room for any number of sensors.
 - **A plan holds** up to 52 weeks, 40 sensors and 200 sites, which have to be on the map. The map is a rough sketch, and distances are straight lines.
-- **Names** have to be clear on a moving list. No two sensors, and no two sites, may differ only in case, extra spaces or invisible characters, and no site may be named Office. A sensor may share a name with a site, since the lists keep those apart. Setup refuses a name that breaks this rule, and a file that has one isn't opened until it's changed there. If the browser kept such a plan from before this rule, it opens with those names numbered, as in "Office (2)".
+- **Names** have to be clear on a moving list. No two sensors, and no two sites, may differ only in case, extra spaces or invisible characters, and no site may be named Office. A sensor may share a name with a site, since the lists keep those apart. Setup refuses a name that breaks this rule, and a file that has one is refused, with the name given. If the browser kept such a plan from before this rule, it opens with those names numbered, as in "Office (2)".
+- **Any alphabet** may be used in a name. Look-alike letters from another alphabet, and marks that reverse letters, aren't detected.
+- **The planner is greedy,** so it can miss a full plan where one exists, and it doesn't find the shortest journeys.
 
 ## What's proved
 
@@ -75,7 +71,7 @@ The proofs stop at the values that the views are given. They don't say that a vi
 ## What's only tested
 
 - That the claims' definitions say what the rules above do. The reports, the marks and the list of untrusted readings are compared with a separate, plain model (model.tests). Its generated plans have any start, length and goal, up to eight sensors, and up to twelve sites, any of which may be monitors.
-- How well the planner does. It gives every neighborhood of the example every season. It's greedy, so it can miss a full plan where one exists, and it doesn't find the shortest journeys.
+- How well the planner does. It gives every neighborhood of the example every season.
 - Which names count as alike, that Setup accepts a good one, and the numbering of an older plan's names.
 - Which chain is shown for an untrusted week, that weeks in a row with the same reason share a line of the list, the weeks at stake in a visit, the suggested sites, the totals of covered and unplanned weeks, and the dates and distances that are shown.
 - All that the page draws, saves, copies and downloads, and its controls. Its layout for paper has only been looked at, and killing the browser has only been tried by hand. It has been tried in Chromium alone, and not with a screen reader.
