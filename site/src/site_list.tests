@@ -1,5 +1,5 @@
 import json
-import test_tabs { css, role }
+import test_tabs { BrowserTab, css, role }
 import ./pages { figures, open_plan, saved_plan, saved_rows }
 import ./rules/sites { Site, Spot }
 import ./rules/sketches { sketch }
@@ -63,4 +63,60 @@ test "a dialog doesn't save over another tab's edit of the same site" {
   tab.store(:unsent, "plan", json.encode(plan), is_heard: false)
   tab.click("Save")
   expect not tab.is_visible("Save") and saved_plan(tab) == plan
+}
+
+const bad_latitude = "The latitude must be a number from 28.38 to 28.9."
+const bad_longitude = "The longitude must be a number from 76.8 to 77.4."
+
+fn open_new_site() -> BrowserTab {
+  tab = open_plan(sketch(["Ma"]))
+  tab.click("Setup")
+  tab.click("Add a site")
+  tab.type(role(:field, "Name"), "India Gate")
+  tab
+}
+
+fn save_at(tab: BrowserTab, latitude: Str, longitude: Str) {
+  tab.type("Latitude", latitude)
+  tab.type("Longitude", longitude)
+  tab.click("Save")
+}
+
+fn edit_latitude(tab: BrowserTab, latitude: Str) {
+  tab.click("Edit the site India Gate")
+  tab.type("Latitude", latitude)
+  tab.click("Save")
+}
+
+fn last_spot(tab: BrowserTab) -> Spot? { saved_plan(tab).sites.last()?.spot }
+
+test "a position that's copied from a map is rounded to six places, with a half going up" {
+  tab = open_new_site()
+  save_at(tab, "28.612912345678901", "77.22950987654321")
+  expect last_spot(tab) == Spot { latitude: 28.612912, longitude: 77.229510 }
+  edit_latitude(tab, "28.6129125")
+  expect last_spot(tab) == Spot { latitude: 28.612913, longitude: 77.229510 }
+}
+
+test "a position is rounded before it's checked against the map's edge" {
+  tab = open_new_site()
+  save_at(tab, "28.9000004", "76.7999995")
+  expect last_spot(tab) == Spot { latitude: 28.9, longitude: 76.8 }
+  edit_latitude(tab, "28.9000005")
+  expect tab.texts(role(:alert)) == [bad_latitude] and tab.value("Latitude") == "28.9000005"
+  expect last_spot(tab) == Spot { latitude: 28.9, longitude: 76.8 }
+}
+
+test "a position that's off the map, or isn't a number, is kept as typed and explained" {
+  tab = open_new_site()
+  entries = [
+    ("19.076", "72.8777", bad_latitude),
+    ("abc", "77.2", bad_latitude),
+    ("28.6", "72.8777", bad_longitude),
+  ]
+  for (latitude, longitude, message) in entries {
+    save_at(tab, latitude, longitude)
+    expect tab.texts(role(:alert)) == [message] and saved_plan(tab) == sketch(["Ma"])
+    expect tab.value("Latitude") == latitude and tab.value("Longitude") == longitude
+  }
 }
