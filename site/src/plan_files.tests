@@ -79,3 +79,9 @@ test "a file with a name that Setup would refuse is refused too, and the page sa
   expect tab.screen().contains("The name “{bad}” would be unclear on a moving list.")
   expect not tab.is_visible("Replace") and saved_rows(tab) == ["Ma"]
 }
+
+test "a position in a file is never rounded" {
+  tab = open_plan(sketch(["Ma"]))
+  choose_file(tab, json.encode(sketch(["c"])).replace("28.700000", "28.7000001"))
+  expect tab.is_visible("That file isn't a plan that this page can read.")
+}

@@ -1,7 +1,8 @@
 import json
+import random
 import test_tabs { BrowserTab, css, role }
 import ./pages { figures, open_plan, saved_plan, saved_rows }
-import ./rules/sites { Site, Spot }
+import ./rules/sites { Degrees, Site, Spot }
 import ./rules/sketches { sketch }
 
 with test_tabs
@@ -119,4 +120,50 @@ test "a position that's off the map, or isn't a number, is kept as typed and exp
     expect tab.texts(role(:alert)) == [message] and saved_plan(tab) == sketch(["Ma"])
     expect tab.value("Latitude") == latitude and tab.value("Longitude") == longitude
   }
+}
+
+// Draws a count of millionths that's at one end of the range, just outside it, or anywhere in it.
+fn draw_near(edit rng: random.Rng, low: Int, high: Int) -> Int {
+  [low - 1, low, high, low + rng.below(high - low), low + rng.below(high - low)][rng.below(5)]
+}
+
+test "any typed position is saved at the nearest millionth of a degree, or refused by name" {
+  set_time_limit(240s)
+
+  // These come after the sixth place. Only the last four are half a millionth or more.
+  tails = ["", "0", "4", "4{"9".repeat(30)}", "5", "5{"0".repeat(30)}", "51", "9".repeat(12)]
+  var rng = random.new(1)
+  tab = open_new_site()
+  save_at(tab, "28.6", "77.2")
+  for i, tail in tails {
+    for _ in 0..3 {
+      north = draw_near(edit rng, 28_380_000, 28_900_000)
+      east = draw_near(edit rng, 76_800_000, 77_400_000)
+      before = saved_plan(tab)
+      if not tab.is_visible("Save") { tab.click("Edit the site India Gate") }
+      save_at(tab, "{Degrees.units(north)}{tail}", "{Degrees.units(east)}{tail}")
+
+      up = if i < 4 { 0 } else { 1 }
+      if not (28_380_000 <= north + up <= 28_900_000) {
+        expect tab.texts(role(:alert)) == [bad_latitude] and saved_plan(tab) == before
+      } else if not (76_800_000 <= east + up <= 77_400_000) {
+        expect tab.texts(role(:alert)) == [bad_longitude] and saved_plan(tab) == before
+      } else {
+        expect last_spot(tab) is some(spot)
+          and (spot.latitude.units, spot.longitude.units) == (north + up, east + up)
+      }
+    }
+  }
+}
+
+test "a position may be typed in the reader's own digits, with their decimal mark" {
+  tab = test_tabs.open_blank_tab()
+  tab.set_language("de")
+  tab.visit("/")
+  tab.store(:unsent, "plan", json.encode(sketch(["Ma"])))
+  tab.click("Setup")
+  tab.click("Add a site")
+  tab.type(role(:field, "Name"), "India Gate")
+  save_at(tab, "\u{200e}२८.६१ ", "77,23")
+  expect last_spot(tab) == Spot { latitude: 28.61, longitude: 77.23 }
 }
