@@ -31,6 +31,7 @@ The brief leaves these open, and the owner has settled them.
 - **A season is missed** if it has fewer covered weeks than the goal, which starts at 2. If the campaign has fewer weeks than that in a season, it needs just those. Summer is March to June, the monsoon July to September, post-monsoon October and November, and winter the rest. A week goes by its middle day, and a season at both ends of the campaign counts as one.
 - **A monitor** is always working, and has room for any number of sensors.
 - **A plan holds** up to 52 weeks, 40 sensors and 200 sites, which have to be on the map. The map is a rough sketch, and distances are straight lines.
+- **A typed position** is rounded to six decimal places, with a half going up, and then has to be on the map. Its digits may be in any script, and its decimal mark may be a comma. If either field is empty, Setup asks for a position before it judges the other. A position in a file isn't rounded.
 - **Names** have to be clear on a moving list. No two sensors, and no two sites, may differ only in case, extra spaces or invisible characters, and no site may be named Office. A sensor may share a name with a site, since the lists keep those apart. Setup refuses a name that breaks this rule, and a file that has one is refused, with the name given. If the browser kept such a plan from before this rule, it opens with those names numbered, as in "Office (2)".
 - **Any alphabet** may be used in a name. Look-alike letters from another alphabet, and marks that reverse letters, aren't detected.
 - **The planner is greedy,** so it can miss a full plan where one exists, and it doesn't find the shortest journeys.
@@ -58,6 +59,7 @@ The rules are in site/src/rules, where chains.stet defines a good chain. These h
 - **Clear these weeks** frees just the untrusted readings. The same weeks are covered afterwards, and no untrusted reading is left (clearing.stet).
 - **Fill unplanned weeks** only changes weeks that were unplanned. Every reading that it adds is trusted, and none that was trusted stops being so (planner.stet). That it fills anything is only tested.
 - A week's moves have just the sensors whose site changes, once each, with the right start and end (moves.stet). Their wording is only tested.
+- Rounding a position's digits moves it by at most half a millionth of a degree, and a half goes up (positions.stet). Finding those digits in what was typed, and accepting every position that's on the map, are only tested.
 - If the whole name of a place on offer is typed, the first match has that name (picker.stet).
 
 The proofs stop at the values that the views are given. They don't say that a view draws them, or that a button makes the right edit. They're about calls that finish, so they don't rule out a panic, and they rely on Stet's own date and Unicode libraries.

@@ -3,7 +3,8 @@ import widgets/dialog { Dialog }
 import ./campaign
 import ./delhi { DelhiMap, Pin, PinName }
 import ./names
-import ./rules/sites { Kind, Latitude, Longitude, Site, Spot }
+import ./positions
+import ./rules/sites { Kind, Site, Spot }
 import ./words
 
 fn position_of(site: Site) -> Size {
@@ -17,8 +18,8 @@ pub view SiteDialog(original: Site?, on.close) {
 
   var typed = original.map(it => "{it.name}") else ""
   var kind = original?.kind else Kind.neighborhood
-  var latitude: Latitude? = original?.spot.latitude
-  var longitude: Longitude? = original?.spot.longitude
+  var latitude = original.map(it => "{it.spot.latitude}") else ""
+  var longitude = original.map(it => "{it.spot.longitude}") else ""
   var problem = ""
 
   fn save() {
@@ -27,8 +28,8 @@ pub view SiteDialog(original: Site?, on.close) {
       return
     }
 
-    spot = spot_of(@latitude, @longitude) else {
-      @problem = "Click the map, or type a latitude and a longitude."
+    spot = positions.read_spot(@latitude, @longitude) catch error {
+      @problem = error.message
       return
     }
 
@@ -60,7 +61,12 @@ pub view SiteDialog(original: Site?, on.close) {
           </select>
         </label>
       </div>
-      <SpotFields others={@others} latitude={edit @latitude} longitude={edit @longitude}/>
+      <SpotFields
+        others={@others}
+        latitude={edit @latitude}
+        longitude={edit @longitude}
+        on.point={@problem = ""}
+      />
       if not @problem.is_empty() { <p class="danger" role="alert">{@problem}</p> }
       <footer>
         if original is some(site) {
@@ -73,20 +79,19 @@ pub view SiteDialog(original: Site?, on.close) {
   </Dialog>
 }
 
-fn spot_of(latitude: Latitude?, longitude: Longitude?) -> Spot? {
-  Spot { latitude: try latitude, longitude: try longitude }
-}
+view SpotFields(others: List<Site>, edit latitude: Text, edit longitude: Text, on.point) {
+  live here: Spot? = positions.read_spot(@latitude, @longitude) catch _ { none }
 
-view SpotFields(others: List<Site>, edit latitude: Latitude?, edit longitude: Longitude?) {
   fn point_at(event: PointerEvent) {
     spot = delhi.spot_at(event.x / event.width, event.y / event.height) else return
-    (@latitude, @longitude) = (spot.latitude, spot.longitude)
+    (@latitude, @longitude) = ("{spot.latitude}", "{spot.longitude}")
+    on.point()
   }
 
   <div class="locator" role="presentation" on.click={point_at(event)}>
     <DelhiMap aria-label="Where the site is">
       for other in others key other.name { <Pin site={other} class="mark-empty"/> }
-      if spot_of(@latitude, @longitude) is some(spot) { <PinName name="Here" spot={spot}/> }
+      if @here is some(spot) { <PinName name="Here" spot={spot}/> }
     </DelhiMap>
   </div>
   <div class="pair">

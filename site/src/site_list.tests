@@ -167,3 +167,15 @@ test "a position may be typed in the reader's own digits, with their decimal mar
   save_at(tab, "\u{200e}२८.६१ ", "77,23")
   expect last_spot(tab) == Spot { latitude: 28.61, longitude: 77.23 }
 }
+
+test "the map marks a typed position, and a click on it replaces one that was refused" {
+  tab = open_new_site()
+  tab.type("Latitude", "28.70000004")
+  tab.type("Longitude", "77.2")
+  expect tab.attribute(css(".named"), "transform") == "translate(391 222)"
+  save_at(tab, "abc", "77.2")
+  expect tab.count(css(".named")) == 0 and tab.count(role(:alert)) == 1
+  tab.click(css(".locator"))
+  expect tab.count(css(".named")) == 1 and tab.count(role(:alert)) == 0
+  expect tab.value("Latitude").starts_with("28.6")
+}
