@@ -56,3 +56,28 @@ test "the links and the selection are drawn over their own cells" {
     expect (drawn.x - wanted.x).abs() < 1.0 and (drawn.y - wanted.y).abs() < 1.0
   }
 }
+
+fn warning_at(tab: BrowserTab, sensor: Int, week: Int) -> Text? {
+  tab.click(cell(sensor, week))
+  tab.texts(css(".stake")).first()
+}
+
+const one_is_lost = "If this visit is missed, 1 covered week is lost."
+
+test "a check that just one week rests on has a warning" {
+  tab = open_plan(sketch(["Ma"]))
+  expect warning_at(tab, 1, 1) == one_is_lost
+  expect warning_at(tab, 1, 2) is none
+}
+
+test "a comparison has a warning, even if its own week would stay covered" {
+  tab = open_plan(sketch(["Ma.", ".ab"]))
+  expect warning_at(tab, 2, 2) == one_is_lost
+  expect warning_at(tab, 1, 2) == "If this visit is missed, 2 covered weeks are lost."
+  expect warning_at(tab, 2, 3) is none
+}
+
+test "there's no warning if either of two checks is enough" {
+  tab = open_plan(sketch(["MMa"]))
+  for week in 1..=3 { expect warning_at(tab, 1, week) is none }
+}
