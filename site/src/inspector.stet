@@ -2,6 +2,7 @@
 import ./campaign
 import ./chain_steps { ChainSteps, VerdictBadge }
 import ./rules/calendar
+import ./rules/stakes
 import ./rules/verdicts { SensorWeek }
 import ./selection
 import ./words
@@ -9,7 +10,7 @@ import ./words
 pub view Inspector(entry: SensorWeek) {
   live sensor = selection.cursor.line
   live week = selection.cursor.column
-  live at_stake = verdicts.weeks_at_stake(campaign.traced, @sensor, @week)
+  live at_stake = stakes.weeks_at_stake(campaign.traced, @sensor, @week)
 
   <div class="inspector stack" aria-live="polite">
     <div>
@@ -24,10 +25,8 @@ pub view Inspector(entry: SensorWeek) {
     </div>
     <p class="explanation">{words.explanation(campaign.plan, entry.verdict, @week)}</p>
     if entry.verdict.chain() is some(chain) { <ChainSteps chain={chain}/> }
-
-    // Any reading has its own week at stake, so this is only worth saying of a comparison.
-    if @at_stake > 1 {
-      <p class="stake warning">"If this visit is missed, {@at_stake} covered weeks are lost."</p>
+    if @at_stake is some(count) {
+      <p class="stake warning">"If this visit is missed, {count} covered weeks are lost."</p>
     }
   </div>
 }

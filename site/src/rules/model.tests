@@ -1,11 +1,13 @@
 // A slow, plain version of the page's answers, written from README.md. It calls none of the code
 // that it checks, so it would also notice a slip in a definition that the claims share with the
 // code.
+import random
 import time
 import ./calendar { Season }
 import ./coverage { Cover, Score, Traced }
 import ./plan { Plan }
 import ./sketches { Doodle }
+import ./stakes
 import ./verdicts { Mark }
 
 // The sensor has some chain of this many links, which starts in that week.
@@ -130,5 +132,33 @@ test "the reason that's given for an untrusted week agrees with the model" (dood
 
       was_recent = was_recent or is_recent
     }
+  }
+}
+
+// Each is a neighborhood and a week.
+fn covered_pairs(plan: Plan) -> Set<(Size, Int)> {
+  var pairs = Set<(Size, Int)>()
+  for week, good in calibrations(plan, plan.settings.max_links) {
+    for it in good {
+      :at(site) = plan.sensors[it.sensor].weeks[week] else continue
+      if plan.sites[site].kind == :neighborhood { pairs.add((site, week)) }
+    }
+  }
+
+  pairs
+}
+
+test "the warning about a missed visit agrees with the model" (doodle: Doodle) {
+  plan = doodle.plan()
+  (traced, before) = (Traced(plan), covered_pairs(plan))
+  var rng = random.new(doodle.seed)
+  for _ in 0..4 {
+    (sensor, week) = (rng.below(plan.sensors.size), rng.below(plan.settings.week_count))
+    var missed = copy plan
+    missed.place(sensor, week, :held)
+    after = covered_pairs(missed)
+    lost = before.map(it => it).filter(it => not after.has(it))
+    warns = lost.any(((site, w)) => w != week or plan.sensors[sensor].weeks[week] != :at(site))
+    expect stakes.weeks_at_stake(traced, sensor, week) == if warns { some(lost.size) } else { none }
   }
 }

@@ -267,10 +267,3 @@ pub proof fn counts_what_is_untrusted(traced: Traced) {
         .count(week => is_untrusted_reading(traced, sensor, week))
   }
 }
-
-// How many covered weeks would be lost if the sensor didn't turn up in this week.
-pub fn weeks_at_stake(traced: Traced, sensor: Size, week: Size) -> Int {
-  var without = copy traced.plan
-  without.place(sensor, week, :unplanned)
-  coverage.covered_weeks(traced.reports()) - coverage.covered_weeks(Traced(without).reports())
-}

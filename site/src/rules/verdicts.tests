@@ -31,9 +31,3 @@ test "a lapse ends when the sensor moves" {
   expect found.map(it => "{it.sensor} at {it.site} in {it.weeks.label()}")
     == ["1 at 3 in weeks 1–2", "0 at 1 in weeks 5–6", "0 at 2 in week 7"]
 }
-
-test "a missed check loses the weeks of every sensor that rests on it" {
-  expect weeks_at_stake(relay(), 0, 0) == 3
-  expect weeks_at_stake(relay(), 1, 1) == 2
-  expect weeks_at_stake(relay(), 2, 2) == 0
-}

@@ -1,0 +1,8 @@
+import ./sketches { sketch }
+
+test "a missed check loses the weeks of every sensor that rests on it" {
+  relay = Traced(sketch(["Ma-...", "cabbbc", "..bc.."]))
+  expect weeks_at_stake(relay, 0, 0) == 3
+  expect weeks_at_stake(relay, 1, 1) == 2
+  expect weeks_at_stake(relay, 2, 2) is none
+}
