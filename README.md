@@ -29,6 +29,7 @@ The brief leaves these open, and the owner has settled them.
 - **One meeting may count in both directions,** in chains that start from different checks at a monitor. No sensor's trust may rest on itself.
 - **Of several good chains,** the page shows the newest, and then the shortest.
 - **A season is missed** if it has fewer covered weeks than the goal, which starts at 2. If the campaign has fewer weeks than that in a season, it needs just those. Summer is March to June, the monsoon July to September, post-monsoon October and November, and winter the rest. A week goes by its middle day, and a season at both ends of the campaign counts as one.
+- **A visit has a warning** if missing it would lose any covered week besides its own site's in that week. The number is all the covered weeks lost, including that one.
 - **A monitor** is always working, and has room for any number of sensors.
 - **A plan holds** up to 52 weeks, 40 sensors and 200 sites, which have to be on the map. The map is a rough sketch, and distances are straight lines.
 - **A typed position** is rounded to six decimal places, with a half going up, and then has to be on the map. Its digits may be in any script, and its decimal mark may be a comma. If either field is empty, Setup asks for a position before it judges the other. A position in a file isn't rounded.
@@ -46,6 +47,7 @@ The rules are in site/src/rules, where chains.stet defines a good chain. These h
 - The chain that's found is the best there is, and has no sensor in it twice. A sensor that's in another's chain has a strictly better one of its own that week, so no sensors are in each other's chains, as a pair or round a longer circle (trust.stet). Two chains may still pass between the same two sensors in opposite directions.
 - The board marks a week at a site as trusted exactly when it has a good chain, and a reading as direct exactly when that chain has one link. The list of untrusted readings has each one once, at its own site, and nothing else. Their total is right (verdicts.stet).
 - The reason that's given for an untrusted week is true, and its chain is in the plan. "Too many links" has a recent chain that's over the limit. "Check too old" has a chain, and no recent one of any length. "Not checked yet" has never had a recent one. Weeks that share a line of the list have the same reason (verdicts.stet).
+- A visit has a warning exactly when missing it would lose a covered week besides its own, and the number is right. One with no warning can be missed, wherever the sensor spends that week instead, and no other covered week is lost (stakes.stet). That's for one missed visit at a time: if either of two checks is enough, neither has a warning.
 
 **Seasons**
 
@@ -72,10 +74,10 @@ The proofs stop at the values that the views are given. They don't say that a vi
 
 ## What's only tested
 
-- That the claims' definitions say what the rules above do. The reports, the marks and the list of untrusted readings are compared with a separate, plain model (model.tests). Its generated plans have any start, length and goal, up to eight sensors, and up to twelve sites, any of which may be monitors.
+- That the claims' definitions say what the rules above do. The reports, the marks, the warnings and the list of untrusted readings are compared with a separate, plain model (model.tests). Its generated plans have any start, length and goal, up to eight sensors, and up to twelve sites, any of which may be monitors.
 - How well the planner does. It gives every neighborhood of the example every season.
 - Which names count as alike, that Setup accepts a good one, and the numbering of an older plan's names.
-- Which chain is shown for an untrusted week, that weeks in a row with the same reason share a line of the list, the weeks at stake in a visit, the suggested sites, the totals of covered and unplanned weeks, and the dates and distances that are shown.
+- Which chain is shown for an untrusted week, that weeks in a row with the same reason share a line of the list, the suggested sites, the totals of covered and unplanned weeks, and the dates and distances that are shown.
 - All that the page draws, saves, copies and downloads, and its controls. Its layout for paper has only been looked at, and killing the browser has only been tried by hand. It has been tried in Chromium alone, and not with a screen reader.
 
 ## Stet's parts

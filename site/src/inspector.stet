@@ -26,7 +26,8 @@ pub view Inspector(entry: SensorWeek) {
     <p class="explanation">{words.explanation(campaign.plan, entry.verdict, @week)}</p>
     if entry.verdict.chain() is some(chain) { <ChainSteps chain={chain}/> }
     if @at_stake is some(count) {
-      <p class="stake warning">"If this visit is missed, {count} covered weeks are lost."</p>
+      lost = count.with_noun("covered week is", "covered weeks are")
+      <p class="stake warning">"If this visit is missed, {lost} lost."</p>
     }
   </div>
 }
