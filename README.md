@@ -23,7 +23,7 @@ The plan is kept in the browser, where it outlasts a crash, and can be saved as 
 
 The brief leaves these open, and the owner has settled them.
 
-- **The page is a plan, and not a record.** No week is locked, and today's date changes no verdict. So filling can put a monitor visit in a week that's over, and changing a site's kind applies to all its weeks. Recording what was done is left for later.
+- **The page is a plan, and not a record.** No week is locked, and today's date changes no verdict. So filling can put a monitor visit in a week that's over, and changing a site's kind applies to all its weeks. The Chains tab says that it follows the plan, on screen and on paper, and every row of its spreadsheet has the status "Planned". Recording what was done is left for later.
 - **Age** is counted from the check at the monitor, and passing a check on doesn't renew it. With a limit of 8, a check in week 1 is good through week 9.
 - **Links** include that check. Sharing a site for a week adds one, and each link has to be in a later week than the one before. A check does nothing for earlier readings, and sensors at the office aren't compared.
 - **One meeting may count in both directions,** in chains that start from different checks at a monitor. No sensor's trust may rest on itself.

@@ -51,6 +51,7 @@ pub view ChainsTab() {
           </button>
         </div>
       </div>
+      <p>"These chains follow the plan. They don't show which visits took place."</p>
       <ChainDiagram sensor={@sensor} verdicts={weeks.map(it => it.verdict)}/>
       <Legend>
         for mark in [Mark.direct, :relayed, :untrusted] {

@@ -1,5 +1,5 @@
 import csv
-import test_tabs { BrowserTab, css }
+import test_tabs { BrowserTab, css, wait }
 import ./pages { open_plan }
 import ./rules/sketches { sketch }
 
@@ -38,6 +38,31 @@ test "the spreadsheet has the chain for every week at a site" {
   rows = csv.rows(tab.downloads()[0].text(), ',')
   chain = "Week 1: S1 beside the monitor at Monitor → Week 2: S2 beside S1 at Alipur"
   expect rows.size == 1 + 2 + 7
-  expect rows[6] == ["S2", "4", "2027-03-22", "Bawana", "Trusted", chain]
-  expect rows[7] == ["S2", "5", "2027-03-29", "Bawana", "Check too old", chain]
+  expect rows[3] == ["S2", "1", "2027-03-01", "Chhawla", "Not checked yet", "", "Planned"]
+  expect rows[6] == ["S2", "4", "2027-03-22", "Bawana", "Trusted", chain, "Planned"]
+  expect rows[7] == ["S2", "5", "2027-03-29", "Bawana", "Check too old", chain, "Planned"]
+}
+
+test "the tab says that its chains are only planned, on screen and on paper" {
+  tab = open_plan(sketch(["Ma"]))
+  tab.click("Chains")
+  for is_printing in [false, true] {
+    tab.set_printing(is_printing)
+    expect tab.is_visible("Print") != is_printing
+    expect tab.is_visible("These chains follow the plan. They don't show which visits took place.")
+  }
+}
+
+test "every row of the spreadsheet says that it's planned, even once its week is over" {
+  tab = open_plan(sketch(["Ma"]))
+  wait(24h * each(0, 10, 400))
+  tab.reload()
+  tab.click("Chains")
+  tab.click("All sensors (CSV)")
+  expect tab.downloads()[0].body.starts_with("\u{feff}")
+  expect tab.downloads()[0].text().lines() == [
+    "Sensor,Week,Date,Site,Verdict,Chain,Status",
+    "S1,1,2027-03-01,Monitor,Trusted,Week 1: S1 beside the monitor at Monitor,Planned",
+    "S1,2,2027-03-08,Alipur,Trusted,Week 1: S1 beside the monitor at Monitor,Planned",
+  ]
 }

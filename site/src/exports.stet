@@ -24,10 +24,11 @@ pub fn moving_lists(traced: Traced) -> Text {
   finish(sheet)
 }
 
-// There's a row for each week that a sensor is at a site, to publish beside the readings.
+// There's a row for each week that a sensor is at a site. The page doesn't know which visits took
+// place, and each row says so, since it may be read apart from the rest.
 pub fn chain_records(plan: Plan, board: Board) -> Text {
   var sheet = csv.Writer.for_people(',', [:words, :general, :general, :words])
-  sheet.write_row(["Sensor", "Week", "Date", "Site", "Verdict", "Chain"])
+  sheet.write_row(["Sensor", "Week", "Date", "Site", "Verdict", "Chain", "Status"])
   for sensor, row in board {
     for week, entry in row {
       :at(site) = entry.placement else continue
@@ -38,6 +39,7 @@ pub fn chain_records(plan: Plan, board: Board) -> Text {
         plan.sites[site].name,
         words.headline(entry.verdict),
         entry.verdict.chain().map(chain => chain_text(plan, chain)) else "",
+        "Planned",
       ])
     }
   }
