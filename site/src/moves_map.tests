@@ -1,4 +1,6 @@
 import test_tabs { BrowserTab, css, open_tab }
+import ./pages { open_plan }
+import ./rules/sketches { sketch }
 
 with test_tabs
 
@@ -23,4 +25,25 @@ test "the example's first map shows that its monitors receive sensors, and its l
   tab.type("Week", "Final collection, 28 Feb 2028")
   expect tab.count(css(".arrival")) == 0 and tab.count(css(".pin .mark-monitor")) == 3
   for i, name in monitors { expect widths[i] > pin_width(tab, name) * 1.2 }
+}
+
+test "a site of either kind stands out in just the weeks when a sensor is brought to it" {
+  set_time_limit(120s)
+  tab = open_plan(sketch(["MMabM", "a.bb-"]))
+  tab.click("Moving lists")
+  names = ["Monitor", "Alipur", "Bawana", "Chhawla"]
+  tab.type("Week", "Final collection, 5 Apr 2027")
+  usual = names.map(name => pin_width(tab, name))
+
+  // The last week comes first. Sensors come from the office or a site, stay put, and leave.
+  for receiving in ["Monitor", "Bawana", "Alipur Bawana", "", "Monitor Alipur"] {
+    tab.click("Earlier week")
+    for i, name in names {
+      growth = pin_width(tab, name) / usual[i]
+      expect if receiving.contains(name) { growth > 1.2 } else { (growth - 1.0).abs() < 0.01 }
+    }
+
+    // A monitor can be in a neighborhood, and the pin that's drawn later hides the other.
+    expect tab.count(css(".arrival ~ .pin:not(.arrival)")) == 0
+  }
 }
