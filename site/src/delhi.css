@@ -28,6 +28,9 @@ text { font-size: 18px; fill: var(--muted-foreground) }
 .pin.mark-empty > circle { fill: var(--card); stroke: var(--input); scale: 0.75 }
 .pin.mark-empty.short > circle { stroke: var(--warning-mark); stroke-width: 6; scale: 0.85 }
 
+/* A monitor that receives a sensor keeps its shape and color. Its size shows in black and white. */
+.pin.arrival > path { stroke: var(--chain); stroke-width: 7; scale: 1.25 }
+
 .caption {
   fill: var(--card);
   font-size: 17px;

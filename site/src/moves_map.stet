@@ -20,11 +20,12 @@ pub view MovesMap(week: Size) {
     >
       <path class="arrow" d="M0,0 10,5 0,10Z"/>
     </marker>
-    for position, site in @sites key position {
-      <Pin
-        site={site}
-        class={if @journeys.any(move => move.to == position) { "arrival" } else { "mark-empty" }}
-      />
+    // The sites that receive a sensor come last, so that no other pin hides them.
+    for is_arrival in [false, true] {
+      for position, site in @sites key position {
+        if @journeys.any(move => move.to == position) != is_arrival { continue }
+        <Pin site={site} class={if is_arrival { "arrival" } else { "mark-empty" }}/>
+      }
     }
 
     for move in @journeys {
