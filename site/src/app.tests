@@ -1,4 +1,4 @@
-import test_tabs { css, open_tab, role }
+import test_tabs { BrowserTab, css, open_tab, role }
 import ./pages { cell, figures, open_plan }
 import ./rules/plan { Plan, Settings, max_sensors, max_sites }
 import ./rules/sites { Degrees, Site, Spot }
@@ -73,4 +73,38 @@ test "the largest plan can be filled and edited" {
   tab.click(cell(2, 1))
   tab.press("delete")
   expect figures(tab)[2] != "0"
+}
+
+fn first_column(tab: BrowserTab, table: Str) -> List<Text> {
+  tab.texts(css("table[aria-label={table}] tbody td:first-child")).filter(it => not it.is_empty())
+}
+
+test "the example's tables open in their usual order, with no number in any tab's headings" {
+  set_time_limit(120s)
+  tab = open_tab("/")
+  tab.click(role(:tab, "Coverage"))
+  expect first_column(tab, "Coverage")[..3] == ["Burari", "Seelampur", "Anand Vihar"]
+  tab.click(role(:tab, "Setup"))
+  expect first_column(tab, "Sites")[..4] == ["ITO", "R.K. Puram", "Wazirpur", "Alipur"]
+  for name in ["Coverage", "Moving lists", "Chains", "Setup"] {
+    tab.click(role(:tab, name))
+    headings = tab.texts(css("th"))
+    expect headings.size >= 4 and not headings.join("").bytes.any(c => c.is_digit())
+  }
+}
+
+test "rows that tie are in the order that a reader would put their names in" {
+  var plan = sketch(["Mbb"])
+  for name in ["Sector 10", "badli", "Sector 9", "Éden"] {
+    plan.add_site(Site { ..plan.sites[1], name })
+  }
+
+  plan.add_site(Site { ..plan.sites[0], name: "ito" })
+  tab = open_plan(plan)
+  tab.click("Coverage")
+  expect first_column(tab, "Coverage")
+    == ["Alipur", "badli", "Chhawla", "Éden", "Sector 9", "Sector 10", "Bawana"]
+  tab.click("Setup")
+  expect first_column(tab, "Sites")
+    == ["ito", "Monitor", "Alipur", "badli", "Bawana", "Chhawla", "Éden", "Sector 9", "Sector 10"]
 }
