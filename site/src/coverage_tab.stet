@@ -1,6 +1,7 @@
 // Each neighborhood's covered weeks, season by season.
 import fields
 import icons { Icon }
+import locale
 import extra/data_table
 import ./campaign
 import ./legend { Legend, Swatch }
@@ -12,11 +13,19 @@ Row is fields.Fields
 
 live seasons = calendar.seasons(campaign.plan.settings)
 
-live rows = campaign.reports.map(report => Row {
-  site: report.site,
-  name: report.name,
-  missed: report.missed().size,
-})
+live rows = rows_by_name(campaign.reports)
+
+// Ties keep this order. If the table sorted by name too, it would number its headings.
+fn rows_by_name(reports: [Report]) -> List<Row> {
+  var found = reports.map(report => Row {
+    site: report.site,
+    name: report.name,
+    missed: report.missed().size,
+  })
+
+  locale.sort_by(edit found, row => row.name)
+  found
+}
 
 fn columns_for(weekly: [Season]) -> List<data_table.Column> {
   var columns: List<data_table.Column> = [
@@ -39,7 +48,7 @@ pub view CoverageTab() {
     @rows,
     row => "{row.site}",
     columns_for(@seasons),
-    default_sort: "-missed,name",
+    default_sort: "-missed",
     is_paged: false,
   )
 

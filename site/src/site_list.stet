@@ -1,6 +1,7 @@
 // The campaign's neighborhoods and monitors.
 import fields
 import icons { Icon }
+import locale
 import extra/data_table
 import ./campaign
 import ./rules/plan { max_sites }
@@ -13,11 +14,19 @@ Row is fields.Fields
 
 live sites = campaign.plan.sites
 
-live rows = List.filled_by(@sites.size, position => Row {
-  position,
-  name: @sites[position].name,
-  kind: words.kind_name(@sites[position].kind),
-})
+live rows = rows_by_name(@sites)
+
+// Ties keep this order. If the table sorted by name too, it would number its headings.
+fn rows_by_name(places: [Site]) -> List<Row> {
+  var found = List.filled_by(places.size, position => Row {
+    position,
+    name: places[position].name,
+    kind: words.kind_name(places[position].kind),
+  })
+
+  locale.sort_by(edit found, row => row.name)
+  found
+}
 
 pub view SiteList() {
   var is_adding = false
@@ -30,7 +39,7 @@ pub view SiteList() {
     data_table.actions_column("Edit"),
   ]
   live table =
-    data_table.table(@rows, row => row.name, @columns, default_sort: "-kind,name", is_paged: false)
+    data_table.table(@rows, row => row.name, @columns, default_sort: "-kind", is_paged: false)
 
   // Another tab may change or remove the site, or take the last place.
   task close_if_outdated {
