@@ -9,7 +9,7 @@ It opens on a made-up year for fifteen sensors and forty neighborhoods, with two
 
 - **Plan.** Pick a week to see its chain, or why it isn't trusted. Select some weeks, and type a site or click one on the map to send sensors there. **Fill unplanned weeks** plans the rest.
 - **Coverage** shows which neighborhoods miss which seasons.
-- **Moving lists** has each week's list, to print, copy as a message or download.
+- **Moving lists** has each week's list, to print, copy as a message or download. Its map marks the sites that receive a sensor.
 - **Chains** has each sensor's comparisons, to print or download.
 - **Setup** has the limits, the dates, the sensors and the sites.
 
