@@ -21,7 +21,7 @@ The plan is kept in the browser, where it outlasts a crash, and can be saved as 
 2. Sensors never vouch for each other in a circle.
 3. Each sensor has at most one site a week.
 
-The brief leaves these open, and the owner has settled them.
+The brief leaves these open, and they've been settled as follows.
 
 - **The page is a plan, and not a record.** No week is locked, and today's date changes no verdict. So filling can put a monitor visit in a week that's over, and changing a site's kind applies to all its weeks. The Chains tab says that it follows the plan, on screen and on paper, and every row of its spreadsheet has the status "Planned". Recording what was done is left for later.
 - **Age** is counted from the check at the monitor, and passing a check on doesn't renew it. With a limit of 8, a check in week 1 is good through week 9.
