@@ -20,17 +20,38 @@ The plan is kept in the browser, where it outlasts a crash, and can be saved as 
 1. A week counts as covered only if its sensor traces back to a monitor within the allowed age and number of links.
 2. Sensors never vouch for each other in a circle.
 3. Each sensor has at most one site a week.
+4. Only reopening, Undo, Redo or replacing the plan can change a recorded week's dates, visits, verdicts or chains, apart from the names in them.
+5. No comparison counts if its monitor was down, or either sensor had no data, in that week. Every other good chain still counts.
+6. Filling adds only trusted readings, and costs no reading its trust.
 
-The brief leaves these open, and they've been settled as follows.
+### Outages
 
-- **The page is a plan, and not a record.** No week is locked, and today's date changes no verdict. So filling can put a monitor visit in a week that's over, and changing a site's kind applies to all its weeks. The Chains tab says that it follows the plan, on screen and on paper, and every row of its spreadsheet has the status "Planned". Recording what was done is left for later.
+There are two marks, which can be set and removed in weeks that aren't recorded. Neither moves a sensor.
+
+- **No data** marks the selected weeks that are at a site. In them the sensor covers nothing and is in no comparison. Their verdict is "No data", with no chain, and they aren't untrusted readings. Earlier chains keep aging, and still serve afterwards. Sending or clearing a week removes its mark.
+- **Down** marks a monitor for the selected weeks. No sensor is checked against it then. Sensors there are still compared with each other, and one with no good chain is an untrusted reading. Filling sends no sensor there, and a moving list that does says "The monitor is down". A monitor that becomes a neighborhood loses its marks.
+
+### The record
+
+- **Record through week N** says that weeks 1 to N happened as the board shows. It asks first if week N isn't over by the device's date. Unplanned weeks among them become held at the office, as do those of a sensor that's added later.
+- **Reopen from week N** asks first, and makes that week and later ones planned again. It changes nothing else, so held weeks stay held.
+- **Sending, clearing or marking** a range that has a recorded week changes nothing, and the page names the earliest. Filling, **Clear these weeks** and **Clear every week** leave recorded weeks and Down marks alone. Recorded untrusted readings stay listed and counted.
+- **Setup** refuses to change the first day or the allowed age or links while there's a record, or to cut off a recorded week. It refuses to remove a sensor or a site that has a recorded visit, or to change such a site's kind. Names, positions and the goal may change.
+- **Replacing the plan** loses the record, and its question says so.
+- **Seasons count recorded and planned weeks alike,** and today's date changes no verdict. The Chains tab says where the record ends, on screen and on paper, and each row of its spreadsheet has the status "Recorded" or "Planned".
+
+### What the brief leaves open
+
+These have been settled as follows.
+
+- **A week is only locked once it's recorded.** Until then, filling can put a monitor visit in it even if it's over.
 - **Age** is counted from the check at the monitor, and passing a check on doesn't renew it. With a limit of 8, a check in week 1 is good through week 9.
 - **Links** include that check. Sharing a site for a week adds one, and each link has to be in a later week than the one before. A check does nothing for earlier readings, and sensors at the office aren't compared.
 - **One meeting may count in both directions,** in chains that start from different checks at a monitor. No sensor's trust may rest on itself.
 - **Of several good chains,** the page shows the newest, and then the shortest.
 - **A season is missed** if it has fewer covered weeks than the goal, which starts at 2. If the campaign has fewer weeks than that in a season, it needs just those. Summer is March to June, the monsoon July to September, post-monsoon October and November, and winter the rest. A week goes by its middle day, and a season at both ends of the campaign counts as one.
-- **A visit has a warning** if missing it would lose any covered week besides its own site's in that week. The number is all the covered weeks lost, including that one.
-- **A monitor** is always working, and has room for any number of sensors.
+- **A visit has a warning** if missing it would lose any covered week besides its own site's in that week. The number is all the covered weeks lost, including that one. A recorded visit has no warning.
+- **A monitor** is working unless it's marked Down, and has room for any number of sensors.
 - **A plan holds** up to 52 weeks, 40 sensors and 200 sites, which have to be on the map. The map is a rough sketch, and distances are straight lines.
 - **A typed position** is rounded to six decimal places, with a half going up, and then has to be on the map. Its digits may be in any script, and its decimal mark may be a comma. If either field is empty, Setup asks for a position before it judges the other. A position in a file isn't rounded.
 - **Names** have to be clear on a moving list. No two sensors, and no two sites, may differ only in case, extra spaces or invisible characters, and no site may be named Office. A sensor may share a name with a site, since the lists keep those apart. Setup refuses a name that breaks this rule, and a file that has one is refused, with the name given. If the browser kept such a plan from before this rule, it opens with those names numbered, as in "Office (2)".
