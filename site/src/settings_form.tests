@@ -1,4 +1,4 @@
-import test_tabs { BrowserTab, css }
+import test_tabs { BrowserTab, css, wait }
 import ./pages { cell, figures, open_plan, saved_plan }
 import ./rules/sketches { sketch }
 
@@ -40,4 +40,45 @@ test "a new start moves the seasons, and a shorter campaign pulls the selection 
   enter(tab, "#week-count", "2")
   tab.click("Plan")
   expect tab.texts(css(".season")) == ["Post-monsoon", "Winter"] and tab.is_visible("S1, week 2")
+}
+
+// The notices that show, and then what the field holds.
+fn answer_to(tab: BrowserTab, field: Str, text: Str) -> List<Text> {
+  wait(10s)
+  enter(tab, field, text)
+  tab.texts(css(".toast, [role=alert]")).map(it => Text(it.replace("×", "").trim()))
+    + [tab.value(css(field))]
+}
+
+test "a refused entry gets one clean sentence, and its field shows the old value" {
+  tab = open_plan(sketch(["Ma"]))
+
+  // This moves the test to Chromium, which has notices of its own for a number.
+  tab.resize(1280, 800)
+  for text in ["27", "0", "-1", "2.5", "e", "", "9".repeat(30)] {
+    expect answer_to(tab, "#max-age", text)
+      == ["The allowed age has to be a whole number from 1 to 26.", "3"]
+  }
+
+  expect answer_to(tab, "#max-links", "7")
+    == ["The limit on links has to be a whole number from 1 to 6.", "2"]
+  expect answer_to(tab, "#season-goal", "9")
+    == ["The goal for each season has to be a whole number from 1 to 8.", "2"]
+  expect answer_to(tab, "#week-count", "53")
+    == ["The length has to be a whole number from 1 to 52.", "2"]
+
+  // This leaves the date with one part missing.
+  wait(10s)
+  tab.press_in(css("#start"), "backspace")
+  tab.click(css("h1"))
+  expect tab.texts(css(".toast, [role=alert]"))
+    == ["The first day has to be a date from 2000 to 2100. ×"]
+  expect tab.value(css("#start")) == "2027-03-01" and saved_plan(tab) == sketch(["Ma"])
+}
+
+test "each limit can be as high as its refusal says" {
+  settings = sketch(["."]).settings
+  limit = each(Limit.all)
+  expect with_limit(settings, limit, limit.most) is not none
+  expect with_limit(settings, limit, limit.most + 1) is none
 }
