@@ -23,18 +23,24 @@ pub fn errands_for(traced: Traced, week: Size) -> List<Errand> {
 // The plan counts any shared week as a comparison, so the list always says who else is there.
 fn job(traced: Traced, move: Move, week: Size) -> Text {
   plan = traced.plan
-  if move.to is none { return "Bring it back" }
-  if plan.is_at_monitor(move.sensor, week) { return "Set it beside the monitor" }
+  site = move.to else return "Bring it back"
+  caveat = if plan.measured_site(move.sensor, week) is none {
+    " (no data)"
+  } else if traced.chains[week][move.sensor] is none {
+    " (not trusted)"
+  } else {
+    ""
+  }
+
+  if plan.sites[site].kind == :monitor { return "Set it beside the monitor{caveat}" }
 
   var others = List<Text>()
   for other, sensor in plan.sensors {
-    if other != move.sensor and plan.are_together(other, move.sensor, week) {
-      others.push(sensor.name)
-    }
+    if other != move.sensor and plan.site_of(other, week) == site { others.push(sensor.name) }
   }
 
   task = if others.is_empty() { "Take readings" } else { "Set it beside {others.join(" and ")}" }
-  if traced.chains[week][move.sensor] is none { "{task} (not trusted)" } else { task }
+  "{task}{caveat}"
 }
 
 pub fn title(traced: Traced, week: Size) -> Text {

@@ -1,6 +1,6 @@
 import unicode
 import ./rules/sites { Name, Site, name_key }
-import ./rules/sketches { Doodle }
+import ./rules/sketches { Doodle, sketch }
 import ./rules/plan { Placement }
 
 // The spaces in a name from a file may be of any kind.
@@ -33,8 +33,20 @@ test "volunteers who follow each message put every sensor where it's planned" (
 
     for sensor in plan.sensors {
       placement: Placement = if week < plan.week_count() { sensor.weeks[week] } else { :held }
-      planned: Text = if placement is :at(site) { plan.sites[site].name } else { "Office" }
+      planned: Text = if placement is :at(site) | :no_data(site) {
+        plan.sites[site].name
+      } else {
+        "Office"
+      }
+
       expect whereabouts.get(name_key(sensor.name)) == name_key(planned)
     }
   }
+}
+
+test "a move into a week with no data is still listed, and isn't called untrusted" {
+  traced = Traced(sketch(["WAb", ".ab"]))
+  expect errands_for(traced, 0).map(it => it.job) == ["Set it beside the monitor (no data)"]
+  expect errands_for(traced, 1).map(it => it.job)
+    == ["Set it beside S2 (no data)", "Set it beside S1 (not trusted)"]
 }

@@ -31,7 +31,7 @@ pub fn chain_records(plan: Plan, board: Board) -> Text {
   sheet.write_row(["Sensor", "Week", "Date", "Site", "Verdict", "Chain", "Status"])
   for sensor, row in board {
     for week, entry in row {
-      :at(site) = entry.placement else continue
+      site = entry.placement.site() else continue
       sheet.write_row([
         plan.sensors[sensor].name,
         "{week + 1}",

@@ -58,3 +58,21 @@ test "a plan with one digit changed is refused, or can be judged and listed" (
   expect exports.chain_records(traced.plan, verdicts.judge(traced)).contains("Verdict")
   expect exports.moving_lists(traced).contains("Take to")
 }
+
+// This is how the page wrote a plan before it had outages or a record.
+fn older_text() -> Text {
+  settings = `{"start":"2027-03-01","week_count":4,"max_age":3,"max_links":2,"season_goal":2}`
+  places = [
+    `{"name":"Monitor","kind":"monitor","spot":{"latitude":28.600000,"longitude":77.200000}}`,
+    `{"name":"Alipur","kind":"neighborhood","spot":{"latitude":28.700000,"longitude":77.200000}}`,
+    `{"name":"Bawana","kind":"neighborhood","spot":{"latitude":28.800000,"longitude":77.200000}}`,
+    `{"name":"Chhawla","kind":"neighborhood","spot":{"latitude":28.600000,"longitude":77.000000}}`,
+  ]
+  sensor = `{"name":"S1","weeks":[{"at":0},{"at":1},"held"` + `,"unplanned"`.repeat(49) + "]}"
+  `{"settings":` + settings + `,"sites":[` + places.join(",") + `],"sensors":[` + sensor + "]}"
+}
+
+test "an older plan opens as it was, from a file or the browser" {
+  expect json.try_decode<Plan>(older_text()) == sketch(["Ma-."])
+  expect read_kept(older_text()) == sketch(["Ma-."])
+}

@@ -14,7 +14,7 @@ live sensors = campaign.plan.sensors
 
 live rows = List.filled_by(@sensors.size, position => Row {
   name: @sensors[position].name,
-  weeks_out: campaign.board[position].count(it => it.placement is :at(_)),
+  weeks_out: campaign.board[position].count(it => it.placement.site() is not none),
 })
 
 pub view SensorList() {

@@ -16,7 +16,7 @@ pub view WeekMap() {
   <Zoomable label="Map" class="week-map">
     <DelhiMap aria-label="The sites in week {@week + 1}">
       for position, site in @plan.sites key position {
-        present = @plan.sensors.count(sensor => sensor.weeks[@week] == :at(position))
+        present = @plan.sensors.count(sensor => sensor.weeks[@week].site() == position)
         <Pin
           site={site}
           caption={

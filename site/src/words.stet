@@ -8,7 +8,7 @@ pub fn placement_name(plan: Plan, placement: Placement) -> Text {
   match placement {
     :unplanned => "Unplanned"
     :held => "Held at the office"
-    :at(site) => plan.sites[site].name
+    :at(site) | :no_data(site) => plan.sites[site].name
   }
 }
 
@@ -32,6 +32,7 @@ pub table headline(verdict: Verdict) -> Str {
   :too_long(_) => "Too many links"
   :too_old(_)  => "Check too old"
   :unchecked   => "Not checked yet"
+  :no_data     => "No data"
 }
 
 pub fn explanation(plan: Plan, verdict: Verdict, week: Size) -> Text {
@@ -42,6 +43,7 @@ pub fn explanation(plan: Plan, verdict: Verdict, week: Size) -> Text {
     :too_long(chain) => "Its chain has {links(chain)}, and the limit is {max_links}."
     :too_old(chain) => "Its last chain is {age(chain, week)} old, and the limit is {max_age}."
     :unchecked => "It needs a week at a monitor, or beside a sensor that was recently at one."
+    :no_data => "It covers nothing this week, and is in no comparison."
   }
 }
 

@@ -20,13 +20,13 @@ pub fn Chain.age(self, week: Size) -> Int { week - @monitor_week() }
 // The plan really has these comparisons, one after another, and no later than `week`.
 pub spec fn has_happened(plan: Plan, links: [Link], week: Int) -> Bool {
   links.size > 0
-    and plan.is_at_monitor(links[0].sensor, links[0].week)
+    and plan.is_checked(links[0].sensor, links[0].week)
     and every i in 0..links.size {
       links[i].week <= week and links[i].sensor < plan.sensors.size
     }
     and every i in 1..links.size {
       links[i - 1].week < links[i].week
-        and plan.are_together(links[i - 1].sensor, links[i].sensor, links[i].week)
+        and plan.are_compared(links[i - 1].sensor, links[i].sensor, links[i].week)
     }
 }
 

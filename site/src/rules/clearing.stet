@@ -25,7 +25,8 @@ pub fn without_lapses(traced: Traced) -> Plan {
     for week in 0..weeks_in_year {
       invariant is_cleared_before(plan, traced, sensor, week)
 
-      if traced.plan.site_of(sensor, week) is not none and traced.chains[week][sensor] is none {
+      if traced.plan.measured_site(sensor, week) is not none
+          and traced.chains[week][sensor] is none {
         plan.place(sensor, week, :unplanned)
       }
     }
@@ -72,15 +73,15 @@ proof fn chain_survives(traced: Traced, cleared: Plan, links: [Link], sensor: In
   claim vouches_for(cleared, links, sensor, week)
 
   prove every i in 0..links.size {
-    cleared.site_of(links[i].sensor, links[i].week)
-      == traced.plan.site_of(links[i].sensor, links[i].week)
+    cleared.measured_site(links[i].sensor, links[i].week)
+      == traced.plan.measured_site(links[i].sensor, links[i].week)
   } by {
     stays_put(traced, cleared, links[..i + 1], links[i].sensor, links[i].week)
   }
 
   prove every i in 1..links.size {
-    cleared.site_of(links[i - 1].sensor, links[i].week)
-      == traced.plan.site_of(links[i - 1].sensor, links[i].week)
+    cleared.measured_site(links[i - 1].sensor, links[i].week)
+      == traced.plan.measured_site(links[i - 1].sensor, links[i].week)
   } by {
     stays_put(traced, cleared, links[..i], links[i - 1].sensor, links[i].week)
   }
@@ -88,5 +89,5 @@ proof fn chain_survives(traced: Traced, cleared: Plan, links: [Link], sensor: In
 
 proof fn stays_put(traced: Traced, cleared: Plan, links: [Link], sensor: Size, week: Size) {
   require is_cleared(cleared, traced) and vouches_for(traced.plan, links, sensor, week)
-  claim cleared.site_of(sensor, week) == traced.plan.site_of(sensor, week)
+  claim cleared.measured_site(sensor, week) == traced.plan.measured_site(sensor, week)
 }

@@ -17,3 +17,7 @@ test "clearing changes no score, and empties the list" (doodle: Doodle) {
   expect after.reports().map(it => it.scores) == before.reports().map(it => it.scores)
   expect verdicts.lapses(verdicts.judge(after)).is_empty()
 }
+
+test "a week with no data is kept, whether or not its sensor has been checked" {
+  expect rows_of(without_lapses(Traced(sketch(["MAa", "Bb."])))) == ["MAa", "B.."]
+}

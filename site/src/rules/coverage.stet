@@ -5,9 +5,10 @@ import ./plan { Plan, SeasonGoal }
 import ./trust { WeekOfTrust, is_traced }
 
 // What a site gets in one week.
-pub type Cover = empty | untrusted | covered
+pub type Cover = empty | no_data | untrusted | covered
 
-// A plan together with its chains, which can't be those of any other plan.
+// A plan together with its chains, which can't be those of any other plan. A sensor keeps its chain
+// through a week with no data, as it does at the office, though it has no reading to use it for.
 pub type Traced { pub readonly plan: Plan, pub readonly chains: List<WeekOfTrust> }
   claim @chains.size == @plan.week_count()
   claim every week in 0..@chains.size { is_traced(@plan, @chains[week], week) }
@@ -21,10 +22,11 @@ pub fn Traced.new(plan: Plan) -> Traced {
 pub fn Traced.cover(self, site: Size, week: Size) -> Cover {
   require week < @chains.size
 
-  // A week is covered only if a sensor that's there traces back to a monitor, with no circle.
+  // A week is covered only if a sensor that has data there traces back to a monitor, with no
+  // circle.
   claim if result == :covered {
     any sensor in 0..@plan.sensors.size {
-      @plan.site_of(sensor, week) == site
+      @plan.measured_site(sensor, week) == site
         and @chains[week][sensor] is some(chain)
         and vouches_for(@plan, chain.links, sensor, week)
         and has_no_circle(chain.links)
@@ -34,7 +36,7 @@ pub fn Traced.cover(self, site: Size, week: Size) -> Cover {
   // No week that should count is left out, whichever chain it rests on.
   claim every sensor in 0..@plan.sensors.size {
     every links: [Link] {
-      if @plan.site_of(sensor, week) == site and vouches_for(@plan, links, sensor, week) {
+      if @plan.measured_site(sensor, week) == site and vouches_for(@plan, links, sensor, week) {
         result == :covered
       }
     }
@@ -43,16 +45,24 @@ pub fn Traced.cover(self, site: Size, week: Size) -> Cover {
   claim (result == :empty)
     == every sensor in 0..@plan.sensors.size { @plan.site_of(sensor, week) != site }
 
+  claim (result is :empty | :no_data)
+    == every sensor in 0..@plan.sensors.size { @plan.measured_site(sensor, week) != site }
+
   // However the sensors are shuffled, nothing counts unless one has been to a monitor lately.
   claim if result == :covered {
     any visit in max(0, week - @plan.settings.max_age)..=week {
-      any sensor in 0..@plan.sensors.size { @plan.is_at_monitor(sensor, visit) }
+      any sensor in 0..@plan.sensors.size { @plan.is_checked(sensor, visit) }
     }
   }
 
   var cover = Cover.empty
   for sensor in 0..@plan.sensors.size {
     if @plan.site_of(sensor, week) != site { continue }
+    if @plan.measured_site(sensor, week) is none {
+      if cover == :empty { cover = :no_data }
+      continue
+    }
+
     if @chains[week][sensor] is not none { return :covered }
     cover = :untrusted
   }

@@ -39,7 +39,7 @@ fn neighborhood(
   plan = traced.plan
   (placement, name) = (Placement.at(report.site), report.name)
   for other, sensor in plan.sensors {
-    if first <= other <= last or plan.site_of(other, week) != report.site { continue }
+    if first <= other <= last or plan.measured_site(other, week) != report.site { continue }
     if can_vouch(traced, other, week) {
       return Destination { placement, purpose: :comparison, name, note: "beside {sensor.name}" }
     }

@@ -99,7 +99,7 @@ fn leave_work_to_do(edit plan: Plan) {
 // The sensor stays where it was, in place of its next visit to a monitor.
 fn skip_check(edit plan: Plan, sensor: Size, from_week: Size) {
   for week in from_week..weeks_in_year {
-    if plan.is_at_monitor(sensor, week) {
+    if plan.is_checked(sensor, week) {
       return plan.place(sensor, week, plan.sensors[sensor].weeks[week - 1])
     }
   }

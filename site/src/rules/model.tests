@@ -42,6 +42,7 @@ fn calibrations(plan: Plan, max_links: Int) -> List<List<Calibration>> {
 
 fn expected_mark(plan: Plan, good: [Calibration], sensor: Int, week: Int) -> Mark {
   placement = plan.sensors[sensor].weeks[week]
+  if placement is :no_data(_) { return :no_data }
   :at(site) = placement else return if placement == :held { :held } else { :unplanned }
   if plan.sites[site].kind == :monitor { return :monitor }
   own = good.filter(it => it.sensor == sensor)
@@ -51,7 +52,8 @@ fn expected_mark(plan: Plan, good: [Calibration], sensor: Int, week: Int) -> Mar
 
 fn expected_cover(plan: Plan, good: [Calibration], site: Size, week: Int) -> Cover {
   if good.any(it => plan.sensors[it.sensor].weeks[week] == :at(site)) { return :covered }
-  if plan.sensors.any(it => it.weeks[week] == :at(site)) { :untrusted } else { :empty }
+  if plan.sensors.any(it => it.weeks[week] == :at(site)) { return :untrusted }
+  if plan.sensors.any(it => it.weeks[week] == :no_data(site)) { :no_data } else { :empty }
 }
 
 const season_by_month: List<Season> = [
@@ -122,12 +124,15 @@ test "the reason that's given for an untrusted week agrees with the model" (dood
     var was_recent = false
     for week, entry in row {
       is_recent = long[week].any(it => it.sensor == sensor)
+      has_no_data = plan.sensors[sensor].weeks[week] is :no_data(_)
+      expect (entry.verdict == :no_data) == has_no_data
       expect match entry.verdict {
         :trusted(_) => good[week].any(it => it.sensor == sensor)
         :too_long(chain) => is_recent and chain.links.size > plan.settings.max_links
         :too_old(chain) =>
           not is_recent and was_recent and week - chain.links[0].week > plan.settings.max_age
         :unchecked => not is_recent and not was_recent
+        :no_data => entry.verdict.chain() is none
       }
 
       was_recent = was_recent or is_recent

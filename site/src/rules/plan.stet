@@ -29,8 +29,14 @@ pub data Settings is Json {
 }
 
 // A sensor that's unplanned or held is at the office. Only the first kind of week is free to fill.
-pub type Placement = unplanned | held | at(site: Size)
+// One with no data is at its site too, but measures nothing there.
+pub type Placement = unplanned | held | at(site: Size) | no_data(site: Size)
 pub Placement is Json
+
+// It's none at the office.
+pub fn Placement.site(self) -> Size? {
+  if self is :at(site) | :no_data(site) { site } else { none }
+}
 
 // A sensor has one placement for each week, so there's no way to write down two sites at once. It
 // always has a whole year of them, so that shortening the campaign loses nothing.
@@ -44,7 +50,7 @@ pub type Plan {
   // No sensor is sent to a site that doesn't exist.
   claim every sensor in @sensors {
     every placement in sensor.weeks {
-      if placement is :at(site) { site < @sites.size }
+      if placement.site() is some(site) { site < @sites.size }
     }
   }
   // A name on a moving list can only mean one sensor, one site or the office.
@@ -77,6 +83,20 @@ pub fn Plan.site_of(self, sensor: Int, week: Int) -> Size? {
     (result == site)
       == (0 <= sensor < @sensors.size
         and 0 <= week < @settings.week_count
+        and (@sensors[sensor].weeks[week] == :at(site)
+          or @sensors[sensor].weeks[week] == :no_data(site)))
+  }
+
+  if not (0 <= sensor < @sensors.size and 0 <= week < @week_count()) { return none }
+  @sensors[sensor].weeks[week].site()
+}
+
+// The same, but it's also none for a sensor with no data.
+pub fn Plan.measured_site(self, sensor: Int, week: Int) -> Size? {
+  claim every site: Size {
+    (result == site)
+      == (0 <= sensor < @sensors.size
+        and 0 <= week < @settings.week_count
         and @sensors[sensor].weeks[week] == :at(site))
   }
 
@@ -84,13 +104,14 @@ pub fn Plan.site_of(self, sensor: Int, week: Int) -> Size? {
   if @sensors[sensor].weeks[week] is :at(site) { site } else { none }
 }
 
-pub fn Plan.is_at_monitor(self, sensor: Int, week: Int) -> Bool {
-  @site_of(sensor, week) is some(site) and @sites[site].kind == :monitor
+// The sensor is compared with a monitor.
+pub fn Plan.is_checked(self, sensor: Int, week: Int) -> Bool {
+  @measured_site(sensor, week) is some(site) and @sites[site].kind == :monitor
 }
 
 // Sensors that share a shelf at the office aren't running, so that isn't a comparison.
-pub fn Plan.are_together(self, one: Int, other: Int, week: Int) -> Bool {
-  @site_of(one, week) is some(site) and @site_of(other, week) == site
+pub fn Plan.are_compared(self, one: Int, other: Int, week: Int) -> Bool {
+  @measured_site(one, week) is some(site) and @measured_site(other, week) == site
 }
 
 spec fn have_same_names(sensors: [Sensor], others: [Sensor]) -> Bool {
@@ -104,7 +125,7 @@ pub spec fn Plan.has_setup_of(self, other: Plan) -> Bool {
 
 pub fn Plan.place(edit self, sensor: Size, week: Size, placement: Placement) {
   require sensor < @sensors.size and week < weeks_in_year
-  require if placement is :at(site) { site < @sites.size }
+  require if placement.site() is some(site) { site < @sites.size }
 
   // The new placement replaces the old one, and nothing else changes.
   claim @has_setup_of(old self)
@@ -201,8 +222,10 @@ pub fn Plan.remove_site(edit self, removed: Size) {
   claim every sensor in 0..@sensors.size {
     every week in 0..weeks_in_year {
       match (old @sensors)[sensor].weeks[week] {
-        :at(was) if was == removed => @sensors[sensor].weeks[week] == :unplanned
+        :at(was) | :no_data(was) if was == removed => @sensors[sensor].weeks[week] == :unplanned
         :at(was) => @sensors[sensor].weeks[week] is :at(now) and @sites[now] == (old @sites)[was]
+        :no_data(was) =>
+          @sensors[sensor].weeks[week] is :no_data(now) and @sites[now] == (old @sites)[was]
         office => @sensors[sensor].weeks[week] == office
       }
     }
@@ -218,8 +241,9 @@ pub fn Plan.remove_site(edit self, removed: Size) {
 // The sites after the one that's removed all move up a place.
 fn Placement.without_site(self, removed: Size) -> Placement {
   match self {
-    :at(site) if site == removed => :unplanned
+    :at(site) | :no_data(site) if site == removed => :unplanned
     :at(site) if site > removed => :at(site - 1)
+    :no_data(site) if site > removed => :no_data(site - 1)
     else => self
   }
 }

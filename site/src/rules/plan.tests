@@ -6,9 +6,10 @@ test "sending a sensor to a second site takes it away from the first" {
   expect rows_of(plan) == ["Mca", "bbb"]
 }
 
-test "sensors are together at a site, but not at the office" {
-  plan = sketch(["aa.-", "ab.-"])
-  expect List.filled_by(4, week => plan.are_together(0, 1, week)) == [true, false, false, false]
+test "sensors are compared at a site, but not at the office, or if either has no data" {
+  plan = sketch(["aa.-Aa", "ab.-aA"])
+  expect List.filled_by(6, week => plan.are_compared(0, 1, week))
+    == [true, false, false, false, false, false]
 }
 
 test "a shorter campaign hides its last weeks, and a longer one brings them back" {
@@ -26,13 +27,14 @@ test "clearing the weeks keeps the sensors" {
 }
 
 test "a plan reads back from JSON, unless it breaks a rule" {
-  plan = sketch(["Mc-.", "...."])
+  plan = sketch(["Mc-.", "...B"])
   text = json.encode(plan)
   expect json.try_decode<Plan>(text) == plan
 
   (good, bad) = each(
     (`{"at":3}`, `{"at":4}`),
     (`{"at":3}`, `{"at":[2,3]}`),
+    (`{"no_data":2}`, `{"no_data":4}`),
     (`"held",`, ""),
     ("Bawana", "Alipur"),
     ("Bawana", "ALIPUR"),
@@ -48,9 +50,9 @@ test "a plan reads back from JSON, unless it breaks a rule" {
 }
 
 test "removing a site frees its weeks, and leaves the others where they were" {
-  var plan = sketch(["Mabc-"])
+  var plan = sketch(["Mabc-ABC"])
   plan.remove_site(2)
-  expect rows_of(plan) == ["Ma.c-"]
+  expect rows_of(plan) == ["Ma.c-A.C"]
 }
 
 test "editing the sensors and the sites leaves the other weeks where they were" {

@@ -59,7 +59,7 @@ spec fn adds_only_trusted(before: Plan, after: Plan) -> Bool {
 type Round {
   plan: Plan,
   week: Size,
-  chains: List<Chain?>,  // These are each sensor's chain and site.
+  chains: List<Chain?>,  // These are each sensor's chain, and the site that it measures.
   chosen: List<Size?>,
   is_short: List<Bool>,  // This says whether each site needs more weeks this season.
 }
@@ -75,7 +75,7 @@ fn Round.new(plan: Plan, week: Size, reports: [Report]) -> Round {
     is_short[report.site] = score.is_missed()
   }
 
-  chosen = List.filled_by(plan.sensors.size, sensor => plan.site_of(sensor, week))
+  chosen = List.filled_by(plan.sensors.size, sensor => plan.measured_site(sensor, week))
   Round { plan, week, chains: trust.trace_week(plan, week), chosen, is_short }
 }
 
@@ -153,11 +153,9 @@ fn Round.is_due(self, sensor: Size, due: [Size]) -> Bool {
 fn Round.last_booked_reading(self, sensor: Size) -> Int {
   var last = @week
   for week in @week + 1..@plan.week_count() {
-    if @plan.sensors[sensor].weeks[week] == :unplanned or @plan.is_at_monitor(sensor, week) {
-      break
-    }
+    if @plan.sensors[sensor].weeks[week] == :unplanned or @plan.is_checked(sensor, week) { break }
 
-    if @plan.site_of(sensor, week) is not none { last = week }
+    if @plan.measured_site(sensor, week) is not none { last = week }
   }
 
   last

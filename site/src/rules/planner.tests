@@ -35,3 +35,8 @@ test "filling never adds an untrusted reading, or spoils a trusted one" (doodle:
     }
   }
 }
+
+test "a sensor with no data neither covers its site nor checks another" {
+  expect rows_of(filled(sketch(["MA", "M."]))) == ["MA", "Ma"]
+  expect rows_of(filled(sketch(["MAa", "b.b"], max_age: 4))) == ["MAa", "bMb"]
+}

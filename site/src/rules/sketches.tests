@@ -17,13 +17,18 @@ pub table placement_for(letter: u8) -> Placement {
   'a'  => :at(1)
   'b'  => :at(2)
   'c'  => :at(3)
+  'W'  => :no_data(0)
+  'A'  => :no_data(1)
+  'B'  => :no_data(2)
+  'C'  => :no_data(3)
   '-'  => :held
   else => :unplanned
 }
 
 // Each row is a sensor, named S1, S2 and so on, and each letter is a week. M is the monitor, a, b
-// and c are neighborhoods, a dash is held at the office, and a dot is unplanned. The first row sets
-// the length of the campaign, which starts on Monday 1 March 2027.
+// and c are neighborhoods, a dash is held at the office, and a dot is unplanned. W, A, B and C are
+// the same four sites with no data. The first row sets the length of the campaign, which starts on
+// Monday 1 March 2027.
 pub fn sketch(rows: [Text], max_age: AgeLimit = 3, max_links: LinkLimit = 2) -> Plan {
   start = Date { year: 2027, month: 3, day: 1 }
   var plan = Plan(Settings { start, week_count: rows[0].size, max_age, max_links, season_goal: 2 })
@@ -49,6 +54,8 @@ fn letter_for(plan: Plan, placement: Placement) -> Text {
     :held => "-"
     :at(site) if plan.sites[site].kind == :monitor => "M"
     :at(site) => plan.sites[site].name.first_bytes(1).lower_ascii()
+    :no_data(site) if plan.sites[site].kind == :monitor => "W"
+    :no_data(site) => plan.sites[site].name.first_bytes(1).upper_ascii()
   }
 }
 
@@ -65,7 +72,7 @@ pub fn Doodle.crowded(self) -> Plan {
   letters: List<Text> = ["M", "a", "a", "b", "b", "c", "c", ".", ".", ".", "-"]
   var rng = random.new(@seed)
   rows = List.filled_by(5, _ => List.filled_by(12, _ => letters[rng.below(letters.size)]).join(""))
-  sketch(rows, max_age: @max_age, max_links: @max_links)
+  with_outages(sketch(rows, max_age: @max_age, max_links: @max_links), edit rng)
 }
 
 // This has any start and length, up to eight sensors, and up to twelve sites, any of which may be
@@ -95,6 +102,19 @@ pub fn Doodle.varied(self) -> Plan {
       if rng.below(10) >= tenths_planned { continue }
       site = rng.below(plan.sites.size)
       plan.place(sensor, week, if rng.below(8) == 0 { :held } else { :at(site) })
+    }
+  }
+
+  with_outages(plan, edit rng)
+}
+
+// A third of plans get no outages, and the rest get a few or many.
+fn with_outages(take plan: Plan, edit rng: random.Rng) -> Plan {
+  tenths_out = [0, 1, 3][rng.below(3)]
+  for sensor in 0..plan.sensors.size {
+    for week in 0..weeks_in_year {
+      :at(site) = plan.sensors[sensor].weeks[week] else continue
+      if rng.below(10) < tenths_out { plan.place(sensor, week, :no_data(site)) }
     }
   }
 

@@ -106,7 +106,7 @@ pub proof fn is_safe_to_miss(
   spec missed = Traced(without_visit(traced.plan, sensor, week))
   prove every s: Int {
     every w: Int {
-      if missed.plan.site_of(s, w) is some(at) { actual.plan.site_of(s, w) == at }
+      if missed.plan.measured_site(s, w) is some(at) { actual.plan.measured_site(s, w) == at }
     }
   }
 

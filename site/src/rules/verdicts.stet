@@ -12,11 +12,12 @@ pub type Verdict =
   | too_long(Chain)  // It's recent enough, but has too many links.
   | too_old(Chain)   // This is the sensor's last chain that was recent enough.
   | unchecked
+  | no_data
 
 pub fn Verdict.chain(self) -> Chain? {
   match self {
     :trusted(chain) | :too_long(chain) | :too_old(chain) => chain
-    :unchecked => none
+    :unchecked | :no_data => none
   }
 }
 
@@ -29,6 +30,7 @@ spec fn Verdict.is_true_of(self, plan: Plan, sensor: Int, week: Int) -> Bool {
     :too_old(chain) =>
       leads_to(plan, chain.links, sensor, week) and has_no_recent_chain(plan, sensor, week)
     :unchecked => every earlier in 0..=week { has_no_recent_chain(plan, sensor, earlier) }
+    :no_data => plan.sensors[sensor].weeks[week] is :no_data(_)
   }
 }
 
@@ -38,14 +40,18 @@ pub table Mark | label: Str {
   direct       | "Trusted directly"
   relayed      | "Trusted through another sensor"
   untrusted    | "Not trusted"
+  no_data      | "No data"
   held         | "Held at the office"
   unplanned    | "Unplanned"
 }
 
 // How a reading with this verdict is drawn.
 pub fn Verdict.mark(self) -> Mark {
-  :trusted(chain) = self else return :untrusted
-  if chain.links.size == 1 { :direct } else { :relayed }
+  match self {
+    :trusted(chain) => if chain.links.size == 1 { :direct } else { :relayed }
+    :no_data => :no_data
+    else => :untrusted
+  }
 }
 
 pub data SensorWeek { placement: Placement, verdict: Verdict, mark: Mark }
@@ -57,14 +63,17 @@ pub type Board = List<List<SensorWeek>>
 // says.
 pub spec fn SensorWeek.shows(self, traced: Traced, sensor: Int, week: Int) -> Bool {
   found = traced.chains[week][sensor]
-  is_reading = @placement is :at(_) and not traced.plan.is_at_monitor(sensor, week)
+  is_reading = @placement is :at(_) and not traced.plan.is_checked(sensor, week)
   @placement == traced.plan.sensors[sensor].weeks[week]
-    and found == (if @verdict is :trusted(chain) { some(chain) } else { none })
+    and (@verdict == :no_data) == (@placement is :no_data(_))
+    and (@verdict == :no_data
+      or found == (if @verdict is :trusted(chain) { some(chain) } else { none }))
     and match @mark {
-      :monitor => traced.plan.is_at_monitor(sensor, week) and found is not none
+      :monitor => traced.plan.is_checked(sensor, week) and found is not none
       :direct => is_reading and found is some(chain) and chain.links.size == 1
       :relayed => is_reading and found is some(chain) and chain.links.size > 1
       :untrusted => is_reading and found is none
+      :no_data => @placement is :no_data(_)
       :held => @placement == :held
       :unplanned => @placement == :unplanned
     }
@@ -103,7 +112,7 @@ fn judge_week(traced: Traced, recent: [List<Chain?>], sensor: Size, week: Size) 
   claim result.shows(traced, sensor, week) and result.verdict.is_true_of(traced.plan, sensor, week)
 
   // A week at a monitor is a chain by itself.
-  prove if traced.plan.is_at_monitor(sensor, week) {
+  prove if traced.plan.is_checked(sensor, week) {
     vouches_for(traced.plan, [Link { sensor, week }], sensor, week)
   }
 
@@ -130,9 +139,13 @@ fn verdict_for(traced: Traced, recent: [List<Chain?>], sensor: Size, week: Size)
   proved require can_judge(traced.plan, recent, sensor, week)
   claim result.is_true_of(traced.plan, sensor, week)
 
-  // Looking for a reason never changes who is trusted.
-  claim traced.chains[week][sensor] == if result is :trusted(chain) { some(chain) } else { none }
+  claim (result == :no_data) == (traced.plan.sensors[sensor].weeks[week] is :no_data(_))
 
+  // Looking for a reason never changes who is trusted.
+  claim result == :no_data
+    or traced.chains[week][sensor] == if result is :trusted(chain) { some(chain) } else { none }
+
+  if traced.plan.sensors[sensor].weeks[week] is :no_data(_) { return :no_data }
   if traced.chains[week][sensor] is some(chain) { return :trusted(chain) }
   if recent[week][sensor] is some(chain) { return :too_long(chain) }
   for earlier in reverse 0..week {
@@ -235,9 +248,9 @@ fn lapses_of(sensor: Size, row: [SensorWeek]) -> List<Lapse> {
   found
 }
 
-// The sensor is at a site, and no chain vouches for it.
+// The sensor has data from a site, and no chain vouches for it.
 pub spec fn is_untrusted_reading(traced: Traced, sensor: Int, week: Int) -> Bool {
-  traced.plan.site_of(sensor, week) is not none and traced.chains[week][sensor] is none
+  traced.plan.measured_site(sensor, week) is not none and traced.chains[week][sensor] is none
 }
 
 // From the plan to the page's list, which also names the right site.

@@ -31,3 +31,10 @@ test "a lapse ends when the sensor moves" {
   expect found.map(it => "{it.sensor} at {it.site} in {it.weeks.label()}")
     == ["1 at 3 in weeks 1–2", "0 at 1 in weeks 5–6", "0 at 2 in week 7"]
 }
+
+test "a week with no data has no chain, and the earlier one still serves afterwards" {
+  board = judge(Traced(sketch(["MAaaa", ".abb."])))
+  expect board[0].map(it => it.mark) == [:monitor, :no_data, :direct, :direct, :untrusted]
+  expect board[0][1].verdict == :no_data and board[0][4].verdict is :too_old(_)
+  expect board[1].all(it => it.verdict == :unchecked)
+}

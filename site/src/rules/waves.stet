@@ -43,7 +43,7 @@ pub fn Wave.new(plan: Plan, week: Size) -> Wave {
 }
 
 fn direct_check(plan: Plan, sensor: Size, week: Size) -> Chain? {
-  if plan.is_at_monitor(sensor, week) { Chain { links: [Link { sensor, week }] } } else { none }
+  if plan.is_checked(sensor, week) { Chain { links: [Link { sensor, week }] } } else { none }
 }
 
 // Takes last week's wave to `week`.
@@ -84,7 +84,7 @@ fn Wave.shortest_to(self, plan: Plan, sensor: Size, week: Size) -> Chain? {
   claim if result is some(chain) { is_chain_to(plan, chain.links, sensor, @start, week) }
   claim if @chains[sensor] is some(own) { is_within(result, own.links.size) }
   claim every other in 0..@chains.size {
-    if @chains[other] is some(offered) and plan.are_together(other, sensor, week) {
+    if @chains[other] is some(offered) and plan.are_compared(other, sensor, week) {
       is_within(result, offered.links.size + 1)
     }
   }
@@ -95,7 +95,7 @@ fn Wave.shortest_to(self, plan: Plan, sensor: Size, week: Size) -> Chain? {
 
     offered = @chains[other] else continue
     if shortest is some(known) and known.links.size <= offered.links.size + 1 { continue }
-    if not plan.are_together(other, sensor, week) { continue }
+    if not plan.are_compared(other, sensor, week) { continue }
 
     // This makes no circle, since a sensor that's already in the chain would have a shorter one.
     prove every at in 0..offered.links.size { offered.links[at].sensor != sensor } by {

@@ -31,7 +31,7 @@ spec fn Round.is_sound(self) -> Bool {
       if @is_free(sensor) {
         if @chosen[sensor] is some(site) { @is_safe(sensor, site) }
       } else {
-        @chosen[sensor] == @plan.site_of(sensor, @week)
+        @chosen[sensor] == @plan.measured_site(sensor, @week)
       }
     }
 }
@@ -80,7 +80,7 @@ proof fn decisions_keep_trust(before: Plan, after: Plan) {
 
 proof fn trust_is_passed_on(plan: Plan, links: [Link], from: Size, to: Size, week: Size) {
   require vouches_for(plan, links, from, week) and links.size < plan.settings.max_links
-  require plan.are_together(from, to, week)
+  require plan.are_compared(from, to, week)
   claim is_trusted(plan, to, week)
 
   // If `from` is only being checked this week, whatever checks it checks `to` as well.
@@ -91,7 +91,7 @@ proof fn trust_is_passed_on(plan: Plan, links: [Link], from: Size, to: Size, wee
 proof fn choice_is_trusted(round: Round, booked: Plan, sensor: Size, site: Size) {
   require round.is_sound() and keeps_decisions(round.plan, booked)
   require every other in 0..round.chosen.size {
-    booked.site_of(other, round.week) == round.chosen[other]
+    booked.measured_site(other, round.week) == round.chosen[other]
   }
 
   require sensor < round.chosen.size
@@ -102,7 +102,7 @@ proof fn choice_is_trusted(round: Round, booked: Plan, sensor: Size, site: Size)
   week = round.week
   if round.chains[sensor] is some(own) {
     chain_is_kept(round.plan, booked, own.links, sensor, week)
-  } else if booked.is_at_monitor(sensor, week) {
+  } else if booked.is_checked(sensor, week) {
     prove vouches_for(booked, [Link { sensor, week }], sensor, week)
   } else {
     prove every other in 0..round.chosen.size {
