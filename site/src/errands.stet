@@ -24,6 +24,8 @@ pub fn errands_for(traced: Traced, week: Size) -> List<Errand> {
 fn job(traced: Traced, move: Move, week: Size) -> Text {
   plan = traced.plan
   site = move.to else return "Bring it back"
+  if plan.sites[site].is_down(week) { return "The monitor is down" }
+
   caveat = if plan.measured_site(move.sensor, week) is none {
     " (no data)"
   } else if traced.chains[week][move.sensor] is none {

@@ -1,6 +1,6 @@
 import unicode
 import ./rules/sites { Name, Site, name_key }
-import ./rules/sketches { Doodle, sketch }
+import ./rules/sketches { Doodle, sketch, with_monitor_down }
 import ./rules/plan { Placement }
 
 // The spaces in a name from a file may be of any kind.
@@ -49,4 +49,10 @@ test "a move into a week with no data is still listed, and isn't called untruste
   expect errands_for(traced, 0).map(it => it.job) == ["Set it beside the monitor (no data)"]
   expect errands_for(traced, 1).map(it => it.job)
     == ["Set it beside S2 (no data)", "Set it beside S1 (not trusted)"]
+}
+
+test "a move to a monitor that's down says so, in just that week" {
+  traced = Traced(with_monitor_down(sketch(["MMa", ".Mb"]), 2, 2))
+  expect errands_for(traced, 0).map(it => it.job) == ["Set it beside the monitor"]
+  expect message(traced, 1).lines()[1..] == ["S2: Office → Monitor. The monitor is down."]
 }

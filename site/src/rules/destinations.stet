@@ -8,6 +8,7 @@ pub table Purpose | heading: Str {
   comparison      | "Check beside a trusted sensor"
   needed          | "Short of weeks this season"
   spare           | "Already has this season"
+  down            | "The monitor is down"
   office          | "Take out of the field"
 }
 
@@ -18,7 +19,8 @@ pub fn destinations(traced: Traced, first: Size, last: Size, week: Size) -> List
   var found = traced.reports().map(report => neighborhood(traced, report, first, last, week))
   for site, place in traced.plan.sites {
     if place.kind == :monitor {
-      found.push(Destination { placement: :at(site), purpose: :monitor, name: place.name })
+      purpose: Purpose = if place.is_down(week) { :down } else { :monitor }
+      found.push(Destination { placement: :at(site), purpose, name: place.name })
     }
   }
 

@@ -1,4 +1,4 @@
-import ./sketches { Doodle, sketch }
+import ./sketches { Doodle, sketch, with_monitor_down }
 
 test "a trusted sensor is offered the sites in need first, and an untrusted one a check" {
   traced = Traced(sketch(["Maa", "..."]))
@@ -18,4 +18,9 @@ test "a place that's offered as a check does make the sensor trusted" (doodle: D
     plan.place(sensor, week, offer.placement)
     expect Traced(plan).chains[week][sensor] is not none
   }
+}
+
+test "a monitor that's down is still offered, but not as a check" {
+  offered = destinations(Traced(with_monitor_down(sketch(["..."]), 1, 1)), 0, 0, 0)
+  expect offered[3].name == "Monitor" and offered[3].purpose == :down
 }

@@ -13,6 +13,10 @@ import ./verdicts { Mark }
 // The sensor has some chain of this many links, which starts in that week.
 data Calibration { sensor: Int, monitor_week: Int, links: Int }
 
+fn is_working_monitor(plan: Plan, site: Size, week: Int) -> Bool {
+  plan.sites[site].kind == :monitor and plan.sites[site].down_weeks.all(down => down != week)
+}
+
 // Gives the calibrations that are good in each week.
 fn calibrations(plan: Plan, max_links: Int) -> List<List<Calibration>> {
   var weeks = List<List<Calibration>>()
@@ -22,7 +26,7 @@ fn calibrations(plan: Plan, max_links: Int) -> List<List<Calibration>> {
     var good = Set.of(kept)
     for sensor, row in plan.sensors {
       :at(site) = row.weeks[week] else continue
-      if plan.sites[site].kind == :monitor {
+      if is_working_monitor(plan, site, week) {
         good.add(Calibration { sensor, monitor_week: week, links: 1 })
       }
 
@@ -44,7 +48,7 @@ fn expected_mark(plan: Plan, good: [Calibration], sensor: Int, week: Int) -> Mar
   placement = plan.sensors[sensor].weeks[week]
   if placement is :no_data(_) { return :no_data }
   :at(site) = placement else return if placement == :held { :held } else { :unplanned }
-  if plan.sites[site].kind == :monitor { return :monitor }
+  if is_working_monitor(plan, site, week) { return :monitor }
   own = good.filter(it => it.sensor == sensor)
   best = own.min_by(it => (-it.monitor_week, it.links)) else return :untrusted
   if best.links == 1 { :direct } else { :relayed }

@@ -2,6 +2,7 @@
 // positions, which count from 0.
 import json { Json }
 import time { Date }
+import ./calendar { Span }
 import ./sites { Name, Site, name_key, office_name }
 
 pub const weeks_in_year = 52
@@ -104,9 +105,9 @@ pub fn Plan.measured_site(self, sensor: Int, week: Int) -> Size? {
   if @sensors[sensor].weeks[week] is :at(site) { site } else { none }
 }
 
-// The sensor is compared with a monitor.
+// The sensor is compared with a monitor that's working.
 pub fn Plan.is_checked(self, sensor: Int, week: Int) -> Bool {
-  @measured_site(sensor, week) is some(site) and @sites[site].kind == :monitor
+  @measured_site(sensor, week) is some(site) and @sites[site].can_check(week)
 }
 
 // Sensors that share a shelf at the office aren't running, so that isn't a comparison.
@@ -204,13 +205,44 @@ pub fn Plan.replace_site(edit self, position: Size, site: Site) {
     other == position or name_key(@sites[other].name) != name_key(site.name)
   }
 
-  // The site keeps its weeks, and nothing else changes.
+  // The site keeps its weeks, and its Down marks if it's still a monitor. Nothing else changes.
   claim @settings == old @settings and @sensors == old @sensors and @sites.size == old @sites.size
-  claim every s in 0..@sites.size {
-    @sites[s] == if s == position { site } else { (old @sites)[s] }
+  claim every s in 0..@sites.size { s == position or @sites[s] == (old @sites)[s] }
+
+  claim @sites[position].name == site.name
+    and @sites[position].kind == site.kind
+    and @sites[position].spot == site.spot
+  claim every week: Size {
+    @sites[position].is_down(week)
+      == (site.kind == :monitor and (old @sites)[position].is_down(week))
   }
 
-  @sites[position] = site
+  down_weeks: List<Size> = if site.kind == :monitor { copy @sites[position].down_weeks } else { [] }
+  @sites[position] = Site { ..site, down_weeks }
+}
+
+// Sets or removes a monitor's Down mark.
+pub fn Plan.set_down(edit self, monitor: Size, weeks: Span, is_down: Bool) {
+  require monitor < @sites.size and @sites[monitor].kind == :monitor
+
+  // Only that monitor's marks for those weeks change, so no sensor moves.
+  claim @settings == old @settings and @sensors == old @sensors and @sites.size == old @sites.size
+  claim every s in 0..@sites.size {
+    was = (old @sites)[s]
+    @sites[s].name == was.name
+      and @sites[s].kind == was.kind
+      and @sites[s].spot == was.spot
+      and every week in 0..weeks_in_year {
+        @sites[s].is_down(week)
+          == if s == monitor and weeks.has(week) { is_down } else { was.is_down(week) }
+      }
+  }
+
+  site = copy @sites[monitor]
+  down_weeks = List
+    .filled_by(weeks_in_year, week => Size(week))
+    .filter(week => if weeks.has(week) { is_down } else { site.is_down(week) })
+  @sites[monitor] = Site { ..site, down_weeks }
 }
 
 pub fn Plan.remove_site(edit self, removed: Size) {

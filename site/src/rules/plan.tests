@@ -1,4 +1,4 @@
-import ./sketches { rows_of, sketch }
+import ./sketches { rows_of, sketch, with_monitor_down }
 
 test "sending a sensor to a second site takes it away from the first" {
   var plan = sketch(["Maa", "bbb"])
@@ -35,6 +35,7 @@ test "a plan reads back from JSON, unless it breaks a rule" {
     (`{"at":3}`, `{"at":4}`),
     (`{"at":3}`, `{"at":[2,3]}`),
     (`{"no_data":2}`, `{"no_data":4}`),
+    (`"down_weeks":[]`, `"down_weeks":[1]`),
     (`"held",`, ""),
     ("Bawana", "Alipur"),
     ("Bawana", "ALIPUR"),
@@ -65,4 +66,20 @@ test "editing the sensors and the sites leaves the other weeks where they were" 
   expect plan.sensors.map(it => it.name) == ["S2", "Myna", "Koel"]
   expect plan.sites.map(it => it.name) == ["Monitor", "Alipur", "Dwarka", "Chhawla", "Aya Nagar"]
   expect rows_of(plan) == ["cc-", "d.a", "..."]
+}
+
+test "a monitor's marks add up, and can be removed in part" {
+  var plan = with_monitor_down(with_monitor_down(sketch(["MMMMMM"]), 4, 5), 2, 4)
+  plan.set_down(0, Span { first: 2, last: 2 }, false)
+  expect plan.sites[0].down_weeks == [1, 3, 4] and rows_of(plan) == ["MMMMMM"]
+}
+
+test "a monitor keeps its marks until it becomes a neighborhood" {
+  var plan = with_monitor_down(sketch(["MM"]), 2, 2)
+  spot = plan.sites[1].spot
+  plan.replace_site(0, Site { name: "ITO", kind: :monitor, spot })
+  expect plan.sites[0].down_weeks == [1]
+  plan.replace_site(0, Site { name: "ITO", kind: :neighborhood, spot })
+  plan.replace_site(0, Site { name: "ITO", kind: :monitor, spot })
+  expect plan.sites[0].down_weeks.is_empty()
 }

@@ -17,10 +17,14 @@ pub fn fill(edit plan: Plan) {
   claim keeps_trust(old plan, plan)
   claim adds_only_trusted(old plan, plan)
 
+  // Nobody is sent to a monitor that's down.
+  claim avoids_outages(old plan, plan)
+
   var reports = Traced(plan).reports()
   for week in 0..plan.week_count() {
     // No later week can spoil a chain, since a chain only runs through weeks that are decided.
     invariant keeps_decisions(old plan, plan) and adds_only_trusted(old plan, plan)
+    invariant avoids_outages(old plan, plan)
 
     var round = Round(plan, week, reports)
     round.choose_sites()
@@ -51,6 +55,16 @@ spec fn adds_only_trusted(before: Plan, after: Plan) -> Bool {
   every sensor in 0..before.sensors.size {
     every week in 0..weeks_in_year {
       after.site_of(sensor, week) == before.site_of(sensor, week) or is_trusted(after, sensor, week)
+    }
+  }
+}
+
+spec fn avoids_outages(before: Plan, after: Plan) -> Bool {
+  every sensor in 0..before.sensors.size {
+    every week in 0..weeks_in_year {
+      if after.site_of(sensor, week) is some(site) and before.site_of(sensor, week) is none {
+        not after.sites[site].is_down(week)
+      }
     }
   }
 }
@@ -105,6 +119,11 @@ fn Round.choose_sites(edit self) {
     invariant @follows(old self)
 
     @choose(sensor, @nearest_check(sensor))
+
+    // With every monitor down, a chain that's still good shouldn't go to waste.
+    if @chosen[sensor] is none and @chains[sensor] is not none {
+      @choose(sensor, @next_neighborhood(sensor))
+    }
   }
 }
 
@@ -140,7 +159,7 @@ fn Round.is_due(self, sensor: Size, due: [Size]) -> Bool {
   chain = @chains[sensor] else return true
   expiry = chain.monitor_week() + @plan.settings.max_age + 1
   if expiry >= @plan.week_count() { return false }
-  if @last_booked_reading(sensor) >= expiry { return true }
+  if @last_reading(sensor) >= expiry { return true }
 
   // If many would expire together, some go early, so that the city is never left without readings.
   expires_too = @chains.map(other => other?.monitor_week() == chain.monitor_week())
@@ -149,13 +168,15 @@ fn Round.is_due(self, sensor: Size, due: [Size]) -> Bool {
   waiting > checks_a_week * (expiry - @week)
 }
 
-// The last week of readings that the sensor is booked for before its next chance of a check.
-fn Round.last_booked_reading(self, sensor: Size) -> Int {
+// The last week that the sensor could take readings before its next chance of a check. An unplanned
+// week is such a chance, unless every monitor is down.
+fn Round.last_reading(self, sensor: Size) -> Int {
   var last = @week
   for week in @week + 1..@plan.week_count() {
-    if @plan.sensors[sensor].weeks[week] == :unplanned or @plan.is_checked(sensor, week) { break }
+    is_unplanned = @plan.sensors[sensor].weeks[week] == :unplanned
+    if (is_unplanned and @has_monitor(week)) or @plan.is_checked(sensor, week) { break }
 
-    if @plan.measured_site(sensor, week) is not none { last = week }
+    if is_unplanned or @plan.measured_site(sensor, week) is not none { last = week }
   }
 
   last
@@ -177,13 +198,14 @@ fn Round.nearest_check(self, sensor: Size) -> Size? {
   claim if result is some(site) { @offers_check(site) }
 
   if @week + 1 == @plan.week_count() { return none }
-  var places = @sites_of(:monitor)
+  var places = @sites_of(:monitor).filter(site => not @is_down(site))
   for other, chain in @chains {
     invariant every place in places { @offers_check(place) }
 
     if chain is some(offered)
         and @is_worth_borrowing(offered, sensor)
-        and @chosen[other] is some(site) {
+        and @chosen[other] is some(site)
+        and not @is_down(site) {
       places.push(site)
     }
   }
@@ -193,9 +215,11 @@ fn Round.nearest_check(self, sensor: Size) -> Size? {
 
 fn Round.is_worth_borrowing(self, chain: Chain, sensor: Size) -> Bool {
   limits = @plan.settings
+  is_fresh =
+    chain.age(@week) * 4 <= limits.max_age and chain.age(@last_reading(sensor)) <= limits.max_age
+  is_only_way = not @has_monitor(@week) and chain.age(@week) < limits.max_age
   chain.links.size < limits.max_links
-    and chain.age(@week) * 4 <= limits.max_age
-    and chain.age(@last_booked_reading(sensor)) <= limits.max_age
+    and (is_fresh or is_only_way)
     and chain.monitor_week() > (@chains[sensor].map(own => Int(own.monitor_week())) else -1)
 }
 
@@ -206,6 +230,10 @@ fn Round.is_covered(self, site: Size) -> Bool {
 
   false
 }
+
+fn Round.is_down(self, site: Size) -> Bool { @plan.sites[site].is_down(@week) }
+
+fn Round.has_monitor(self, week: Size) -> Bool { @plan.sites.any(site => site.can_check(week)) }
 
 fn Round.sites_of(self, kind: Kind) -> List<Size> {
   List

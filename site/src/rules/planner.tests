@@ -1,4 +1,4 @@
-import ./sketches { Doodle, rows_of, sketch }
+import ./sketches { Doodle, rows_of, sketch, with_monitor_down }
 import ./verdicts
 
 fn filled(take plan: Plan) -> Plan {
@@ -39,4 +39,47 @@ test "filling never adds an untrusted reading, or spoils a trusted one" (doodle:
 test "a sensor with no data neither covers its site nor checks another" {
   expect rows_of(filled(sketch(["MA", "M."]))) == ["MA", "Ma"]
   expect rows_of(filled(sketch(["MAa", "b.b"], max_age: 4))) == ["MAa", "bMb"]
+}
+
+fn filled_with_outage(rows: [Text], first: Int, last: Int) -> List<Text> {
+  rows_of(filled(with_monitor_down(sketch(rows), first, last)))
+}
+
+test "a sensor waits for a monitor that's down" {
+  expect filled_with_outage(["..."], 1, 1) == [".Ma"]
+}
+
+test "a sensor is checked early if its chain would expire while the monitor is down" {
+  expect filled_with_outage(["........"], 5, 7) == ["MaaMccb."]
+  expect filled_with_outage(["Ma..bb"], 4, 4) == ["MaMabb"]
+}
+
+test "a sensor that's due for a check goes on taking readings while it can't have one" {
+  expect filled_with_outage(["M....."], 2, 6) == ["Maab.."]
+}
+
+test "with the monitor down, a sensor is checked beside another, but not at that monitor" {
+  expect filled_with_outage(["Maaa", "-..."], 2, 4) == ["Maaa", "-abb"]
+  expect filled_with_outage(["MMaa", "-..."], 2, 4) == ["MMaa", "-.ab"]
+}
+
+test "a sensor goes to a further monitor if the nearest is down" {
+  var plan = with_monitor_down(sketch(["a.."]), 2, 2)
+  plan.replace_site(3, sites.Site { ..plan.sites[3], kind: :monitor })
+  expect filled(plan).site_of(0, 1) == 3
+}
+
+test "filling keeps every mark, and sends no sensor to a monitor that's down" (doodle: Doodle) {
+  plan = doodle.plan()
+  after = filled(plan)
+  expect after.sites == plan.sites
+  for sensor, row in after.sensors {
+    for week, placement in row.weeks {
+      was = plan.sensors[sensor].weeks[week]
+      expect placement == was
+        or (was == :unplanned
+          and placement is :at(site)
+          and not plan.sites[site].down_weeks.has(week))
+    }
+  }
 }

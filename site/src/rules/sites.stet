@@ -36,7 +36,13 @@ pub data Spot is Json { latitude: Latitude, longitude: Longitude }
 pub type Kind = neighborhood | monitor
 pub Kind is Json
 
-pub data Site is Json { name: Name, kind: Kind, spot: Spot }
+// `down_weeks` are those in which a monitor isn't working.
+pub data Site is Json { name: Name, kind: Kind, spot: Spot, down_weeks: List<Size> = [] }
+  where kind == :monitor or down_weeks.is_empty()
+
+pub fn Site.is_down(self, week: Size) -> Bool { @down_weeks.has(week) }
+
+pub fn Site.can_check(self, week: Size) -> Bool { @kind == :monitor and not @is_down(week) }
 
 // These are the lengths of a millionth of a degree, at Delhi's latitude.
 const km_per_unit_north = 0.0001108

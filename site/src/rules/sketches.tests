@@ -1,7 +1,7 @@
 // Small plans for tests, drawn as text.
 import random
 import time { Date }
-import ./calendar
+import ./calendar { Span }
 import ./plan { AgeLimit, LinkLimit, Placement, Plan, SeasonGoal, Settings, weeks_in_year }
 import ./sites { Degrees, Site, Spot }
 
@@ -38,6 +38,12 @@ pub fn sketch(rows: [Text], max_age: AgeLimit = 3, max_links: LinkLimit = 2) -> 
     for week, letter in row.bytes { plan.place(sensor, week, placement_for(letter)) }
   }
 
+  plan
+}
+
+// Marks Monitor as down. These weeks count from 1, as they do on the page.
+pub fn with_monitor_down(take plan: Plan, first: Int, last: Int) -> Plan {
+  plan.set_down(0, Span { first: first - 1, last: last - 1 }, true)
   plan
 }
 
@@ -115,6 +121,15 @@ fn with_outages(take plan: Plan, edit rng: random.Rng) -> Plan {
     for week in 0..weeks_in_year {
       :at(site) = plan.sensors[sensor].weeks[week] else continue
       if rng.below(10) < tenths_out { plan.place(sensor, week, :no_data(site)) }
+    }
+  }
+
+  for site in 0..plan.sites.size {
+    if plan.sites[site].kind != :monitor { continue }
+    for first in 0..weeks_in_year {
+      if rng.below(10) < tenths_out {
+        plan.set_down(site, Span { first, last: first + rng.below(3) }, true)
+      }
     }
   }
 

@@ -52,7 +52,8 @@ fn ways_back(plan: Plan, sensor: Int, latest: Int, links_left: Int) -> List<(Int
   if links_left == 0 { return ways }
   for week in 0..=latest {
     :at(site) = plan.sensors[sensor].weeks[week] else continue
-    if plan.sites[site].kind == :monitor { ways.push((week, 1)) }
+    is_down = plan.sites[site].down_weeks.any(down => down == week)
+    if plan.sites[site].kind == :monitor and not is_down { ways.push((week, 1)) }
     for other, partner in plan.sensors {
       if other == sensor or partner.weeks[week] != :at(site) { continue }
       for way in ways_back(plan, other, week - 1, links_left - 1) { ways.push((way.0, way.1 + 1)) }

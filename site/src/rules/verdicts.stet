@@ -111,14 +111,14 @@ fn judge_week(traced: Traced, recent: [List<Chain?>], sensor: Size, week: Size) 
   proved require can_judge(traced.plan, recent, sensor, week)
   claim result.shows(traced, sensor, week) and result.verdict.is_true_of(traced.plan, sensor, week)
 
-  // A week at a monitor is a chain by itself.
+  // A check at a monitor is a chain by itself.
   prove if traced.plan.is_checked(sensor, week) {
     vouches_for(traced.plan, [Link { sensor, week }], sensor, week)
   }
 
   placement = traced.plan.sensors[sensor].weeks[week]
   verdict = verdict_for(traced, recent, sensor, week)
-  SensorWeek { placement, verdict, mark: mark_for(traced.plan, placement, verdict) }
+  SensorWeek { placement, verdict, mark: mark_for(traced.plan, placement, verdict, week) }
 }
 
 // No week is drawn as trusted without a good chain, or as untrusted if any chain vouches for it.
@@ -155,11 +155,11 @@ fn verdict_for(traced: Traced, recent: [List<Chain?>], sensor: Size, week: Size)
   :unchecked
 }
 
-fn mark_for(plan: Plan, placement: Placement, verdict: Verdict) -> Mark {
+fn mark_for(plan: Plan, placement: Placement, verdict: Verdict, week: Size) -> Mark {
   match (placement, verdict) {
     (:unplanned, _) => :unplanned
     (:held, _) => :held
-    (:at(site), _) if plan.sites[site].kind == :monitor => :monitor
+    (:at(site), _) if plan.sites[site].can_check(week) => :monitor
     else => verdict.mark()
   }
 }

@@ -1,4 +1,4 @@
-import ./sketches { sketch }
+import ./sketches { sketch, with_monitor_down }
 
 fn relay() -> Traced { Traced(sketch(["Ma-...", "cabbbc", "..bc.."])) }
 
@@ -37,4 +37,11 @@ test "a week with no data has no chain, and the earlier one still serves afterwa
   expect board[0].map(it => it.mark) == [:monitor, :no_data, :direct, :direct, :untrusted]
   expect board[0][1].verdict == :no_data and board[0][4].verdict is :too_old(_)
   expect board[1].all(it => it.verdict == :unchecked)
+}
+
+test "sensors at a monitor that's down are only compared with each other" {
+  plan = sketch(["MMa", ".Mb"])
+  expect judge(Traced(with_monitor_down(plan, 2, 2))).map(row => row.map(it => it.mark))
+    == [[:monitor, :direct, :direct], [:unplanned, :relayed, :relayed]]
+  expect weeks_marked(judge(Traced(with_monitor_down(plan, 1, 2))), :untrusted) == 5
 }

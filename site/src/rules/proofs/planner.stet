@@ -5,10 +5,13 @@ spec fn Round.is_free(self, sensor: Int) -> Bool {
   @plan.sensors[sensor].weeks[@week] == :unplanned
 }
 
-// The site is a monitor, or will have a trusted sensor with a link to spare.
+spec fn Round.is_open(self, site: Size) -> Bool { site < @plan.sites.size and not @is_down(site) }
+
+// The site is a working monitor, or will have a trusted sensor with a link to spare.
 spec fn Round.offers_check(self, site: Size) -> Bool {
-  (site < @plan.sites.size and @plan.sites[site].kind == :monitor)
-    or any other in 0..@chosen.size { @can_vouch(other, site) }
+  @is_open(site)
+    and (@plan.sites[site].kind == :monitor
+      or any other in 0..@chosen.size { @can_vouch(other, site) })
 }
 
 spec fn Round.can_vouch(self, sensor: Int, site: Size) -> Bool {
@@ -18,7 +21,7 @@ spec fn Round.can_vouch(self, sensor: Int, site: Size) -> Bool {
 }
 
 spec fn Round.is_safe(self, sensor: Int, site: Size) -> Bool {
-  @chains[sensor] is not none or @offers_check(site)
+  (@chains[sensor] is not none and @is_open(site)) or @offers_check(site)
 }
 
 // A sensor that's been given a site is trusted already or is checked there, and the others are
