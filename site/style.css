@@ -37,6 +37,20 @@ html, body { background: var(--paper) }
   --solid: light-dark(#d63a28, #ff7a68);
 }
 
+/* Dots tell the weeks with no data apart without relying on color. */
+.mark-no_data {
+  --fill: light-dark(#e6dff2, #3b3350);
+  --ink: light-dark(#3d2d63, #e9e1fb);
+  --solid: light-dark(#8d77bd, #ab96dd);
+  --stripes: radial-gradient(light-dark(#8d77bd60, #ab96dd50) 1px, transparent 1.3px) 0 0 / 5px 5px;
+}
+
+.mark-down {
+  --fill: light-dark(#fde7b0, #574010);
+  --ink: light-dark(#5c3d00, #ffecbd);
+  --solid: light-dark(#c98a06, #eab53e);
+}
+
 .mark-short { --fill: transparent; --solid: var(--warning-mark) }
 .mark-held { --fill: var(--secondary); --ink: var(--muted-foreground); --solid: var(--input) }
 

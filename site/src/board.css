@@ -108,8 +108,29 @@
   pointer-events: none;
 }
 
+.place:has(b) { white-space: nowrap }
+.place b { display: block }
+
+.outages:has(.monitor) { margin-top: 0.3rem; padding-top: 0.3rem; border-top: 1px solid var(--border) }
+
+.down {
+  grid-column: calc(var(--week) + 2) / span var(--length);
+  margin: 2px 1px;
+  border: 1px solid var(--solid);
+  border-radius: 6px;
+  overflow: clip;
+  background: var(--fill);
+  color: var(--ink);
+  font-size: 0.7rem;
+  font-weight: 600;
+  line-height: 1.3rem;
+}
+
+.down span { position: sticky; left: var(--name-width); padding-left: 0.3rem }
+
 /* With the whole campaign in view, only the longer stays have room for a name. */
 .fitted { --week-width: 0.8rem }
 .fitted .week span, .fitted .starts.ends .place { display: none }
+.fitted .down.short span { visibility: hidden }
 .fitted .week b { font-size: 0.6rem; font-weight: 400 }
 .fitted .place { padding-left: 0.2rem; font-size: 0.62rem }

@@ -4,6 +4,7 @@ import ./board_overlay { BoardOverlay }
 import ./campaign
 import ./picker
 import ./rules/calendar
+import ./rules/sites { Site }
 import ./rules/verdicts { SensorWeek }
 import ./selection
 import ./words
@@ -66,6 +67,13 @@ pub view Board(is_fitted: Bool) {
         for sensor, row in campaign.board key sensor { <SensorRow sensor={sensor} row={row}/> }
         <BoardOverlay/>
       </div>
+      <div class="outages" role="rowgroup">
+        for site in campaign.plan.sites key site.name {
+          if site.down_weeks.any(week => week < campaign.plan.week_count()) {
+            <DownRow monitor={site}/>
+          }
+        }
+      </div>
     </div>
   </div>
 }
@@ -96,15 +104,22 @@ view Headings() {
 
 view SensorRow(sensor: Size, row: List<SensorWeek>) {
   live name = campaign.plan.sensors[sensor].name
+  live is_down = List.filled_by(row.size, week => campaign.plan.is_at_down_monitor(sensor, week))
+  live stays =
+    calendar.runs(List.filled_by(row.size, week => (row[week].placement, @is_down[week])))
 
   <div class="line sensor" role="row">
     <div class="name" role="rowheader"><span>{@name}</span></div>
-    for stay in calendar.runs(row.map(entry => entry.placement)) {
-      place = words.placement_name(campaign.plan, row[stay.first].placement)
+    for stay in @stays {
+      place = words.whereabouts(campaign.plan, sensor, stay.first)
       for week in stay.first..=stay.last {
         entry = row[week]
         cell = Cell { line: sensor, column: week }
-        about = if entry.placement is :at(_) { "{place}. {entry.mark.label}" } else { place }
+        about = if entry.placement.site() is not none {
+          "{place}. {entry.mark.label}"
+        } else {
+          place
+        }
         <div
           id={selection.cell_id(cell)}
           role="gridcell"
@@ -120,10 +135,40 @@ view SensorRow(sensor: Size, row: List<SensorWeek>) {
           on.dblclick={selection.select_weeks(sensor, stay)}
         >
           if week == stay.first and entry.mark != :unplanned {
-            <span class="place" style.--length={stay.size()}>{place}</span>
+            <span class="place" style.--length={stay.size()}>
+              if entry.mark == :no_data {
+                <b>"No data "</b>
+              } else if @is_down[week] {
+                <b>"Down "</b>
+              }
+              {words.placement_name(campaign.plan, entry.placement)}
+            </span>
           }
         </div>
       }
+    }
+  </div>
+}
+
+// A monitor may be down with no sensor there, so one that's marked has a row of its own.
+view DownRow(monitor: Site) {
+  live is_down = List.filled_by(campaign.plan.week_count(), week => monitor.is_down(week))
+
+  <div class="line monitor" role="row">
+    <div class="name" role="rowheader"><span>{monitor.name}</span></div>
+    for span in calendar.runs(@is_down).filter(it => @is_down[it.first]) {
+      about = "{monitor.name} is down in {span.label()}"
+      <div
+        class="down mark-down"
+        class.short={span.size() < 3}
+        role="gridcell"
+        aria-label={about}
+        data-tip="{about}"
+        style.--week={span.first}
+        style.--length={span.size()}
+      >
+        <span>"Down"</span>
+      </div>
     }
   </div>
 }

@@ -1,6 +1,6 @@
 import test_tabs { css }
 import ./pages { cell, figures, open_plan, selected_count }
-import ./rules/sketches { sketch }
+import ./rules/sketches { sketch, with_monitor_down }
 
 with test_tabs
 
@@ -64,4 +64,21 @@ test "each week has its own color, and the untrusted ones are listed and counted
   expect tab.texts(css(".lapses li"))
     == ["S2 at Chhawla, week 1 Not checked yet", "S1 at Bawana, week 5 Check too old"]
   expect figures(tab)[2] == "2"
+}
+
+test "a week with no data is shown at its site, and is neither covered nor untrusted" {
+  tab = open_plan(sketch(["MaAa"]))
+  expect tab.texts(css(".place")) == ["Monitor", "Alipur", "No data Alipur", "Alipur"]
+  expect tab.name_of(cell(1, 3)) == "S1, week 3: Alipur. No data"
+  expect tab.count(css(".cell.mark-no_data")) == 1 and figures(tab) == ["1 of 3", "2", "0", "0"]
+}
+
+test "a monitor's Down marks are shown in their own weeks, whether or not a sensor is there" {
+  tab = open_plan(with_monitor_down(with_monitor_down(sketch(["MMaaa"]), 2, 2), 4, 5))
+  expect tab.texts(css(".place")) == ["Monitor", "Down Monitor", "Alipur"]
+  expect tab.name_of(cell(1, 2)) == "S1, week 2: Monitor, which is down. Trusted directly"
+  expect tab.texts(css(".monitor")) == ["Monitor Down Down"]
+  expect tab.name_of(css(".down:last-child")) == "Monitor is down in weeks 4–5"
+  (drawn, first) = (tab.bounding_box(css(".down:last-child")), tab.bounding_box(cell(1, 4)))
+  expect (drawn.x - first.x).abs() < 2.0 and (drawn.width - 2.0 * first.width).abs() < 3.0
 }

@@ -54,7 +54,7 @@ pub view ChainsTab() {
       <p>"These chains follow the plan. They don't show which visits took place."</p>
       <ChainDiagram sensor={@sensor} verdicts={weeks.map(it => it.verdict)}/>
       <Legend>
-        for mark in [Mark.direct, :relayed, :untrusted] {
+        for mark in [Mark.direct, :relayed, :untrusted, :no_data] {
           <Swatch mark={mark.name}>{mark.label}</Swatch>
         }
       </Legend>

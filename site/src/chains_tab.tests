@@ -66,3 +66,11 @@ test "every row of the spreadsheet says that it's planned, even once its week is
     "S1,2,2027-03-08,Alipur,Trusted,Week 1: S1 beside the monitor at Monitor,Planned",
   ]
 }
+
+test "a week with no data has a row of its own, with no chain" {
+  tab = open_plan(sketch(["MAa"]))
+  tab.click("Chains")
+  expect tab.texts(css("h2")) == ["S1 is trusted in 2 of 3 weeks"]
+  expect tab.texts(css("td .badge")) == ["Trusted", "No data", "Trusted"]
+  expect tab.count(css(".steps")) == 2 and tab.count(css("rect.mark-no_data")) == 1
+}

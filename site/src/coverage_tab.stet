@@ -80,6 +80,7 @@ pub view CoverageTab() {
     <Legend>
       <Swatch mark="covered">"Covered"</Swatch>
       <Swatch mark="untrusted">"A sensor is there, but isn't trusted"</Swatch>
+      <Swatch mark="no_data">"No data"</Swatch>
       <Swatch mark="empty">"No sensor"</Swatch>
     </Legend>
   </section>

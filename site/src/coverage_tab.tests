@@ -29,3 +29,11 @@ test "the keyboard can find out which weeks are covered" {
 
   expect tips == ["Covered in week 4", "Never covered", "Covered in weeks 2–3"]
 }
+
+test "a site whose only sensor has no data isn't shown as covered, untrusted or empty" {
+  tab = open_plan(sketch(["MAA", "..a"]))
+  tab.click("Coverage")
+  expect tab.count(css(".strip .mark-no_data")) == 1
+    and tab.count(css(".strip .mark-untrusted")) == 1
+  expect tab.count(css(".strip .mark-covered")) == 0
+}

@@ -19,7 +19,7 @@ pub view Inspector(entry: SensorWeek) {
         <span class="end"><VerdictBadge verdict={entry.verdict}/></span>
       </div>
       <small class="muted">
-        "{words.placement_name(campaign.plan, entry.placement)} · "
+        "{words.whereabouts(campaign.plan, @sensor, @week)} · "
         {calendar.week_dates(campaign.plan.settings, @week)}
       </small>
     </div>

@@ -81,3 +81,10 @@ test "there's no warning if either of two checks is enough" {
   tab = open_plan(sketch(["MMa"]))
   for week in 1..=3 { expect warning_at(tab, 1, week) is none }
 }
+
+test "a week with no data has no chain and no warning" {
+  tab = open_plan(sketch(["MAa"]))
+  expect verdict_at(tab, 1, 2)
+    == ["No data", "It covers nothing this week, and is in no comparison."]
+  expect tab.count(css(".steps li, .thread, .stake")) == 0
+}

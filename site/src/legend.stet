@@ -4,7 +4,7 @@ pub view Legend(children: view()) {
   <ul class="legend" aria-label="Legend">children()</ul>
 }
 
-// `mark` is the name of a Mark or a Cover.
+// `mark` is the name of a Mark or a Cover, or another that style.css has colors for.
 pub view Swatch(mark: Str, children: view()) {
   <li><span class="swatch mark-{mark}"></span>children()</li>
 }
@@ -12,5 +12,6 @@ pub view Swatch(mark: Str, children: view()) {
 pub view MarkLegend() {
   <Legend>
     for mark in Mark.all { <Swatch mark={mark.name}>{mark.label}</Swatch> }
+    <Swatch mark="down">"Monitor down"</Swatch>
   </Legend>
 }

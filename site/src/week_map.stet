@@ -38,6 +38,7 @@ pub view WeekMap() {
     <Swatch mark="monitor">"Monitor"</Swatch>
     <Swatch mark="covered">"Covered"</Swatch>
     <Swatch mark="untrusted">"Not trusted"</Swatch>
+    <Swatch mark="no_data">"No data"</Swatch>
     <Swatch mark="short">"Short this season"</Swatch>
   </Legend>
 }

@@ -12,6 +12,12 @@ pub fn placement_name(plan: Plan, placement: Placement) -> Text {
   }
 }
 
+// Where the sensor is, and whether that's a monitor that's down.
+pub fn whereabouts(plan: Plan, sensor: Size, week: Size) -> Text {
+  name = placement_name(plan, plan.sensors[sensor].weeks[week])
+  if plan.is_at_down_monitor(sensor, week) { "{name}, which is down" } else { name }
+}
+
 pub fn site_name(plan: Plan, site: Size?) -> Text { plan.sites[site else return office_name].name }
 
 // Describes the comparison that's at this position in the chain.

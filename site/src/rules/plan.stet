@@ -105,6 +105,11 @@ pub fn Plan.measured_site(self, sensor: Int, week: Int) -> Size? {
   if @sensors[sensor].weeks[week] is :at(site) { site } else { none }
 }
 
+// The sensor is at a monitor that's down, whether or not it has data.
+pub fn Plan.is_at_down_monitor(self, sensor: Int, week: Int) -> Bool {
+  @site_of(sensor, week) is some(site) and @sites[site].is_down(week)
+}
+
 // The sensor is compared with a monitor that's working.
 pub fn Plan.is_checked(self, sensor: Int, week: Int) -> Bool {
   @measured_site(sensor, week) is some(site) and @sites[site].can_check(week)
