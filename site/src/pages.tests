@@ -37,3 +37,14 @@ pub fn send_to(tab: BrowserTab, site: Str) {
   tab.type("Send to", site)
   tab.press("enter")
 }
+
+// Selects one sensor's weeks, with both ends included.
+pub fn select_weeks(tab: BrowserTab, sensor: Int, first: Int, last: Int) {
+  tab.click(cell(sensor, first))
+  for _ in first..last { tab.click("One week more") }
+}
+
+pub fn verdict_of(tab: BrowserTab, sensor: Int, week: Int) -> Text {
+  tab.click(cell(sensor, week))
+  tab.texts(css(".inspector .badge"))[0]
+}

@@ -1,6 +1,7 @@
 import ./board { Board }
 import ./inspector { Inspector }
 import ./legend { MarkLegend }
+import ./outage_controls { OutageControls }
 import ./picker { Picker }
 import ./problems { Lapses, MissedSeasons }
 import ./selection
@@ -20,6 +21,7 @@ pub view PlanTab() {
             <input type="checkbox" role="switch" checked={edit @fits_all_weeks}/>"Fit all weeks"
           </label>
         </div>
+        <OutageControls/>
         <Board is_fitted={@fits_all_weeks}/>
         <MarkLegend/>
       </section>

@@ -4,6 +4,7 @@ import extra/data_table/cells { Block, Cell, Move }
 import ./campaign
 import ./rules/calendar { Span }
 import ./rules/plan { Placement }
+import ./rules/ranges { Change, Range }
 
 // These are opposite corners. They may be off the board if the plan has shrunk since.
 var fixed_corner = first_trouble()
@@ -17,6 +18,7 @@ live last_cell = Cell {
 pub live cursor = on_board(@moving_corner)
 pub live block = Block.between(on_board(@fixed_corner), @cursor)
 pub live weeks = Span { first: @block.left, last: @block.right }
+live range = Range { first_sensor: @block.top, last_sensor: @block.bottom, weeks: @weeks }
 
 // What the board has at the cursor. It's none if there are no sensors.
 pub live entry = campaign.board.get(@cursor.line).map(row => row[@cursor.column])
@@ -56,11 +58,15 @@ pub fn lengthen(change: Int) {
   @fixed_corner = Cell { line: was.bottom, column: max(was.left, was.right + change) }
 }
 
-pub fn assign(placement: Placement) {
-  chosen = copy @block
-  campaign.change(plan => {
-    for sensor in chosen.top..=chosen.bottom {
-      for week in chosen.left..=chosen.right { plan.place(sensor, week, placement) }
-    }
-  })
+// What the plan has in the selected cells.
+pub fn placements() -> List<Placement> {
+  campaign.plan.sensors[@block.top..@block.bottom + 1]
+    .flat_map(sensor => sensor.weeks[@block.left..@block.right + 1])
 }
+
+pub fn apply(change: Change) -> ignorable Bool {
+  chosen = copy @range
+  campaign.change(plan => ranges.apply(edit plan, chosen, change))
+}
+
+pub fn assign(placement: Placement) { apply(:send(placement)) }

@@ -1,0 +1,136 @@
+import test_tabs { BrowserTab, css, open_tab, role }
+import ./pages {
+  cell, figures, open_plan, saved_plan, saved_rows, select_weeks, send_to, verdict_of,
+}
+import ./rules/sites { Site }
+import ./rules/sketches { sketch, with_monitor_down }
+
+with test_tabs
+
+fn covered_and_untrusted(tab: BrowserTab) -> List<Text> { figures(tab)[1..3] }
+
+fn open_with_no_data(sensor: Int, week: Int) -> BrowserTab {
+  tab = open_plan(sketch(["Maaaa", ".abb."]))
+  expect covered_and_untrusted(tab) == ["5", "1"]
+  tab.click(cell(sensor, week))
+  tab.click("Mark No data")
+  tab
+}
+
+test "no data in the sensor that vouches breaks the comparison, and its own chain still ages" {
+  tab = open_with_no_data(1, 2)
+  expect covered_and_untrusted(tab) == ["2", "4"] and saved_rows(tab) == ["MAaaa", ".abb."]
+  expect verdict_of(tab, 2, 3) == "Not checked yet" and verdict_of(tab, 1, 5) == "Check too old"
+  tab.click("Clear these weeks")
+  expect saved_rows(tab) == ["MAaa.", "....."]
+}
+
+test "no data in the sensor that's vouched for breaks the comparison too" {
+  tab = open_with_no_data(2, 2)
+  expect covered_and_untrusted(tab) == ["3", "3"] and saved_rows(tab) == ["Maaaa", ".Abb."]
+  tab.click("Clear these weeks")
+  expect saved_rows(tab) == ["Maaa.", ".A..."]
+}
+
+test "no data at the monitor leaves nothing covered" {
+  tab = open_with_no_data(1, 1)
+  expect covered_and_untrusted(tab) == ["0", "7"] and saved_rows(tab) == ["Waaaa", ".abb."]
+  tab.click("Clear these weeks")
+  expect saved_rows(tab) == ["W....", "....."]
+}
+
+test "No data marks just the weeks at a site, and setting or removing it is one step to undo" {
+  tab = open_plan(sketch(["Ma-.b"]))
+  select_weeks(tab, 1, 3, 4)
+  tab.click("Mark No data")
+  expect tab.is_visible("None of the selected weeks is at a site.") and tab.is_disabled("Undo")
+  select_weeks(tab, 1, 2, 5)
+  expect tab.is_disabled("Remove No data")
+  tab.click("Mark No data")
+  tab.click("Remove No data")
+  expect saved_rows(tab) == ["Ma-.b"]
+  tab.click("Undo")
+  expect saved_rows(tab) == ["MA-.B"]
+  tab.click("Undo")
+  expect saved_rows(tab) == ["Ma-.b"] and tab.is_disabled("Undo")
+}
+
+test "sending or clearing a week removes its mark" {
+  tab = open_plan(sketch(["MAA"]))
+  tab.click(cell(1, 2))
+  send_to(tab, "alipur")
+  tab.click(cell(1, 3))
+  tab.press("delete")
+  expect saved_rows(tab) == ["Ma."]
+}
+
+test "sensors at a monitor that's down are still compared with each other" {
+  tab = open_plan(sketch(["MMa", ".Mb"]))
+  tab.click(cell(2, 2))
+  tab.click("Mark Down")
+  expect covered_and_untrusted(tab) == ["2", "0"] and saved_rows(tab) == ["MMa", ".Mb"]
+  expect tab.texts(css(".steps li"))
+    == ["Week 1: S1 beside the monitor at Monitor", "Week 2: S2 beside S1 at Monitor"]
+  tab.click("Moving lists")
+  tab.type("Week", "Week 2, 8 Mar 2027")
+  expect tab.texts(css("tbody td")).filter(it => not it.is_empty())
+    == ["S2", "Office", "Monitor", "The monitor is down", "–"]
+
+  tab.click("Plan")
+  select_weeks(tab, 1, 1, 2)
+  tab.click("Mark Down")
+  expect covered_and_untrusted(tab) == ["0", "5"]
+  tab.click("Undo")
+  expect saved_plan(tab) == with_monitor_down(sketch(["MMa", ".Mb"]), 2, 2)
+}
+
+test "filling leaves a week unplanned if the only monitor is down" {
+  tab = open_plan(sketch(["..."]))
+  tab.click("Mark Down")
+  tab.click("Fill unplanned weeks")
+  expect saved_rows(tab) == [".Ma"]
+}
+
+test "the monitor to mark is the one that was last chosen, or picked on the board" {
+  var plan = sketch(["Mac"])
+  plan.replace_site(3, Site { ..plan.sites[3], kind: :monitor })
+  tab = open_plan(plan)
+  for week in [3, 2] {
+    tab.click(cell(1, week))
+    tab.click("Mark Down")
+  }
+
+  tab.type("Monitor to mark", "Monitor")
+  expect tab.is_disabled("Remove Down")
+  tab.click("Mark Down")
+  expect saved_plan(tab).sites.map(it => it.down_weeks) == [[1], [], [], [1, 2]]
+}
+
+test "a monitor keeps its marks under a new name, and loses them as a neighborhood" {
+  tab = open_plan(with_monitor_down(sketch(["Ma"]), 1, 2))
+  tab.click("Setup")
+  tab.click("Edit the site Monitor")
+  tab.type(role(:field, "Name"), "ITO")
+  tab.click("Save")
+  expect saved_plan(tab).sites[0].down_weeks == [0, 1]
+  tab.click("Edit the site ITO")
+  tab.type(css("dialog select"), "Neighborhood")
+  tab.click("Save")
+  tab.click("Plan")
+  expect saved_plan(tab).sites[0].down_weeks.is_empty() and not tab.is_visible("Mark Down")
+}
+
+test "a week's outage at Wazirpur costs the example 38 covered weeks, until it's removed" {
+  set_time_limit(240s)
+  tab = open_tab("/")
+  expect covered_and_untrusted(tab) == ["539", "30"]
+  tab.click(cell(4, 6))
+  tab.type("Monitor to mark", "Wazirpur")
+  tab.click("Mark Down")
+  expect covered_and_untrusted(tab) == ["501", "70"]
+  tab.reload()
+  expect covered_and_untrusted(tab) == ["501", "70"]
+  tab.click(cell(1, 6))
+  tab.click("Remove Down")
+  expect covered_and_untrusted(tab) == ["539", "30"]
+}
