@@ -6,8 +6,9 @@ import widgets/toasts
 import ./old_plans
 import ./rules/coverage { Traced }
 import ./rules/example
-import ./rules/plan { Plan }
+import ./rules/plan { Plan, Refusal }
 import ./rules/verdicts { Mark }
+import ./words
 
 var history = undo.History<Plan>.new(max_steps: 200)
 
@@ -53,7 +54,15 @@ fn is_up_to_date() -> Bool {
 
 // Every edit goes through here, and is one step for Undo. It returns false if the edit is refused,
 // and has then said why.
-pub fn change(make_change: fn(edit Plan)) -> ignorable Bool {
+pub fn change(make_change: fn(edit Plan) fails Refusal) -> ignorable Bool {
+  try_change(make_change) catch refusal {
+    toasts.show(words.refusal(refusal), kind: :warning)
+    false
+  }
+}
+
+// The same, but it fails if the edit would change the record, so that a dialog can say why.
+pub fn try_change(make_change: fn(edit Plan) fails Refusal) -> Bool {
   if not is_up_to_date() { return false }
   var changed = copy @plan
   make_change(edit changed)

@@ -2,6 +2,7 @@ import csv
 import json
 import test_tabs { BrowserTab, css, open_blank_tab, wait }
 import ./pages { open_plan }
+import ./rules/plan { Settings }
 import ./rules/sketches { sketch }
 
 with test_tabs
@@ -51,12 +52,12 @@ test "a line break in a file's name for a sensor doesn't make a move for another
 
 test "during the campaign, the tab opens at the next list that's due" {
   var plan = sketch(["Maab"])
-  plan.settings.start = time.date(Clock.now() - 24h * 10)
+  plan.change_settings(Settings { ..plan.settings, start: time.date(Clock.now() - 24h * 10) })
   tab = open_plan(plan)
   tab.click("Moving lists")
   expect tab.texts(css("h2"))[0].starts_with("Week 3,")
 
-  plan.settings.start = time.date(Clock.now() - 24h * 3)
+  plan.change_settings(Settings { ..plan.settings, start: time.date(Clock.now() - 24h * 3) })
   tab.store(:unsent, "plan", json.encode(plan))
   expect tab.texts(css("h2"))[0].starts_with("Week 2,")
 }

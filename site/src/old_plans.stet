@@ -6,8 +6,12 @@ import ./rules/plan { Plan, Sensor, Settings, max_sensors, max_sites }
 import ./rules/sites { Name, Site, name_key, office_name }
 
 // A Plan's fields, without its claims.
-data OldPlan is Json { settings: Settings, sites: List<Site>, sensors: List<Sensor> }
-  where sites.size <= max_sites and sensors.size <= max_sensors
+data OldPlan is Json {
+  settings: Settings,
+  sites: List<Site>,
+  sensors: List<Sensor>,
+  recorded_weeks: Size = 0,
+} where sites.size <= max_sites and sensors.size <= max_sensors
 
 // Reads the plan that the browser has kept. A name that isn't allowed gets a number, so that a
 // year's planning isn't lost over it.

@@ -4,7 +4,13 @@ import ./rules/verdicts
 import ./rules/sketches { Doodle, sketch }
 
 fn with_names(plan: Plan, sensor_names: [Name], site_names: [Name]) -> Text {
-  var saved = OldPlan { settings: plan.settings, sites: plan.sites, sensors: plan.sensors }
+  var saved = OldPlan {
+    settings: plan.settings,
+    sites: plan.sites,
+    sensors: plan.sensors,
+    recorded_weeks: plan.recorded_weeks,
+  }
+
   for at, edit sensor in saved.sensors { sensor.name = sensor_names.get(at) else sensor.name }
   for at, edit site in saved.sites { site.name = site_names.get(at) else site.name }
 
@@ -36,9 +42,10 @@ test "whatever its names, a kept plan loses nothing else" (
   plan = doodle.varied()
   names = picks.map(it => Name(it.spelling)) + others
   kept = read_kept(with_names(plan, names, names)) else panic("it wasn't read")
-  expect kept.settings == plan.settings
+  expect kept.settings == plan.settings and kept.recorded_weeks == plan.recorded_weeks
   expect kept.sensors.map(it => it.weeks) == plan.sensors.map(it => it.weeks)
-  expect kept.sites.map(it => (it.kind, it.spot)) == plan.sites.map(it => (it.kind, it.spot))
+  expect kept.sites.map(it => (it.kind, it.spot, it.down_weeks))
+    == plan.sites.map(it => (it.kind, it.spot, it.down_weeks))
 }
 
 test "a kept plan that breaks another rule still isn't read" {
@@ -75,4 +82,12 @@ fn older_text() -> Text {
 test "an older plan opens as it was, from a file or the browser" {
   expect json.try_decode<Plan>(older_text()) == sketch(["Ma-."])
   expect read_kept(older_text()) == sketch(["Ma-."])
+}
+
+test "a kept plan whose record is impossible isn't opened without it" {
+  text = json.encode(sketch(["Ma."]))
+  expect read_kept(text.replace(`"recorded_weeks":0`, `"recorded_weeks":2`))?.recorded_weeks == 2
+  expect read_kept(
+    text.replace(`"recorded_weeks":0`, `"recorded_weeks":` + each("3", "4", "99", "-1"))
+  ) is none
 }

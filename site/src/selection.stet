@@ -60,8 +60,9 @@ pub fn lengthen(change: Int) {
 
 // What the plan has in the selected cells.
 pub fn placements() -> List<Placement> {
-  campaign.plan.sensors[@block.top..@block.bottom + 1]
-    .flat_map(sensor => sensor.weeks[@block.left..@block.right + 1])
+  campaign.plan.sensors[@block.top..@block.bottom + 1].flat_map(
+    sensor => sensor.weeks[@block.left..@block.right + 1]
+  )
 }
 
 pub fn apply(change: Change) -> ignorable Bool {

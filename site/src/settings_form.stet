@@ -25,7 +25,7 @@ fn with_limit(settings: Settings, limit: Limit, number: Int) -> Settings? {
 fn set_limit(limit: Limit, typed: Str) {
   if typed.to_int() is some(number)
       and with_limit(campaign.plan.settings, limit, number) is some(settings) {
-    campaign.change(plan => plan.settings = settings)
+    campaign.change(plan => plan.change_settings(settings))
   } else {
     toasts.show("{limit.subject} has to be a whole number from 1 to {limit.most}.", kind: :warning)
   }
@@ -75,7 +75,7 @@ view StartField() {
 
   fn finish() {
     if @draft is some(date) and StartDate.of(date) is some(start) {
-      campaign.change(plan => plan.settings.start = start)
+      campaign.change(plan => plan.change_settings(Settings { ..plan.settings, start }))
     } else {
       @draft = campaign.plan.settings.start
       toasts.show("The first day has to be a date from 2000 to 2100.", kind: :warning)

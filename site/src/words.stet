@@ -1,6 +1,6 @@
 // How the page puts a plan into words.
 import ./rules/chains { Chain }
-import ./rules/plan { Placement, Plan }
+import ./rules/plan { Placement, Plan, Refusal }
 import ./rules/sites { Kind, office_name }
 import ./rules/verdicts { Verdict }
 
@@ -65,4 +65,17 @@ fn last_good_week(plan: Plan, chain: Chain) -> Text {
 pub table kind_name(kind: Kind) -> Str {
   :neighborhood => "Neighborhood"
   :monitor      => "Reference monitor"
+}
+
+pub fn refusal(reason: Refusal) -> Text {
+  match reason {
+    :week(week) => "Week {week + 1} is recorded. Reopen it to change it."
+    :start => "The first day can't change while any week is recorded."
+    :max_age => "The allowed age can't change while any week is recorded."
+    :max_links => "The limit on links can't change while any week is recorded."
+    :length(count) => "Week {count} is recorded, so the campaign can't end before it."
+    :sensor_removed => "This sensor has a recorded visit, so it can't be removed."
+    :site_removed => "This site has a recorded visit, so it can't be removed."
+    :site_kind => "This site has a recorded visit, so its kind can't change."
+  }
 }

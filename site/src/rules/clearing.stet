@@ -4,11 +4,15 @@ import ./coverage { Traced }
 import ./plan { Plan, weeks_in_year }
 import ./verdicts { is_untrusted_reading }
 
-// An untrusted reading is now unplanned, and any other week is as it was.
+// An untrusted reading that isn't recorded is now unplanned, and any other week is as it was.
 spec fn is_cleared_at(plan: Plan, traced: Traced, sensor: Int, week: Int) -> Bool {
   was = traced.plan.sensors[sensor].weeks[week]
   plan.sensors[sensor].weeks[week]
-    == if is_untrusted_reading(traced, sensor, week) { :unplanned } else { was }
+    == if week >= traced.plan.recorded_weeks and is_untrusted_reading(traced, sensor, week) {
+      :unplanned
+    } else {
+      was
+    }
 }
 
 spec fn is_cleared(plan: Plan, traced: Traced) -> Bool {
@@ -22,7 +26,7 @@ pub fn without_lapses(traced: Traced) -> Plan {
 
   var plan = traced.plan
   for sensor in 0..traced.plan.sensors.size {
-    for week in 0..weeks_in_year {
+    for week in traced.plan.recorded_weeks..weeks_in_year {
       invariant is_cleared_before(plan, traced, sensor, week)
 
       if traced.plan.measured_site(sensor, week) is not none
@@ -47,13 +51,14 @@ spec fn is_cleared_before(plan: Plan, traced: Traced, next_sensor: Int, next_wee
   }
 }
 
-// Clearing loses no covered week, and leaves no untrusted reading.
+// Clearing loses no covered week, and leaves no untrusted reading outside the record.
 pub proof fn clearing_loses_nothing(traced: Traced, site: Size, sensor: Size, week: Size) {
   require week < traced.plan.week_count()
 
   spec after = Traced(without_lapses(traced))
   claim (after.cover(site, week) == :covered) == (traced.cover(site, week) == :covered)
-  claim not is_untrusted_reading(after, sensor, week)
+  claim is_untrusted_reading(after, sensor, week)
+    == (week < traced.plan.recorded_weeks and is_untrusted_reading(traced, sensor, week))
 
   prove every other in 0..traced.plan.sensors.size {
     if traced.chains[week][other] is some(chain) {

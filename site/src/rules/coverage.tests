@@ -1,4 +1,5 @@
 import time
+import ./plan { Settings }
 import ./sketches { sketch }
 
 test "a week counts once, if any sensor there is trusted" {
@@ -17,6 +18,10 @@ test "each season is scored by itself, and a short one only needs the weeks that
 test "a season at both ends of the campaign counts as one" {
   // From 1 June, summer has the first four weeks and the last thirteen.
   var plan = sketch(["Ma{".".repeat(48)}Ma"])
-  plan.settings.start = time.Date { year: 2027, month: 6, day: 1 }
+  plan.change_settings(Settings {
+    ..plan.settings,
+    start: time.Date { year: 2027, month: 6, day: 1 },
+  })
+
   expect Traced(plan).reports()[0].missed() == [:monsoon, :post_monsoon, :winter]
 }

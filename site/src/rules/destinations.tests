@@ -9,9 +9,10 @@ test "a trusted sensor is offered the sites in need first, and an untrusted one 
 }
 
 test "a place that's offered as a check does make the sensor trusted" (doodle: Doodle) {
-  drawn = doodle.plan()
+  var drawn = doodle.plan()
   (sensor, week) =
     each((0, min(6, drawn.week_count() - 1)), (drawn.sensors.size - 1, drawn.week_count() - 1))
+  if drawn.is_recorded(week) { drawn.reopen_from(week) }
   for offer in destinations(Traced(drawn), sensor, sensor, week) {
     if offer.purpose is not :monitor | :comparison { continue }
     var plan = copy drawn

@@ -11,7 +11,7 @@ test "the example has fifteen sensors, forty neighborhoods, and something to men
 test "from an empty year, the planner gives all forty neighborhoods every season" {
   var plan = campaign()
   plan.clear_weeks()
-  plan.settings.max_age = each(4, 8, 26)
+  plan.change_settings(Settings { ..plan.settings, max_age: each(4, 8, 26) })
   planner.fill(edit plan)
   expect Traced(plan).reports().all(report => report.missed().is_empty())
   expect verdicts.lapses(verdicts.judge(Traced(plan))).is_empty()

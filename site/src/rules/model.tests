@@ -163,6 +163,11 @@ test "the warning about a missed visit agrees with the model" (doodle: Doodle) {
   var rng = random.new(doodle.seed)
   for _ in 0..4 {
     (sensor, week) = (rng.below(plan.sensors.size), rng.below(plan.settings.week_count))
+    if week < plan.recorded_weeks {
+      expect stakes.weeks_at_stake(traced, sensor, week) is none
+      continue
+    }
+
     var missed = copy plan
     missed.place(sensor, week, :held)
     after = covered_pairs(missed)

@@ -44,9 +44,11 @@ pub fn Placement.site(self) -> Size? {
 pub data Sensor is Json { name: Name, weeks: List<Placement> } where weeks.size == weeks_in_year
 
 pub type Plan {
-  pub settings: Settings,
+  pub readonly settings: Settings,
   pub readonly sites: List<Site>,
   pub readonly sensors: List<Sensor>,
+  // This many weeks, from the first, happened as the plan has them.
+  pub readonly recorded_weeks: Size = 0,
 } where sites.size <= max_sites and sensors.size <= max_sensors
   // No sensor is sent to a site that doesn't exist.
   claim every sensor in @sensors {
@@ -59,8 +61,24 @@ pub type Plan {
   claim are_distinct(@sites.map(it => name_key(it.name)))
   claim every sensor in @sensors { can_name_sensor(sensor.name) }
   claim every site in @sites { can_name_site(site.name) }
+  // The record is part of the campaign, and leaves filling nothing to do.
+  claim @recorded_weeks <= @settings.week_count
+  claim every sensor in @sensors {
+    every week in 0..@recorded_weeks { sensor.weeks[week] != :unplanned }
+  }
 
 pub Plan is Json
+
+// Why an edit would have changed the record. A refused edit changes nothing.
+pub type Refusal =
+  | week(Size)  // This is the earliest recorded week that it would have changed.
+  | start
+  | max_age
+  | max_links
+  | length(recorded_weeks: Size)
+  | sensor_removed
+  | site_removed
+  | site_kind
 
 spec fn are_distinct(keys: [Text]) -> Bool {
   every i in 0..keys.size {
@@ -77,6 +95,8 @@ pub fn can_name_site(name: Str) -> Bool {
 pub fn Plan.new(settings: Settings) -> Plan { Plan { settings, sites: [], sensors: [] } }
 
 pub fn Plan.week_count(self) -> WeekCount { @settings.week_count }
+
+pub fn Plan.is_recorded(self, week: Int) -> Bool { week < @recorded_weeks }
 
 // It's none for a sensor at the office, which is where they all are outside the campaign.
 pub fn Plan.site_of(self, sensor: Int, week: Int) -> Size? {
@@ -124,13 +144,72 @@ spec fn have_same_names(sensors: [Sensor], others: [Sensor]) -> Bool {
   sensors.size == others.size and every i in 0..sensors.size { sensors[i].name == others[i].name }
 }
 
-// The two plans differ in nothing but their weeks.
+// The two plans differ in nothing but their sensors' weeks.
 pub spec fn Plan.has_setup_of(self, other: Plan) -> Bool {
-  @settings == other.settings and @sites == other.sites and have_same_names(@sensors, other.sensors)
+  @settings == other.settings
+    and @recorded_weeks == other.recorded_weeks
+    and @sites == other.sites
+    and have_same_names(@sensors, other.sensors)
+}
+
+pub fn Plan.change_settings(edit self, settings: Settings) {
+  spec was = old @settings
+  claim succeeds
+    == (old @recorded_weeks == 0
+      or (settings
+          == Settings { ..was, week_count: settings.week_count, season_goal: settings.season_goal }
+        and settings.week_count >= old @recorded_weeks))
+  claim if fails { self == old self } else { @settings == settings }
+  claim @sites == old @sites and @sensors == old @sensors
+
+  if @recorded_weeks > 0 {
+    if settings.start != @settings.start { fail Refusal.start }
+    if settings.max_age != @settings.max_age { fail Refusal.max_age }
+    if settings.max_links != @settings.max_links { fail Refusal.max_links }
+    if settings.week_count < @recorded_weeks { fail Refusal.length(@recorded_weeks) }
+  }
+
+  @settings = settings
+}
+
+pub fn Plan.record_through(edit self, last: Size) {
+  require @recorded_weeks <= last < @week_count()
+
+  // Unplanned weeks among those become held, and nothing else changes.
+  claim @recorded_weeks == last + 1
+  claim @settings == old @settings
+    and @sites == old @sites
+    and have_same_names(@sensors, old @sensors)
+  claim every s in 0..@sensors.size {
+    every w in 0..weeks_in_year {
+      was = (old @sensors)[s].weeks[w]
+      @sensors[s].weeks[w] == if w <= last and was == :unplanned { :held } else { was }
+    }
+  }
+
+  @sensors = @sensors.map(sensor => sensor.held_for(last + 1))
+  @recorded_weeks = last + 1
+}
+
+// Its unplanned weeks among the first `count` become held.
+fn Sensor.held_for(self, count: Size) -> Sensor {
+  weeks = List.filled_by(weeks_in_year, week => {
+    if week < count and @weeks[week] == :unplanned { Placement.held } else { @weeks[week] }
+  })
+
+  Sensor { ..self, weeks }
+}
+
+pub fn Plan.reopen_from(edit self, first: Size) {
+  require @is_recorded(first)
+  claim @recorded_weeks == first
+  claim @settings == old @settings and @sites == old @sites and @sensors == old @sensors
+
+  @recorded_weeks = first
 }
 
 pub fn Plan.place(edit self, sensor: Size, week: Size, placement: Placement) {
-  require sensor < @sensors.size and week < weeks_in_year
+  require sensor < @sensors.size and @recorded_weeks <= week < weeks_in_year
   require if placement.site() is some(site) { site < @sites.size }
 
   // The new placement replaces the old one, and nothing else changes.
@@ -147,26 +226,41 @@ pub fn Plan.place(edit self, sensor: Size, week: Size, placement: Placement) {
 
 pub fn Plan.clear_weeks(edit self) {
   claim @has_setup_of(old self)
-  claim every sensor in @sensors { sensor.weeks.all(week => week == :unplanned) }
+  claim every s in 0..@sensors.size {
+    every w in 0..weeks_in_year {
+      @sensors[s].weeks[w]
+        == if w < @recorded_weeks { (old @sensors)[s].weeks[w] } else { :unplanned }
+    }
+  }
 
-  @sensors = @sensors.map(sensor => unplanned_sensor(sensor.name))
+  @sensors = @sensors.map(sensor => sensor.cleared_from(@recorded_weeks))
 }
 
-fn unplanned_sensor(name: Name) -> Sensor {
-  Sensor { name, weeks: List.filled(weeks_in_year, Placement.unplanned) }
+fn Sensor.cleared_from(self, first: Size) -> Sensor {
+  weeks = List.filled_by(weeks_in_year, week => if week < first {
+    @weeks[week]
+  } else {
+    Placement.unplanned
+  })
+
+  Sensor { ..self, weeks }
 }
 
 pub fn Plan.add_sensor(edit self, name: Name) {
   require @sensors.size < max_sensors and can_name_sensor(name)
   require @sensors.all(other => name_key(other.name) != name_key(name))
 
-  // The new sensor comes last and has nothing planned, and nothing else changes.
+  // The new sensor comes last, is held in the recorded weeks and has nothing planned. Nothing else
+  // changes.
   spec count = old @sensors.size
   claim @settings == old @settings and @sites == old @sites
   claim @sensors.size == count + 1 and @sensors[..count] == old @sensors
-  claim @sensors[count].name == name and @sensors[count].weeks.all(week => week == :unplanned)
+  claim @sensors[count].name == name and every week in 0..weeks_in_year {
+    @sensors[count].weeks[week] == if week < @recorded_weeks { :held } else { :unplanned }
+  }
 
-  @sensors.push(unplanned_sensor(name))
+  sensor = Sensor { name, weeks: List.filled(weeks_in_year, Placement.unplanned) }
+  @sensors.push(sensor.held_for(@recorded_weeks))
 }
 
 pub fn Plan.rename_sensor(edit self, sensor: Size, name: Name) {
@@ -186,9 +280,19 @@ pub fn Plan.rename_sensor(edit self, sensor: Size, name: Name) {
 }
 
 pub fn Plan.remove_sensor(edit self, sensor: Size) {
+  require sensor < @sensors.size
+  claim fails == any week in 0..old @recorded_weeks { (old self).site_of(sensor, week) is not none }
+  claim if fails { self == old self }
+
   // The others keep their names, their weeks and their order.
   claim @settings == old @settings and @sites == old @sites
-  claim @sensors == (old @sensors)[..sensor] + (old @sensors)[sensor + 1..]
+  claim if succeeds {
+    @sensors == (old @sensors)[..sensor] + (old @sensors)[sensor + 1..]
+  }
+
+  if @sensors[sensor].weeks[..@recorded_weeks].any(it => it.site() is not none) {
+    fail Refusal.sensor_removed
+  }
 
   _ = @sensors.remove(sensor)
 }
@@ -204,24 +308,38 @@ pub fn Plan.add_site(edit self, site: Site) {
   @sites.push(site)
 }
 
+fn Plan.has_recorded_visit(self, site: Size) -> Bool {
+  claim result == any sensor in 0..@sensors.size {
+    any week in 0..@recorded_weeks { @site_of(sensor, week) == site }
+  }
+
+  @sensors.any(sensor => sensor.weeks[..@recorded_weeks].any(it => it.site() == site))
+}
+
 pub fn Plan.replace_site(edit self, position: Size, site: Site) {
-  require can_name_site(site.name)
+  require position < @sites.size and can_name_site(site.name)
   require every other in 0..@sites.size {
     other == position or name_key(@sites[other].name) != name_key(site.name)
   }
+
+  claim fails
+    == (site.kind != (old @sites)[position].kind and (old self).has_recorded_visit(position))
+  claim if fails { self == old self }
 
   // The site keeps its weeks, and its Down marks if it's still a monitor. Nothing else changes.
   claim @settings == old @settings and @sensors == old @sensors and @sites.size == old @sites.size
   claim every s in 0..@sites.size { s == position or @sites[s] == (old @sites)[s] }
 
-  claim @sites[position].name == site.name
-    and @sites[position].kind == site.kind
-    and @sites[position].spot == site.spot
-  claim every week: Size {
+  claim fails
+    or (@sites[position].name == site.name
+      and @sites[position].kind == site.kind
+      and @sites[position].spot == site.spot)
+  claim fails or every week: Size {
     @sites[position].is_down(week)
       == (site.kind == :monitor and (old @sites)[position].is_down(week))
   }
 
+  if site.kind != @sites[position].kind and @has_recorded_visit(position) { fail Refusal.site_kind }
   down_weeks: List<Size> = if site.kind == :monitor { copy @sites[position].down_weeks } else { [] }
   @sites[position] = Site { ..site, down_weeks }
 }
@@ -229,10 +347,12 @@ pub fn Plan.replace_site(edit self, position: Size, site: Site) {
 // Sets or removes a monitor's Down mark.
 pub fn Plan.set_down(edit self, monitor: Size, weeks: Span, is_down: Bool) {
   require monitor < @sites.size and @sites[monitor].kind == :monitor
+  claim fails == (weeks.first < old @recorded_weeks)
+  claim if fails { self == old self }
 
   // Only that monitor's marks for those weeks change, so no sensor moves.
   claim @settings == old @settings and @sensors == old @sensors and @sites.size == old @sites.size
-  claim every s in 0..@sites.size {
+  claim fails or every s in 0..@sites.size {
     was = (old @sites)[s]
     @sites[s].name == was.name
       and @sites[s].kind == was.kind
@@ -243,6 +363,7 @@ pub fn Plan.set_down(edit self, monitor: Size, weeks: Span, is_down: Bool) {
       }
   }
 
+  if @is_recorded(weeks.first) { fail Refusal.week(weeks.first) }
   site = copy @sites[monitor]
   down_weeks = List
     .filled_by(weeks_in_year, week => Size(week))
@@ -252,11 +373,13 @@ pub fn Plan.set_down(edit self, monitor: Size, weeks: Span, is_down: Bool) {
 
 pub fn Plan.remove_site(edit self, removed: Size) {
   require removed < @sites.size
+  claim fails == (old self).has_recorded_visit(removed)
+  claim if fails { self == old self }
 
   // The weeks at that site become unplanned, and every other week stays where it was.
   claim @settings == old @settings and have_same_names(@sensors, old @sensors)
-  claim @sites == (old @sites)[..removed] + (old @sites)[removed + 1..]
-  claim every sensor in 0..@sensors.size {
+  claim fails or @sites == (old @sites)[..removed] + (old @sites)[removed + 1..]
+  claim fails or every sensor in 0..@sensors.size {
     every week in 0..weeks_in_year {
       match (old @sensors)[sensor].weeks[week] {
         :at(was) | :no_data(was) if was == removed => @sensors[sensor].weeks[week] == :unplanned
@@ -268,6 +391,7 @@ pub fn Plan.remove_site(edit self, removed: Size) {
     }
   }
 
+  if @has_recorded_visit(removed) { fail Refusal.site_removed }
   _ = @sites.remove(removed)
   @sensors = @sensors.map(sensor => Sensor {
     ..sensor,

@@ -1,4 +1,4 @@
-import ./sketches { rows_of, sketch, with_monitor_down }
+import ./sketches { recorded_through, rows_of, sketch, with_monitor_down }
 
 test "sending a sensor to a second site takes it away from the first" {
   var plan = sketch(["Maa", "bbb"])
@@ -14,9 +14,9 @@ test "sensors are compared at a site, but not at the office, or if either has no
 
 test "a shorter campaign hides its last weeks, and a longer one brings them back" {
   var plan = sketch(["Mab"])
-  plan.settings.week_count = 2
+  plan.change_settings(Settings { ..plan.settings, week_count: 2 })
   expect plan.site_of(0, 2) is none
-  plan.settings.week_count = 3
+  plan.change_settings(Settings { ..plan.settings, week_count: 3 })
   expect plan.site_of(0, 2) == 2
 }
 
@@ -82,4 +82,29 @@ test "a monitor keeps its marks until it becomes a neighborhood" {
   plan.replace_site(0, Site { name: "ITO", kind: :neighborhood, spot })
   plan.replace_site(0, Site { name: "ITO", kind: :monitor, spot })
   expect plan.sites[0].down_weeks.is_empty()
+}
+
+test "recording holds the unplanned weeks, and reopening leaves them held" {
+  var plan = recorded_through(sketch(["Maa.", ".bb."]), 2)
+  plan.add_sensor("S3")
+  expect rows_of(plan) == ["Maa.", "-bb.", "--.."]
+  plan.reopen_from(0)
+  expect plan == sketch(["Maa.", "-bb.", "--.."])
+}
+
+test "clearing every week leaves the record and the Down marks" {
+  var plan = recorded_through(with_monitor_down(sketch(["MAaB", ".bb-"]), 2, 4), 2)
+  plan.clear_weeks()
+  expect plan == recorded_through(with_monitor_down(sketch(["MA..", "-b.."]), 2, 4), 2)
+}
+
+test "a recorded visit keeps its sensor and its site, even if it had no data" {
+  var plan = recorded_through(sketch(["Ab", "-b"]), 1)
+  expect plan.remove_sensor(0) fails Refusal.sensor_removed
+  expect plan.remove_site(1) fails Refusal.site_removed
+  expect plan.replace_site(1, Site { ..plan.sites[1], kind: :monitor }) fails Refusal.site_kind
+  plan.remove_sensor(1)
+  plan.replace_site(2, Site { ..plan.sites[2], kind: :monitor })
+  plan.remove_site(0)
+  expect rows_of(plan) == ["AM"]
 }

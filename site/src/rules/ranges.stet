@@ -1,6 +1,6 @@
 // Sending, clearing and marking the weeks that are selected on the board.
 import ./calendar { Span }
-import ./plan { Placement, Plan, weeks_in_year }
+import ./plan { Placement, Plan, Refusal, weeks_in_year }
 
 // Some sensors that are next to each other, with both ends included, for some weeks.
 pub data Range { first_sensor: Size, last_sensor: Size, weeks: Span }
@@ -24,8 +24,12 @@ pub fn changed(placement: Placement, change: Change) -> Placement {
 pub fn apply(edit plan: Plan, range: Range, change: Change) {
   require range.last_sensor < plan.sensors.size and range.weeks.last < plan.week_count()
 
-  // Each week in the range gets the change, and nothing else does.
-  claim is_applied_before(old plan, plan, range, change, range.last_sensor + 1, 0)
+  // If any of its weeks is recorded, none changes.
+  claim fails == (range.weeks.first < old plan.recorded_weeks)
+  claim if fails { plan == old plan }
+
+  // Otherwise each week in the range gets the change, and nothing else does.
+  claim fails or is_applied_before(old plan, plan, range, change, range.last_sensor + 1, 0)
 
   // Setting or removing a mark moves no sensor.
   claim change is :send(_) or every sensor in 0..plan.sensors.size {
@@ -34,6 +38,7 @@ pub fn apply(edit plan: Plan, range: Range, change: Change) {
     }
   }
 
+  if plan.is_recorded(range.weeks.first) { fail Refusal.week(range.weeks.first) }
   for sensor in range.first_sensor..=range.last_sensor {
     for week in range.weeks.first..=range.weeks.last {
       invariant is_applied_before(old plan, plan, range, change, sensor, week)

@@ -47,6 +47,11 @@ pub fn with_monitor_down(take plan: Plan, first: Int, last: Int) -> Plan {
   plan
 }
 
+pub fn recorded_through(take plan: Plan, last: Int) -> Plan {
+  plan.record_through(last - 1)
+  plan
+}
+
 // Draws a plan in the letters that `sketch` reads.
 pub fn rows_of(plan: Plan) -> List<Text> {
   plan.sensors.map(
@@ -78,7 +83,8 @@ pub fn Doodle.crowded(self) -> Plan {
   letters: List<Text> = ["M", "a", "a", "b", "b", "c", "c", ".", ".", ".", "-"]
   var rng = random.new(@seed)
   rows = List.filled_by(5, _ => List.filled_by(12, _ => letters[rng.below(letters.size)]).join(""))
-  with_outages(sketch(rows, max_age: @max_age, max_links: @max_links), edit rng)
+  plan = sketch(rows, max_age: @max_age, max_links: @max_links)
+  with_record(with_outages(plan, edit rng), edit rng)
 }
 
 // This has any start and length, up to eight sensors, and up to twelve sites, any of which may be
@@ -111,7 +117,13 @@ pub fn Doodle.varied(self) -> Plan {
     }
   }
 
-  with_outages(plan, edit rng)
+  with_record(with_outages(plan, edit rng), edit rng)
+}
+
+// A third of plans get a record, of any length.
+fn with_record(take plan: Plan, edit rng: random.Rng) -> Plan {
+  if rng.below(3) == 0 { plan.record_through(rng.below(plan.week_count())) }
+  plan
 }
 
 // A third of plans get no outages, and the rest get a few or many.

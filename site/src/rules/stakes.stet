@@ -4,7 +4,7 @@ import ./coverage { Traced }
 import ./plan { Plan, weeks_in_year }
 
 fn without_visit(plan: Plan, sensor: Size, week: Size) -> Plan {
-  require sensor < plan.sensors.size and week < plan.week_count()
+  require sensor < plan.sensors.size and plan.recorded_weeks <= week < plan.week_count()
 
   var missed = plan
   missed.place(sensor, week, :unplanned)
@@ -60,26 +60,31 @@ fn lost_weeks(planned: Traced, missed: Traced) -> List<SiteWeek> {
 }
 
 // How many covered weeks would be lost. Any reading may have its own week at stake, so it's none
-// unless some other week rests on the visit.
+// unless some other week rests on the visit. A recorded visit can no longer be missed.
 pub fn weeks_at_stake(traced: Traced, sensor: Size, week: Size) -> Int? {
   require sensor < traced.plan.sensors.size and week < traced.plan.week_count()
 
-  spec after = Traced(without_visit(traced.plan, sensor, week))
-  claim (result is none) == every site in 0..traced.plan.sites.size {
-    every w in 0..traced.plan.week_count() {
-      if is_lost(traced, after, site, w) { w == week and traced.plan.site_of(sensor, week) == site }
-    }
+  claim if week < traced.plan.recorded_weeks {
+    result is none
+  } else {
+    after = Traced(without_visit(traced.plan, sensor, week))
+    (result is none) == (every site in 0..traced.plan.sites.size {
+      every w in 0..traced.plan.week_count() {
+        if is_lost(traced, after, site, w) {
+          w == week and traced.plan.site_of(sensor, week) == site
+        }
+      }
+    }) and if result is some(count) { count == lost_in_all(traced, after) }
   }
 
-  claim if result is some(count) { count == lost_in_all(traced, after) }
-
+  if traced.plan.is_recorded(week) { return none }
   lost = lost_weeks(traced, Traced(without_visit(traced.plan, sensor, week)))
   own_site = traced.plan.site_of(sensor, week)
   if lost.any(it => it.week != week or own_site != it.site) { lost.size } else { none }
 }
 
-// A visit with no warning can be missed, wherever the sensor spends that week instead, and every
-// other covered week is still covered.
+// A planned visit with no warning can be missed, wherever the sensor spends that week instead, and
+// every other covered week is still covered.
 pub proof fn is_safe_to_miss(
   traced: Traced,
   sensor: Size,
@@ -88,7 +93,8 @@ pub proof fn is_safe_to_miss(
   site: Size,
   other_week: Size,
 ) {
-  require sensor < traced.plan.sensors.size and week < traced.plan.week_count()
+  require sensor < traced.plan.sensors.size
+    and traced.plan.recorded_weeks <= week < traced.plan.week_count()
   require weeks_at_stake(traced, sensor, week) is none
   require actual.plan.has_setup_of(traced.plan) and every s in 0..traced.plan.sensors.size {
     every w in 0..weeks_in_year {
