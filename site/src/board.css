@@ -16,6 +16,7 @@
 }
 
 .sheet {
+  position: relative;
   padding-right: 0.4rem;
   min-width: calc(var(--name-width) + var(--weeks) * var(--week-width));
 }
@@ -38,6 +39,7 @@
   align-items: center;
   margin-right: 3px;
   background: var(--card);
+  box-shadow: 0 1px var(--card);
   font-size: 0.8rem;
   font-weight: 600;
 }
@@ -70,6 +72,19 @@
 }
 
 .week b { display: block; font-size: 0.78rem; color: var(--foreground) }
+
+/* The record's weeks are shaded in the heading, and a line runs down the board where it ends. */
+.week.recorded { border-bottom: 2px solid var(--foreground); background: var(--secondary) }
+
+.record-end {
+  position: absolute;
+  z-index: 2;
+  inset-block: 0;
+  --across: calc((100% - var(--name-width) - 0.4rem) / var(--weeks));
+  left: calc(var(--name-width) + var(--recorded) * var(--across) - 1px);
+  border-left: 2px solid var(--foreground);
+  pointer-events: none;
+}
 
 /* The weeks of one stay join up into a bar. */
 .cell { position: relative; cursor: cell }
@@ -111,7 +126,7 @@
 .place:has(b) { white-space: nowrap }
 .place b { display: block }
 
-.outages:has(.monitor) { margin-top: 0.3rem; padding-top: 0.3rem; border-top: 1px solid var(--border) }
+.outages:has(.monitor) { margin-bottom: 2px; border-bottom: 1px solid var(--border) }
 
 .down {
   grid-column: calc(var(--week) + 2) / span var(--length);

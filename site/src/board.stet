@@ -63,10 +63,6 @@ pub view Board(is_fitted: Bool) {
   >
     <div class="sheet" style.--weeks={campaign.plan.week_count()}>
       <div class="headings" role="rowgroup"><Headings/></div>
-      <div class="rows" role="rowgroup">
-        for sensor, row in campaign.board key sensor { <SensorRow sensor={sensor} row={row}/> }
-        <BoardOverlay/>
-      </div>
       <div class="outages" role="rowgroup">
         for site in campaign.plan.sites key site.name {
           if site.down_weeks.any(week => week < campaign.plan.week_count()) {
@@ -74,6 +70,17 @@ pub view Board(is_fitted: Bool) {
           }
         }
       </div>
+      <div class="rows" role="rowgroup">
+        for sensor, row in campaign.board key sensor { <SensorRow sensor={sensor} row={row}/> }
+        <BoardOverlay/>
+      </div>
+      if campaign.plan.recorded_weeks > 0 {
+        <div
+          class="record-end"
+          aria-hidden="true"
+          style.--recorded={campaign.plan.recorded_weeks}
+        ></div>
+      }
     </div>
   </div>
 }
@@ -94,7 +101,7 @@ view Headings() {
   <div class="line" role="row">
     <div class="name muted" role="columnheader">"Week"</div>
     for week in 0..@settings.week_count {
-      <div class="week" role="columnheader">
+      <div class="week" class.recorded={campaign.plan.is_recorded(week)} role="columnheader">
         <b>"{week + 1} "</b>
         <span>{calendar.day_and_month(calendar.first_day(@settings, week))}</span>
       </div>
@@ -126,7 +133,7 @@ view SensorRow(sensor: Size, row: List<SensorWeek>) {
           class="cell mark-{entry.mark.name}"
           class.starts={week == stay.first}
           class.ends={week == stay.last}
-          aria-label="{@name}, week {week + 1}: {about}"
+          aria-label="{@name}, week {week + 1}: {about}{if campaign.plan.is_recorded(week) { ". Recorded" } else { "" }}"
           aria-selected={selection.block.has(cell)}
           data-tip="{about}"
           on.pointerdown={begin_drag(cell, event)}

@@ -17,3 +17,5 @@ li { display: flex; align-items: center; gap: 0.35rem; margin: 0 }
   border-radius: 4px;
   background: var(--stripes, none), var(--fill);
 }
+
+.mark-recorded { border-width: 0 2px 2px 0; border-radius: 0; --solid: var(--foreground); --fill: var(--secondary) }

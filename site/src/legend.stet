@@ -13,5 +13,6 @@ pub view MarkLegend() {
   <Legend>
     for mark in Mark.all { <Swatch mark={mark.name}>{mark.label}</Swatch> }
     <Swatch mark="down">"Monitor down"</Swatch>
+    <Swatch mark="recorded">"Recorded, up to the line"</Swatch>
   </Legend>
 }

@@ -1,7 +1,6 @@
 // The moving list for one week.
 import browser
 import icons { Icon }
-import locale
 import time
 import extra/data_table
 import widgets/toasts
@@ -9,6 +8,7 @@ import ./campaign
 import ./errands
 import ./exports
 import ./moves_map { MovesMap }
+import ./today { current_date }
 import ./words
 
 var today = current_date()
@@ -18,8 +18,6 @@ live next_due = time.days_between(campaign.plan.settings.start, @today).ceil_div
 live final_week = Int(campaign.plan.week_count())
 live week = (@chosen_week else @next_due).clamp(0, @final_week)
 live list = errands.errands_for(campaign.traced, @week)
-
-fn current_date() -> time.Date { locale.local_date(Clock.now()) else time.date(Clock.now()) }
 
 action copy_message() {
   skip if running

@@ -2,7 +2,7 @@
 import json
 import test_tabs { BrowserTab, css, open_blank_tab }
 import ./rules/plan { Plan }
-import ./rules/sketches { rows_of }
+import ./rules/sketches { recorded_through, rows_of, sketch }
 
 // Opens the page on a plan that its earlier version has left in the browser.
 pub fn open_left_over(plan: Plan) -> BrowserTab {
@@ -48,3 +48,7 @@ pub fn verdict_of(tab: BrowserTab, sensor: Int, week: Int) -> Text {
   tab.click(cell(sensor, week))
   tab.texts(css(".inspector .badge"))[0]
 }
+
+// S1 is at Monitor and then at Alipur twice, and S2 has two untrusted weeks at Bawana. The first two
+// of the four weeks are recorded.
+pub fn running_plan() -> Plan { recorded_through(sketch(["Maa.", ".bb."]), 2) }

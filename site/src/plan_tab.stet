@@ -1,9 +1,11 @@
 import ./board { Board }
+import ./campaign
 import ./inspector { Inspector }
 import ./legend { MarkLegend }
 import ./outage_controls { OutageControls }
 import ./picker { Picker }
 import ./problems { Lapses, MissedSeasons }
+import ./record_controls { RecordControls }
 import ./selection
 import ./week_map { WeekMap }
 
@@ -21,7 +23,7 @@ pub view PlanTab() {
             <input type="checkbox" role="switch" checked={edit @fits_all_weeks}/>"Fit all weeks"
           </label>
         </div>
-        <OutageControls/>
+        <div class="row controls"><OutageControls/><RecordControls week={selection.cursor.column}/></div>
         <Board is_fitted={@fits_all_weeks}/>
         <MarkLegend/>
       </section>
@@ -33,6 +35,9 @@ pub view PlanTab() {
       <div class="panels"><Lapses/><MissedSeasons/></div>
     </div>
   } else {
-    <p class="panel empty">"There are no sensors to plan for. Add one under Setup."</p>
+    <div class="stack">
+      <p class="panel empty">"There are no sensors to plan for. Add one under Setup."</p>
+      if campaign.plan.is_recorded(0) { <RecordControls week={0}/> }
+    </div>
   }
 }

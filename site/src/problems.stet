@@ -12,6 +12,8 @@ fn clear_lapses() {
 }
 
 pub view Lapses() {
+  live can_clear = campaign.lapses.any(it => not campaign.plan.is_recorded(it.weeks.last))
+
   <section class="panel stack" aria-label="Untrusted readings">
     <div class="row">
       <h2>"Untrusted readings"</h2>
@@ -19,6 +21,7 @@ pub view Lapses() {
         <button
           class="small end"
           data-tip="Makes them unplanned, so that they can be filled again"
+          disabled={not @can_clear}
           on.click={clear_lapses()}
         >
           "Clear these weeks"
@@ -27,6 +30,9 @@ pub view Lapses() {
     </div>
     if campaign.lapses.is_empty() {
       <p class="status success">"The plan has no untrusted readings."</p>
+    }
+    if campaign.lapses.any(it => campaign.plan.is_recorded(it.weeks.first)) {
+      <p class="muted">"Those in recorded weeks aren't cleared."</p>
     }
     <ul class="lapses">
       for lapse in campaign.lapses key (lapse.sensor, lapse.weeks.first) {
