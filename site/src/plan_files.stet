@@ -44,21 +44,30 @@ action open_file(file: File) {
 action replace_plan(question: Text, replacement: Plan) {
   skip if running
 
-  if await confirm(question, "Replace") { campaign.change(plan => plan = copy replacement) }
+  // If another tab records more weeks while the question waits, it's asked again.
+  loop {
+    recorded = campaign.plan.recorded_weeks
+    warning = if recorded == 0 { "" } else { "The record through week {recorded} will be lost. " }
+    if not await confirm(question, warning, "Replace") { return }
+    if campaign.plan.recorded_weeks <= recorded { break }
+  }
+
+  campaign.change(plan => plan = copy replacement)
 }
 
 action clear_weeks() {
   skip if running
 
-  if await confirm("Clear every week?", "Clear them") {
+  note = if campaign.plan.recorded_weeks == 0 { "" } else { "Recorded weeks are kept. " }
+  if await confirm("Clear every week?", note, "Clear them") {
     campaign.change(plan => plan.clear_weeks())
   }
 }
 
-fn confirm(question: Str, accept: Str) -> Bool {
+fn confirm(question: Str, about_record: Str, accept: Str) -> Bool {
   await dialog.confirm(
     question,
-    detail: "You can undo this until you reload or close the page.",
+    detail: "{about_record}You can undo this until you reload or close the page.",
     accept: accept,
     is_destructive: true,
   )

@@ -1,5 +1,5 @@
 import test_tabs { BrowserTab, css, open_tab, role }
-import ./pages { cell, figures, open_plan, saved_plan, saved_rows }
+import ./pages { cell, figures, open_plan, running_plan, saved_plan, saved_rows }
 import ./rules/sketches { sketch }
 
 with test_tabs
@@ -84,4 +84,35 @@ test "a position in a file is never rounded" {
   tab = open_plan(sketch(["Ma"]))
   choose_file(tab, json.encode(sketch(["c"])).replace("28.700000", "28.7000001"))
   expect tab.is_visible("That file isn't a plan that this page can read.")
+}
+
+const record_is_lost = "The record through week 2 will be lost."
+
+test "each way of replacing the plan says that its record will be lost, and can be undone" {
+  set_time_limit(120s)
+  tab = open_plan(running_plan())
+  if each(none, some("Start with no sensors or sites"), some("Load the Delhi example"))
+      is some(item) {
+    tab.click("Start over")
+    tab.click(item)
+  } else {
+    choose_file(tab, json.encode(sketch(["c"])))
+  }
+
+  expect tab.has_text(css("dialog"), record_is_lost)
+  tab.click("Replace")
+  expect saved_plan(tab).recorded_weeks == 0
+  tab.click("Undo")
+  expect saved_plan(tab) == running_plan()
+}
+
+test "a record that another tab makes during the question isn't lost without a warning" {
+  tab = open_plan(sketch(["Ma"]))
+  choose_file(tab, json.encode(sketch(["c"])))
+  expect not tab.has_text(css("dialog"), "record")
+  tab.store(:unsent, "plan", json.encode(running_plan()))
+  tab.click("Replace")
+  expect tab.has_text(css("dialog"), record_is_lost) and saved_plan(tab) == running_plan()
+  tab.click("Replace")
+  expect saved_rows(tab) == ["c"]
 }

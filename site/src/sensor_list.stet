@@ -4,8 +4,9 @@ import icons { Icon }
 import extra/data_table
 import widgets/dialog { Dialog }
 import ./campaign
-import ./names { NameError }
+import ./names
 import ./rules/plan { max_sensors }
+import ./words
 
 data Row { name: Text, weeks_out: Int }
 Row is fields.Fields
@@ -88,12 +89,12 @@ view SensorDialog(original: Text?, on.close) {
   live title = if original is none { "New sensor" } else { "Edit sensor" }
 
   var typed: Text = original else ""
-  var problem: NameError? = none
+  var problem = ""
 
   fn save() {
     taken = @sensors.map(it => it.name).filter(it => original != it)
     name = names.read_name(@typed, taken) catch error {
-      @problem = error
+      @problem = error.message
       return
     }
 
@@ -107,14 +108,19 @@ view SensorDialog(original: Text?, on.close) {
   }
 
   fn remove(name: Str) {
-    if campaign.change(plan => plan.remove_sensor(position_of(name))) { on.close() }
+    is_done = campaign.try_change(plan => plan.remove_sensor(position_of(name))) catch refusal {
+      @problem = words.refusal(refusal)
+      return
+    }
+
+    if is_done { on.close() }
   }
 
   <Dialog aria-label={@title} on.close={on.close()}>
     <form on.submit={save()}>
       <h2>{@title}</h2>
-      <label>"Name" <input value={edit @typed} on.input={@problem = none}/></label>
-      if @problem is some(problem) { <p class="danger" role="alert">{problem.message}</p> }
+      <label>"Name" <input value={edit @typed} on.input={@problem = ""}/></label>
+      if not @problem.is_empty() { <p class="danger" role="alert">{@problem}</p> }
       <footer>
         if original is some(name) {
           <button type="button" class="ghost danger" on.click={remove(name)}>"Remove"</button>

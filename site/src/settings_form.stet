@@ -77,9 +77,10 @@ view StartField() {
     if @draft is some(date) and StartDate.of(date) is some(start) {
       campaign.change(plan => plan.change_settings(Settings { ..plan.settings, start }))
     } else {
-      @draft = campaign.plan.settings.start
       toasts.show("The first day has to be a date from 2000 to 2100.", kind: :warning)
     }
+
+    @draft = campaign.plan.settings.start
   }
 
   <label>

@@ -1,5 +1,5 @@
 import test_tabs { BrowserTab, css, wait }
-import ./pages { cell, figures, open_plan, saved_plan }
+import ./pages { cell, figures, open_plan, running_plan, saved_plan }
 import ./rules/sketches { sketch }
 
 with test_tabs
@@ -81,4 +81,23 @@ test "each limit can be as high as its refusal says" {
   limit = each(Limit.all)
   expect with_limit(settings, limit, limit.most) is not none
   expect with_limit(settings, limit, limit.most + 1) is none
+}
+
+test "a record fixes the first day, the age and the links, and can't be cut off" {
+  tab = open_plan(running_plan())
+  expect answer_to(tab, "#max-age", "4")
+    == ["The allowed age can't change while any week is recorded.", "3"]
+  expect answer_to(tab, "#max-links", "1")
+    == ["The limit on links can't change while any week is recorded.", "2"]
+  expect answer_to(tab, "#start", "2027-03-08")
+    == ["The first day can't change while any week is recorded.", "2027-03-01"]
+  expect answer_to(tab, "#week-count", "1")
+    == ["Week 2 is recorded, so the campaign can't end before it.", "4"]
+  expect saved_plan(tab) == running_plan() and tab.is_disabled("Undo")
+
+  expect answer_to(tab, "#start", "2027-03-01") == ["2027-03-01"]
+  expect answer_to(tab, "#week-count", "2") == ["2"]
+    and answer_to(tab, "#season-goal", "1") == ["1"]
+  expect saved_plan(tab).settings
+    == Settings { ..running_plan().settings, week_count: 2, season_goal: 1 }
 }

@@ -1,6 +1,6 @@
 import json
-import test_tabs { BrowserTab, role }
-import ./pages { open_plan, saved_plan }
+import test_tabs { BrowserTab, css, role }
+import ./pages { cell, open_plan, running_plan, saved_plan, saved_rows }
 import ./rules/sites { Site }
 import ./rules/sketches { sketch }
 
@@ -57,4 +57,54 @@ fn expect_both_kept(tab: BrowserTab, form: Form, elsewhere: Elsewhere, is_heard:
 
   expect saved_plan(tab) == plan and not tab.is_visible("Save")
   if not is_heard { tab.click("Dismiss") }
+}
+
+// Gives the reason, if it's refused.
+fn remove(tab: BrowserTab, what: Str) -> Text? {
+  tab.click("Setup")
+  tab.click("Edit the {what}")
+  tab.click("Remove")
+  reason = try tab.texts(role(:alert)).first()
+  tab.click("Cancel")
+  reason
+}
+
+const site_is_kept = "This site has a recorded visit, so it can't be removed."
+
+test "a sensor or a site with a recorded visit can't be removed until that week is reopened" {
+  tab = open_plan(running_plan())
+  expect remove(tab, "sensor S2") == "This sensor has a recorded visit, so it can't be removed."
+  expect remove(tab, "site Bawana") == site_is_kept and saved_plan(tab) == running_plan()
+  tab.click("Plan")
+  tab.click(cell(1, 2))
+  tab.click("Reopen from week 2")
+  tab.click("Reopen")
+  expect remove(tab, "site Bawana") is none and remove(tab, "sensor S2") is none
+  expect remove(tab, "site Monitor") == site_is_kept and saved_rows(tab) == ["Maa."]
+}
+
+test "a site with a recorded visit keeps its kind, but may be renamed or moved" {
+  tab = open_plan(running_plan())
+  tab.click("Setup")
+  tab.click("Edit the site Bawana")
+  tab.type(css("dialog select"), "Reference monitor")
+  tab.click("Save")
+  expect tab.texts(role(:alert)) == ["This site has a recorded visit, so its kind can't change."]
+  expect tab.value(css("dialog select")) == "neighborhood" and saved_plan(tab) == running_plan()
+  tab.click("Cancel")
+  tab.click("Edit the site Alipur")
+  tab.type(role(:field, "Name"), "Dwarka")
+  tab.type("Latitude", "28.5")
+  tab.click("Save")
+  expect saved_rows(tab) == ["Mdd.", "-bb."] and saved_plan(tab).sites[1].spot.latitude == 28.5
+}
+
+test "a new sensor is held in the recorded weeks, and can be removed again" {
+  tab = open_plan(running_plan())
+  tab.click("Setup")
+  tab.click("Add a sensor")
+  tab.type(role(:field, "Name"), "S3")
+  tab.click("Save")
+  expect saved_rows(tab) == ["Maa.", "-bb.", "--.."]
+  expect remove(tab, "sensor S3") is none and saved_plan(tab) == running_plan()
 }

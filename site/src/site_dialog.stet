@@ -34,17 +34,26 @@ pub view SiteDialog(original: Site?, on.close) {
     }
 
     site = Site { name, kind: @kind, spot }
-    is_done = campaign.change(plan => if original is some(was) {
+    is_done = campaign.try_change(plan => if original is some(was) {
       plan.replace_site(position_of(was), site)
     } else {
       plan.add_site(site)
-    })
+    }) catch refusal {
+      @problem = words.refusal(refusal)
+      if original is some(was) { @kind = was.kind }
+      return
+    }
 
     if is_done { on.close() }
   }
 
   fn remove(site: Site) {
-    if campaign.change(plan => plan.remove_site(position_of(site))) { on.close() }
+    is_done = campaign.try_change(plan => plan.remove_site(position_of(site))) catch refusal {
+      @problem = words.refusal(refusal)
+      return
+    }
+
+    if is_done { on.close() }
   }
 
   <Dialog aria-label={@title} on.close={on.close()}>
