@@ -1,5 +1,5 @@
-import test_tabs { BrowserTab, css, open_tab, role }
-import ./pages { cell, figures, open_plan }
+import test_tabs { BrowserTab, css, open_tab, role, wait }
+import ./pages { cell, figures, open_plan, saved_plan }
 import ./rules/plan { Plan, Settings, max_sensors, max_sites }
 import ./rules/sites { Degrees, Site, Spot }
 import ./rules/sketches { sketch }
@@ -22,6 +22,35 @@ test "the example can be mended by clearing its lapses and filling the gaps" {
   expect figures(tab)[1..3] == [covered, "0"]
   tab.click("Fill unplanned weeks")
   expect figures(tab)[0] == "40 of 40" and figures(tab)[2] == "0"
+}
+
+test "the example's first 18 weeks can be recorded, and mending it then leaves them alone" {
+  set_time_limit(240s)
+  tab = open_tab("/")
+  expect tab.texts(css(".summary div"))[1] == "Covered weeks (0 recorded) 539"
+  tab.click(cell(1, 18))
+  tab.click("Record through week 18")
+  tab.click(role(:button, "Record"))
+  expect tab.texts(css(".summary div"))[1] == "Covered weeks (213 recorded) 539"
+  tab.click("Coverage")
+  tab.type("Find a neighborhood", "Burari")
+  wait(1s)
+  expect tab.texts(css(".score, .recorded"))[..4] == ["6", "6 recorded", "2", "0 recorded"]
+
+  before = saved_plan(tab)
+  tab.click("Plan")
+  tab.click("Clear these weeks")
+  tab.click("Fill unplanned weeks")
+  for position, sensor in saved_plan(tab).sensors {
+    expect sensor.weeks[..18] == before.sensors[position].weeks[..18]
+  }
+
+  expect figures(tab)[2] == "12"
+    and tab.texts(css(".lapses li")) == [
+      "Drongo at Chanakyapuri, weeks 15–18 Check too old",
+      "Egret at Nizamuddin, weeks 15–18 Check too old",
+      "Heron at Karol Bagh, weeks 15–18 Check too old",
+    ]
 }
 
 test "every tab fits a phone, with its panels one above another" {

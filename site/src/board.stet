@@ -127,13 +127,14 @@ view SensorRow(sensor: Size, row: List<SensorWeek>) {
         } else {
           place
         }
+        status = if campaign.plan.is_recorded(week) { ". Recorded" } else { "" }
         <div
           id={selection.cell_id(cell)}
           role="gridcell"
           class="cell mark-{entry.mark.name}"
           class.starts={week == stay.first}
           class.ends={week == stay.last}
-          aria-label="{@name}, week {week + 1}: {about}{if campaign.plan.is_recorded(week) { ". Recorded" } else { "" }}"
+          aria-label="{@name}, week {week + 1}: {about}{status}"
           aria-selected={selection.block.has(cell)}
           data-tip="{about}"
           on.pointerdown={begin_drag(cell, event)}

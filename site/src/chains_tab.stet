@@ -51,7 +51,13 @@ pub view ChainsTab() {
           </button>
         </div>
       </div>
-      <p>"These chains follow the plan. They don't show which visits took place."</p>
+      if campaign.plan.recorded_weeks == 0 {
+        <p>"These chains follow the plan. They don't show which visits took place."</p>
+      } else {
+        <p>
+          "Recorded through week {campaign.plan.recorded_weeks}. Any later weeks follow the plan."
+        </p>
+      }
       <ChainDiagram sensor={@sensor} verdicts={weeks.map(it => it.verdict)}/>
       <Legend>
         for mark in [Mark.direct, :relayed, :untrusted, :no_data] {

@@ -1,6 +1,6 @@
 import csv
 import test_tabs { BrowserTab, css, wait }
-import ./pages { open_plan }
+import ./pages { cell, choose_file, open_plan, running_plan }
 import ./rules/sketches { sketch }
 
 with test_tabs
@@ -73,4 +73,42 @@ test "a week with no data has a row of its own, with no chain" {
   expect tab.texts(css("h2")) == ["S1 is trusted in 2 of 3 weeks"]
   expect tab.texts(css("td .badge")) == ["Trusted", "No data", "Trusted"]
   expect tab.count(css(".steps")) == 2 and tab.count(css("rect.mark-no_data")) == 1
+}
+
+test "the tab says where the record ends, on screen and on paper" {
+  tab = open_plan(running_plan())
+  tab.click("Chains")
+  for is_printing in [false, true] {
+    tab.set_printing(is_printing)
+    expect tab.texts(css("section > p"))
+      == ["Recorded through week 2. Any later weeks follow the plan."]
+  }
+}
+
+test "the spreadsheet has the record and the marks, after a reload and from a saved file" {
+  tab = open_plan(running_plan())
+  tab.click(cell(2, 3))
+  tab.click("Mark No data")
+  if each(true, false) {
+    tab.reload()
+  } else {
+    tab.click("Save as a file")
+    tab.click("Start over")
+    tab.click("Start with no sensors or sites")
+    tab.click("Replace")
+    choose_file(tab, tab.downloads()[0].text())
+    tab.click("Replace")
+  }
+
+  tab.click("Chains")
+  tab.click("All sensors (CSV)")
+  sheet = tab.downloads().last() else panic("nothing was downloaded")
+  expect sheet.text().lines() == [
+    "Sensor,Week,Date,Site,Verdict,Chain,Status",
+    "S1,1,2027-03-01,Monitor,Trusted,Week 1: S1 beside the monitor at Monitor,Recorded",
+    "S1,2,2027-03-08,Alipur,Trusted,Week 1: S1 beside the monitor at Monitor,Recorded",
+    "S1,3,2027-03-15,Alipur,Trusted,Week 1: S1 beside the monitor at Monitor,Planned",
+    "S2,2,2027-03-08,Bawana,Not checked yet,,Recorded",
+    "S2,3,2027-03-15,Bawana,No data,,Planned",
+  ]
 }

@@ -4,3 +4,4 @@
 .strip .mark-no_data { height: 45% }
 .strip .mark-empty { height: 30% }
 .new-season { margin-left: 1.5% }
+.recorded { display: block; font-size: 0.72rem; line-height: 1.2 }

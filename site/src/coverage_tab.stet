@@ -94,6 +94,9 @@ view SeasonScore(score: Score) {
   } else {
     <span class="score">{score.covered}</span>
   }
+  if campaign.plan.recorded_weeks > 0 {
+    <small class="recorded muted">"{score.recorded} recorded"</small>
+  }
 }
 
 view Strip(report: Report) {

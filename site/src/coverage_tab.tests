@@ -1,5 +1,5 @@
 import test_tabs { css, role, wait }
-import ./pages { open_plan }
+import ./pages { open_plan, running_plan }
 import ./rules/sketches { sketch }
 
 with test_tabs
@@ -36,4 +36,12 @@ test "a site whose only sensor has no data isn't shown as covered, untrusted or 
   expect tab.count(css(".strip .mark-no_data")) == 1
     and tab.count(css(".strip .mark-untrusted")) == 1
   expect tab.count(css(".strip .mark-covered")) == 0
+}
+
+test "the total and each season say how many of their covered weeks are recorded" {
+  tab = open_plan(running_plan())
+  tab.click("Coverage")
+  expect tab.texts(css(".summary div"))[1] == "Covered weeks (1 recorded) 2"
+  expect tab.texts(css(".score, .recorded"))
+    == ["0 of 2", "0 recorded", "0 of 2", "0 recorded", "2", "1 recorded"]
 }

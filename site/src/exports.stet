@@ -24,8 +24,8 @@ pub fn moving_lists(traced: Traced) -> Text {
   finish(sheet)
 }
 
-// There's a row for each week that a sensor is at a site. The page doesn't know which visits took
-// place, and each row says so, since it may be read apart from the rest.
+// There's a row for each week that a sensor is at a site. Each says whether it's recorded or only
+// planned, since it may be read apart from the rest.
 pub fn chain_records(plan: Plan, board: Board) -> Text {
   var sheet = csv.Writer.for_people(',', [:words, :general, :general, :words])
   sheet.write_row(["Sensor", "Week", "Date", "Site", "Verdict", "Chain", "Status"])
@@ -39,7 +39,7 @@ pub fn chain_records(plan: Plan, board: Board) -> Text {
         plan.sites[site].name,
         words.headline(entry.verdict),
         entry.verdict.chain().map(chain => chain_text(plan, chain)) else "",
-        "Planned",
+        if plan.is_recorded(week) { "Recorded" } else { "Planned" },
       ])
     }
   }

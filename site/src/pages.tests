@@ -49,6 +49,11 @@ pub fn verdict_of(tab: BrowserTab, sensor: Int, week: Int) -> Text {
   tab.texts(css(".inspector .badge"))[0]
 }
 
-// S1 is at Monitor and then at Alipur twice, and S2 has two untrusted weeks at Bawana. The first two
-// of the four weeks are recorded.
+// S1 is at Monitor and then at Alipur twice, and S2 has two untrusted weeks at Bawana. The first
+// two of the four weeks are recorded.
 pub fn running_plan() -> Plan { recorded_through(sketch(["Maa.", ".bb."]), 2) }
+
+pub fn choose_file(tab: BrowserTab, text: Str) {
+  tab.add_file("plan.json", "application/json", text.bytes)
+  tab.type(css("input[type=file]"), "plan.json")
+}

@@ -1,13 +1,8 @@
-import test_tabs { BrowserTab, css, open_tab, role }
-import ./pages { cell, figures, open_plan, running_plan, saved_plan, saved_rows }
+import test_tabs { css, open_tab, role }
+import ./pages { cell, choose_file, figures, open_plan, running_plan, saved_plan, saved_rows }
 import ./rules/sketches { sketch }
 
 with test_tabs
-
-fn choose_file(tab: BrowserTab, text: Str) {
-  tab.add_file("plan.json", "application/json", text.bytes)
-  tab.type(css("input[type=file]"), "plan.json")
-}
 
 test "a plan that was saved as a file can be opened after it's cleared" {
   tab = open_plan(sketch(["Ma-"]))

@@ -23,7 +23,9 @@ pub view PlanTab() {
             <input type="checkbox" role="switch" checked={edit @fits_all_weeks}/>"Fit all weeks"
           </label>
         </div>
-        <div class="row controls"><OutageControls/><RecordControls week={selection.cursor.column}/></div>
+        <div class="row controls">
+          <OutageControls/><RecordControls week={selection.cursor.column}/>
+        </div>
         <Board is_fitted={@fits_all_weeks}/>
         <MarkLegend/>
       </section>

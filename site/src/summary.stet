@@ -13,7 +13,10 @@ pub view Summary() {
         "{@complete} of {campaign.reports.size}"
       </dd>
     </div>
-    <div><dt>"Covered weeks"</dt><dd>{coverage.covered_weeks(campaign.reports)}</dd></div>
+    <div>
+      <dt>"Covered weeks ({coverage.recorded_covered_weeks(campaign.reports)} recorded)"</dt>
+      <dd>{coverage.covered_weeks(campaign.reports)}</dd>
+    </div>
     <div><dt>"Untrusted sensor-weeks"</dt><dd class.danger={@untrusted > 0}>{@untrusted}</dd></div>
     <div><dt>"Unplanned sensor-weeks"</dt><dd>{campaign.weeks_marked(:unplanned)}</dd></div>
   </dl>

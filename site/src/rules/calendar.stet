@@ -26,7 +26,9 @@ fn day_of(settings: Settings, week: Int, day: Int) -> Date {
 
 pub fn first_day(settings: Settings, week: Int) -> Date { day_of(settings, week, 0) }
 
-pub fn is_over(settings: Settings, week: Int, today: Date) -> Bool { today > day_of(settings, week, 6) }
+pub fn is_over(settings: Settings, week: Int, today: Date) -> Bool {
+  today > day_of(settings, week, 6)
+}
 
 // A week belongs to the season that has most of its days.
 pub fn season_of(settings: Settings, week: Int) -> Season {

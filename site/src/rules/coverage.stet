@@ -77,18 +77,26 @@ pub fn Traced.covers(self, site: Size) -> List<Cover> {
   List.filled_by(@chains.size, week => @cover(site, week))
 }
 
-// How one site does in one season.
-pub data Score { key season: Season, covered: Int, needed: Int }
+// How one site does in one season. `recorded` is how many of its covered weeks are in the record.
+pub data Score { key season: Season, covered: Int, recorded: Int, needed: Int }
 
 pub fn Score.is_missed(self) -> Bool { @covered < @needed }
 
 // `covers` and `seasons` have an entry for each week. A season that has fewer weeks in the campaign
 // than the goal only needs those, so one that's outside the campaign is never missed.
-pub fn score(covers: [Cover], seasons: [Season], season: Season, goal: SeasonGoal) -> Score {
+pub fn score(
+  covers: [Cover],
+  seasons: [Season],
+  season: Season,
+  goal: SeasonGoal,
+  recorded_weeks: Size,
+) -> Score {
   require covers.size == seasons.size
   claim result.season == season
   claim result.covered == range_list(0, covers.size)
     .count(week => seasons[week] == season and covers[week] == :covered)
+  claim result.recorded == range_list(0, covers.size)
+    .count(week => week < recorded_weeks and seasons[week] == season and covers[week] == :covered)
   claim result.needed == min(goal, seasons.count(it => it == season))
 
   // A season of the campaign that has no trusted reading in it always counts as missed.
@@ -96,12 +104,14 @@ pub fn score(covers: [Cover], seasons: [Season], season: Season, goal: SeasonGoa
     any week in 0..covers.size { seasons[week] == season and covers[week] == :covered }
   }
 
-  var covered = 0
+  var covered = 0, recorded = 0
   for week in 0..covers.size {
-    if seasons[week] == season and covers[week] == :covered { covered += 1 }
+    if seasons[week] != season or covers[week] != :covered { continue }
+    covered += 1
+    if week < recorded_weeks { recorded += 1 }
   }
 
-  Score { season, covered, needed: min(goal, seasons.count(it => it == season)) }
+  Score { season, covered, recorded, needed: min(goal, seasons.count(it => it == season)) }
 }
 
 // One neighborhood's campaign. It has a score for each season that the campaign reaches.
@@ -130,6 +140,15 @@ spec fn Traced.covered_in(self, site: Size, season: Season) -> Int {
   )
 }
 
+// How many of those are recorded.
+spec fn Traced.recorded_in(self, site: Size, season: Season) -> Int {
+  range_list(0, @plan.settings.week_count).count(
+    week => week < @plan.recorded_weeks
+      and calendar.season_of(@plan.settings, week) == season
+      and @cover(site, week) == :covered
+  )
+}
+
 // The site has fewer covered weeks in the season than the goal, and could have had more.
 spec fn Traced.misses(self, site: Size, season: Season) -> Bool {
   covered = @covered_in(site, season)
@@ -146,6 +165,7 @@ spec fn Traced.is_told_by(self, report: Report) -> Bool {
     and report.scores.map(it => it.season) == Season.all.filter(season => @weeks_in(season) > 0)
     and every it in report.scores {
       it.covered == @covered_in(report.site, it.season)
+        and it.recorded == @recorded_in(report.site, it.season)
         and it.needed == min(@plan.settings.season_goal, @weeks_in(it.season))
     }
     and every season: Season { report.missed().has(season) == @misses(report.site, season) }
@@ -177,7 +197,9 @@ pub fn Traced.reports(self) -> List<Report> {
         == @covered_in(site, season)
     }
 
-    scores = reached.map(season => score(covers, seasons, season, @plan.settings.season_goal))
+    scores = reached.map(
+      season => score(covers, seasons, season, @plan.settings.season_goal, @plan.recorded_weeks)
+    )
     report = Report { site, name: place.name, covers, scores }
     prove report.scores.map(it => it.season) == reached
     prove every it in report.scores { it.covered == @covered_in(site, it.season) }
@@ -245,4 +267,8 @@ pub fn complete_count(reports: [Report]) -> Int {
 
 pub fn covered_weeks(reports: [Report]) -> Int {
   reports.sum(report => report.covers.count(cover => cover == :covered))
+}
+
+pub fn recorded_covered_weeks(reports: [Report]) -> Int {
+  reports.sum(report => report.scores.sum(it => it.recorded))
 }

@@ -5,7 +5,7 @@ import ./sketches { sketch }
 test "a week counts once, if any sensor there is trusted" {
   alipur = Traced(sketch(["Maab.a", "a.ab.."], max_links: 1)).reports()[0]
   expect alipur.covers == [:untrusted, :covered, :covered, :empty, :empty, :untrusted]
-  expect alipur.scores == [Score { season: :summer, covered: 2, needed: 2 }]
+  expect alipur.scores == [Score { season: :summer, covered: 2, recorded: 0, needed: 2 }]
 }
 
 test "each season is scored by itself, and a short one only needs the weeks that it has" {

@@ -93,7 +93,14 @@ test "the reports agree with the model" (doodle: Doodle) {
       weeks = weeks_of(plan, season)
       if weeks.is_empty() { continue }
       covered = weeks.count(week => covers[week] == :covered)
-      scores.push(Score { season, covered, needed: min(weeks.size, plan.settings.season_goal) })
+      recorded = weeks.count(week => covers[week] == :covered and week + 1 <= plan.recorded_weeks)
+      scores.push(Score {
+        season,
+        covered,
+        recorded,
+        needed: min(weeks.size, plan.settings.season_goal),
+      })
+
       if covered < plan.settings.season_goal and covered < weeks.size { missed.push(season) }
     }
 

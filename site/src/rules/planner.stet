@@ -85,7 +85,13 @@ fn Round.new(plan: Plan, week: Size, reports: [Report]) -> Round {
   seasons = calendar.seasons(plan.settings)
   var is_short = List.filled(plan.sites.size, false)
   for report in reports {
-    score = coverage.score(report.covers, seasons, seasons[week], plan.settings.season_goal)
+    score = coverage.score(
+      report.covers,
+      seasons,
+      seasons[week],
+      plan.settings.season_goal,
+      plan.recorded_weeks,
+    )
     is_short[report.site] = score.is_missed()
   }
 
