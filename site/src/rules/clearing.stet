@@ -69,6 +69,22 @@ pub proof fn clearing_loses_nothing(traced: Traced, site: Size, sensor: Size, we
       chain_survives(traced, after.plan, found.links, other, week)
     }
   }
+
+  // Clearing makes no new chain either.
+  prove every other in 0..traced.plan.sensors.size {
+    if after.chains[week][other] is some(chain) {
+      vouches_for(traced.plan, chain.links, other, week)
+    }
+  } by {
+    if after.chains[week][other] is some(found) {
+      chain_was_there(traced, after.plan, found.links, other, week)
+    }
+  }
+}
+
+proof fn chain_was_there(traced: Traced, cleared: Plan, links: [Link], sensor: Int, week: Int) {
+  require is_cleared(cleared, traced) and vouches_for(cleared, links, sensor, week)
+  claim vouches_for(traced.plan, links, sensor, week)
 }
 
 // No good chain runs through an untrusted week, since the first links of a good chain vouch for

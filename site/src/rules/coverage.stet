@@ -197,12 +197,19 @@ pub fn Traced.reports(self) -> List<Report> {
         == @covered_in(site, season)
     }
 
+    prove every season: Season {
+      range_list(0, covers.size).count(
+        week => week < @plan.recorded_weeks and seasons[week] == season and covers[week] == :covered
+      ) == @recorded_in(site, season)
+    }
+
     scores = reached.map(
       season => score(covers, seasons, season, @plan.settings.season_goal, @plan.recorded_weeks)
     )
     report = Report { site, name: place.name, covers, scores }
     prove report.scores.map(it => it.season) == reached
     prove every it in report.scores { it.covered == @covered_in(site, it.season) }
+    prove every it in report.scores { it.recorded == @recorded_in(site, it.season) }
     prove every season: Season {
       if @weeks_in(season) > 0 {
         any it in report.scores { it.season == season }

@@ -190,6 +190,7 @@ fn Round.last_reading(self, sensor: Size) -> Int {
 
 fn Round.unfinished_visit(self, sensor: Size) -> Size? {
   site = try @plan.site_of(sensor, @week - 1)
+  if @plan.sites[site].kind == :monitor { return none }
   if @is_short[site] and not @is_covered(site) { site } else { none }
 }
 

@@ -116,6 +116,12 @@ pub proof fn is_safe_to_miss(
     }
   }
 
+  prove every s: Int {
+    every w: Int {
+      if missed.plan.is_checked(s, w) { actual.plan.is_checked(s, w) }
+    }
+  }
+
   prove every s in 0..traced.plan.sensors.size {
     if missed.chains[other_week][s] is some(chain) {
       vouches_for(actual.plan, chain.links, s, other_week)
