@@ -3,6 +3,7 @@
 import json { Json }
 import time { Date }
 import ./calendar { Span }
+import ./record { Removed, keeps_record }
 import ./sites { Name, Site, name_key, office_name }
 
 pub const weeks_in_year = 52
@@ -65,6 +66,10 @@ pub type Plan {
   claim @recorded_weeks <= @settings.week_count
   claim every sensor in @sensors {
     every week in 0..@recorded_weeks { sensor.weeks[week] != :unplanned }
+  }
+  // Only reopening changes the record. The two methods that remove something claim it themselves.
+  claim every method except [reopen_from, remove_sensor, remove_site] {
+    keeps_record(old self, self, Removed {})
   }
 
 pub Plan is Json
@@ -282,7 +287,7 @@ pub fn Plan.rename_sensor(edit self, sensor: Size, name: Name) {
 pub fn Plan.remove_sensor(edit self, sensor: Size) {
   require sensor < @sensors.size
   claim fails == any week in 0..old @recorded_weeks { (old self).site_of(sensor, week) is not none }
-  claim if fails { self == old self }
+  claim if fails { self == old self } else { keeps_record(old self, self, Removed { sensor }) }
 
   // The others keep their names, their weeks and their order.
   claim @settings == old @settings and @sites == old @sites
@@ -374,7 +379,11 @@ pub fn Plan.set_down(edit self, monitor: Size, weeks: Span, is_down: Bool) {
 pub fn Plan.remove_site(edit self, removed: Size) {
   require removed < @sites.size
   claim fails == (old self).has_recorded_visit(removed)
-  claim if fails { self == old self }
+  claim if fails {
+    self == old self
+  } else {
+    keeps_record(old self, self, Removed { site: removed })
+  }
 
   // The weeks at that site become unplanned, and every other week stays where it was.
   claim @settings == old @settings and have_same_names(@sensors, old @sensors)

@@ -22,13 +22,14 @@ pub fn Verdict.chain(self) -> Chain? {
 }
 
 // The reason that's given is true, and the chain that's shown with it is real.
-spec fn Verdict.is_true_of(self, plan: Plan, sensor: Int, week: Int) -> Bool {
+pub spec fn Verdict.is_true_of(self, plan: Plan, sensor: Int, week: Int) -> Bool {
   match self {
     :trusted(chain) => vouches_for(plan, chain.links, sensor, week)
     :too_long(chain) =>
       is_recent(plan, chain.links, sensor, week) and chain.links.size > plan.settings.max_links
-    :too_old(chain) =>
-      leads_to(plan, chain.links, sensor, week) and has_no_recent_chain(plan, sensor, week)
+    :too_old(chain) => leads_to(plan, chain.links, sensor, week)
+      and has_no_recent_chain(plan, sensor, week)
+      and any earlier in 0..week { is_recent(plan, chain.links, sensor, earlier) }
     :unchecked => every earlier in 0..=week { has_no_recent_chain(plan, sensor, earlier) }
     :no_data => plan.sensors[sensor].weeks[week] is :no_data(_)
   }
