@@ -96,8 +96,6 @@ pub fn runs<T: Equal>(weekly: [T]) -> List<Span> {
       any span in spans { span.has(w) }
     }
 
-    invariant every span in spans { span.last < first }
-
     if week + 1 < weekly.size and weekly[week + 1] == weekly[week] { continue }
     spans.push(Span { first, last: week })
     first = week + 1

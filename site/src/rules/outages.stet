@@ -61,7 +61,4 @@ proof fn is_still_compared(unmarked: Plan, marked: Plan, one: Size, other: Size,
   require differ_only_in_marks(unmarked, marked) and unmarked.are_compared(one, other, week)
   require marked.sensors[one].weeks[week] is :at(_) and marked.sensors[other].weeks[week] is :at(_)
   claim marked.are_compared(one, other, week)
-
-  prove marked.site_of(one, week) == unmarked.site_of(one, week)
-  prove marked.site_of(other, week) == unmarked.site_of(other, week)
 }

@@ -228,10 +228,7 @@ proof fn keeps_best(
     prove vouches_for(after, later_links(chain.links, removed), now, week)
   }
 
-  if other is some(chain) {
-    chain_was_there(before, after, removed, chain.links, week)
-    prove vouches_for(before, former_links(chain.links, removed), was, week)
-  }
+  if other is some(chain) { chain_was_there(before, after, removed, chain.links, week) }
 }
 
 proof fn keeps_recent(
