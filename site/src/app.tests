@@ -2,7 +2,7 @@ import test_tabs { BrowserTab, css, open_tab, role, wait }
 import ./pages { cell, figures, open_plan, saved_plan }
 import ./rules/plan { Plan, Settings, max_sensors, max_sites }
 import ./rules/sites { Degrees, Site, Spot }
-import ./rules/sketches { sketch }
+import ./rules/sketches { sketch, with_monitor_down }
 
 with test_tabs
 
@@ -102,6 +102,22 @@ test "the largest plan can be filled and edited" {
   tab.click(cell(2, 1))
   tab.press("delete")
   expect figures(tab)[2] != "0"
+}
+
+test "the largest plan can be filled around a long outage, marked and recorded" {
+  set_time_limit(240s)
+  tab = open_plan(with_monitor_down(largest_plan(), 2, 52))
+  tab.click("Fill unplanned weeks")
+
+  // One check is good for the next 26 weeks, and then nothing can be trusted.
+  expect figures(tab)[1..] == ["{40 * 26}", "0", "{40 * 25}"]
+  tab.click(cell(2, 2))
+  tab.click("Mark No data")
+  tab.click(cell(2, 52))
+  tab.click("Record through week 52")
+  tab.click(role(:button, "Record"))
+  expect tab.texts(css(".summary div"))[1] == "Covered weeks (1039 recorded) 1039"
+  expect figures(tab)[2..] == ["0", "0"]
 }
 
 fn first_column(tab: BrowserTab, table: Str) -> List<Text> {

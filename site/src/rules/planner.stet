@@ -76,6 +76,7 @@ type Round {
   chains: List<Chain?>,  // These are each sensor's chain, and the site that it measures.
   chosen: List<Size?>,
   is_short: List<Bool>,  // This says whether each site needs more weeks this season.
+  has_monitor: List<Bool>,  // This says whether any monitor is working in each week.
 }
 
 fn Round.new(plan: Plan, week: Size, reports: [Report]) -> Round {
@@ -96,7 +97,8 @@ fn Round.new(plan: Plan, week: Size, reports: [Report]) -> Round {
   }
 
   chosen = List.filled_by(plan.sensors.size, sensor => plan.measured_site(sensor, week))
-  Round { plan, week, chains: trust.trace_week(plan, week), chosen, is_short }
+  has_monitor = List.filled_by(plan.week_count(), it => plan.sites.any(site => site.can_check(it)))
+  Round { plan, week, chains: trust.trace_week(plan, week), chosen, is_short, has_monitor }
 }
 
 fn Round.choose_sites(edit self) {
@@ -180,7 +182,7 @@ fn Round.last_reading(self, sensor: Size) -> Int {
   var last = @week
   for week in @week + 1..@plan.week_count() {
     is_unplanned = @plan.sensors[sensor].weeks[week] == :unplanned
-    if (is_unplanned and @has_monitor(week)) or @plan.is_checked(sensor, week) { break }
+    if (is_unplanned and @has_monitor[week]) or @plan.is_checked(sensor, week) { break }
 
     if is_unplanned or @plan.measured_site(sensor, week) is not none { last = week }
   }
@@ -224,7 +226,7 @@ fn Round.is_worth_borrowing(self, chain: Chain, sensor: Size) -> Bool {
   limits = @plan.settings
   is_fresh =
     chain.age(@week) * 4 <= limits.max_age and chain.age(@last_reading(sensor)) <= limits.max_age
-  is_only_way = not @has_monitor(@week) and chain.age(@week) < limits.max_age
+  is_only_way = not @has_monitor[@week] and chain.age(@week) < limits.max_age
   chain.links.size < limits.max_links
     and (is_fresh or is_only_way)
     and chain.monitor_week() > (@chains[sensor].map(own => Int(own.monitor_week())) else -1)
@@ -239,8 +241,6 @@ fn Round.is_covered(self, site: Size) -> Bool {
 }
 
 fn Round.is_down(self, site: Size) -> Bool { @plan.sites[site].is_down(@week) }
-
-fn Round.has_monitor(self, week: Size) -> Bool { @plan.sites.any(site => site.can_check(week)) }
 
 fn Round.sites_of(self, kind: Kind) -> List<Size> {
   List
