@@ -7,7 +7,7 @@ A planner for a Delhi clean air campaign that moves a few cheap sensors among ma
 
 It opens on a made-up year for fifteen sensors and forty neighborhoods, with two missed checks and an unfinished winter to mend.
 
-- **Plan.** Pick a week to see its chain, or why it isn't trusted. Select some weeks, and type a site or click one on the map to send sensors there. **Fill unplanned weeks** plans the rest.
+- **Plan.** Pick a week to see its chain, or why it isn't trusted. Select some weeks, and type a site or click one on the map to send sensors there. **Fill unplanned weeks** plans the rest. The buttons above the board mark outages and record finished weeks.
 - **Coverage** shows which neighborhoods miss which seasons.
 - **Moving lists** has each week's list, to print, copy as a message or download. Its map marks the sites that receive a sensor.
 - **Chains** has each sensor's comparisons, to print or download.
@@ -28,17 +28,19 @@ The plan is kept in the browser, where it outlasts a crash, and can be saved as 
 
 There are two marks, which can be set and removed in weeks that aren't recorded. Neither moves a sensor.
 
-- **No data** marks the selected weeks that are at a site. In them the sensor covers nothing and is in no comparison. Their verdict is "No data", with no chain, and they aren't untrusted readings. Earlier chains keep aging, and still serve afterwards. Sending or clearing a week removes its mark.
-- **Down** marks a monitor for the selected weeks. No sensor is checked against it then. Sensors there are still compared with each other, and one with no good chain is an untrusted reading. Filling sends no sensor there, and a moving list that does says "The monitor is down". A monitor that becomes a neighborhood loses its marks.
+- **No data** marks the selected weeks that are at a site. In them the sensor covers nothing and is in no comparison. Their verdict is "No data", with no chain, and they aren't untrusted readings. Earlier chains keep aging, and still serve afterwards. Sending or clearing a week removes its mark. A moving list adds "(no data)" to a move into such a week.
+- **Down** marks a monitor for the selected weeks. No sensor is checked against it then. Sensors there are still compared with each other, and one with no good chain is an untrusted reading. Filling sends no sensor there, and a moving list that does says "The monitor is down". The board has a row for each monitor that's marked. A monitor that becomes a neighborhood loses its marks, even those in recorded weeks, which it can only do if it has no recorded visit.
+- **Filling works around Down marks.** It checks a sensor early if every monitor will be down when its chain expires, and meanwhile checks one beside another if that helps.
 
 ### The record
 
 - **Record through week N** says that weeks 1 to N happened as the board shows. It asks first if week N isn't over by the device's date. Unplanned weeks among them become held at the office, as do those of a sensor that's added later.
 - **Reopen from week N** asks first, and makes that week and later ones planned again. It changes nothing else, so held weeks stay held.
 - **Sending, clearing or marking** a range that has a recorded week changes nothing, and the page names the earliest. Filling, **Clear these weeks** and **Clear every week** leave recorded weeks and Down marks alone. Recorded untrusted readings stay listed and counted.
-- **Setup** refuses to change the first day or the allowed age or links while there's a record, or to cut off a recorded week. It refuses to remove a sensor or a site that has a recorded visit, or to change such a site's kind. Names, positions and the goal may change.
+- **Setup** refuses to change the first day or the allowed age or links while there's a record, or to cut off a recorded week. It refuses to remove a sensor or a site that has a recorded visit, or to change such a site's kind. A week with no data is still a visit. Names, positions and the goal may change.
 - **Replacing the plan** loses the record, and its question says so.
-- **Seasons count recorded and planned weeks alike,** and today's date changes no verdict. The Chains tab says where the record ends, on screen and on paper, and each row of its spreadsheet has the status "Recorded" or "Planned".
+- **Seasons count recorded and planned weeks alike,** and today's date changes no verdict. The total of covered weeks says how many are recorded, and so does each season in Coverage once there's a record. The Chains tab says where the record ends, on screen and on paper, and each row of its spreadsheet has the status "Recorded" or "Planned".
+- **Records and marks are kept** in the browser and in files. An older plan opens with none.
 
 ### What the brief leaves open
 
@@ -64,23 +66,31 @@ The rules are in site/src/rules, where chains.stet defines a good chain. These h
 
 **Trust**
 
-- A week is covered exactly when a sensor at that site has a good chain. None counts without one, and no good chain is overlooked. Nothing counts unless some sensor was at a monitor within the allowed age (coverage.stet).
+- A week is covered exactly when a sensor with data at that site has a good chain. None counts without one, and no good chain is overlooked. Nothing counts unless some sensor was at a monitor within the allowed age (coverage.stet).
 - The chain that's found is the best there is, and has no sensor in it twice. A sensor that's in another's chain has a strictly better one of its own that week, so no sensors are in each other's chains, as a pair or round a longer circle (trust.stet). Two chains may still pass between the same two sensors in opposite directions.
-- The board marks a week at a site as trusted exactly when it has a good chain, and a reading as direct exactly when that chain has one link. The list of untrusted readings has each one once, at its own site, and nothing else. Their total is right (verdicts.stet).
-- The reason that's given for an untrusted week is true, and its chain is in the plan. "Too many links" has a recent chain that's over the limit. "Check too old" has a chain, and no recent one of any length. "Not checked yet" has never had a recent one. Weeks that share a line of the list have the same reason (verdicts.stet).
-- A visit has a warning exactly when missing it would lose a covered week besides its own, and the number is right. One with no warning can be missed, wherever the sensor spends that week instead, and no other covered week is lost (stakes.stet). That's for one missed visit at a time: if either of two checks is enough, neither has a warning.
+- The board marks a week at a site as trusted exactly when it has data and a good chain, and a reading as direct exactly when that chain has one link. The list of untrusted readings has each one once, at its own site, and nothing else. Their total is right (verdicts.stet).
+- The reason that's given for an untrusted week is true, and its chain is in the plan. "Too many links" has a recent chain that's over the limit. "Check too old" has a chain that was once recent, and no recent one of any length. "Not checked yet" has never had a recent one. "No data" is given for just the weeks with that mark. Weeks that share a line of the list have the same reason (verdicts.stet).
+- No chain that's shown has a check at a monitor that was down, or a comparison in which either sensor had no data. A chain that's good without the marks, and that none of them touches, still covers its week (outages.stet).
+- A recorded visit has no warning. A planned one has a warning exactly when missing it would lose a covered week besides its own, and the number is right. One with no warning can be missed, wherever the sensor spends that week instead, and no other covered week is lost (stakes.stet). That's for one missed visit at a time: if either of two checks is enough, neither has a warning.
 
 **Seasons**
 
 - A week's season is that of its middle day (calendar.stet).
-- Each neighborhood has one report, and no monitor has any. A report has one score for each season of the campaign, with the weeks that are covered and the weeks that are needed (coverage.stet).
+- Each neighborhood has one report, and no monitor has any. A report has one score for each season of the campaign, with the weeks that are covered, those of them that are recorded, and the weeks that are needed (coverage.stet).
 - A neighborhood is listed as missing a season exactly when it has fewer covered weeks than it needs, so one with none is always listed. The count of those with every season follows the same scores (coverage.stet).
+
+**The record**
+
+- Every edit of a plan but reopening keeps each recorded week's visits and checks, and the settings that date and judge them (plan.stet). So that week keeps its dates, no chain up to it comes or goes, and each sensor keeps its verdict, with a chain of the same age and length if it's trusted (record.stet). That the page shows the very same chain, where several would do, is only tested.
+- Sending, clearing, marking and Setup's edits are refused on the record's account exactly when the rules above say, and then change nothing (plan.stet, ranges.stet). Which reason is given is only tested.
+- Recording changes nothing but the unplanned weeks that it holds, and reopening changes no week (plan.stet).
 
 **Edits and moves**
 
 - A sensor has one slot for each week, so two sites can't be written down. Filling a slot changes no other. Adding, renaming or removing a sensor, and adding or editing a site, leave every other week where it was. Removing a site only frees its own weeks (plan.stet).
-- **Clear these weeks** frees just the untrusted readings. The same weeks are covered afterwards, and no untrusted reading is left (clearing.stet).
-- **Fill unplanned weeks** only changes weeks that were unplanned. Every reading that it adds is trusted, and none that was trusted stops being so (planner.stet). That it fills anything is only tested.
+- Sending, clearing or marking changes only the selected weeks, and neither mark moves a sensor (ranges.stet, plan.stet).
+- **Clear these weeks** frees just the untrusted readings that aren't recorded. The same weeks are covered afterwards, and only the recorded ones are left untrusted (clearing.stet).
+- **Fill unplanned weeks** only changes weeks that were unplanned. Every reading that it adds is trusted, none that was trusted stops being so, and no sensor is sent to a monitor that's down (planner.stet). That it fills anything is only tested.
 - A week's moves have just the sensors whose site changes, once each, with the right start and end (moves.stet). Their wording is only tested.
 - Rounding a position's digits moves it by at most half a millionth of a degree, and a half goes up (positions.stet). Finding those digits in what was typed, and accepting every position that's on the map, are only tested.
 - If the whole name of a place on offer is typed, the first match has that name (picker.stet).
@@ -91,14 +101,17 @@ The proofs stop at the values that the views are given. They don't say that a vi
 
 - No slot names a site that doesn't exist, and the rule on names holds. A plan is checked when it's read from a file or the browser, and an edit checks the site or the name that it's given on every call. It's proved that nothing else could break either rule, and that a name which Setup's reader accepts is allowed and unlike the others that it was given (plan.stet, names.stet).
 - The limits on a plan's size, settings and positions.
+- A plan that's read has no unplanned week in its record, no record beyond its end, and no Down mark on a neighborhood.
 - The planner never changes a choice that it has made in the same week, which its proof relies on.
 
 ## What's only tested
 
-- That the claims' definitions say what the rules above do. The reports, the marks, the warnings and the list of untrusted readings are compared with a separate, plain model (model.tests). Its generated plans have any start, length and goal, up to eight sensors, and up to twelve sites, any of which may be monitors.
-- How well the planner does. It gives every neighborhood of the example every season.
+- That the claims' definitions say what the rules above do. The reports, the marks, the warnings and the list of untrusted readings are compared with a separate, plain model (model.tests). Its generated plans have any start, length and goal, up to eight sensors, and up to twelve sites, any of which may be monitors, with and without outages and a record.
+- How well the planner does. It gives every neighborhood of the example every season. It has been tried on a few outages.
+- That No data is set on just the weeks at a site, and goes when one is sent or cleared.
+- Whether a week is over, and that the page only replaces the whole plan when it's asked to.
 - Which names count as alike, that Setup accepts a good one, and the numbering of an older plan's names.
-- Which chain is shown for an untrusted week, that weeks in a row with the same reason share a line of the list, the suggested sites, the totals of covered and unplanned weeks, and the dates and distances that are shown.
+- Which chain is shown for an untrusted week, that weeks in a row with the same reason share a line of the list, the suggested sites, the totals of covered, recorded and unplanned weeks, and the dates and distances that are shown.
 - All that the page draws, saves, copies and downloads, and its controls. Its layout for paper has only been looked at, and killing the browser has only been tried by hand. It has been tried in Chromium alone, and not with a screen reader.
 
 ## Stet's parts

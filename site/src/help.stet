@@ -31,6 +31,11 @@ pub view Help(children: view(), on.close) {
         "Passing a check on never makes it newer, so sensors can't keep each other trusted in a "
         "circle. You can change the limits under Setup."
       </p>
+      <p>
+        "Mark a sensor's weeks " <b>"No data"</b> ", or a monitor " <b>"Down"</b>
+        ", and no chain rests on what was missed. Once the board shows what happened, "
+        <b>"record"</b> " those weeks. They can't change until you reopen them."
+      </p>
       <shortcuts.Sheet commands={board_keys}/>
       children()
       <p class="muted">"The plan stays in this browser. Save it as a file to keep or share it."</p>

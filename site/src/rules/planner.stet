@@ -75,7 +75,7 @@ type Round {
   week: Size,
   chains: List<Chain?>,  // These are each sensor's chain, and the site that it measures.
   chosen: List<Size?>,
-  is_short: List<Bool>,  // This says whether each site needs more weeks this season.
+  is_short: List<Bool>,     // This says whether each site needs more weeks this season.
   has_monitor: List<Bool>,  // This says whether any monitor is working in each week.
 }
 
