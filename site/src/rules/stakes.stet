@@ -64,17 +64,18 @@ fn lost_weeks(planned: Traced, missed: Traced) -> List<SiteWeek> {
 pub fn weeks_at_stake(traced: Traced, sensor: Size, week: Size) -> Int? {
   require sensor < traced.plan.sensors.size and week < traced.plan.week_count()
 
-  claim if week < traced.plan.recorded_weeks {
-    result is none
-  } else {
-    after = Traced(without_visit(traced.plan, sensor, week))
-    (result is none) == (every site in 0..traced.plan.sites.size {
+  claim if week < traced.plan.recorded_weeks { result is none }
+  claim week < traced.plan.recorded_weeks
+    or (result is none) == every site in 0..traced.plan.sites.size {
       every w in 0..traced.plan.week_count() {
-        if is_lost(traced, after, site, w) {
+        if is_lost(traced, Traced(without_visit(traced.plan, sensor, week)), site, w) {
           w == week and traced.plan.site_of(sensor, week) == site
         }
       }
-    }) and if result is some(count) { count == lost_in_all(traced, after) }
+    }
+
+  claim if result is some(count) {
+    count == lost_in_all(traced, Traced(without_visit(traced.plan, sensor, week)))
   }
 
   if traced.plan.is_recorded(week) { return none }
