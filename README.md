@@ -23,13 +23,15 @@ The plan is kept in the browser, where it outlasts a crash, and can be saved as 
 4. Only reopening, Undo, Redo or replacing the plan can change a recorded week's dates, visits, verdicts or chains, apart from the names in them.
 5. No comparison counts if its monitor was down, or either sensor had no data, in that week. Every other good chain still counts.
 6. Filling adds only trusted readings, and costs no reading its trust.
+7. A merge loses no visit. Each sensor is at a site in just the weeks that it was, and no visit to a third site changes.
+8. Merging two neighborhoods costs no reading its trust.
 
 ### Outages
 
 There are two marks, which can be set and removed in weeks that aren't recorded. Neither moves a sensor.
 
 - **No data** marks the selected weeks that are at a site. In them the sensor covers nothing and is in no comparison. Their verdict is "No data", with no chain, and they aren't untrusted readings. Earlier chains keep aging, and still serve afterwards. Sending or clearing a week removes its mark. A moving list adds "(no data)" to a move into such a week.
-- **Down** marks a monitor for the selected weeks. No sensor is checked against it then. Sensors there are still compared with each other, and one with no good chain is an untrusted reading. Filling sends no sensor there, and a moving list that does says "The monitor is down". The board has a row for each monitor that's marked. A monitor that becomes a neighborhood loses its marks, even those in recorded weeks, which it can only do if it has no recorded visit.
+- **Down** marks a monitor for the selected weeks. No sensor is checked against it then. Sensors there are still compared with each other, and one with no good chain is an untrusted reading. Filling sends no sensor there, and a moving list that does says "The monitor is down". The board has a row for each monitor that's marked, and the week's map draws one that's down in the same color. A monitor that becomes a neighborhood loses its marks, even those in recorded weeks, which it can only do if it has no recorded visit.
 - **Filling works around Down marks.** It checks a sensor early if every monitor will be down when its chain expires, and meanwhile checks one beside another if that helps.
 
 ### The record
@@ -41,6 +43,13 @@ There are two marks, which can be set and removed in weeks that aren't recorded.
 - **Replacing the plan** loses the record, and its question says so.
 - **Seasons count recorded and planned weeks alike,** and today's date changes no verdict. The total of covered weeks says how many are recorded, and so does each season in Coverage once there's a record. The Chains tab says where the record ends, on screen and on paper, and each row of its spreadsheet has the status "Recorded" or "Planned".
 - **Records and marks are kept** in the browser and in files. An older plan opens with none.
+
+### Merging sites
+
+- **Merge into,** in a site's dialog, offers the other sites of its saved kind in alphabetical order, and asks first. A merge is one step for Undo, and drops anything that was typed in the dialog. If another tab changes the plan while the question waits, the merge is dropped with a notice.
+- **The site's visits go to the one that's chosen,** with their No data marks, even in weeks that are cut off the campaign's end. The first site is removed, and the chosen one keeps its name and position.
+- **A merged monitor is down in each week that either was,** so merging monitors can cost readings their trust.
+- **The record comes first** (rule 4). A site with a recorded visit can't be merged into another, though another can be merged into it. Nor can a monitor be merged if it was down in a recorded week in which the chosen one checked a sensor. The dialog says so instead of asking, and reopening those weeks allows the merge. Any other Down mark in a recorded week is carried over, since it changes no verdict.
 
 ### What the brief leaves open
 
