@@ -52,7 +52,7 @@ pub view DelhiMap(children: view(), ...svg) {
 }
 
 // A monitor is a diamond, and a neighborhood is a circle.
-pub view Pin(site: Site, caption: Str = "", ...g) {
+pub view Pin(site: Site, caption: Str = "", is_down: Bool = false, ...g) {
   <g
     class="pin"
     role="presentation"
@@ -61,7 +61,7 @@ pub view Pin(site: Site, caption: Str = "", ...g) {
     ...
   >
     if site.kind == :monitor {
-      <path class="mark-monitor" d="M0,-17 17,0 0,17 -17,0Z"/>
+      <path class={if is_down { "mark-down" } else { "mark-monitor" }} d="M0,-17 17,0 0,17 -17,0Z"/>
     } else {
       <circle r="12"/>
     }

@@ -22,6 +22,7 @@ pub view WeekMap() {
           caption={
             if present > 1 or (present == 1 and site.kind == :monitor) { "{present}" } else { "" }
           }
+          is_down={site.is_down(@week)}
           class="mark-{campaign.traced.cover(position, @week).name}"
           class.short={@short_sites.has(position)}
           style.cursor="pointer"
@@ -36,6 +37,7 @@ pub view WeekMap() {
   </Zoomable>
   <Legend>
     <Swatch mark="monitor">"Monitor"</Swatch>
+    <Swatch mark="down">"Down"</Swatch>
     <Swatch mark="covered">"Covered"</Swatch>
     <Swatch mark="untrusted">"Not trusted"</Swatch>
     <Swatch mark="no_data">"No data"</Swatch>

@@ -1,6 +1,6 @@
 import test_tabs { css, wait }
 import ./pages { cell, open_plan, saved_rows }
-import ./rules/sketches { sketch }
+import ./rules/sketches { annex_plan, sketch }
 
 with test_tabs
 
@@ -13,6 +13,17 @@ test "the map shows what each site gets in the selected week" {
   expect tab.attribute(css(".pin.mark-untrusted"), "data-tip") == "Bawana"
   expect tab.attribute(css(".pin.mark-empty.short"), "data-tip") == "Chhawla"
   expect tab.texts(css(".named")) == ["Bawana"]
+}
+
+test "a monitor is drawn as down in just the weeks that it is" {
+  tab = open_plan(annex_plan())
+  for week, annex in ["mark-monitor", "mark-down", "mark-monitor"] {
+    tab.click(cell(1, week + 1))
+    expect tab.attribute(css(".pin[data-tip=Annex] path"), "class") == annex
+    expect tab.attribute(css(".pin[data-tip=Monitor] path"), "class") == "mark-monitor"
+  }
+
+  expect tab.texts(css(".week-map ~ .legend li:has(.mark-down)")) == ["Down"]
 }
 
 test "a click on a site sends the selected sensor there" {

@@ -47,6 +47,17 @@ pub fn with_monitor_down(take plan: Plan, first: Int, last: Int) -> Plan {
   plan
 }
 
+// S1 is at a second monitor, Annex, and then at Alipur twice. S2 is unplanned, at Monitor, and at
+// Bawana. Annex is the last site, and is down in week 2.
+pub fn annex_plan() -> Plan {
+  var plan = sketch([".aa", ".Mb"])
+  spot = Spot { latitude: 28.5, longitude: 77.2 }
+  plan.add_site(Site { name: "Annex", kind: :monitor, spot })
+  plan.place(0, 0, :at(4))
+  plan.set_down(4, Span { first: 1, last: 1 }, true)
+  plan
+}
+
 pub fn recorded_through(take plan: Plan, last: Int) -> Plan {
   plan.record_through(last - 1)
   plan
