@@ -33,6 +33,7 @@ type Edit =
   | rename_site
   | change_kind
   | remove_site
+  | merge_site
 
 // A new name is the old one with a star, so that it can be recognized.
 fn make(edit plan: Plan, step: Edit, edit rng: random.Rng) {
@@ -71,6 +72,10 @@ fn make(edit plan: Plan, step: Edit, edit rng: random.Rng) {
       plan.replace_site(site, Site { name: place.name, kind, spot: place.spot })
     }
     :remove_site => if plan.sites.size > 1 { plan.remove_site(site) }
+    :merge_site => if plan.sites.find_where(it => it != place and it.kind == place.kind)
+        is some(kept) {
+      plan.merge_site(site, kept)
+    }
   }
 }
 

@@ -77,5 +77,8 @@ pub fn refusal(reason: Refusal) -> Text {
     :sensor_removed => "This sensor has a recorded visit, so it can't be removed."
     :site_removed => "This site has a recorded visit, so it can't be removed."
     :site_kind => "This site has a recorded visit, so its kind can't change."
+    :site_merged => "This site has a recorded visit, so it can't be merged into another."
+    :check_lost(week) =>
+      "This monitor was down in week {week + 1}, so merging would undo a recorded check at the other."
   }
 }

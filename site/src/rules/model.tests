@@ -3,9 +3,9 @@
 // code.
 import random
 import time
-import ./calendar { Season }
+import ./calendar { Season, Span }
 import ./coverage { Cover, Score, Traced }
-import ./plan { Plan }
+import ./plan { Plan, Refusal }
 import ./sketches { Doodle }
 import ./stakes
 import ./verdicts { Mark }
@@ -181,5 +181,63 @@ test "the warning about a missed visit agrees with the model" (doodle: Doodle) {
     lost = before.map(it => it).filter(it => not after.has(it))
     warns = lost.any(((site, w)) => w != week or plan.sensors[sensor].weeks[week] != :at(site))
     expect stakes.weeks_at_stake(traced, sensor, week) == if warns { some(lost.size) } else { none }
+  }
+}
+
+// A merge done by hand, in which each week is sent again before the site is removed.
+fn merged_by_hand(take plan: Plan, removed: Size, kept: Size) -> Plan {
+  recorded = plan.recorded_weeks
+  if recorded > 0 { plan.reopen_from(0) }
+  for week in 0..52 {
+    if plan.sites[removed].down_weeks.has(week) {
+      plan.set_down(kept, Span { first: week, last: week }, true)
+    }
+
+    for sensor in 0..plan.sensors.size {
+      was = copy plan.sensors[sensor].weeks[week]
+      if was == :at(removed) { plan.place(sensor, week, :at(kept)) }
+      if was == :no_data(removed) { plan.place(sensor, week, :no_data(kept)) }
+    }
+  }
+
+  plan.remove_site(removed)
+  if recorded > 0 { plan.record_through(recorded - 1) }
+  plan
+}
+
+// Each sensor's site and mark in each recorded week.
+fn record_of(plan: Plan) -> List<(Text, Mark)> {
+  good = calibrations(plan, plan.settings.max_links)
+  var entries = List<(Text, Mark)>()
+  for week in 0..plan.recorded_weeks {
+    for sensor, row in plan.sensors {
+      name = if row.weeks[week] is :at(site) | :no_data(site) {
+        "{plan.sites[site].name}"
+      } else {
+        ""
+      }
+
+      entries.push((name, expected_mark(plan, good[week], sensor, week)))
+    }
+  }
+
+  entries
+}
+
+test "a merge is the same as one by hand, and is refused just if that changes the record" (
+  doodle: Doodle,
+) {
+  set_time_limit(120s)
+  var plan = doodle.varied(), rng = random.new(doodle.seed)
+
+  // A long record has a visit to nearly every site.
+  if plan.recorded_weeks > 3 { plan.reopen_from(1 + rng.below(3)) }
+  for removed, site in plan.sites {
+    kept = plan.sites.find_where(it => it != site and it.kind == site.kind) else continue
+    expected = merged_by_hand(plan, removed, kept)
+    is_allowed = record_of(expected) == record_of(plan)
+    var merged = copy plan
+    _ = merged.merge_site(removed, kept) catch Refusal(_) { expect not is_allowed }
+    expect merged == if is_allowed { expected } else { copy plan }
   }
 }

@@ -67,8 +67,8 @@ pub type Plan {
   claim every sensor in @sensors {
     every week in 0..@recorded_weeks { sensor.weeks[week] != :unplanned }
   }
-  // Only reopening changes the record. The two methods that remove something claim it themselves.
-  claim every method except [reopen_from, remove_sensor, remove_site] {
+  // Only reopening changes the record. The methods that remove something claim it themselves.
+  claim every method except [reopen_from, remove_sensor, remove_site, merge_site] {
     keeps_record(old self, self, Removed {})
   }
 
@@ -84,6 +84,9 @@ pub type Refusal =
   | sensor_removed
   | site_removed
   | site_kind
+  | site_merged
+  // This is the earliest recorded week in which a merge would undo a check.
+  | check_lost(week: Size)
 
 spec fn are_distinct(keys: [Text]) -> Bool {
   every i in 0..keys.size {
@@ -414,6 +417,54 @@ fn Placement.without_site(self, removed: Size) -> Placement {
     :at(site) | :no_data(site) if site == removed => :unplanned
     :at(site) if site > removed => :at(site - 1)
     :no_data(site) if site > removed => :no_data(site - 1)
+    else => self
+  }
+}
+
+// The visits to `removed` become visits to `kept`, which is then down whenever either was.
+pub fn Plan.merge_site(edit self, removed: Size, kept: Size) {
+  require removed < @sites.size and kept < @sites.size and removed != kept
+  require @sites[removed].kind == @sites[kept].kind
+  claim fails
+    == ((old self).has_recorded_visit(removed) or any week in 0..old @recorded_weeks {
+      (old @sites)[removed].is_down(week) and (old self).has_check_at(kept, week)
+    })
+
+  claim if fails {
+    self == old self
+  } else {
+    keeps_record(old self, self, Removed { site: removed })
+  }
+
+  if @has_recorded_visit(removed) { fail Refusal.site_merged }
+  for week in 0..@recorded_weeks {
+    if @sites[removed].is_down(week) and @has_check_at(kept, week) { fail Refusal.check_lost(week) }
+  }
+
+  down_weeks = List
+    .filled_by(weeks_in_year, week => Size(week))
+    .filter(week => @sites[removed].is_down(week) or @sites[kept].is_down(week))
+  @sites[kept] = Site { ..@sites[kept], down_weeks }
+  _ = @sites.remove(removed)
+  @sensors = @sensors.map(sensor => Sensor {
+    ..sensor,
+    weeks: sensor.weeks.map(it => it.redirected(removed, kept).without_site(removed)),
+  })
+}
+
+fn Plan.has_check_at(self, site: Size, week: Size) -> Bool {
+  require site < @sites.size and week < @week_count()
+  claim result == any sensor in 0..@sensors.size {
+    @site_of(sensor, week) == site and @is_checked(sensor, week)
+  }
+
+  @sites[site].can_check(week) and @sensors.any(sensor => sensor.weeks[week] == :at(site))
+}
+
+fn Placement.redirected(self, from: Size, to: Size) -> Placement {
+  match self {
+    :at(site) if site == from => :at(to)
+    :no_data(site) if site == from => :no_data(to)
     else => self
   }
 }

@@ -1,4 +1,4 @@
-import ./sketches { recorded_through, rows_of, sketch, with_monitor_down }
+import ./sketches { annex_plan, recorded_through, rows_of, sketch, with_monitor_down }
 
 test "sending a sensor to a second site takes it away from the first" {
   var plan = sketch(["Maa", "bbb"])
@@ -107,4 +107,50 @@ test "a recorded visit keeps its sensor and its site, even if it had no data" {
   plan.replace_site(2, Site { ..plan.sites[2], kind: :monitor })
   plan.remove_site(0)
   expect rows_of(plan) == ["AM"]
+}
+
+test "a merged site's visits go to the other with their marks, whichever is listed first" {
+  (removed, kept, row) = each((2, 1, "Maac-AAC."), (1, 3, "Mcbc-CBC."))
+  var plan = sketch(["Mabc-ABC."])
+  sites_left = plan.sites.filter(it => it != plan.sites[removed])
+  plan.merge_site(removed, kept)
+  expect rows_of(plan) == [row] and plan.sites == sites_left
+}
+
+test "a merged monitor is down whenever either was, even after the campaign's end" {
+  (removed, kept) = each((4, 0), (0, 4))
+  var plan = with_monitor_down(with_monitor_down(annex_plan(), 1, 2), 52, 52)
+  plan.set_down(4, Span { first: 9, last: 9 }, true)
+  merged = Site { ..plan.sites[kept], down_weeks: [0, 1, 9, 51] }
+  plan.merge_site(removed, kept)
+  expect plan.sites.filter(it => it.kind == :monitor) == [merged]
+}
+
+test "a site with a recorded visit can't be merged into another, but can take one in" {
+  row = each("ab", "Ab")
+  var plan = recorded_through(sketch([row]), 1)
+  expect plan.merge_site(1, 2) fails Refusal.site_merged
+  plan.merge_site(2, 1)
+  expect rows_of(plan) == [row.replace("b", "a")]
+}
+
+// Annex is down in week 2, which is recorded, and has no visit.
+fn beside_idle_annex(row: Str) -> Plan {
+  var plan = annex_plan()
+  plan.remove_sensor(0)
+  for week, letter in row.bytes { plan.place(0, week, sketches.placement_for(letter)) }
+
+  recorded_through(plan, 2)
+}
+
+test "a merge can't undo a recorded check" {
+  var plan = beside_idle_annex(".Mb")
+  expect plan.merge_site(4, 0) fails Refusal.check_lost(1)
+  expect plan == beside_idle_annex(".Mb")
+}
+
+test "a Down mark in a recorded week is carried over if it undoes no check" {
+  var plan = beside_idle_annex(each("MaM", "MWM"))
+  plan.merge_site(4, 0)
+  expect plan.sites[0].down_weeks == [1] and plan.sites.size == 4
 }
