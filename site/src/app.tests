@@ -1,5 +1,5 @@
 import test_tabs { BrowserTab, css, open_tab, role, wait }
-import ./pages { cell, figures, open_plan, saved_plan }
+import ./pages { cell, figures, merge, open_plan, saved_plan }
 import ./rules/plan { Plan, Settings, max_sensors, max_sites }
 import ./rules/sites { Degrees, Site, Spot }
 import ./rules/sketches { sketch, with_monitor_down }
@@ -102,6 +102,15 @@ test "the largest plan can be filled and edited" {
   tab.click(cell(2, 1))
   tab.press("delete")
   expect figures(tab)[2] != "0"
+}
+
+test "two sites of the largest plan can be merged" {
+  set_time_limit(240s)
+  tab = open_plan(largest_plan())
+  tab.click("Fill unplanned weeks")
+  before = figures(tab)
+  merge(tab, "Site 1", "Site 199")
+  expect figures(tab)[0].ends_with(" of 198") and figures(tab)[2..] == before[2..]
 }
 
 test "the largest plan can be filled around a long outage, marked and recorded" {

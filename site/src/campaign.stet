@@ -2,6 +2,7 @@
 import router
 import storage
 import extra/undo
+import widgets/dialog
 import widgets/toasts
 import ./old_plans
 import ./rules/coverage { Traced }
@@ -49,6 +50,16 @@ fn is_up_to_date() -> Bool {
   @saved.read_again()
   if @plan == shown { return true }
   toasts.show("Another tab has just changed the plan. Check it, and try again.", kind: :warning)
+  false
+}
+
+// The answer is about the plan that was shown, which another tab may change while the question
+// waits.
+pub fn confirm(question: Str, detail: Str, accept: Str) -> Bool {
+  shown = copy @plan
+  if not await dialog.confirm(question, detail: detail, accept: accept) { return false }
+  if @plan == shown { return true }
+  toasts.show("The plan has just changed. Check it, and try again.", kind: :warning)
   false
 }
 

@@ -1,6 +1,6 @@
 // What the page tests share.
 import json
-import test_tabs { BrowserTab, css, open_blank_tab }
+import test_tabs { BrowserTab, css, open_blank_tab, role }
 import ./rules/plan { Plan }
 import ./rules/sketches { recorded_through, rows_of, sketch }
 
@@ -56,4 +56,17 @@ pub fn running_plan() -> Plan { recorded_through(sketch(["Maa.", ".bb."]), 2) }
 pub fn choose_file(tab: BrowserTab, text: Str) {
   tab.add_file("plan.json", "application/json", text.bytes)
   tab.type(css("input[type=file]"), "plan.json")
+}
+
+// A site's dialog has to be open.
+pub fn pick_merge(tab: BrowserTab, kept: Str) {
+  tab.click("Merge into")
+  tab.click(css("[role=menuitem]", text: kept))
+}
+
+pub fn merge(tab: BrowserTab, site: Str, kept: Str) {
+  tab.click("Setup")
+  tab.click("Edit the site {site}")
+  pick_merge(tab, kept)
+  tab.click(role(:button, "Merge"))
 }

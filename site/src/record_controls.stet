@@ -1,20 +1,8 @@
 // Says where the record ends, and records or reopens the week at the cursor.
 import icons { Icon }
-import widgets/dialog
-import widgets/toasts
-import ./campaign
+import ./campaign { confirm }
 import ./rules/calendar
 import ./today { current_date }
-
-// The answer is about the plan that was shown, which another tab may change while the question
-// waits.
-fn confirm(question: Str, detail: Str, accept: Str) -> Bool {
-  shown = copy campaign.plan
-  if not await dialog.confirm(question, detail: detail, accept: accept) { return false }
-  if campaign.plan == shown { return true }
-  toasts.show("The plan has just changed. Check it, and try again.", kind: :warning)
-  false
-}
 
 action record_through(week: Size) {
   skip if running

@@ -1,5 +1,8 @@
-// The dialog that adds, changes or removes a site.
+// The dialog that adds, changes, merges or removes a site.
+import icons { Icon }
+import locale
 import widgets/dialog { Dialog }
+import widgets/menus { Menu, MenuItem }
 import ./campaign
 import ./delhi { DelhiMap, Pin, PinName }
 import ./names
@@ -9,6 +12,22 @@ import ./words
 
 fn position_of(site: Site) -> Size {
   campaign.plan.sites.find(site) else panic("a site's dialog closes when it changes")
+}
+
+// This outlasts the dialog, so that there's still a notice if another tab's change closes that.
+action ask_to_merge(site: Site, kept: Site) {
+  skip if running
+
+  outages = if site.kind == :monitor {
+    " It will be down in each week that either was."
+  } else {
+    ""
+  }
+
+  detail = "{site.name} will be removed, and {kept.name} will get its visits.{outages}"
+  if await campaign.confirm("Merge {site.name} into {kept.name}?", detail, "Merge") {
+    campaign.change(plan => plan.merge_site(position_of(site), position_of(kept)))
+  }
 }
 
 // `original` is none for a new site.
@@ -56,6 +75,18 @@ pub view SiteDialog(original: Site?, on.close) {
     if is_done { on.close() }
   }
 
+  // A merge that would be refused isn't asked about. The dialog closes when its site has gone.
+  fn merge(site: Site, kept: Site) {
+    var trial = copy campaign.plan
+    trial.merge_site(position_of(site), position_of(kept)) catch refusal {
+      @problem = words.refusal(refusal)
+      return
+    }
+
+    @problem = ""
+    ask_to_merge(site, kept)
+  }
+
   <Dialog aria-label={@title} on.close={on.close()}>
     <form on.submit={save()} on.input={@problem = ""}>
       <h2>{@title}</h2>
@@ -80,12 +111,32 @@ pub view SiteDialog(original: Site?, on.close) {
       <footer>
         if original is some(site) {
           <button type="button" class="ghost danger" on.click={remove(site)}>"Remove"</button>
+          <MergeMenu
+            choices={@others.filter(it => it.kind == site.kind)}
+            on.choose={merge(site, value)}
+          />
         }
         <button type="button" on.click={on.close()}>"Cancel"</button>
         <button class="primary">"Save"</button>
       </footer>
     </form>
   </Dialog>
+}
+
+fn by_name(take places: List<Site>) -> List<Site> {
+  locale.sort_by(edit places, site => site.name)
+  places
+}
+
+view MergeMenu(choices: List<Site>, on.choose: Site) {
+  if choices.is_empty() { return }
+
+  <Menu class="ghost">
+    view label() { "Merge into" <Icon name={icons.chevron_down}/> }
+    for site in by_name(choices) key site.name {
+      <MenuItem on.click={on.choose(site)}>{site.name}</MenuItem>
+    }
+  </Menu>
 }
 
 view SpotFields(others: List<Site>, edit latitude: Text, edit longitude: Text, on.point) {
