@@ -78,7 +78,7 @@ pub fn refusal(reason: Refusal) -> Text {
     :site_removed => "This site has a recorded visit, so it can't be removed."
     :site_kind => "This site has a recorded visit, so its kind can't change."
     :site_merged => "This site has a recorded visit, so it can't be merged into another."
-    :check_lost(week) =>
-      "This monitor was down in week {week + 1}, so merging would undo a recorded check at the other."
+    :check_lost(week) => "This monitor was down in week {week + 1}, "
+      + "so merging would undo a recorded check at the other."
   }
 }

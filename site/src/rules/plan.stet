@@ -3,6 +3,7 @@
 import json { Json }
 import time { Date }
 import ./calendar { Span }
+import ./merging { is_merge }
 import ./record { Removed, keeps_record }
 import ./sites { Name, Site, name_key, office_name }
 
@@ -435,6 +436,9 @@ pub fn Plan.merge_site(edit self, removed: Size, kept: Size) {
   } else {
     keeps_record(old self, self, Removed { site: removed })
   }
+
+  claim fails or is_merge(old self, self, removed, kept)
+  claim have_same_names(@sensors, old @sensors)
 
   if @has_recorded_visit(removed) { fail Refusal.site_merged }
   for week in 0..@recorded_weeks {
