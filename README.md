@@ -11,7 +11,7 @@ It opens on a made-up year for fifteen sensors and forty neighborhoods, with two
 - **Coverage** shows which neighborhoods miss which seasons.
 - **Moving lists** has each week's list, to print, copy as a message or download. Its map marks the sites that receive a sensor.
 - **Chains** has each sensor's comparisons, to print or download.
-- **Setup** has the limits, the dates, the sensors and the sites.
+- **Setup** has the limits, the dates, the sensors and the sites, and merges two sites that are one place.
 
 The plan is kept in the browser, where it outlasts a crash, and can be saved as a file. If the browser can't keep it, the page says so, and asks before it's closed. A kept plan that can't be read is offered as a file until it's discarded. Undo goes back 200 edits, and is forgotten on a reload or when another tab changes the plan.
 
@@ -94,6 +94,13 @@ The rules are in site/src/rules, where chains.stet defines a good chain. These h
 - Sending, clearing, marking and Setup's edits are refused on the record's account exactly when the rules above say, and then change nothing (plan.stet, ranges.stet). Which reason is given is only tested.
 - Recording changes nothing but the unplanned weeks that it holds, and reopening changes no week (plan.stet).
 
+**Merging**
+
+- A merge sends just the first site's visits to the second, with their marks, in all 52 weeks. The second keeps its name, kind and position, and is down exactly when either was. The first is removed, and every other site is as it was (plan.stet, merging.stet).
+- Each sensor is at a site in just the weeks that it was, and no visit to a third site changes (merging.stet).
+- After two neighborhoods are merged, every sensor that had a good chain in a week still has one, and no reading has become untrusted (merging.stet).
+- A merge is refused exactly when the rules above say, and then changes nothing. Any other keeps the record, as every edit does (plan.stet). Which reason is given, which sites are offered and in what order are only tested.
+
 **Edits and moves**
 
 - A sensor has one slot for each week, so two sites can't be written down. Filling a slot changes no other. Adding, renaming or removing a sensor, and adding or editing a site, leave every other week where it was. Removing a site only frees its own weeks (plan.stet).
@@ -110,12 +117,13 @@ The proofs stop at the values that the views are given. They don't say that a vi
 
 - No slot names a site that doesn't exist, and the rule on names holds. A plan is checked when it's read from a file or the browser, and an edit checks the site or the name that it's given on every call. It's proved that nothing else could break either rule, and that a name which Setup's reader accepts is allowed and unlike the others that it was given (plan.stet, names.stet).
 - The limits on a plan's size, settings and positions.
+- A merge is of two different sites of the same kind.
 - A plan that's read has no unplanned week in its record, no record beyond its end, and no Down mark on a neighborhood.
 - The planner never changes a choice that it has made in the same week, which its proof relies on.
 
 ## What's only tested
 
-- That the claims' definitions say what the rules above do. The reports, the marks, the warnings and the list of untrusted readings are compared with a separate, plain model (model.tests). Its generated plans have any start, length and goal, up to eight sensors, and up to twelve sites, any of which may be monitors, with and without outages and a record.
+- That the claims' definitions say what the rules above do. The reports, the marks, the warnings and the list of untrusted readings are compared with a separate, plain model (model.tests), and a merge with one that's done by hand. Its generated plans have any start, length and goal, up to eight sensors, and up to twelve sites, any of which may be monitors, with and without outages and a record.
 - How well the planner does. It gives every neighborhood of the example every season. It has been tried on a few outages.
 - That No data is set on just the weeks at a site, and goes when one is sent or cleared.
 - Whether a week is over, and that the page only replaces the whole plan when it's asked to.
