@@ -71,47 +71,51 @@ These have been settled as follows.
 
 ## What's proved
 
-The rules are in site/src/rules, where chains.stet defines a good chain. These hold for every plan.
+These hold for every plan. A *good chain* leads from a check at a monitor to the sensor, within the allowed age and number of links. The files that are named are in site/src/rules or site/src.
+
+They all have these limits.
+
+- **They're about the answers that the page works out.** It's only tested that it draws, words, saves and downloads them rightly, and that a button makes the right edit.
+- **They share some definitions with the code,** so a mistake in one would go unnoticed by the proofs. These are what counts as a check or a comparison, what missing a visit does to a plan, what sending or marking puts in a week, and which names are alike. That those follow the rules above is only tested.
+- **They don't rule out a panic,** and they rely on Stet's own date and Unicode libraries.
 
 **Trust**
 
-- A week is covered exactly when a sensor with data at that site has a good chain. None counts without one, and no good chain is overlooked. Nothing counts unless some sensor was at a monitor within the allowed age (coverage.stet).
-- The chain that's found is the best there is, and has no sensor in it twice. A sensor that's in another's chain has a strictly better one of its own that week, so no sensors are in each other's chains, as a pair or round a longer circle (trust.stet). Two chains may still pass between the same two sensors in opposite directions.
-- The board marks a week at a site as trusted exactly when it has data and a good chain, and a reading as direct exactly when that chain has one link. The list of untrusted readings has each one once, at its own site, and nothing else. Their total is right (verdicts.stet).
-- The reason that's given for an untrusted week is true, and its chain is in the plan. "Too many links" has a recent chain that's over the limit. "Check too old" has a chain that was once recent, and no recent one of any length. "Not checked yet" has never had a recent one. "No data" is given for just the weeks with that mark. Weeks that share a line of the list have the same reason (verdicts.stet).
-- No chain that's shown has a check at a monitor that was down, or a comparison in which either sensor had no data. A chain that's good without the marks, and that none of them touches, still covers its week (outages.stet).
-- A recorded visit has no warning. A planned one has a warning exactly when missing it would lose a covered week besides its own, and the number is right. One with no warning can be missed, wherever the sensor spends that week instead, and no other covered week is lost (stakes.stet). That's for one missed visit at a time: if either of two checks is enough, neither has a warning.
+- A week is covered exactly when a sensor with data at that site has a good chain. So nothing counts unless some sensor was checked at a monitor within the allowed age (coverage.stet).
+- A trusted week's chain is the newest good one, and then the shortest, and has no sensor in it twice. In any one week, no trusted sensors are in each other's chains, as a pair or round a longer circle (trust.stet). Two sensors' meeting may still count one way in one chain, and the other way in another.
+- The board marks a week at a site as trusted exactly when it has data and a good chain, and a reading as direct exactly when its chain has one link. The list of untrusted readings has each one once, at its own site, and nothing else. Their total is right (verdicts.stet).
+- The reason that's given for an untrusted week is true, and any chain that's shown with it is in the plan. "Too many links" means that a chain is recent enough, but too long. "Check too old" means that one was recent enough once, and none is now. "Not checked yet" means that none ever was. Weeks that share a line of the list have the same reason, and "No data" is given for just the weeks with that mark (verdicts.stet).
+- No chain that's shown has a check at a monitor that was down, or a comparison in which either sensor had no data. A good chain that no outage touches still covers its week (outages.stet).
+- A planned visit has a warning exactly when missing it would lose a covered week besides its own, and the number is right. One with no warning loses no other week, wherever the sensor goes instead. A recorded visit has no warning (stakes.stet). This is for one missed visit at a time: if either of two checks is enough, neither has a warning.
 
 **Seasons**
 
 - A week's season is that of its middle day (calendar.stet).
-- Each neighborhood has one report, and no monitor has any. A report has one score for each season of the campaign, with the weeks that are covered, those of them that are recorded, and the weeks that are needed (coverage.stet).
-- A neighborhood is listed as missing a season exactly when it has fewer covered weeks than it needs, so one with none is always listed. The count of those with every season follows the same scores (coverage.stet).
+- Coverage has each neighborhood once, and no monitor. For each season of the campaign, it has the right numbers of weeks that are covered, covered in the record, and needed (coverage.stet).
+- A neighborhood is listed as missing a season exactly when it has fewer covered weeks than it needs, so one with none is always listed. It's counted as having every season exactly when it misses none (coverage.stet).
 
 **The record**
 
-- Every edit of a plan but reopening keeps each recorded week's visits and checks, and the settings that date and judge them (plan.stet). So that week keeps its dates, no chain up to it comes or goes, and each sensor keeps its verdict, with a chain of the same age and length if it's trusted (record.stet). That the page shows the very same chain, where several would do, is only tested.
-- Sending, clearing, marking and Setup's edits are refused on the record's account exactly when the rules above say, and then change nothing (plan.stet, ranges.stet). Which reason is given is only tested.
-- Recording changes nothing but the unplanned weeks that it holds, and reopening changes no week (plan.stet).
+- No edit but reopening changes a recorded week's dates, visits, checks or verdicts. No chain up to that week comes or goes, and a trusted sensor's chain keeps its age and length (plan.stet, record.stet). That the page shows the very same chain, where several would do, is only tested. Undo, Redo and replacing the plan swap the whole plan, and so can change the record.
+- Sending, clearing, marking and Setup's edits are refused for the record's sake exactly when "The record" above says, and then change nothing (plan.stet, ranges.stet). Which reason is given is only tested.
+- Recording changes no week, except that unplanned ones become held at the office. Reopening changes no week (plan.stet).
 
 **Merging**
 
-- A merge sends just the first site's visits to the second, with their marks, in all 52 weeks. The second keeps its name, kind and position, and is down exactly when either was. The first is removed, and every other site is as it was (plan.stet, merging.stet).
+- The removed site's visits go to the chosen site, with their No data marks, in all 52 weeks. The chosen site keeps its name, kind and position, and is down exactly when either was. Every other site is as it was (plan.stet, merging.stet).
 - Each sensor is at a site in just the weeks that it was, and no visit to a third site changes (merging.stet).
 - After two neighborhoods are merged, every sensor that had a good chain in a week still has one, and no reading has become untrusted (merging.stet).
-- A merge is refused exactly when the rules above say, and then changes nothing. Any other keeps the record, as every edit does (plan.stet). Which reason is given, which sites are offered and in what order are only tested.
+- A merge is refused exactly when "Merging sites" above says, and then changes nothing. One that goes ahead keeps the record (plan.stet). Which reason is given, which sites are offered and in what order are only tested.
 
 **Edits and moves**
 
-- A sensor has one slot for each week, so two sites can't be written down. Filling a slot changes no other. Adding, renaming or removing a sensor, and adding or editing a site, leave every other week where it was. Removing a site only frees its own weeks (plan.stet).
-- Sending, clearing or marking changes only the selected weeks, and neither mark moves a sensor (ranges.stet, plan.stet).
-- **Clear these weeks** frees just the untrusted readings that aren't recorded. The same weeks are covered afterwards, and only the recorded ones are left untrusted (clearing.stet).
+- A sensor has one slot for each week, so it can't be given two sites. Adding, renaming or removing a sensor changes no other sensor's weeks. Adding or editing a site moves no sensor, and removing one only frees the weeks at it (plan.stet).
+- Sending, clearing or marking changes only the selected weeks, and neither mark moves a sensor (ranges.stet, plan.stet). That a sensor goes to the site that was chosen is only tested.
+- **Clear these weeks** frees just the untrusted readings that aren't recorded. The same weeks are covered afterwards, and only recorded readings are left untrusted (clearing.stet).
 - **Fill unplanned weeks** only changes weeks that were unplanned. Every reading that it adds is trusted, none that was trusted stops being so, and no sensor is sent to a monitor that's down (planner.stet). That it fills anything is only tested.
-- A week's moves have just the sensors whose site changes, once each, with the right start and end (moves.stet). Their wording is only tested.
-- Rounding a position's digits moves it by at most half a millionth of a degree, and a half goes up (positions.stet). Finding those digits in what was typed, and accepting every position that's on the map, are only tested.
-- If the whole name of a place on offer is typed, the first match has that name (picker.stet).
-
-The proofs stop at the values that the views are given. They don't say that a view draws them, or that a button makes the right edit. They're about calls that finish, so they don't rule out a panic, and they rely on Stet's own date and Unicode libraries.
+- A week's moves have just the sensors whose site changes, once each, with the right start and end (moves.stet). What the list says to do there, with its "(not trusted)" and "The monitor is down", is only tested.
+- When a typed position's extra digits are dropped, it goes to the nearest value, and a half goes up (positions.stet). Reading the digits, keeping six decimal places and accepting every position that's on the map are only tested.
+- If you type a site's whole name to send a sensor there, the first match has that name (picker.stet).
 
 ## What's checked as the page runs
 
