@@ -134,3 +134,32 @@ test "a week's outage at Wazirpur costs the example 38 covered weeks, until it's
   tab.click("Remove Down")
   expect covered_and_untrusted(tab) == ["539", "30"]
 }
+
+fn down_weeks(tab: BrowserTab) -> List<List<Size>> {
+  saved_plan(tab).sites.filter(it => it.kind == :monitor).map(it => it.down_weeks)
+}
+
+test "R.K. Puram is marked in the example, though the selected weeks cross a visit to Wazirpur" {
+  set_time_limit(240s)
+  tab = open_tab("/")
+  tab.type("Monitor to mark", "R.K. Puram")
+  if each(true, false) {
+    tab.hover(cell(2, 4))
+    tab.pointer_down()
+    for week in 5..=9 { tab.hover(cell(2, week)) }
+    tab.pointer_up()
+  } else {
+    tab.click(cell(2, 4))
+    for _ in 5..=9 { tab.press("shift+right") }
+  }
+
+  tab.click("Mark Down")
+  expect down_weeks(tab) == [[], [3, 4, 5, 6, 7, 8], []]
+  expect covered_and_untrusted(tab) == ["531", "38"]
+
+  tab.click(cell(2, 6))
+  expect tab.name_of(cell(2, 6)).starts_with("Bulbul, week 6: Wazirpur.")
+  expect tab.value("Monitor to mark") == "R.K. Puram"
+  tab.click("Remove Down")
+  expect down_weeks(tab) == [[], [3, 4, 6, 7, 8], []]
+}
