@@ -2,6 +2,7 @@ import test_tabs { BrowserTab, css, open_tab, role }
 import ./pages {
   cell, figures, open_plan, saved_plan, saved_rows, select_weeks, send_to, verdict_of,
 }
+import ./rules/plan { Plan }
 import ./rules/sites { Site }
 import ./rules/sketches { sketch, with_monitor_down }
 
@@ -162,4 +163,70 @@ test "R.K. Puram is marked in the example, though the selected weeks cross a vis
   expect tab.value("Monitor to mark") == "R.K. Puram"
   tab.click("Remove Down")
   expect down_weeks(tab) == [[], [3, 4, 6, 7, 8], []]
+}
+
+// The ways to change which weeks are selected.
+type Gesture = click | double_click | drag | arrows | shift_arrows | lengthen | lapse | chains_tab
+
+fn select_from(tab: BrowserTab, sensor: Int, week: Int, gesture: Gesture) {
+  tab.click(cell(sensor, week))
+  match gesture {
+    :click => {}
+    :double_click => tab.double_click(cell(sensor, week))
+    :drag => {
+      tab.pointer_down()
+      tab.hover(cell(2, 3))
+      tab.pointer_up()
+    }
+    :arrows => for key in ["right", "down"] { tab.press(key) }
+    :shift_arrows => for key in ["shift+left", "shift+up"] { tab.press(key) }
+    :lengthen => if week < 4 { tab.click("One week more") }
+    :lapse => tab.click(css(".lapses li:first-child button"))
+    :chains_tab => {
+      tab.click(role(:tab, "Chains"))
+      tab.click(role(:button, "S2"))
+      tab.click(role(:tab, "Plan"))
+    }
+  }
+}
+
+// Monitor, Bawana and Chhawla are monitors, and each sensor visits all three.
+fn three_monitors() -> Plan {
+  var plan = sketch(["aMbc", "bcMM"])
+  for site in [2, 3] {
+    plan.replace_site(site, Site { ..plan.sites[site], kind: :monitor })
+  }
+
+  plan
+}
+
+test "Mark Down and Remove Down act on the chosen monitor, however the weeks are selected" {
+  set_time_limit(240s)
+  gesture = each(Gesture.all)
+  tab = open_plan(three_monitors())
+  tab.type("Monitor to mark", "Bawana")
+  for sensor in 1..=2 {
+    for week in 1..=4 {
+      select_from(tab, sensor, week, gesture)
+      selected = List
+        .filled_by(4, it => Size(it))
+        .filter(it => tab.count(css(".cell[id$='-{it}'][aria-selected=true]")) > 0)
+      tab.click("Mark Down")
+      expect down_weeks(tab) == [[], selected, []]
+      tab.click("Remove Down")
+      expect saved_plan(tab) == three_monitors()
+    }
+  }
+}
+
+test "the choice of monitor outlasts a visit to Setup, even if it's renamed or moved there" {
+  (field, typed, name) = each(("Name", "ITO", "ITO"), ("Latitude", "28.5", "Chhawla"))
+  tab = open_plan(three_monitors())
+  tab.type("Monitor to mark", "Chhawla")
+  tab.click("Setup")
+  tab.click("Edit the site Chhawla")
+  tab.type(role(:field, field), typed)
+  tab.click("Save")
+  tab.click("Plan")
+  expect tab.value("Monitor to mark") == name
 }
