@@ -32,6 +32,7 @@ There are two marks, which can be set and removed in weeks that aren't recorded.
 
 - **No data** marks the selected weeks that are at a site. In them the sensor covers nothing and is in no comparison. Their verdict is "No data", with no chain, and they aren't untrusted readings. Earlier chains keep aging, and still serve afterwards. Sending or clearing a week removes its mark. A moving list adds "(no data)" to a move into such a week.
 - **Down** marks a monitor for the selected weeks. No sensor is checked against it then. Sensors there are still compared with each other, and one with no good chain is an untrusted reading. Filling sends no sensor there, and a moving list that does says "The monitor is down". The board has a row for each monitor that's marked, and the week's map draws one that's down in the same color. A monitor that becomes a neighborhood loses its marks, even those in recorded weeks, which it can only do if it has no recorded visit.
+- **The monitor to mark is chosen in the menu alone.** Selecting weeks never changes it. The menu starts at the first monitor, and keeps the choice until the page is reloaded.
 - **Filling works around Down marks.** It checks a sensor early if every monitor will be down when its chain expires, and meanwhile checks one beside another if that helps.
 
 ### The record

@@ -1,7 +1,17 @@
 // The controls that mark the selected weeks as having no data, or a monitor as down in them.
 import widgets/toasts
 import ./campaign
+import ./rules/sites { Site }
 import ./selection
+
+// The monitor as it was when it was chosen in the menu.
+var choice: Site? = none
+
+// Setup or another tab may have changed the chosen monitor, so it's found again by its name, or
+// else by its place on the map.
+fn unlikeness(site: Site) -> (Bool, Bool) {
+  (@choice?.name != site.name, @choice?.spot != site.spot)
+}
 
 fn mark_no_data() {
   if selection.apply(:mark_no_data) and selection.placements().all(it => it.site() is none) {
@@ -37,25 +47,18 @@ pub view OutageControls() {
 }
 
 view DownControls() {
-  // This is a name, since another tab may change the monitor's position.
-  var chosen = ""
-
   live sites = campaign.plan.sites
   live monitors =
     List.filled_by(@sites.size, it => Size(it)).filter(it => @sites[it].kind == :monitor)
-  live at_cursor = campaign.plan.site_of(selection.cursor.line, selection.cursor.column)
 
-  // Picking a week at a monitor chooses that monitor.
-  task follow_cursor {
-    restart on selection.cursor
-
-    if @at_cursor is some(site) and @monitors.has(site) { @chosen = @sites[site].name }
-  }
-
-  monitor = @monitors.min_by(it => @sites[it].name != @chosen) else return
+  monitor = @monitors.min_by(it => unlikeness(@sites[it])) else return
 
   <div class="row">
-    <select aria-label="Monitor to mark" value="{@sites[monitor].name}" on.change={@chosen = value}>
+    <select
+      aria-label="Monitor to mark"
+      value="{@sites[monitor].name}"
+      on.change={@choice = @sites.first_where(it => it.name == value)}
+    >
       for position in @monitors {
         <option value="{@sites[position].name}">{@sites[position].name}</option>
       }

@@ -92,7 +92,7 @@ test "filling leaves a week unplanned if the only monitor is down" {
   expect saved_rows(tab) == [".Ma"]
 }
 
-test "the monitor to mark is the one that was last chosen, or picked on the board" {
+test "the monitor to mark is the one that was last chosen in the menu, or else the first" {
   var plan = sketch(["Mac"])
   plan.replace_site(3, Site { ..plan.sites[3], kind: :monitor })
   tab = open_plan(plan)
@@ -101,10 +101,10 @@ test "the monitor to mark is the one that was last chosen, or picked on the boar
     tab.click("Mark Down")
   }
 
-  tab.type("Monitor to mark", "Monitor")
+  tab.type("Monitor to mark", "Chhawla")
   expect tab.is_disabled("Remove Down")
   tab.click("Mark Down")
-  expect saved_plan(tab).sites.map(it => it.down_weeks) == [[1], [], [], [1, 2]]
+  expect saved_plan(tab).sites.map(it => it.down_weeks) == [[1, 2], [], [], [1]]
 }
 
 test "a monitor keeps its marks under a new name, and loses them as a neighborhood" {
@@ -132,6 +132,7 @@ test "a week's outage at Wazirpur costs the example 38 covered weeks, until it's
   tab.reload()
   expect covered_and_untrusted(tab) == ["501", "70"]
   tab.click(cell(1, 6))
+  tab.type("Monitor to mark", "Wazirpur")
   tab.click("Remove Down")
   expect covered_and_untrusted(tab) == ["539", "30"]
 }
