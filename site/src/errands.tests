@@ -56,3 +56,14 @@ test "a move to a monitor that's down says so, in just that week" {
   expect errands_for(traced, 0).map(it => it.job) == ["Set it beside the monitor"]
   expect message(traced, 1).lines()[1..] == ["S2: Office → Monitor. The monitor is down."]
 }
+
+test "a move to a monitor that's down says if the sensor has no data, or isn't trusted" {
+  no_data = Traced(with_monitor_down(sketch(["MMa", ".Wb"]), 2, 2))
+  expect errands_for(no_data, 1).map(it => it.job)
+    == ["The monitor is down. Set it beside S1 (no data)"]
+
+  unchecked = Traced(with_monitor_down(sketch(["MMa", ".Mb"]), 1, 2))
+  expect errands_for(unchecked, 0).map(it => it.job) == ["The monitor is down"]
+  expect errands_for(unchecked, 1).map(it => it.job)
+    == ["The monitor is down. Set it beside S1 (not trusted)"]
+}

@@ -1,6 +1,6 @@
 import test_tabs { BrowserTab, css, open_tab }
 import ./pages { open_plan }
-import ./rules/sketches { sketch }
+import ./rules/sketches { sketch, with_monitor_down }
 
 with test_tabs
 
@@ -45,5 +45,15 @@ test "a site of either kind stands out in just the weeks when a sensor is brough
 
     // A monitor can be in a neighborhood, and the pin that's drawn later hides the other.
     expect tab.count(css(".arrival ~ .pin:not(.arrival)")) == 0
+  }
+}
+
+test "a list's map draws a monitor as down in just the week that it is" {
+  tab = open_plan(with_monitor_down(sketch(["MMa", ".Mb"]), 2, 2))
+  tab.click("Moving lists")
+  tab.type("Week", "Week 1, 1 Mar 2027")
+  for mark in ["mark-monitor", "mark-down", "mark-monitor"] {
+    expect tab.attribute(css(".pin[data-tip=Monitor] path"), "class") == mark
+    tab.click("Later week")
   }
 }

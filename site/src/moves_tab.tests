@@ -1,9 +1,9 @@
 import csv
 import json
 import test_tabs { BrowserTab, css, open_blank_tab, wait }
-import ./pages { open_plan }
+import ./pages { figures, open_plan }
 import ./rules/plan { Settings }
-import ./rules/sketches { sketch }
+import ./rules/sketches { sketch, with_monitor_down }
 
 with test_tabs
 
@@ -92,4 +92,21 @@ test "the spreadsheet has every week's moves" {
   expect rows.size == 1 + 3 + 3 + 1 + 3
   expect rows[1] == ["1", "2027-03-01", "S1", "Office", "Monitor", "Set it beside the monitor"]
   expect rows[10] == ["4", "2027-03-22", "S4", "Chhawla", "Office", "Bring it back"]
+}
+
+test "a move to a monitor that's down names the sensor there, in every form of the list" {
+  tab = open_plan(with_monitor_down(sketch(["MMa", ".Mb"]), 2, 2))
+  expect figures(tab)[1..3] == ["2", "0"]
+  tab.click("Moving lists")
+  tab.type("Week", "Week 2, 8 Mar 2027")
+  job = "The monitor is down. Set it beside S1"
+  tab.click("Copy as a message")
+  expect (tab.copied() else "").lines()[1..] == ["S2: Office → Monitor. {job}."]
+  tab.click("All weeks (CSV)")
+  expect csv.rows(tab.downloads()[0].text(), ',')[2]
+    == ["2", "2027-03-08", "S2", "Office", "Monitor", job]
+  for is_printing in [false, true] {
+    tab.set_printing(is_printing)
+    expect tab.is_visible(job)
+  }
 }
