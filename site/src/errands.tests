@@ -67,3 +67,41 @@ test "a move to a monitor that's down says if the sensor has no data, or isn't t
   expect errands_for(unchecked, 1).map(it => it.job)
     == ["The monitor is down. Set it beside S1 (not trusted)"]
 }
+
+// A generated plan's sensors are S1 to S8, so no name is part of another, or of a job's own words.
+test "a move names just the other sensors that are there, unless a monitor checks it" (
+  doodle: Doodle,
+) {
+  plan = doodle.plan()
+  traced = Traced(plan)
+  for week in 0..plan.week_count() {
+    for errand in errands_for(traced, week) {
+      site = plan.sites.find_where(it => it.name == errand.to) else continue
+      if plan.sites[site].kind == :monitor and not plan.sites[site].down_weeks.has(week) {
+        continue
+      }
+
+      for other in plan.sensors {
+        is_there = other.name != errand.sensor and other.weeks[week].site() == site
+        expect errand.job.contains(other.name) == is_there
+      }
+    }
+  }
+}
+
+test "a volunteer who brings a sensor to a comparison that a chain relies on is told of it" (
+  doodle: Doodle,
+) {
+  plan = doodle.plan()
+  traced = Traced(plan)
+  lists = List.filled_by(plan.week_count(), week => errands_for(traced, week))
+  for chain in traced.chains.flat_map(week => week.filter_map(it => it)) {
+    for at in 1..chain.links.size {
+      pair = chain.links[at - 1..at + 1].map(link => plan.sensors[link.sensor].name)
+      for errand in lists[chain.links[at].week] {
+        if errand.sensor == pair[0] { expect errand.job.contains(pair[1]) }
+        if errand.sensor == pair[1] { expect errand.job.contains(pair[0]) }
+      }
+    }
+  }
+}

@@ -1,6 +1,7 @@
 import test_tabs { BrowserTab, css, open_tab }
-import ./pages { open_plan }
-import ./rules/sketches { sketch, with_monitor_down }
+import ./pages { cell, open_plan }
+import ./rules/calendar { Span }
+import ./rules/sketches { annex_plan, sketch, with_monitor_down }
 
 with test_tabs
 
@@ -56,4 +57,32 @@ test "a list's map draws a monitor as down in just the week that it is" {
     expect tab.attribute(css(".pin[data-tip=Monitor] path"), "class") == mark
     tab.click("Later week")
   }
+}
+
+fn drawn_down(tab: BrowserTab) -> List<Text> {
+  monitors: List<Text> = ["Monitor", "Annex"]
+  monitors.filter(name => tab.count(css(".pin[data-tip={name}] .mark-down")) > 0)
+}
+
+test "both maps of a week draw just its Down marks, whether or not a sensor arrives there" {
+  set_time_limit(120s)
+
+  // Monitor's last mark is in a week that's cut off the campaign's end.
+  var plan = with_monitor_down(annex_plan(), 2, 4)
+  plan.set_down(4, Span { first: 0, last: 0 }, true)
+  tab = open_plan(plan)
+  expected: List<List<Text>> = [["Annex"], ["Monitor", "Annex"], ["Monitor"]]
+  for week, down in expected {
+    tab.click(cell(1, week + 1))
+    expect drawn_down(tab) == down
+  }
+
+  tab.click("Moving lists")
+  tab.type("Week", "Week 1, 1 Mar 2027")
+  for down in expected {
+    expect drawn_down(tab) == down
+    tab.click("Later week")
+  }
+
+  expect tab.texts(css("h2"))[0].starts_with("Final collection") and drawn_down(tab).is_empty()
 }
