@@ -30,8 +30,8 @@ The plan is kept in the browser, where it outlasts a crash, and can be saved as 
 
 There are two marks, which can be set and removed in weeks that aren't recorded. Neither moves a sensor.
 
-- **No data** marks the selected weeks that are at a site. In them the sensor covers nothing and is in no comparison. Their verdict is "No data", with no chain, and they aren't untrusted readings. Earlier chains keep aging, and still serve afterwards. Sending or clearing a week removes its mark. A moving list adds "(no data)" to a move into such a week.
-- **Down** marks a monitor for the selected weeks. No sensor is checked against it then. Sensors there are still compared with each other, and one with no good chain is an untrusted reading. Filling sends no sensor there, and a moving list that does says "The monitor is down". The board has a row for each monitor that's marked, and the week's map draws one that's down in the same color. A monitor that becomes a neighborhood loses its marks, even those in recorded weeks, which it can only do if it has no recorded visit.
+- **No data** marks the selected weeks that are at a site. In them the sensor covers nothing and is in no comparison. Their verdict is "No data", with no chain, and they aren't untrusted readings. Earlier chains keep aging, and still serve afterwards. Sending or clearing a week removes its mark. A moving list adds "(no data)" to a move into such a week, unless the sensor is alone at a monitor that's down.
+- **Down** marks a monitor for the selected weeks. No sensor is checked against it then. Sensors there are still compared with each other, and one with no good chain is an untrusted reading. Filling sends no sensor there. A moving list that does says "The monitor is down", and if other sensors are there, goes on as at a neighborhood, as in "The monitor is down. Set it beside S1 (not trusted)". The board has a row for each monitor that's marked, and the week's map and the list's map draw one that's down in the same color. A monitor that becomes a neighborhood loses its marks, even those in recorded weeks, which it can only do if it has no recorded visit.
 - **The monitor to mark is chosen in the menu alone.** Selecting weeks never changes it. The menu starts at the first monitor, and keeps the choice until the page is reloaded.
 - **Filling works around Down marks.** It checks a sensor early if every monitor will be down when its chain expires, and meanwhile checks one beside another if that helps.
 
@@ -114,7 +114,7 @@ They all have these limits.
 - Sending, clearing or marking changes only the selected weeks, and neither mark moves a sensor (ranges.stet, plan.stet). That a sensor goes to the site that was chosen is only tested.
 - **Clear these weeks** frees just the untrusted readings that aren't recorded. The same weeks are covered afterwards, and only recorded readings are left untrusted (clearing.stet).
 - **Fill unplanned weeks** only changes weeks that were unplanned. Every reading that it adds is trusted, none that was trusted stops being so, and no sensor is sent to a monitor that's down (planner.stet). That it fills anything is only tested.
-- A week's moves have just the sensors whose site changes, once each, with the right start and end (moves.stet). What the list says to do there, with its "(not trusted)" and "The monitor is down", is only tested.
+- A week's moves have just the sensors whose site changes, once each, with the right start and end (moves.stet). What the list says to do there, with the sensors that it names, its "(not trusted)" and "The monitor is down", is only tested.
 - When a typed position's extra digits are dropped, it goes to the nearest value, and a half goes up (positions.stet). Reading the digits, keeping six decimal places and accepting every position that's on the map are only tested.
 - If you type a site's whole name to send a sensor there, the first match has that name (picker.stet).
 

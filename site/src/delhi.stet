@@ -51,8 +51,11 @@ pub view DelhiMap(children: view(), ...svg) {
   </svg>
 }
 
-// A monitor is a diamond, and a neighborhood is a circle.
-pub view Pin(site: Site, caption: Str = "", is_down: Bool = false, ...g) {
+// A monitor is a diamond, and a neighborhood is a circle. `week` is none if the map isn't of one of
+// the campaign's weeks.
+pub view Pin(site: Site, week: Size?, caption: Str = "", ...g) {
+  is_down = week is some(shown) and site.is_down(shown)
+
   <g
     class="pin"
     role="presentation"

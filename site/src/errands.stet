@@ -24,8 +24,6 @@ pub fn errands_for(traced: Traced, week: Size) -> List<Errand> {
 fn job(traced: Traced, move: Move, week: Size) -> Text {
   plan = traced.plan
   site = move.to else return "Bring it back"
-  if plan.sites[site].is_down(week) { return "The monitor is down" }
-
   caveat = if plan.measured_site(move.sensor, week) is none {
     " (no data)"
   } else if traced.chains[week][move.sensor] is none {
@@ -34,15 +32,20 @@ fn job(traced: Traced, move: Move, week: Size) -> Text {
     ""
   }
 
-  if plan.sites[site].kind == :monitor { return "Set it beside the monitor{caveat}" }
+  if plan.sites[site].can_check(week) { return "Set it beside the monitor{caveat}" }
 
   var others = List<Text>()
   for other, sensor in plan.sensors {
     if other != move.sensor and plan.site_of(other, week) == site { others.push(sensor.name) }
   }
 
-  task = if others.is_empty() { "Take readings" } else { "Set it beside {others.join(" and ")}" }
-  "{task}{caveat}"
+  is_down = plan.sites[site].is_down(week)
+  if others.is_empty() {
+    return if is_down { "The monitor is down" } else { "Take readings{caveat}" }
+  }
+
+  task = "Set it beside {others.join(" and ")}{caveat}"
+  if is_down { "The monitor is down. {task}" } else { task }
 }
 
 pub fn title(traced: Traced, week: Size) -> Text {

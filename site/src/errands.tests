@@ -54,7 +54,8 @@ test "a move into a week with no data is still listed, and isn't called untruste
 test "a move to a monitor that's down says so, in just that week" {
   traced = Traced(with_monitor_down(sketch(["MMa", ".Mb"]), 2, 2))
   expect errands_for(traced, 0).map(it => it.job) == ["Set it beside the monitor"]
-  expect message(traced, 1).lines()[1..] == ["S2: Office → Monitor. The monitor is down."]
+  expect message(traced, 1).lines()[1..]
+    == ["S2: Office → Monitor. The monitor is down. Set it beside S1."]
 }
 
 test "a move to a monitor that's down says if the sensor has no data, or isn't trusted" {

@@ -7,6 +7,7 @@ import ./rules/sites { Spot }
 pub view MovesMap(week: Size) {
   live sites = campaign.plan.sites
   live journeys = moves.moves_for(campaign.plan, week)
+  live is_final = week == campaign.plan.week_count()
 
   <DelhiMap aria-label="This week's moves">
     <marker
@@ -24,7 +25,11 @@ pub view MovesMap(week: Size) {
     for is_arrival in [false, true] {
       for position, site in @sites key position {
         if @journeys.any(move => move.to == position) != is_arrival { continue }
-        <Pin site={site} class={if is_arrival { "arrival" } else { "mark-empty" }}/>
+        <Pin
+          site={site}
+          week={if @is_final { none } else { week }}
+          class={if is_arrival { "arrival" } else { "mark-empty" }}
+        />
       }
     }
 

@@ -75,7 +75,7 @@ test "sensors at a monitor that's down are still compared with each other" {
   tab.click("Moving lists")
   tab.type("Week", "Week 2, 8 Mar 2027")
   expect tab.texts(css("tbody td")).filter(it => not it.is_empty())
-    == ["S2", "Office", "Monitor", "The monitor is down", "–"]
+    == ["S2", "Office", "Monitor", "The monitor is down. Set it beside S1", "–"]
 
   tab.click("Plan")
   select_weeks(tab, 1, 1, 2)

@@ -19,10 +19,10 @@ pub view WeekMap() {
         present = @plan.sensors.count(sensor => sensor.weeks[@week].site() == position)
         <Pin
           site={site}
+          week={@week}
           caption={
             if present > 1 or (present == 1 and site.kind == :monitor) { "{present}" } else { "" }
           }
-          is_down={site.is_down(@week)}
           class="mark-{campaign.traced.cover(position, @week).name}"
           class.short={@short_sites.has(position)}
           style.cursor="pointer"
