@@ -1,4 +1,5 @@
-import ./coverage { Traced }
+import ./calendar { Span }
+import ./coverage { Traced, covered_weeks }
 import ./verdicts
 
 test "the example has fifteen sensors, forty neighborhoods, and something to mend" {
@@ -15,4 +16,26 @@ test "from an empty year, the planner gives all forty neighborhoods every season
   planner.fill(edit plan)
   expect Traced(plan).reports().all(report => report.missed().is_empty())
   expect verdicts.lapses(verdicts.judge(Traced(plan))).is_empty()
+}
+
+test "with no Down marks, the planner covers 675 weeks of an empty year" {
+  var plan = campaign()
+  plan.clear_weeks()
+  planner.fill(edit plan)
+  expect covered_weeks(Traced(plan).reports()) == 675
+}
+
+test "sensors that miss their check before a long outage are used in it, listed first or last" {
+  first_held = each(0, 10)
+  var plan = campaign()
+  plan.clear_weeks()
+  for monitor in 0..3 { plan.set_down(monitor, Span { first: 1, last: 9 }, true) }
+  for sensor in first_held..first_held + 5 { plan.place(sensor, 0, :held) }
+  planner.fill(edit plan)
+
+  traced = Traced(plan)
+  expect plan.sensors.all(sensor => sensor.weeks[1..10].any(it => it != :unplanned))
+  expect covered_weeks(traced.reports()) >= 650
+  expect verdicts.lapses(verdicts.judge(traced)).is_empty()
+  expect traced.reports().all(report => report.missed().is_empty())
 }

@@ -83,3 +83,13 @@ test "filling keeps every mark, and sends no sensor to a monitor that's down" (d
     }
   }
 }
+
+test "with the monitor down, a sensor is checked beside another, whichever is listed first" {
+  var plan = with_monitor_down(sketch(each(["-....", "M...."], ["M....", "-...."])), 2, 5)
+  plan.remove_site(3)
+  traced = Traced(filled(plan))
+  expect traced.plan.are_compared(0, 1, 1) and traced.plan.site_of(0, 1) != 0
+  expect coverage.covered_weeks(traced.reports()) == 5
+  expect verdicts.lapses(verdicts.judge(traced)).is_empty()
+  expect traced.reports().all(report => report.missed().is_empty())
+}
