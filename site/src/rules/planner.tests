@@ -1,3 +1,5 @@
+import random
+import ./calendar { Span }
 import ./sketches { Doodle, rows_of, sketch, with_monitor_down }
 import ./verdicts
 
@@ -92,4 +94,47 @@ test "with the monitor down, a sensor is checked beside another, whichever is li
   expect coverage.covered_weeks(traced.reports()) == 5
   expect verdicts.lapses(verdicts.judge(traced)).is_empty()
   expect traced.reports().all(report => report.missed().is_empty())
+}
+
+// Every monitor is down from some week to the end, and most of those weeks are unplanned.
+fn in_long_outage(doodle: Doodle) -> Plan {
+  var plan = doodle.plan(), rng = random.new(doodle.seed)
+  if plan.is_recorded(0) { plan.reopen_from(0) }
+  outage = Span { first: rng.below(plan.week_count()), last: plan.week_count() - 1 }
+  for site in 0..plan.sites.size {
+    if plan.sites[site].kind == :monitor { plan.set_down(site, outage, true) }
+  }
+
+  for sensor in 0..plan.sensors.size {
+    for week in outage.first..=outage.last {
+      if rng.below(4) > 0 { plan.place(sensor, week, :unplanned) }
+    }
+  }
+
+  plan
+}
+
+// A sensor that joined this one at its neighborhood would be trusted in the week after.
+fn could_check_another(traced: Traced, sensor: Size, week: Size) -> Bool {
+  plan = traced.plan
+  site = plan.measured_site(sensor, week) else return false
+  chain = traced.chains[week][sensor] else return false
+  plan.sites[site].kind == :neighborhood
+    and chain.links.all(link => link.week < week)
+    and chain.links.size < plan.settings.max_links
+    and chain.age(week + 1) <= plan.settings.max_age
+}
+
+test "in an outage, no sensor waits unchecked at the office while another could check it" (
+  doodle: Doodle,
+) {
+  traced = Traced(filled(in_long_outage(doodle)))
+  plan = traced.plan
+  for week in 0..plan.week_count() - 1 {
+    if plan.sites.any(site => site.can_check(week)) { continue }
+    for waiting, row in plan.sensors {
+      if row.weeks[week] != :unplanned or traced.chains[week][waiting] is not none { continue }
+      for other in 0..plan.sensors.size { expect not could_check_another(traced, other, week) }
+    }
+  }
 }
