@@ -33,7 +33,7 @@ There are two marks, which can be set and removed in weeks that aren't recorded.
 - **No data** marks the selected weeks that are at a site. In them the sensor covers nothing and is in no comparison. Their verdict is "No data", with no chain, and they aren't untrusted readings. Earlier chains keep aging, and still serve afterwards. Sending or clearing a week removes its mark. A moving list adds "(no data)" to a move into such a week, unless the sensor is alone at a monitor that's down.
 - **Down** marks a monitor for the selected weeks. No sensor is checked against it then. Sensors there are still compared with each other, and one with no good chain is an untrusted reading. Filling sends no sensor there. A moving list that does says "The monitor is down", and if other sensors are there, goes on as at a neighborhood, as in "The monitor is down. Set it beside S1 (not trusted)". The board has a row for each monitor that's marked, and the week's map and the list's map draw one that's down in the same color. A monitor that becomes a neighborhood loses its marks, even those in recorded weeks, which it can only do if it has no recorded visit.
 - **The monitor to mark is chosen in the menu alone.** Selecting weeks never changes it. The menu starts at the first monitor, and keeps the choice until the page is reloaded.
-- **Filling works around Down marks.** It checks a sensor early if every monitor will be down when its chain expires, and meanwhile checks one beside another if that helps.
+- **Filling works around Down marks.** It checks a sensor early if every monitor will be down when its chain expires, and meanwhile checks one beside another if that helps, whichever is listed first.
 
 ### The record
 
@@ -129,7 +129,7 @@ They all have these limits.
 ## What's only tested
 
 - That the claims' definitions say what the rules above do. The reports, the marks, the warnings and the list of untrusted readings are compared with a separate, plain model (model.tests), and a merge with one that's done by hand. Its generated plans have any start, length and goal, up to eight sensors, and up to twelve sites, any of which may be monitors, with and without outages and a record.
-- How well the planner does. It gives every neighborhood of the example every season. It has been tried on a few outages.
+- How well the planner does. It gives every neighborhood of the example every season. It has been tried on a few outages of the example. In generated ones, it leaves no untrusted sensor at the office while one at a neighborhood could check it.
 - That No data is set on just the weeks at a site, and goes when one is sent or cleared.
 - Whether a week is over, and that the page only replaces the whole plan when it's asked to.
 - Which names count as alike, that Setup accepts a good one, and the numbering of an older plan's names.

@@ -106,12 +106,12 @@ fn Round.choose_sites(edit self) {
   claim @follows(old self)
 
   var due = List<Size>(), ready = List<Size>()
-  for sensor, row in @plan.sensors {
+  for sensor in @turns() {
     invariant every it in ready {
       it < @chosen.size and @is_free(it) and @chains[it] is not none
     }
 
-    if row.weeks[@week] != :unplanned { continue }
+    if @plan.sensors[sensor].weeks[@week] != :unplanned { continue }
     if @is_due(sensor, due) { due.push(sensor) } else { ready.push(sensor) }
   }
 
@@ -133,6 +133,18 @@ fn Round.choose_sites(edit self) {
       @choose(sensor, @next_neighborhood(sensor))
     }
   }
+}
+
+// The order in which sensors get their sites. One can only join another that has a site already, so
+// with every monitor down, those with the best chains to pass on go first.
+fn Round.turns(self) -> List<Size> {
+  listed = List.filled_by(@chains.size, sensor => Size(sensor))
+  if @has_monitor[@week] { return listed }
+
+  listed.sorted_by(sensor => match @chains[sensor] {
+    some(chain) => (chain.age(@week), Int(chain.links.size))
+    none => (Int.max_value(), 0)
+  })
 }
 
 // A choice is final, since another sensor may be sent to join this one.

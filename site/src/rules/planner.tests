@@ -96,6 +96,16 @@ test "with the monitor down, a sensor is checked beside another, whichever is li
   expect traced.reports().all(report => report.missed().is_empty())
 }
 
+test "a chain that would expire in an outage is renewed beside a newer one that's listed later" {
+  expect filled_with_outage(["M-.bb-", "-M...."], 3, 6) == ["M-abb-", "-Maac."]
+}
+
+test "with too few sites in an outage, a sensor that has a link to spare gets one first" {
+  var plan = with_monitor_down(sketch(["-a-.-", "Ma-.-", "---.."], max_age: 4), 2, 5)
+  for site in [3, 2] { plan.remove_site(site) }
+  expect rows_of(filled(plan)) == ["-a-.-", "Ma-a-", "---aa"]
+}
+
 // Every monitor is down from some week to the end, and most of those weeks are unplanned.
 fn in_long_outage(doodle: Doodle) -> Plan {
   var plan = doodle.plan(), rng = random.new(doodle.seed)
