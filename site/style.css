@@ -75,6 +75,9 @@ html, body { background: var(--paper) }
 
 .panel h2 { font-size: 1.2rem; overflow-wrap: anywhere }
 
+/* Names may differ only at the end, so even one with no spaces goes on to another line. */
+.panel td, .staying { overflow-wrap: anywhere }
+
 .panels {
   display: grid;
   grid-template-columns: repeat(auto-fit, minmax(min(20rem, 100%), 1fr));

@@ -1,5 +1,5 @@
 .board {
-  --name-width: 5rem;
+  --name-width: max(5rem, var(--heading-length) * 0.53rem);
   --week-width: 3.25rem;
   --row-height: 2.1rem;
   max-height: 80dvh;
@@ -44,7 +44,8 @@
   font-weight: 600;
 }
 
-.name span { overflow: hidden; text-overflow: ellipsis; white-space: nowrap }
+/* A heading in wide letters takes a second line. */
+.name span { overflow-wrap: anywhere; line-height: 1.15 }
 
 .season {
   grid-column: span var(--length);

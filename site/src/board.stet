@@ -1,4 +1,5 @@
 // The board has a row for each sensor and a column for each week.
+import unicode
 import extra/data_table/cells { Cell }
 import ./board_overlay { BoardOverlay }
 import ./campaign
@@ -44,6 +45,12 @@ fn press(event: KeyEvent) {
 }
 
 pub view Board(is_fitted: Bool) {
+  live marked_monitors = campaign.plan.sites.filter(
+    site => site.down_weeks.any(week => week < campaign.plan.week_count())
+  )
+  live names = @marked_monitors.map(it => it.name) + campaign.plan.sensors.map(it => it.name)
+  live heading_length = @names.map(it => unicode.grapheme_count(words.heading(it))).max() else 0
+
   task show_cursor {
     restart on is_fitted
 
@@ -54,6 +61,7 @@ pub view Board(is_fitted: Bool) {
     id="board"
     class="board"
     class.fitted={is_fitted}
+    style.--heading-length={@heading_length}
     role="grid"
     aria-label="Sensors by week"
     tabindex="0"
@@ -64,11 +72,7 @@ pub view Board(is_fitted: Bool) {
     <div class="sheet" style.--weeks={campaign.plan.week_count()}>
       <div class="headings" role="rowgroup"><Headings/></div>
       <div class="outages" role="rowgroup">
-        for site in campaign.plan.sites key site.name {
-          if site.down_weeks.any(week => week < campaign.plan.week_count()) {
-            <DownRow monitor={site}/>
-          }
-        }
+        for site in @marked_monitors key site.name { <DownRow monitor={site}/> }
       </div>
       <div class="rows" role="rowgroup">
         for sensor, row in campaign.board key sensor { <SensorRow sensor={sensor} row={row}/> }
@@ -109,6 +113,12 @@ view Headings() {
   </div>
 }
 
+view RowHeading(name: Str) {
+  <div class="name" role="rowheader" aria-label={name} data-tip="{name}">
+    <span>{words.heading(name)}</span>
+  </div>
+}
+
 view SensorRow(sensor: Size, row: List<SensorWeek>) {
   live name = campaign.plan.sensors[sensor].name
   live is_down = List.filled_by(row.size, week => campaign.plan.is_at_down_monitor(sensor, week))
@@ -116,7 +126,7 @@ view SensorRow(sensor: Size, row: List<SensorWeek>) {
     calendar.runs(List.filled_by(row.size, week => (row[week].placement, @is_down[week])))
 
   <div class="line sensor" role="row">
-    <div class="name" role="rowheader"><span>{@name}</span></div>
+    <RowHeading name={@name}/>
     for stay in @stays {
       place = words.whereabouts(campaign.plan, sensor, stay.first)
       for week in stay.first..=stay.last {
@@ -163,7 +173,7 @@ view DownRow(monitor: Site) {
   live is_down = List.filled_by(campaign.plan.week_count(), week => monitor.is_down(week))
 
   <div class="line monitor" role="row">
-    <div class="name" role="rowheader"><span>{monitor.name}</span></div>
+    <RowHeading name={monitor.name}/>
     for span in calendar.runs(@is_down).filter(it => @is_down[it.first]) {
       about = "{monitor.name} is down in {span.label()}"
       <div

@@ -29,7 +29,7 @@ fn rows_by_name(reports: [Report]) -> List<Row> {
 
 fn columns_for(weekly: [Season]) -> List<data_table.Column> {
   var columns: List<data_table.Column> = [
-    data_table.column("name", "Neighborhood", width: 170),
+    data_table.column("name", "Neighborhood", width: 170, cell_class: "wrap"),
     data_table.column("missed", "Seasons missed", width: 160, searchable: false),
   ]
 

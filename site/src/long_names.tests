@@ -101,3 +101,9 @@ test "at any width, no table cuts a name, and each of the board's headings shows
     }
   }
 }
+
+test "the menu of monitors grows to hold a long name" {
+  tab = open_plan(named_from(:words))
+  tab.resize(1400, 800)
+  expect tab.bounding_box("Monitor to mark").width > 250.0
+}

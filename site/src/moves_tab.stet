@@ -89,9 +89,9 @@ view Controls() {
 
 view ErrandTable() {
   live columns = [
-    data_table.column("sensor", "Sensor"),
-    data_table.column("from", "Collect from"),
-    data_table.column("to", "Take to"),
+    data_table.column("sensor", "Sensor", cell_class: "wrap"),
+    data_table.column("from", "Collect from", cell_class: "wrap"),
+    data_table.column("to", "Take to", cell_class: "wrap"),
     data_table.column("job", "What to do", cell_class: "wrap"),
     data_table.column("km", "Straight line"),
   ]

@@ -25,7 +25,7 @@ pub view SensorList() {
   var editing: Text? = none
 
   live columns = [
-    data_table.column("name", "Name"),
+    data_table.column("name", "Name", cell_class: "wrap"),
     data_table.column("weeks_out", "Weeks at a site"),
     data_table.actions_column("Edit"),
   ]

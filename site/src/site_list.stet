@@ -35,7 +35,8 @@ pub view SiteList() {
   var editing: Site? = none
 
   live columns = [
-    data_table.column("name", "Name"), data_table.column("kind", "Kind"),
+    data_table.column("name", "Name", cell_class: "wrap"),
+    data_table.column("kind", "Kind", cell_class: "wrap"),
     data_table.actions_column("Edit"),
   ]
   live table =

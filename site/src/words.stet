@@ -1,4 +1,5 @@
 // How the page puts a plan into words.
+import unicode
 import ./rules/chains { Chain }
 import ./rules/plan { Placement, Plan, Refusal }
 import ./rules/sites { Kind, office_name }
@@ -19,6 +20,27 @@ pub fn whereabouts(plan: Plan, sensor: Size, week: Size) -> Text {
 }
 
 pub fn site_name(plan: Plan, site: Size?) -> Text { plan.sites[site else return office_name].name }
+
+const heading_start = 9
+const heading_end = 5
+
+// A name as a heading on the board. A long one loses its middle, since names that are alike tend to
+// differ at the end.
+pub fn heading(name: Str) -> Text {
+  shown = unicode.words(name).join(" ")
+  count = unicode.grapheme_count(shown)
+  if count <= heading_start + 1 + heading_end { return shown }
+
+  end = shown[unicode.first_graphemes(shown, count - heading_end).size..]
+  "{unicode.first_graphemes(shown, heading_start)}…{end}"
+}
+
+test heading {
+  "AirGradient 001"         => "AirGradient 001"
+  "AirGradient 0001"        => "AirGradie… 0001"
+  "AirGradient \n 01     "  => "AirGradient 01"
+  "मैना मैना मैना मैना मैना मैना" => "मैना मैना मैना …मैना मैना"
+}
 
 // Describes the comparison that's at this position in the chain.
 pub fn comparison(plan: Plan, chain: Chain, position: Size) -> Text {
