@@ -1,5 +1,6 @@
-import test_tabs { css, wait }
-import ./pages { cell, open_plan, saved_rows }
+import test_tabs { BrowserTab, css, wait }
+import ./pages { cell, open_plan, saved_rows, send_to }
+import ./rules/sites { Site }
 import ./rules/sketches { annex_plan, sketch }
 
 with test_tabs
@@ -51,4 +52,24 @@ test "dragging the zoomed map by a site doesn't send a sensor there" {
   tab.hover(css(".pin[data-tip=Monitor]"))
   tab.pointer_up()
   expect saved_rows(tab) == ["..."]
+}
+
+// This goes by the place on the screen, so the click lands on whatever lies on top.
+fn click_middle_of(tab: BrowserTab, name: Str) {
+  map = css(".week-map")
+  (frame, pin) = (tab.bounding_box(map), tab.bounding_box(css(".pin[data-tip='{name}']")))
+  tab.point_at(map, pin.x + pin.width / 2.0 - frame.x, pin.y + pin.height / 2.0 - frame.y)
+  tab.pointer_down()
+  tab.pointer_up()
+}
+
+test "a monitor gets the click though Alipur is in the same place, and Alipur can still be typed" {
+  var plan = sketch(["..."])
+  plan.replace_site(1, Site { ..plan.sites[1], spot: plan.sites[0].spot })
+  tab = open_plan(plan)
+  tab.click(cell(1, 1))
+  click_middle_of(tab, "Monitor")
+  expect saved_rows(tab) == ["M.."]
+  send_to(tab, "Alipur")
+  expect saved_rows(tab) == ["a.."]
 }
