@@ -1,6 +1,7 @@
 import test_tabs { BrowserTab, css, wait }
-import ./pages { cell, open_plan, saved_rows, send_to }
-import ./rules/sites { Site }
+import ./pages { cell, open_plan, saved_plan, saved_rows, send_to }
+import ./rules/calendar { Span }
+import ./rules/sites { Degrees, Site, Spot }
 import ./rules/sketches { annex_plan, sketch }
 
 with test_tabs
@@ -72,4 +73,26 @@ test "a monitor gets the click though Alipur is in the same place, and Alipur ca
   expect saved_rows(tab) == ["M.."]
   send_to(tab, "Alipur")
   expect saved_rows(tab) == ["a.."]
+}
+
+test "a monitor among neighborhoods gets the click, wherever it's listed and even if it's down" {
+  monitor = each(0..4)
+
+  // The pins lie on one another, or overlap. One has a sensor, and so a name that's drawn over it.
+  var plan = sketch(["..", if monitor == 1 { "bb" } else { "aa" }])
+  for i in 0..plan.sites.size {
+    spot = Spot { latitude: 28.6, longitude: Degrees.units(77_200_000 + i / 2 * 5_000) }
+    kind: sites.Kind = if i == monitor { :monitor } else { :neighborhood }
+    plan.replace_site(i, Site { ..plan.sites[i], kind, spot })
+  }
+
+  plan.set_down(monitor, Span { first: 1, last: 1 }, true)
+  tab = open_plan(plan)
+  for sensor in 0..2 {
+    for week in 0..2 {
+      tab.click(cell(sensor + 1, week + 1))
+      click_middle_of(tab, plan.sites[monitor].name)
+      expect saved_plan(tab).site_of(sensor, week) == monitor
+    }
+  }
 }
