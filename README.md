@@ -65,6 +65,7 @@ These have been settled as follows.
 - **A visit has a warning** if missing it would lose any covered week besides its own site's in that week. The number is all the covered weeks lost, including that one. A recorded visit has no warning.
 - **A monitor** is working unless it's marked Down, and has room for any number of sensors.
 - **A plan holds** up to 52 weeks, 40 sensors and 200 sites, which have to be on the map. The map is a rough sketch, and distances are straight lines.
+- **Sites may share a position.** On the week's map, a monitor lies over any neighborhood and gets the click, even if it's down. A site that's hidden can be chosen by typing its name.
 - **A typed position** is rounded to six decimal places, with a half going up, and then has to be on the map. Its digits may be in any script, and its decimal mark may be a comma. If either field is empty, Setup asks for a position before it judges the other. A position in a file isn't rounded.
 - **Names** have to be clear on a moving list. No two sensors, and no two sites, may differ only in case, extra spaces or invisible characters, and no site may be named Office. A sensor may share a name with a site, since the lists keep those apart. Setup refuses a name that breaks this rule, and a file that has one is refused, with the name given. If the browser kept such a plan from before this rule, it opens with those names numbered, as in "Office (2)".
 - **Long names** are whole in a moving list and in the other tables, at any width. A heading on the board holds 15 characters. A longer one keeps its first nine and its last five, as in "PurpleAir…it 03", and is whole when it's pointed at. So two long names that differ only in the middle get the same heading. A site's name in a short stay on the board may be cut too, and is also whole when it's pointed at.

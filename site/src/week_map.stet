@@ -4,6 +4,7 @@ import ./campaign
 import ./delhi { DelhiMap, Pin, PinName }
 import ./legend { Legend, Swatch }
 import ./rules/calendar
+import ./rules/sites { Kind }
 import ./selection
 
 pub view WeekMap() {
@@ -15,19 +16,23 @@ pub view WeekMap() {
   <small class="muted">"Or click a site on this map of week {@week + 1}."</small>
   <Zoomable label="Map" class="week-map">
     <DelhiMap aria-label="The sites in week {@week + 1}">
-      for position, site in @plan.sites key position {
-        present = @plan.sensors.count(sensor => sensor.weeks[@week].site() == position)
-        <Pin
-          site={site}
-          week={@week}
-          caption={
-            if present > 1 or (present == 1 and site.kind == :monitor) { "{present}" } else { "" }
-          }
-          class="mark-{campaign.traced.cover(position, @week).name}"
-          class.short={@short_sites.has(position)}
-          style.cursor="pointer"
-          on.click={selection.assign(:at(position))}
-        />
+      // The monitors come last, so that no neighborhood hides one or takes its click.
+      for layer in [Kind.neighborhood, :monitor] {
+        for position, site in @plan.sites key position {
+          if site.kind != layer { continue }
+          present = @plan.sensors.count(sensor => sensor.weeks[@week].site() == position)
+          <Pin
+            site={site}
+            week={@week}
+            caption={
+              if present > 1 or (present == 1 and site.kind == :monitor) { "{present}" } else { "" }
+            }
+            class="mark-{campaign.traced.cover(position, @week).name}"
+            class.short={@short_sites.has(position)}
+            style.cursor="pointer"
+            on.click={selection.assign(:at(position))}
+          />
+        }
       }
 
       if @plan.site_of(selection.cursor.line, @week) is some(site) {
