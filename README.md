@@ -9,11 +9,11 @@ It opens on a made-up year for fifteen sensors and forty neighborhoods, with two
 
 - **Plan.** Pick a week to see its chain, or why it isn't trusted. Select some weeks, and type a site or click one on the map to send sensors there. **Fill unplanned weeks** plans the rest. The buttons above the board mark outages and record finished weeks.
 - **Coverage** shows which neighborhoods miss which seasons.
-- **Moving lists** has each week's list, to print, copy as a message or download. Its map marks the sites that receive a sensor.
+- **Moving lists** has each week's list, to print, copy as a message or download. Its map marks the sites that receive a sensor. The spreadsheet numbers the final collection as one more week, such as week 53 of a campaign that has 52.
 - **Chains** has each sensor's comparisons, to print or download.
 - **Setup** has the limits, the dates, the sensors and the sites, and merges two sites that are one place.
 
-The plan is kept in the browser, where it outlasts a crash, and can be saved as a file. If the browser can't keep it, the page says so, and asks before it's closed. A kept plan that can't be read is offered as a file until it's discarded. Undo goes back 200 edits, and is forgotten on a reload or when another tab changes the plan.
+The plan is kept in the browser, where it outlasts a crash, and can be saved as a file. Clearing the browser's data loses the plan, so save a file to keep it safe. If the browser can't keep it, the page says so, and asks before it's closed. A kept plan that can't be read is offered as a file until it's discarded. Undo goes back 200 edits, and is forgotten on a reload or when another tab changes the plan.
 
 ## The rules
 
@@ -32,6 +32,7 @@ There are two marks, which can be set and removed in weeks that aren't recorded.
 
 - **No data** marks the selected weeks that are at a site. In them the sensor covers nothing and is in no comparison. Their verdict is "No data", with no chain, and they aren't untrusted readings. Earlier chains keep aging, and still serve afterwards. Sending or clearing a week removes its mark. A moving list adds "(no data)" to a move into such a week, unless the sensor is alone at a monitor that's down.
 - **Down** marks a monitor for the selected weeks. No sensor is checked against it then. Sensors there are still compared with each other, and one with no good chain is an untrusted reading. Filling sends no sensor there. A moving list that does says "The monitor is down", and if other sensors are there, goes on as at a neighborhood, as in "The monitor is down. Set it beside S1 (not trusted)". The board has a row for each monitor that's marked, and the week's map and the list's map draw one that's down in the same color. A monitor that becomes a neighborhood loses its marks, even those in recorded weeks, which it can only do if it has no recorded visit.
+- **Down marks go by week number,** so they move to other dates if the first day is changed.
 - **The monitor to mark is chosen in the menu alone.** Selecting weeks never changes it. The menu starts at the first monitor, and keeps the choice until the page is reloaded.
 - **Filling works around Down marks.** It checks a sensor early if every monitor will be down when its chain expires, and meanwhile checks one beside another if that helps, whichever is listed first.
 

@@ -1,5 +1,7 @@
 # Reviews
 
+The owner has settled all that these two reviews raise. Fill's bug is fixed, as are the monitor that Mark Down marks, the list at a monitor that's down, the hidden monitor and the cut names. The rest stays as it is.
+
 ## 8 January 2027, after merging was added
 
 **No bug was found.** All of this was tried on the built page, in Chromium alone.
