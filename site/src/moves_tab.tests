@@ -1,7 +1,6 @@
 import csv
-import json
 import test_tabs { BrowserTab, css, open_blank_tab, wait }
-import ./pages { figures, open_plan }
+import ./pages { figures, open_plan, save_elsewhere }
 import ./rules/plan { Settings }
 import ./rules/sketches { sketch, with_monitor_down }
 
@@ -58,7 +57,7 @@ test "during the campaign, the tab opens at the next list that's due" {
   expect tab.texts(css("h2"))[0].starts_with("Week 3,")
 
   plan.change_settings(Settings { ..plan.settings, start: time.date(Clock.now() - 24h * 3) })
-  tab.store(:unsent, "plan", json.encode(plan))
+  save_elsewhere(tab, plan)
   expect tab.texts(css("h2"))[0].starts_with("Week 2,")
 }
 

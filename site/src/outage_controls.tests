@@ -1,7 +1,5 @@
 import test_tabs { BrowserTab, css, open_tab, role }
-import ./pages {
-  cell, figures, open_plan, saved_plan, saved_rows, select_weeks, send_to, verdict_of,
-}
+import ./pages { cell, figures, inspect, open_plan, saved_plan, saved_rows, select_weeks, send_to }
 import ./rules/plan { Plan }
 import ./rules/sites { Site }
 import ./rules/sketches { sketch, with_monitor_down }
@@ -21,7 +19,8 @@ fn open_with_no_data(sensor: Int, week: Int) -> BrowserTab {
 test "no data in the sensor that vouches breaks the comparison, and its own chain still ages" {
   tab = open_with_no_data(1, 2)
   expect covered_and_untrusted(tab) == ["2", "4"] and saved_rows(tab) == ["MAaaa", ".abb."]
-  expect verdict_of(tab, 2, 3) == "Not checked yet" and verdict_of(tab, 1, 5) == "Check too old"
+  expect inspect(tab, 2, 3).verdict == "Not checked yet"
+    and inspect(tab, 1, 5).verdict == "Check too old"
   tab.click("Clear these weeks")
   expect saved_rows(tab) == ["MAaa.", "....."]
 }

@@ -15,9 +15,14 @@ pub fn open_left_over(plan: Plan) -> BrowserTab {
 // A test can't reach :unsent until the page is open, and the example is slow to draw.
 pub fn open_plan(plan: Plan) -> BrowserTab {
   tab = open_left_over(plan)
-  tab.store(:unsent, "plan", json.encode(plan))
+  save_elsewhere(tab, plan)
   tab.store(:local, "plan", none)
   tab
+}
+
+// Another tab saves this plan. If `tab` doesn't hear of that, it goes on showing the one before.
+pub fn save_elsewhere(tab: BrowserTab, plan: Plan, is_heard: Bool = true) {
+  tab.store(:unsent, "plan", json.encode(plan), is_heard: is_heard)
 }
 
 // Here sensors and weeks count from 1, as they do on the page.
@@ -44,9 +49,24 @@ pub fn select_weeks(tab: BrowserTab, sensor: Int, first: Int, last: Int) {
   for _ in first..last { tab.click("One week more") }
 }
 
-pub fn verdict_of(tab: BrowserTab, sensor: Int, week: Int) -> Text {
+// What the side panel says about one week.
+pub data Inspection { verdict: Text, explanation: Text, chain: List<Text>, warning: Text? }
+
+// Clicks the week on the board, which has to be showing.
+pub fn inspect(tab: BrowserTab, sensor: Int, week: Int) -> Inspection {
   tab.click(cell(sensor, week))
-  tab.texts(css(".inspector .badge"))[0]
+  [verdict, explanation] = tab.texts(css(".inspector .badge, .explanation"))
+    else panic("the side panel has one verdict and one explanation")
+  warnings = tab.texts(css(".stake"))
+  expect warnings.size <= 1
+  Inspection { verdict, explanation, chain: tab.texts(css(".steps li")), warning: warnings.first() }
+}
+
+// Types in one of Setup's fields, and leaves it.
+pub fn enter(tab: BrowserTab, field: Str, text: Str) {
+  tab.click("Setup")
+  tab.type(css(field), text)
+  tab.click(css("h1"))
 }
 
 // S1 is at Monitor and then at Alipur twice, and S2 has two untrusted weeks at Bawana. The first

@@ -1,6 +1,5 @@
-import json
 import test_tabs { css, open_tab }
-import ./pages { cell, figures, open_left_over, open_plan, saved_rows, send_to }
+import ./pages { cell, figures, open_left_over, open_plan, save_elsewhere, saved_rows, send_to }
 import ./rules/sketches { sketch }
 import ./rules/sites
 
@@ -90,7 +89,7 @@ test "Enter picks the site whose whole name is typed, before one with a longer n
 test "an edit isn't applied to a plan that another tab has changed unseen" {
   tab = open_plan(sketch(["..", "bb"]))
   tab.click(cell(1, 1))
-  tab.store(:unsent, "plan", json.encode(sketch(["bb"])), is_heard: false)
+  save_elsewhere(tab, sketch(["bb"]), is_heard: false)
   send_to(tab, "monitor")
   expect saved_rows(tab) == ["bb"] and tab.is_disabled("Undo")
   expect tab.is_visible("Another tab has just changed the plan. Check it, and try again.")
@@ -99,7 +98,7 @@ test "an edit isn't applied to a plan that another tab has changed unseen" {
 test "Undo doesn't erase a change that hasn't been heard of yet" {
   tab = open_plan(sketch([".."]))
   send_to(tab, "monitor")
-  tab.store(:unsent, "plan", json.encode(sketch(["Mb"])), is_heard: false)
+  save_elsewhere(tab, sketch(["Mb"]), is_heard: false)
   tab.click("Undo")
   expect saved_rows(tab) == ["Mb"]
 }

@@ -1,5 +1,7 @@
 import test_tabs { css, open_tab, role }
-import ./pages { cell, choose_file, figures, open_plan, running_plan, saved_plan, saved_rows }
+import ./pages {
+  cell, choose_file, figures, open_plan, running_plan, save_elsewhere, saved_plan, saved_rows,
+}
 import ./rules/sketches { sketch }
 
 with test_tabs
@@ -105,7 +107,7 @@ test "a record that another tab makes during the question isn't lost without a w
   tab = open_plan(sketch(["Ma"]))
   choose_file(tab, json.encode(sketch(["c"])))
   expect not tab.has_text(css("dialog"), "record")
-  tab.store(:unsent, "plan", json.encode(running_plan()))
+  save_elsewhere(tab, running_plan())
   tab.click("Replace")
   expect tab.has_text(css("dialog"), record_is_lost) and saved_plan(tab) == running_plan()
   tab.click("Replace")

@@ -1,6 +1,5 @@
-import json
 import test_tabs { css }
-import ./pages { open_plan, saved_rows, send_to }
+import ./pages { open_plan, save_elsewhere, saved_rows, send_to }
 import ./rules/sketches { sketch }
 
 with test_tabs
@@ -67,7 +66,7 @@ test "clearing frees just the listed weeks, and is one step to undo" {
 
 test "filling doesn't report another tab's change as its own work" {
   tab = open_plan(sketch(["..."]))
-  tab.store(:unsent, "plan", json.encode(sketch(["......"])), is_heard: false)
+  save_elsewhere(tab, sketch(["......"]), is_heard: false)
   tab.click("Fill unplanned weeks")
   expect not tab.screen().contains("Filled")
   tab.click("Fill unplanned weeks")

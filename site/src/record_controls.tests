@@ -1,7 +1,8 @@
 import json
 import test_tabs { BrowserTab, css, open_blank_tab, role, wait }
 import ./pages {
-  cell, figures, open_plan, running_plan, saved_plan, saved_rows, select_weeks, send_to,
+  cell, figures, open_plan, running_plan, save_elsewhere, saved_plan, saved_rows, select_weeks,
+  send_to,
 }
 import ./rules/sketches { recorded_through, sketch, with_monitor_down }
 
@@ -56,7 +57,7 @@ test "the board shows where the record ends, and a recorded visit has no warning
   tab = open_plan(sketch(["Maa.", ".bb."]))
   tab.click(cell(1, 1))
   expect tab.count(css(".stake")) == 1 and tab.count(css(".record-end")) == 0
-  tab.store(:unsent, "plan", json.encode(running_plan()))
+  save_elsewhere(tab, running_plan())
   expect tab.count(css(".stake")) == 0
   expect tab.texts(css(".week.recorded")) == ["1 1 Mar", "2 8 Mar"]
   expect tab.name_of(cell(1, 2)) == "S1, week 2: Alipur. Trusted directly. Recorded"
@@ -106,7 +107,7 @@ test "an answer isn't applied to a plan that another tab has changed since the q
   tab = open_plan(running_plan())
   tab.click(cell(1, week))
   tab.click(button)
-  tab.store(:unsent, "plan", json.encode(sketch(["c"])), is_heard: is_heard)
+  save_elsewhere(tab, sketch(["c"]), is_heard: is_heard)
   tab.click(role(:button, answer))
   expect saved_plan(tab) == sketch(["c"])
     and tab.has_text(css(".toast"), "Check it, and try again.")

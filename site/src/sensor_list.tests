@@ -1,6 +1,5 @@
-import json
 import test_tabs { css, open_tab, role }
-import ./pages { figures, open_plan, saved_plan, saved_rows }
+import ./pages { figures, open_plan, save_elsewhere, saved_plan, saved_rows }
 import ./rules/sketches { sketch }
 
 with test_tabs
@@ -53,6 +52,6 @@ test "a name that's being typed isn't lost when another tab changes a week" {
   tab.click("Setup")
   tab.click("Add a sensor")
   tab.type(role(:field, "Name"), "Koel")
-  tab.store(:unsent, "plan", json.encode(sketch(["Mb"])))
+  save_elsewhere(tab, sketch(["Mb"]))
   expect tab.value(role(:field, "Name")) == "Koel"
 }

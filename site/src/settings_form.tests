@@ -1,14 +1,8 @@
 import test_tabs { BrowserTab, css, wait }
-import ./pages { cell, figures, open_plan, running_plan, saved_plan }
+import ./pages { cell, enter, figures, open_plan, running_plan, saved_plan }
 import ./rules/sketches { sketch }
 
 with test_tabs
-
-fn enter(tab: BrowserTab, field: Str, text: Str) {
-  tab.click("Setup")
-  tab.type(css(field), text)
-  tab.click(css("h1"))
-}
 
 test "the plan is judged again as each limit changes" {
   tab = open_plan(sketch(["Maaaa", ".abbb"]))
@@ -19,6 +13,14 @@ test "the plan is judged again as each limit changes" {
   expect figures(tab) == ["1 of 3", "7", "0", "1"]
   enter(tab, "#max-links", "1")
   expect figures(tab) == ["1 of 3", "4", "4", "1"]
+}
+
+test "Enter applies a limit, as leaving its field does" {
+  tab = open_plan(sketch(["Mabb"]))
+  tab.click("Setup")
+  tab.type(css("#week-count"), "2")
+  tab.press("enter")
+  expect saved_plan(tab).week_count() == 2
 }
 
 test "an entry that's out of range isn't saved" {

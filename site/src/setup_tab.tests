@@ -1,6 +1,5 @@
-import json
 import test_tabs { BrowserTab, css, role }
-import ./pages { cell, open_plan, running_plan, saved_plan, saved_rows }
+import ./pages { cell, open_plan, running_plan, save_elsewhere, saved_plan, saved_rows }
 import ./rules/sites { Site }
 import ./rules/sketches { sketch }
 
@@ -28,7 +27,7 @@ test "a dialog's edit and another tab's edit of something else are both kept" {
 fn expect_both_kept(tab: BrowserTab, form: Form, elsewhere: Elsewhere, is_heard: Bool) {
   var plan = sketch(["Ma", "bc"])
   site = Site { ..plan.sites[3], name: "Koel" }
-  tab.store(:unsent, "plan", json.encode(plan))
+  save_elsewhere(tab, plan)
   tab.click(form.button)
   tab.type(role(:field, "Name"), "Koel")
   if form == :add_site {
@@ -43,7 +42,7 @@ fn expect_both_kept(tab: BrowserTab, form: Form, elsewhere: Elsewhere, is_heard:
   }
 
   // If the change hasn't been heard of, the first try only brings the plan up to date.
-  tab.store(:unsent, "plan", json.encode(plan), is_heard: is_heard)
+  save_elsewhere(tab, plan, is_heard: is_heard)
   if not is_heard { tab.click("Save") }
   expect saved_plan(tab) == plan
 

@@ -1,6 +1,7 @@
-import json
 import test_tabs { BrowserTab, css, open_tab, role }
-import ./pages { cell, figures, merge, open_plan, pick_merge, saved_plan, saved_rows }
+import ./pages {
+  enter, figures, inspect, merge, open_plan, pick_merge, save_elsewhere, saved_plan, saved_rows,
+}
 import ./rules/plan { Plan }
 import ./rules/sketches { annex_plan, recorded_through, sketch }
 
@@ -16,12 +17,6 @@ fn open_dialog(plan: Plan, button: Str) -> BrowserTab {
 fn choices(tab: BrowserTab) -> List<Text> {
   tab.click("Merge into")
   tab.texts(css("dialog [role=menuitem]"))
-}
-
-fn chain_at(tab: BrowserTab, sensor: Int, week: Int) -> Text {
-  tab.click("Plan")
-  tab.click(cell(sensor, week))
-  tab.texts(css(".steps li")).join(" → ")
 }
 
 fn decline(tab: BrowserTab) { tab.click(css("dialog.confirm button", text: "Cancel")) }
@@ -93,8 +88,9 @@ test "sensors that a merge puts at one site are compared" {
   expect figures(tab)[1..3] == ["2", "2"]
   merge(tab, "Bawana", "Alipur")
   expect figures(tab)[1..3] == ["3", "0"]
-  expect chain_at(tab, 2, 3)
-    == "Week 1: S1 beside the monitor at Monitor → Week 2: S2 beside S1 at Alipur"
+  tab.click("Plan")
+  expect inspect(tab, 2, 3).chain
+    == ["Week 1: S1 beside the monitor at Monitor", "Week 2: S2 beside S1 at Alipur"]
 }
 
 test "a week that both sites covered counts once, and one with no data keeps its mark" {
@@ -104,18 +100,12 @@ test "a week that both sites covered counts once, and one with no data keeps its
   expect figures(tab)[1] == "2" and saved_rows(tab) == ["McC", "Mcb"]
 }
 
-fn set_length(tab: BrowserTab, weeks: Int) {
-  tab.type(css("#week-count"), "{weeks}")
-  tab.press("enter")
-}
-
 test "a merge reaches the weeks that are cut off the campaign's end" {
   tab = open_plan(sketch(["Mabb"]))
-  tab.click("Setup")
-  set_length(tab, 2)
+  enter(tab, "#week-count", "2")
   merge(tab, "Bawana", "Alipur")
   expect saved_rows(tab) == ["Ma"]
-  set_length(tab, 4)
+  enter(tab, "#week-count", "4")
   expect saved_rows(tab) == ["Maaa"]
   tab.reload()
   expect tab.texts(css(".place")) == ["Monitor", "Alipur"] and figures(tab)[1] == "3"
@@ -126,7 +116,8 @@ test "a merged monitor checks nothing in a week when either was down" {
   expect figures(tab)[1..3] == ["3", "0"]
   merge(tab, "Annex", "Monitor")
   expect saved_plan(tab).sites[0].down_weeks == [1] and figures(tab)[1..3] == ["2", "2"]
-  expect chain_at(tab, 1, 3) == "Week 1: S1 beside the monitor at Monitor"
+  tab.click("Plan")
+  expect inspect(tab, 1, 3).chain == ["Week 1: S1 beside the monitor at Monitor"]
 }
 
 test "the example's Nizamuddin can be merged into Lajpat Nagar" {
@@ -173,7 +164,7 @@ test "a merge is dropped if another tab changes the plan while the question wait
     :remove_kept => plan.remove_site(1)
   }
 
-  tab.store(:unsent, "plan", json.encode(plan), is_heard: each(true, false))
+  save_elsewhere(tab, plan, is_heard: each(true, false))
   tab.click(role(:button, "Merge"))
   expect saved_plan(tab) == plan and tab.is_disabled("Undo")
   expect tab.has_text(css(".toast"), "Check it, and try again.")

@@ -1,7 +1,6 @@
-import json
 import random
 import test_tabs { BrowserTab, css, role }
-import ./pages { figures, open_plan, saved_plan, saved_rows }
+import ./pages { figures, open_plan, save_elsewhere, saved_plan, saved_rows }
 import ./rules/sites { Degrees, Site, Spot }
 import ./rules/sketches { sketch }
 
@@ -61,7 +60,7 @@ test "a dialog doesn't save over another tab's edit of the same site" {
   tab.click("Setup")
   tab.click("Edit the site Alipur")
   plan.replace_site(1, Site { ..plan.sites[1], kind: :monitor })
-  tab.store(:unsent, "plan", json.encode(plan), is_heard: false)
+  save_elsewhere(tab, plan, is_heard: false)
   tab.click("Save")
   expect not tab.is_visible("Save") and saved_plan(tab) == plan
 }
@@ -160,7 +159,7 @@ test "a position may be typed in the reader's own digits, with their decimal mar
   tab = test_tabs.open_blank_tab()
   tab.set_language("de")
   tab.visit("/")
-  tab.store(:unsent, "plan", json.encode(sketch(["Ma"])))
+  save_elsewhere(tab, sketch(["Ma"]))
   tab.click("Setup")
   tab.click("Add a site")
   tab.type(role(:field, "Name"), "India Gate")

@@ -58,6 +58,10 @@ pub fn annex_plan() -> Plan {
   plan
 }
 
+// S1 is checked at Monitor, and passes that on to S2 in week 2. S2 passes it on to S3 in week 3,
+// which is one link too many.
+pub fn relay_plan() -> Plan { sketch(["Ma-...", "cabbbc", "..bc.."]) }
+
 pub fn recorded_through(take plan: Plan, last: Int) -> Plan {
   plan.record_through(last - 1)
   plan

@@ -1,9 +1,7 @@
-import ./sketches { sketch, with_monitor_down }
-
-fn relay() -> Traced { Traced(sketch(["Ma-...", "cabbbc", "..bc.."])) }
+import ./sketches { relay_plan, sketch, with_monitor_down }
 
 test "each week that isn't trusted has a reason" {
-  board = judge(relay())
+  board = judge(Traced(relay_plan()))
   expect board[1][0].verdict == :unchecked
   expect board[1][4].verdict is :too_old(chain) and chain.age(4) == 4
   expect board[2][3].verdict is :too_long(chain) and chain.links.size == 3
@@ -21,7 +19,7 @@ test "a chain that was too long becomes too old, and isn't forgotten" {
 }
 
 test "a week is marked by where the sensor is, and how it's trusted" {
-  board = judge(relay())
+  board = judge(Traced(relay_plan()))
   expect board[0][..4].map(it => it.mark) == [:monitor, :direct, :held, :unplanned]
   expect board[1][2..5].map(it => it.mark) == [:relayed, :relayed, :untrusted]
 }
