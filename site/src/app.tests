@@ -1,5 +1,5 @@
 import test_tabs { BrowserTab, css, open_tab, role, wait }
-import ./pages { cell, figures, merge, open_plan, saved_plan }
+import ./pages { Figures, cell, covered_total, figures, merge, open_plan, saved_plan }
 import ./rules/plan { Plan, Settings, max_sensors, max_sites }
 import ./rules/sites { Degrees, Site, Spot }
 import ./rules/sketches { sketch, with_monitor_down }
@@ -17,21 +17,21 @@ test "the help gives this plan's limits" {
 test "the example can be mended by clearing its lapses and filling the gaps" {
   set_time_limit(120s)
   tab = open_tab("/")
-  covered = figures(tab)[1]
+  covered = figures(tab).covered
   tab.click("Clear these weeks")
-  expect figures(tab)[1..3] == [covered, "0"]
+  expect figures(tab).covered == covered and figures(tab).untrusted == 0
   tab.click("Fill unplanned weeks")
-  expect figures(tab)[0] == "40 of 40" and figures(tab)[2] == "0"
+  expect figures(tab) is Figures { every_season: "40 of 40", untrusted: 0, .. }
 }
 
 test "the example's first 18 weeks can be recorded, and mending it then leaves them alone" {
   set_time_limit(240s)
   tab = open_tab("/")
-  expect tab.texts(css(".summary div"))[1] == "Covered weeks (0 recorded) 539"
+  expect covered_total(tab) == "Covered weeks (0 recorded) 539"
   tab.click(cell(1, 18))
   tab.click("Record through week 18")
   tab.click(role(:button, "Record"))
-  expect tab.texts(css(".summary div"))[1] == "Covered weeks (213 recorded) 539"
+  expect covered_total(tab) == "Covered weeks (213 recorded) 539"
   tab.click("Coverage")
   tab.type("Find a neighborhood", "Burari")
   wait(1s)
@@ -45,7 +45,7 @@ test "the example's first 18 weeks can be recorded, and mending it then leaves t
     expect sensor.weeks[..18] == before.sensors[position].weeks[..18]
   }
 
-  expect figures(tab)[2] == "12"
+  expect figures(tab).untrusted == 12
     and tab.texts(css(".lapses li")) == [
       "Drongo at Chanakyapuri, weeks 15–18 Check too old",
       "Egret at Nizamuddin, weeks 15–18 Check too old",
@@ -98,10 +98,10 @@ test "the largest plan can be filled and edited" {
   set_time_limit(240s)
   tab = open_plan(largest_plan())
   tab.click("Fill unplanned weeks")
-  expect figures(tab)[2] == "0"
+  expect figures(tab).untrusted == 0
   tab.click(cell(2, 1))
   tab.press("delete")
-  expect figures(tab)[2] != "0"
+  expect figures(tab).untrusted != 0
 }
 
 test "two sites of the largest plan can be merged" {
@@ -110,7 +110,9 @@ test "two sites of the largest plan can be merged" {
   tab.click("Fill unplanned weeks")
   before = figures(tab)
   merge(tab, "Site 1", "Site 199")
-  expect figures(tab)[0].ends_with(" of 198") and figures(tab)[2..] == before[2..]
+  after = figures(tab)
+  expect after.every_season.ends_with(" of 198")
+  expect after.untrusted == before.untrusted and after.unplanned == before.unplanned
 }
 
 test "the largest plan can be filled around a long outage, marked and recorded" {
@@ -119,14 +121,15 @@ test "the largest plan can be filled around a long outage, marked and recorded" 
   tab.click("Fill unplanned weeks")
 
   // One check is good for the next 26 weeks, and then nothing can be trusted.
-  expect figures(tab)[1..] == ["{40 * 26}", "0", "{40 * 25}"]
+  filled = figures(tab)
+  expect filled.covered == 40 * 26 and filled.untrusted == 0 and filled.unplanned == 40 * 25
   tab.click(cell(2, 2))
   tab.click("Mark No data")
   tab.click(cell(2, 52))
   tab.click("Record through week 52")
   tab.click(role(:button, "Record"))
-  expect tab.texts(css(".summary div"))[1] == "Covered weeks (1039 recorded) 1039"
-  expect figures(tab)[2..] == ["0", "0"]
+  expect covered_total(tab) == "Covered weeks (1039 recorded) 1039"
+  expect figures(tab) is Figures { untrusted: 0, unplanned: 0, .. }
 }
 
 fn first_column(tab: BrowserTab, table: Str) -> List<Text> {

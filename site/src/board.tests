@@ -1,5 +1,5 @@
 import test_tabs { css }
-import ./pages { cell, figures, open_plan, selected_count }
+import ./pages { Figures, cell, figures, open_plan, selected_count }
 import ./rules/sketches { sketch, with_monitor_down }
 
 with test_tabs
@@ -16,7 +16,8 @@ test "the board shows each stay once, and says how each week is trusted" {
 }
 
 test "the figures count a shared week once, and leave out the monitor" {
-  expect figures(open_plan(sketch(["Maaabb", "-acc.-"]))) == ["2 of 3", "5", "2", "1"]
+  tab = open_plan(sketch(["Maaabb", "-acc.-"]))
+  expect figures(tab) == Figures { every_season: "2 of 3", covered: 5, untrusted: 2, unplanned: 1 }
 }
 
 test "a drag selects a block, and ends even if it's let go off the board" {
@@ -63,14 +64,15 @@ test "each week has its own color, and the untrusted ones are listed and counted
 
   expect tab.texts(css(".lapses li"))
     == ["S2 at Chhawla, week 1 Not checked yet", "S1 at Bawana, week 5 Check too old"]
-  expect figures(tab)[2] == "2"
+  expect figures(tab).untrusted == 2
 }
 
 test "a week with no data is shown at its site, and is neither covered nor untrusted" {
   tab = open_plan(sketch(["MaAa"]))
   expect tab.texts(css(".place")) == ["Monitor", "Alipur", "No data Alipur", "Alipur"]
   expect tab.name_of(cell(1, 3)) == "S1, week 3: Alipur. No data"
-  expect tab.count(css(".cell.mark-no_data")) == 1 and figures(tab) == ["1 of 3", "2", "0", "0"]
+  expect tab.count(css(".cell.mark-no_data")) == 1
+  expect figures(tab) == Figures { every_season: "1 of 3", covered: 2, untrusted: 0, unplanned: 0 }
 }
 
 test "a monitor's Down marks are shown in their own weeks, whether or not a sensor is there" {

@@ -1,5 +1,5 @@
 import test_tabs { css, role, wait }
-import ./pages { open_plan, running_plan }
+import ./pages { covered_total, open_plan, running_plan }
 import ./rules/sketches { sketch }
 
 with test_tabs
@@ -41,7 +41,7 @@ test "a site whose only sensor has no data isn't shown as covered, untrusted or 
 test "the total and each season say how many of their covered weeks are recorded" {
   tab = open_plan(running_plan())
   tab.click("Coverage")
-  expect tab.texts(css(".summary div"))[1] == "Covered weeks (1 recorded) 2"
+  expect covered_total(tab) == "Covered weeks (1 recorded) 2"
   expect tab.texts(css(".score, .recorded"))
     == ["0 of 2", "0 recorded", "0 of 2", "0 recorded", "2", "1 recorded"]
 }

@@ -1,6 +1,6 @@
 import csv
 import test_tabs { BrowserTab, css, open_blank_tab, wait }
-import ./pages { figures, open_plan, save_elsewhere }
+import ./pages { Figures, figures, open_plan, save_elsewhere }
 import ./rules/plan { Settings }
 import ./rules/sketches { sketch, with_monitor_down }
 
@@ -95,7 +95,7 @@ test "the spreadsheet has every week's moves" {
 
 test "a move to a monitor that's down names the sensor there, in every form of the list" {
   tab = open_plan(with_monitor_down(sketch(["MMa", ".Mb"]), 2, 2))
-  expect figures(tab)[1..3] == ["2", "0"]
+  expect figures(tab) is Figures { covered: 2, untrusted: 0, .. }
   tab.click("Moving lists")
   tab.type("Week", "Week 2, 8 Mar 2027")
   job = "The monitor is down. Set it beside S1"

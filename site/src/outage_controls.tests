@@ -1,16 +1,16 @@
 import test_tabs { BrowserTab, css, open_tab, role }
-import ./pages { cell, figures, inspect, open_plan, saved_plan, saved_rows, select_weeks, send_to }
+import ./pages {
+  Figures, cell, figures, inspect, open_plan, saved_plan, saved_rows, select_weeks, send_to,
+}
 import ./rules/plan { Plan }
 import ./rules/sites { Site }
 import ./rules/sketches { sketch, with_monitor_down }
 
 with test_tabs
 
-fn covered_and_untrusted(tab: BrowserTab) -> List<Text> { figures(tab)[1..3] }
-
 fn open_with_no_data(sensor: Int, week: Int) -> BrowserTab {
   tab = open_plan(sketch(["Maaaa", ".abb."]))
-  expect covered_and_untrusted(tab) == ["5", "1"]
+  expect figures(tab) is Figures { covered: 5, untrusted: 1, .. }
   tab.click(cell(sensor, week))
   tab.click("Mark No data")
   tab
@@ -18,7 +18,8 @@ fn open_with_no_data(sensor: Int, week: Int) -> BrowserTab {
 
 test "no data in the sensor that vouches breaks the comparison, and its own chain still ages" {
   tab = open_with_no_data(1, 2)
-  expect covered_and_untrusted(tab) == ["2", "4"] and saved_rows(tab) == ["MAaaa", ".abb."]
+  expect figures(tab) is Figures { covered: 2, untrusted: 4, .. }
+  expect saved_rows(tab) == ["MAaaa", ".abb."]
   expect inspect(tab, 2, 3).verdict == "Not checked yet"
     and inspect(tab, 1, 5).verdict == "Check too old"
   tab.click("Clear these weeks")
@@ -27,14 +28,16 @@ test "no data in the sensor that vouches breaks the comparison, and its own chai
 
 test "no data in the sensor that's vouched for breaks the comparison too" {
   tab = open_with_no_data(2, 2)
-  expect covered_and_untrusted(tab) == ["3", "3"] and saved_rows(tab) == ["Maaaa", ".Abb."]
+  expect figures(tab) is Figures { covered: 3, untrusted: 3, .. }
+  expect saved_rows(tab) == ["Maaaa", ".Abb."]
   tab.click("Clear these weeks")
   expect saved_rows(tab) == ["Maaa.", ".A..."]
 }
 
 test "no data at the monitor leaves nothing covered" {
   tab = open_with_no_data(1, 1)
-  expect covered_and_untrusted(tab) == ["0", "7"] and saved_rows(tab) == ["Waaaa", ".abb."]
+  expect figures(tab) is Figures { covered: 0, untrusted: 7, .. }
+  expect saved_rows(tab) == ["Waaaa", ".abb."]
   tab.click("Clear these weeks")
   expect saved_rows(tab) == ["W....", "....."]
 }
@@ -68,7 +71,8 @@ test "sensors at a monitor that's down are still compared with each other" {
   tab = open_plan(sketch(["MMa", ".Mb"]))
   tab.click(cell(2, 2))
   tab.click("Mark Down")
-  expect covered_and_untrusted(tab) == ["2", "0"] and saved_rows(tab) == ["MMa", ".Mb"]
+  expect figures(tab) is Figures { covered: 2, untrusted: 0, .. }
+  expect saved_rows(tab) == ["MMa", ".Mb"]
   expect tab.texts(css(".steps li"))
     == ["Week 1: S1 beside the monitor at Monitor", "Week 2: S2 beside S1 at Monitor"]
   tab.click("Moving lists")
@@ -79,7 +83,7 @@ test "sensors at a monitor that's down are still compared with each other" {
   tab.click("Plan")
   select_weeks(tab, 1, 1, 2)
   tab.click("Mark Down")
-  expect covered_and_untrusted(tab) == ["0", "5"]
+  expect figures(tab) is Figures { covered: 0, untrusted: 5, .. }
   tab.click("Undo")
   expect saved_plan(tab) == with_monitor_down(sketch(["MMa", ".Mb"]), 2, 2)
 }
@@ -123,17 +127,17 @@ test "a monitor keeps its marks under a new name, and loses them as a neighborho
 test "a week's outage at Wazirpur costs the example 38 covered weeks, until it's removed" {
   set_time_limit(240s)
   tab = open_tab("/")
-  expect covered_and_untrusted(tab) == ["539", "30"]
+  expect figures(tab) is Figures { covered: 539, untrusted: 30, .. }
   tab.click(cell(4, 6))
   tab.type("Monitor to mark", "Wazirpur")
   tab.click("Mark Down")
-  expect covered_and_untrusted(tab) == ["501", "70"]
+  expect figures(tab) is Figures { covered: 501, untrusted: 70, .. }
   tab.reload()
-  expect covered_and_untrusted(tab) == ["501", "70"]
+  expect figures(tab) is Figures { covered: 501, untrusted: 70, .. }
   tab.click(cell(1, 6))
   tab.type("Monitor to mark", "Wazirpur")
   tab.click("Remove Down")
-  expect covered_and_untrusted(tab) == ["539", "30"]
+  expect figures(tab) is Figures { covered: 539, untrusted: 30, .. }
 }
 
 fn down_weeks(tab: BrowserTab) -> List<List<Size>> {
@@ -156,7 +160,7 @@ test "R.K. Puram is marked in the example, though the selected weeks cross a vis
 
   tab.click("Mark Down")
   expect down_weeks(tab) == [[], [3, 4, 5, 6, 7, 8], []]
-  expect covered_and_untrusted(tab) == ["531", "38"]
+  expect figures(tab) is Figures { covered: 531, untrusted: 38, .. }
 
   tab.click(cell(2, 6))
   expect tab.name_of(cell(2, 6)).starts_with("Bulbul, week 6: Wazirpur.")

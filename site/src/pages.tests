@@ -28,7 +28,27 @@ pub fn save_elsewhere(tab: BrowserTab, plan: Plan, is_heard: Bool = true) {
 // Here sensors and weeks count from 1, as they do on the page.
 pub fn cell(sensor: Int, week: Int) -> Text { css("#cell-{sensor - 1}-{week - 1}") }
 
-pub fn figures(tab: BrowserTab) -> List<Text> { tab.texts(css(".summary dd")) }
+// The figures at the top of the page. `every_season` counts neighborhoods, as in "27 of 40", and
+// the others count weeks.
+pub data Figures { every_season: Text, covered: Int, untrusted: Int, unplanned: Int }
+
+pub fn figures(tab: BrowserTab) -> Figures {
+  [every_season, covered, untrusted, unplanned] =
+    tab.texts(css(".summary dd")) else panic("the page has four figures")
+  Figures {
+    every_season,
+    covered: number(covered),
+    untrusted: number(untrusted),
+    unplanned: number(unplanned),
+  }
+}
+
+fn number(figure: Str) -> Int {
+  figure.parse_digits(10) else panic("a figure is a whole number")
+}
+
+// The total of covered weeks with its label, which says how many of them are recorded.
+pub fn covered_total(tab: BrowserTab) -> Text { tab.texts(css(".summary div"))[1] }
 
 pub fn selected_count(tab: BrowserTab) -> Int { tab.count(css(".cell[aria-selected=true]")) }
 

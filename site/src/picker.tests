@@ -1,5 +1,7 @@
 import test_tabs { css, open_tab }
-import ./pages { cell, figures, open_left_over, open_plan, save_elsewhere, saved_rows, send_to }
+import ./pages {
+  Figures, cell, figures, open_left_over, open_plan, save_elsewhere, saved_rows, send_to,
+}
 import ./rules/sketches { sketch }
 import ./rules/sites
 
@@ -7,11 +9,11 @@ with test_tabs
 
 test "a check at the monitor makes the later weeks count, and is still there after a reload" {
   tab = open_plan(sketch([".aab"]))
-  expect figures(tab) == ["0 of 3", "0", "3", "1"]
+  expect figures(tab) == Figures { every_season: "0 of 3", covered: 0, untrusted: 3, unplanned: 1 }
   tab.click(cell(1, 1))
   send_to(tab, "mon")
   tab.reload()
-  expect figures(tab) == ["1 of 3", "3", "0", "0"]
+  expect figures(tab) == Figures { every_season: "1 of 3", covered: 3, untrusted: 0, unplanned: 0 }
 }
 
 test "a block is sent in one step, which replaces what was there" {

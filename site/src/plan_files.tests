@@ -1,6 +1,7 @@
 import test_tabs { css, open_tab, role }
 import ./pages {
-  cell, choose_file, figures, open_plan, running_plan, save_elsewhere, saved_plan, saved_rows,
+  Figures, cell, choose_file, figures, open_plan, running_plan, save_elsewhere, saved_plan,
+  saved_rows,
 }
 import ./rules/sketches { sketch }
 
@@ -45,7 +46,7 @@ test "an empty campaign says what to do next" {
   tab.click("Start over")
   tab.click("Start with no sensors or sites")
   tab.click("Replace")
-  expect figures(tab) == ["0 of 0", "0", "0", "0"]
+  expect figures(tab) == Figures { every_season: "0 of 0", covered: 0, untrusted: 0, unplanned: 0 }
   for name in ["Plan", "Coverage", "Chains"] {
     tab.click(role(:tab, name))
     expect tab.has_text(role(:tabpanel), "Add one under Setup.")

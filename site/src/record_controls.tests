@@ -1,8 +1,8 @@
 import json
 import test_tabs { BrowserTab, css, open_blank_tab, role, wait }
 import ./pages {
-  cell, figures, open_plan, running_plan, save_elsewhere, saved_plan, saved_rows, select_weeks,
-  send_to,
+  Figures, cell, figures, open_plan, running_plan, save_elsewhere, saved_plan, saved_rows,
+  select_weeks, send_to,
 }
 import ./rules/sketches { recorded_through, sketch, with_monitor_down }
 
@@ -28,7 +28,8 @@ test "recording asks first until the week is over, by the coordinator's own date
   expect tab.is_visible(question) == asks
   if asks { tab.click(role(:button, "Record")) }
   expect saved_plan(tab) == running_plan() and saved_rows(tab) == ["Maa.", "-bb."]
-  expect figures(tab) == ["1 of 3", "2", "2", "2"] and tab.is_visible("Recorded through week 2.")
+  expect figures(tab) == Figures { every_season: "1 of 3", covered: 2, untrusted: 2, unplanned: 2 }
+  expect tab.is_visible("Recorded through week 2.")
 }
 
 test "recording and reopening can be declined, and each is one step to undo" {
@@ -91,7 +92,7 @@ test "the refusal names the earliest recorded week, wherever the cursor is" {
 test "both ways of clearing leave the record, and its untrusted reading stays listed" {
   tab = open_plan(running_plan())
   tab.click("Clear these weeks")
-  expect saved_rows(tab) == ["Maa.", "-b.."] and figures(tab)[2] == "1"
+  expect saved_rows(tab) == ["Maa.", "-b.."] and figures(tab).untrusted == 1
   expect tab.texts(css(".lapses li")) == ["S2 at Bawana, week 2 Not checked yet"]
   expect tab.is_disabled("Clear these weeks")
   tab.click("Start over")

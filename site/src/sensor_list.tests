@@ -1,5 +1,5 @@
 import test_tabs { css, open_tab, role }
-import ./pages { figures, open_plan, save_elsewhere, saved_plan, saved_rows }
+import ./pages { Figures, figures, open_plan, save_elsewhere, saved_plan, saved_rows }
 import ./rules/sketches { sketch }
 
 with test_tabs
@@ -25,7 +25,7 @@ test "removing a sensor breaks the chains that ran through it, until that's undo
   tab.click("Setup")
   tab.click("Edit the sensor S1")
   tab.click("Remove")
-  expect figures(tab) == ["0 of 3", "0", "2", "1"]
+  expect figures(tab) == Figures { every_season: "0 of 3", covered: 0, untrusted: 2, unplanned: 1 }
   tab.click("Undo")
   expect saved_rows(tab) == ["Ma.", ".ab"]
 }

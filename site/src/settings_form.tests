@@ -1,18 +1,18 @@
 import test_tabs { BrowserTab, css, wait }
-import ./pages { cell, enter, figures, open_plan, running_plan, saved_plan }
+import ./pages { Figures, cell, enter, figures, open_plan, running_plan, saved_plan }
 import ./rules/sketches { sketch }
 
 with test_tabs
 
 test "the plan is judged again as each limit changes" {
   tab = open_plan(sketch(["Maaaa", ".abbb"]))
-  expect figures(tab) == ["2 of 3", "5", "2", "1"]
+  expect figures(tab) == Figures { every_season: "2 of 3", covered: 5, untrusted: 2, unplanned: 1 }
   enter(tab, "#max-age", "4")
-  expect figures(tab) == ["2 of 3", "7", "0", "1"]
+  expect figures(tab) == Figures { every_season: "2 of 3", covered: 7, untrusted: 0, unplanned: 1 }
   enter(tab, "#season-goal", "4")
-  expect figures(tab) == ["1 of 3", "7", "0", "1"]
+  expect figures(tab) == Figures { every_season: "1 of 3", covered: 7, untrusted: 0, unplanned: 1 }
   enter(tab, "#max-links", "1")
-  expect figures(tab) == ["1 of 3", "4", "4", "1"]
+  expect figures(tab) == Figures { every_season: "1 of 3", covered: 4, untrusted: 4, unplanned: 1 }
 }
 
 test "Enter applies a limit, as leaving its field does" {

@@ -1,6 +1,7 @@
 import test_tabs { BrowserTab, css, open_tab, role }
 import ./pages {
-  enter, figures, inspect, merge, open_plan, pick_merge, save_elsewhere, saved_plan, saved_rows,
+  Figures, enter, figures, inspect, merge, open_plan, pick_merge, save_elsewhere, saved_plan,
+  saved_rows,
 }
 import ./rules/plan { Plan }
 import ./rules/sketches { annex_plan, recorded_through, sketch }
@@ -58,9 +59,10 @@ test "a declined merge changes nothing, and an accepted one drops what was typed
 
 test "a merge joins two sites' weeks, is one step to undo, and frees a name" {
   tab = open_plan(sketch(["Mabc"]))
-  expect figures(tab)[..2] == ["0 of 3", "3"]
+  expect figures(tab) is Figures { every_season: "0 of 3", covered: 3, .. }
   merge(tab, "Bawana", "Alipur")
-  expect figures(tab)[..2] == ["1 of 2", "3"] and saved_rows(tab) == ["Maac"]
+  expect figures(tab) is Figures { every_season: "1 of 2", covered: 3, .. }
+  expect saved_rows(tab) == ["Maac"]
   merged = saved_plan(tab)
 
   tab.click("Moving lists")
@@ -85,9 +87,9 @@ test "a merge joins two sites' weeks, is one step to undo, and frees a name" {
 
 test "sensors that a merge puts at one site are compared" {
   tab = open_plan(sketch(["Maa", ".bc"]))
-  expect figures(tab)[1..3] == ["2", "2"]
+  expect figures(tab) is Figures { covered: 2, untrusted: 2, .. }
   merge(tab, "Bawana", "Alipur")
-  expect figures(tab)[1..3] == ["3", "0"]
+  expect figures(tab) is Figures { covered: 3, untrusted: 0, .. }
   tab.click("Plan")
   expect inspect(tab, 2, 3).chain
     == ["Week 1: S1 beside the monitor at Monitor", "Week 2: S2 beside S1 at Alipur"]
@@ -95,9 +97,9 @@ test "sensors that a merge puts at one site are compared" {
 
 test "a week that both sites covered counts once, and one with no data keeps its mark" {
   tab = open_plan(sketch(["MaA", "Mcb"]))
-  expect figures(tab)[1] == "3"
+  expect figures(tab).covered == 3
   merge(tab, "Alipur", "Chhawla")
-  expect figures(tab)[1] == "2" and saved_rows(tab) == ["McC", "Mcb"]
+  expect figures(tab).covered == 2 and saved_rows(tab) == ["McC", "Mcb"]
 }
 
 test "a merge reaches the weeks that are cut off the campaign's end" {
@@ -108,14 +110,15 @@ test "a merge reaches the weeks that are cut off the campaign's end" {
   enter(tab, "#week-count", "4")
   expect saved_rows(tab) == ["Maaa"]
   tab.reload()
-  expect tab.texts(css(".place")) == ["Monitor", "Alipur"] and figures(tab)[1] == "3"
+  expect tab.texts(css(".place")) == ["Monitor", "Alipur"] and figures(tab).covered == 3
 }
 
 test "a merged monitor checks nothing in a week when either was down" {
   tab = open_plan(annex_plan())
-  expect figures(tab)[1..3] == ["3", "0"]
+  expect figures(tab) is Figures { covered: 3, untrusted: 0, .. }
   merge(tab, "Annex", "Monitor")
-  expect saved_plan(tab).sites[0].down_weeks == [1] and figures(tab)[1..3] == ["2", "2"]
+  expect saved_plan(tab).sites[0].down_weeks == [1]
+  expect figures(tab) is Figures { covered: 2, untrusted: 2, .. }
   tab.click("Plan")
   expect inspect(tab, 1, 3).chain == ["Week 1: S1 beside the monitor at Monitor"]
 }
@@ -124,7 +127,8 @@ test "the example's Nizamuddin can be merged into Lajpat Nagar" {
   set_time_limit(120s)
   tab = open_tab("/")
   merge(tab, "Nizamuddin", "Lajpat Nagar")
-  expect figures(tab) == ["27 of 39", "532", "24", "120"]
+  expect figures(tab)
+    == Figures { every_season: "27 of 39", covered: 532, untrusted: 24, unplanned: 120 }
 }
 
 test "a site with a recorded visit isn't merged, though another can be merged into it" {

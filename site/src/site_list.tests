@@ -1,6 +1,6 @@
 import random
 import test_tabs { BrowserTab, css, role }
-import ./pages { figures, open_plan, save_elsewhere, saved_plan, saved_rows }
+import ./pages { Figures, figures, open_plan, save_elsewhere, saved_plan, saved_rows }
 import ./rules/sites { Degrees, Site, Spot }
 import ./rules/sketches { sketch }
 
@@ -16,7 +16,7 @@ test "a new site needs a position, which a click on the map gives" {
   tab.click(css(".locator"))
   tab.click("Save")
   added = saved_plan(tab).sites[4]
-  expect added.name == "Tilak Nagar" and figures(tab)[0] == "0 of 4"
+  expect added.name == "Tilak Nagar" and figures(tab).every_season == "0 of 4"
   expect added.spot.km_to(Spot { latitude: 28.64, longitude: 77.1 }) < 0.3
 }
 
@@ -29,7 +29,7 @@ test "a neighborhood that gets a monitor checks the sensors that visit it" {
   tab.click("Save")
   spot = Spot { latitude: 28.798123, longitude: 77.2 }
   expect saved_plan(tab).sites[1] == Site { name: "Alipur", kind: :monitor, spot }
-  expect figures(tab) == ["1 of 2", "2", "0", "0"]
+  expect figures(tab) == Figures { every_season: "1 of 2", covered: 2, untrusted: 0, unplanned: 0 }
 }
 
 test "a canceled edit is forgotten, and removing a site frees its weeks" {
