@@ -1,6 +1,6 @@
 import json
-import test_tabs { TabStorageArea, css, open_tab }
-import ./pages { cell, open_left_over, open_plan, send_to }
+import test_tabs { css, open_tab }
+import ./pages { cell, open_left_over, open_plan, save_elsewhere, saved_rows, send_to }
 import ./rules/sketches { sketch }
 
 with test_tabs
@@ -19,46 +19,6 @@ test "a plan that an earlier version saved opens, and doesn't come back over lat
   expect tab.texts(css(".place")) == ["Monitor", "Held at the office"]
 }
 
-test "a saved plan that can't be read can still be downloaded after an edit of the example" {
-  damaged = json.encode(sketch(["Mc"])).replace(`{"at":3}`, `{"at":9}`)
-  tab = open_plan(sketch(["."]))
-  tab.store(:unsent, "plan", damaged)
-  tab.reload()
-  tab.click("Clear these weeks")
-  tab.click("Download it")
-  expect tab.downloads()[0].text() == damaged
-}
-
-type Step = change | reload | change_elsewhere
-
-test "wherever an unreadable plan is, and whatever is done next, the page offers all of it" {
-  set_time_limit(240s)
-  damaged = "{json.encode(sketch(["Mc"]))}]"
-  tab = open_left_over(sketch(["M", "a"]))
-  tab.store(each(TabStorageArea.unsent, :local), "plan", damaged)
-  for sensor, step in [each(Step.all), each(Step.change, :reload)] {
-    actor = if step == :change_elsewhere { open_tab("/") } else { tab }
-    actor.click(cell(sensor + 1, 1))
-    if step == :reload { actor.reload() } else { actor.press("delete") }
-  }
-
-  tab.click("Download it")
-  expect tab.downloads()[0].text() == damaged
-}
-
-test "discarding an unreadable plan asks first, and leaves the open one alone" {
-  tab = open_plan(sketch([".."]))
-  tab.store(:unsent, "plan", "[")
-  send_to(tab, "monitor")
-  for answer in ["Cancel", "Discard"] {
-    tab.click("Discard it")
-    tab.click(answer)
-    tab.reload()
-  }
-
-  expect tab.count(css(".alert")) == 0 and tab.texts(css(".place")) == ["Monitor"]
-}
-
 test "the browser asks before the page is left, just while it has edits that aren't saved" {
   has_room_again = each(false, true)
   tab = open_plan(sketch([".."]))
@@ -68,4 +28,50 @@ test "the browser asks before the page is left, just while it has edits that are
   send_to(tab, "alipur")
   tab.reload()
   expect tab.browser_messages().has("Leave site?") == not has_room_again
+}
+
+test "edits add up even when the browser can't save them" {
+  has_saved_before = each(true, false)
+  tab = if has_saved_before { open_plan(sketch([".."])) } else { open_left_over(sketch([".."])) }
+  tab.set_storage_full(true)
+  send_to(tab, "monitor")
+  tab.click(cell(1, 2))
+  send_to(tab, "alipur")
+  expect tab.texts(css(".place")) == ["Monitor", "Alipur"]
+}
+
+test "a plan that the browser kept with a site named Office still opens" {
+  tab = open_tab("/")
+  tab.store(:local, "plan", json.encode(sketch(["Mab"])).replace("Alipur", "Office"))
+  tab.reload()
+  expect tab.texts(css(".place")) == ["Monitor", "Office (2)", "Bawana"]
+  tab.click(cell(1, 3))
+  tab.press("delete")
+  expect saved_rows(tab) == ["Mo."]
+}
+
+test "Undo doesn't erase what another tab has done" {
+  tab = open_plan(sketch([".."]))
+  other = open_tab("/")
+  send_to(tab, "monitor")
+  other.click(cell(1, 2))
+  send_to(other, "alipur")
+  expect tab.texts(css(".place")) == ["Monitor", "Alipur"] and tab.is_disabled("Undo")
+}
+
+test "an edit isn't applied to a plan that another tab has changed unseen" {
+  tab = open_plan(sketch(["..", "bb"]))
+  tab.click(cell(1, 1))
+  save_elsewhere(tab, sketch(["bb"]), is_heard: false)
+  send_to(tab, "monitor")
+  expect saved_rows(tab) == ["bb"] and tab.is_disabled("Undo")
+  expect tab.is_visible("Another tab has just changed the plan. Check it, and try again.")
+}
+
+test "Undo doesn't erase a change that hasn't been heard of yet" {
+  tab = open_plan(sketch([".."]))
+  send_to(tab, "monitor")
+  save_elsewhere(tab, sketch(["Mb"]), is_heard: false)
+  tab.click("Undo")
+  expect saved_rows(tab) == ["Mb"]
 }

@@ -1,7 +1,5 @@
-import test_tabs { css, open_tab }
-import ./pages {
-  Figures, cell, figures, open_left_over, open_plan, save_elsewhere, saved_rows, send_to,
-}
+import test_tabs
+import ./pages { Figures, cell, figures, open_plan, saved_rows, send_to }
 import ./rules/sketches { sketch }
 import ./rules/sites
 
@@ -55,25 +53,6 @@ test "a search that finds nothing, or is abandoned, changes nothing" {
     and tab.is_focused("Sensors by week")
 }
 
-test "Undo doesn't erase what another tab has done" {
-  tab = open_plan(sketch([".."]))
-  other = open_tab("/")
-  send_to(tab, "monitor")
-  other.click(cell(1, 2))
-  send_to(other, "alipur")
-  expect tab.texts(css(".place")) == ["Monitor", "Alipur"] and tab.is_disabled("Undo")
-}
-
-test "edits add up even when the browser can't save them" {
-  has_saved_before = each(true, false)
-  tab = if has_saved_before { open_plan(sketch([".."])) } else { open_left_over(sketch([".."])) }
-  tab.set_storage_full(true)
-  send_to(tab, "monitor")
-  tab.click(cell(1, 2))
-  send_to(tab, "alipur")
-  expect tab.texts(css(".place")) == ["Monitor", "Alipur"]
-}
-
 test "Enter picks a name that starts with what's typed, before one that only has it" {
   tab = open_plan(sketch([".."]))
   send_to(tab, "h")
@@ -86,21 +65,4 @@ test "Enter picks the site whose whole name is typed, before one with a longer n
   tab = open_plan(plan)
   send_to(tab, "Alipur")
   expect saved_rows(tab) == ["a."]
-}
-
-test "an edit isn't applied to a plan that another tab has changed unseen" {
-  tab = open_plan(sketch(["..", "bb"]))
-  tab.click(cell(1, 1))
-  save_elsewhere(tab, sketch(["bb"]), is_heard: false)
-  send_to(tab, "monitor")
-  expect saved_rows(tab) == ["bb"] and tab.is_disabled("Undo")
-  expect tab.is_visible("Another tab has just changed the plan. Check it, and try again.")
-}
-
-test "Undo doesn't erase a change that hasn't been heard of yet" {
-  tab = open_plan(sketch([".."]))
-  send_to(tab, "monitor")
-  save_elsewhere(tab, sketch(["Mb"]), is_heard: false)
-  tab.click("Undo")
-  expect saved_rows(tab) == ["Mb"]
 }

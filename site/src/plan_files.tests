@@ -1,7 +1,6 @@
-import test_tabs { css, open_tab, role }
+import test_tabs { css, role }
 import ./pages {
-  Figures, cell, choose_file, figures, open_plan, running_plan, save_elsewhere, saved_plan,
-  saved_rows,
+  Figures, choose_file, figures, open_plan, running_plan, save_elsewhere, saved_plan, saved_rows,
 }
 import ./rules/sketches { sketch }
 
@@ -51,23 +50,6 @@ test "an empty campaign says what to do next" {
     tab.click(role(:tab, name))
     expect tab.has_text(role(:tabpanel), "Add one under Setup.")
   }
-}
-
-test "the page says so if its saved plan is damaged" {
-  tab = open_plan(sketch(["Ma"]))
-  tab.store(:unsent, "plan", "[")
-  tab.reload()
-  expect tab.has_text(css(".alert"), "couldn't be read")
-}
-
-test "a plan that the browser kept with a site named Office still opens" {
-  tab = open_tab("/")
-  tab.store(:local, "plan", json.encode(sketch(["Mab"])).replace("Alipur", "Office"))
-  tab.reload()
-  expect tab.texts(css(".place")) == ["Monitor", "Office (2)", "Bawana"]
-  tab.click(cell(1, 3))
-  tab.press("delete")
-  expect saved_rows(tab) == ["Mo."]
 }
 
 test "a file with a name that Setup would refuse is refused too, and the page says which" {

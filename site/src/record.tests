@@ -1,8 +1,12 @@
+// The record stays as it is, whatever is done to the rest of the plan.
+import csv
 import random
 import time
+import ./exports
 import ./rules/calendar { Span }
 import ./rules/clearing
-import ./rules/plan { Refusal, Settings }
+import ./rules/coverage { Traced }
+import ./rules/plan { Plan, Refusal, Settings }
 import ./rules/planner
 import ./rules/ranges { Range }
 import ./rules/sites { Name, Site }
@@ -81,7 +85,7 @@ fn make(edit plan: Plan, step: Edit, edit rng: random.Rng) {
 
 // The spreadsheet's rows for the first `count` weeks, under their first names.
 fn rows_through(plan: Plan, count: Int) -> List<List<Text>> {
-  sheet = chain_records(plan, verdicts.judge(Traced(plan))).replace("*", "")
+  sheet = exports.chain_records(plan, verdicts.judge(Traced(plan))).replace("*", "")
   csv.rows(sheet, ',')[1..].filter(row => (row[1].to_int() else panic("a week")) <= count)
 }
 
