@@ -1,5 +1,7 @@
-import test_tabs { BrowserTab, css, open_tab, role, wait }
-import ./pages { Figures, cell, covered_total, figures, merge, open_plan, saved_plan }
+import test_tabs { css, open_tab, role, wait }
+import ./pages {
+  Figures, cell, covered_total, figures, first_column, merge, open_plan, saved_plan, select_weeks,
+}
 import ./rules/plan { Plan, Settings, max_sensors, max_sites }
 import ./rules/sites { Degrees, Site, Spot }
 import ./rules/sketches { sketch, with_monitor_down }
@@ -17,11 +19,30 @@ test "the help gives this plan's limits" {
 test "the example can be mended by clearing its lapses and filling the gaps" {
   set_time_limit(120s)
   tab = open_tab("/")
-  covered = figures(tab).covered
+  expect figures(tab)
+    == Figures { every_season: "27 of 40", covered: 539, untrusted: 30, unplanned: 120 }
   tab.click("Clear these weeks")
-  expect figures(tab).covered == covered and figures(tab).untrusted == 0
+  expect figures(tab)
+    == Figures { every_season: "27 of 40", covered: 539, untrusted: 0, unplanned: 150 }
   tab.click("Fill unplanned weeks")
-  expect figures(tab) is Figures { every_season: "40 of 40", untrusted: 0, .. }
+  expect figures(tab)
+    == Figures { every_season: "40 of 40", covered: 674, untrusted: 0, unplanned: 1 }
+}
+
+test "the example gets every season, though all its monitors are down in weeks 18 to 30" {
+  set_time_limit(240s)
+  tab = open_tab("/")
+  for button in ["Start over", "Clear every week", "Clear them"] { tab.click(button) }
+
+  select_weeks(tab, 1, 18, 30)
+  for monitor in ["ITO", "R.K. Puram", "Wazirpur"] {
+    tab.type("Monitor to mark", monitor)
+    tab.click("Mark Down")
+  }
+
+  tab.click("Fill unplanned weeks")
+  expect figures(tab)
+    == Figures { every_season: "40 of 40", covered: 603, untrusted: 0, unplanned: 78 }
 }
 
 test "the example's first 18 weeks can be recorded, and mending it then leaves them alone" {
@@ -130,10 +151,6 @@ test "the largest plan can be filled around a long outage, marked and recorded" 
   tab.click(role(:button, "Record"))
   expect covered_total(tab) == "Covered weeks (1039 recorded) 1039"
   expect figures(tab) is Figures { untrusted: 0, unplanned: 0, .. }
-}
-
-fn first_column(tab: BrowserTab, table: Str) -> List<Text> {
-  tab.texts(css("table[aria-label={table}] tbody td:first-child")).filter(it => not it.is_empty())
 }
 
 test "the example's tables open in their usual order, with no number in any tab's headings" {

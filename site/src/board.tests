@@ -1,4 +1,4 @@
-import test_tabs { css }
+import test_tabs { css, open_tab }
 import ./pages { Figures, cell, figures, open_plan, selected_count }
 import ./rules/sketches { sketch, with_monitor_down }
 
@@ -83,4 +83,18 @@ test "a monitor's Down marks are shown in their own weeks, whether or not a sens
   expect tab.name_of(css(".down:last-child")) == "Monitor is down in weeks 4–5"
   (drawn, first) = (tab.bounding_box(css(".down:last-child")), tab.bounding_box(cell(1, 4)))
   expect (drawn.x - first.x).abs() < 2.0 and (drawn.width - 2.0 * first.width).abs() < 3.0
+}
+
+test "the example's board scrolls sideways unless it's fitted, which lasts until a reload" {
+  set_time_limit(120s)
+  tab = open_tab("/")
+  tab.resize(1400, 900)
+  expect tab.overflows_horizontally(css("#board"))
+  tab.click("Fit all weeks")
+  expect not tab.overflows_horizontally(css("#board"))
+  tab.click("Setup")
+  tab.click("Plan")
+  expect not tab.overflows_horizontally(css("#board"))
+  tab.reload()
+  expect tab.overflows_horizontally(css("#board"))
 }

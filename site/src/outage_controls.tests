@@ -1,10 +1,11 @@
 import test_tabs { BrowserTab, css, open_tab, role }
 import ./pages {
-  Figures, cell, figures, inspect, open_plan, saved_plan, saved_rows, select_weeks, send_to,
+  Figures, cell, figures, inspect, open_plan, pick_merge, saved_plan, saved_rows, select_weeks,
+  send_to,
 }
 import ./rules/plan { Plan }
 import ./rules/sites { Site }
-import ./rules/sketches { sketch, with_monitor_down }
+import ./rules/sketches { annex_plan, sketch, with_monitor_down }
 
 with test_tabs
 
@@ -233,4 +234,22 @@ test "the choice of monitor outlasts a visit to Setup, even if it's renamed or m
   tab.click("Save")
   tab.click("Plan")
   expect tab.value("Monitor to mark") == name
+}
+
+test "the menu falls back to the first monitor while the chosen one is gone, and after a reload" {
+  tab = open_plan(annex_plan())
+  tab.type("Monitor to mark", "Annex")
+  tab.click("Setup")
+  tab.click("Edit the site Annex")
+  pick_merge(tab, "Monitor")
+  expect tab.is_visible(
+    "Annex will be removed, and Monitor will get its visits. It will be down in each week that either was."
+  )
+  tab.click(role(:button, "Merge"))
+  tab.click("Plan")
+  expect tab.value("Monitor to mark") == "Monitor"
+  tab.click("Undo")
+  expect tab.value("Monitor to mark") == "Annex"
+  tab.reload()
+  expect tab.value("Monitor to mark") == "Monitor"
 }

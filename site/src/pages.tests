@@ -50,6 +50,10 @@ fn number(figure: Str) -> Int {
 // The total of covered weeks with its label, which says how many of them are recorded.
 pub fn covered_total(tab: BrowserTab) -> Text { tab.texts(css(".summary div"))[1] }
 
+pub fn first_column(tab: BrowserTab, table: Str) -> List<Text> {
+  tab.texts(css("table[aria-label={table}] tbody td:first-child")).filter(it => not it.is_empty())
+}
+
 pub fn selected_count(tab: BrowserTab) -> Int { tab.count(css(".cell[aria-selected=true]")) }
 
 pub fn saved_plan(tab: BrowserTab) -> Plan {

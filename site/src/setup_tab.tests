@@ -1,5 +1,7 @@
 import test_tabs { BrowserTab, css, role }
-import ./pages { cell, open_plan, running_plan, save_elsewhere, saved_plan, saved_rows }
+import ./pages {
+  cell, first_column, open_plan, running_plan, save_elsewhere, saved_plan, saved_rows,
+}
 import ./rules/sites { Site }
 import ./rules/sketches { sketch }
 
@@ -98,12 +100,55 @@ test "a site with a recorded visit keeps its kind, but may be renamed or moved" 
   expect saved_rows(tab) == ["Mdd.", "-bb."] and saved_plan(tab).sites[1].spot.latitude == 28.5
 }
 
+// A sensor's or a site's dialog has to be open.
+fn save_as(tab: BrowserTab, name: Str) {
+  tab.type(role(:field, "Name"), name)
+  tab.click("Save")
+}
+
 test "a new sensor is held in the recorded weeks, and can be removed again" {
   tab = open_plan(running_plan())
   tab.click("Setup")
   tab.click("Add a sensor")
-  tab.type(role(:field, "Name"), "S3")
-  tab.click("Save")
+  save_as(tab, "S3")
   expect saved_rows(tab) == ["Maa.", "-bb.", "--.."]
   expect remove(tab, "sensor S3") is none and saved_plan(tab) == running_plan()
+}
+
+test "a notice takes the place of each Add button once the plan is full, and closes its dialog" {
+  set_time_limit(120s)
+  var plan = sketch(["Ma"])
+  for number in 2..=39 { plan.add_sensor("S{number}") }
+  for number in 5..=199 {
+    plan.add_site(Site { ..plan.sites[1], name: "Site {number}" })
+  }
+
+  notices = css("small", text: "That's as many as a plan holds.")
+  tab = open_plan(plan)
+  tab.click("Setup")
+  expect tab.count(notices) == 0
+  tab.click("Add a sensor")
+  save_as(tab, "Koel")
+  expect tab.count(notices) == 1 and not tab.is_visible("Add a sensor")
+
+  tab.click("Add a site")
+  expect tab.is_visible("New site")
+  plan = saved_plan(tab)
+  plan.add_site(Site { ..plan.sites[1], name: "Site 200" })
+  save_elsewhere(tab, plan)
+  expect tab.count(css("dialog")) == 0
+  expect tab.count(notices) == 2 and not tab.is_visible("Add a site")
+  expect tab.texts(css("h2")) == ["Rules and dates", "40 sensors", "200 sites"]
+}
+
+test "sensors are listed as they were added, and sites by kind and then by name" {
+  tab = open_plan(sketch(["Ma", ".b"]))
+  tab.click("Setup")
+  tab.click("Add a sensor")
+  save_as(tab, "Koel")
+  tab.click("Add a site")
+  tab.click(css(".locator"))
+  save_as(tab, "Badli")
+  expect first_column(tab, "Sensors") == ["S1", "S2", "Koel"]
+  expect first_column(tab, "Sites") == ["Monitor", "Alipur", "Badli", "Bawana", "Chhawla"]
 }
