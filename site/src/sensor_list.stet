@@ -1,12 +1,10 @@
-// The campaign's sensors, and the dialog that adds, renames or removes one.
+// The campaign's sensors.
 import fields
 import icons { Icon }
 import extra/data_table
-import widgets/dialog { Dialog }
 import ./campaign
-import ./names
 import ./rules/plan { max_sensors }
-import ./words
+import ./sensor_dialog { SensorDialog }
 
 data Row { name: Text, weeks_out: Int }
 Row is fields.Fields
@@ -78,56 +76,4 @@ pub view SensorList() {
   if @editing is some(name) {
     <SensorDialog original={name} on.close={@editing = none}/>
   }
-}
-
-fn position_of(name: Str) -> Size {
-  @sensors.find_where(it => it.name == name) else panic("a sensor's dialog closes when it goes")
-}
-
-// `original` is the sensor's name, or none for a new one.
-view SensorDialog(original: Text?, on.close) {
-  live title = if original is none { "New sensor" } else { "Edit sensor" }
-
-  var typed: Text = original else ""
-  var problem = ""
-
-  fn save() {
-    taken = @sensors.map(it => it.name).filter(it => original != it)
-    name = names.read_name(@typed, taken) catch error {
-      @problem = error.message
-      return
-    }
-
-    is_done = campaign.change(plan => if original is some(was) {
-      plan.rename_sensor(position_of(was), name)
-    } else {
-      plan.add_sensor(name)
-    })
-
-    if is_done { on.close() }
-  }
-
-  fn remove(name: Str) {
-    is_done = campaign.try_change(plan => plan.remove_sensor(position_of(name))) catch refusal {
-      @problem = words.refusal(refusal)
-      return
-    }
-
-    if is_done { on.close() }
-  }
-
-  <Dialog aria-label={@title} on.close={on.close()}>
-    <form on.submit={save()}>
-      <h2>{@title}</h2>
-      <label>"Name" <input value={edit @typed} on.input={@problem = ""}/></label>
-      if not @problem.is_empty() { <p class="danger" role="alert">{@problem}</p> }
-      <footer>
-        if original is some(name) {
-          <button type="button" class="ghost danger" on.click={remove(name)}>"Remove"</button>
-        }
-        <button type="button" on.click={on.close()}>"Cancel"</button>
-        <button class="primary">"Save"</button>
-      </footer>
-    </form>
-  </Dialog>
 }

@@ -12,6 +12,7 @@ test "a new sensor needs a name of its own, and a renamed one keeps its weeks" {
   tab.click("Save")
   expect tab.texts(role(:alert)) == ["That name is taken."]
   tab.type(role(:field, "Name"), "Koel")
+  expect tab.count(role(:alert)) == 0
   tab.click("Save")
   tab.click("Edit the sensor S1")
   tab.type(role(:field, "Name"), "s1")

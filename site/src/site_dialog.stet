@@ -1,13 +1,13 @@
 // The dialog that adds, changes, merges or removes a site.
 import icons { Icon }
 import locale
-import widgets/dialog { Dialog }
 import widgets/menus { Menu, MenuItem }
 import ./campaign
 import ./delhi { DelhiMap, Pin, PinName }
 import ./names
 import ./positions
 import ./rules/sites { Kind, Site, Spot }
+import ./setup_dialog { SetupDialog, dialog_form }
 import ./words
 
 fn position_of(site: Site) -> Size {
@@ -33,94 +33,77 @@ action ask_to_merge(site: Site, kept: Site) {
 // `original` is none for a new site.
 pub view SiteDialog(original: Site?, on.close) {
   live others = campaign.plan.sites.filter(site => original != site)
-  live title = if original is none { "New site" } else { "Edit site" }
+  live form = dialog_form(on.close: on.close())
 
   var typed = original.map(it => "{it.name}") else ""
   var kind = original?.kind else Kind.neighborhood
   var latitude = original.map(it => "{it.spot.latitude}") else ""
   var longitude = original.map(it => "{it.spot.longitude}") else ""
-  var problem = ""
 
   fn save() {
     name = names.read_site_name(@typed, @others.map(it => it.name)) catch error {
-      @problem = error.message
-      return
+      return @form.show_problem(error.message)
     }
 
     spot = positions.read_spot(@latitude, @longitude) catch error {
-      @problem = error.message
-      return
+      return @form.show_problem(error.message)
     }
 
     site = Site { name, kind: @kind, spot }
-    is_done = campaign.try_change(plan => if original is some(was) {
+    is_allowed = @form.submit(plan => if original is some(was) {
       plan.replace_site(position_of(was), site)
     } else {
       plan.add_site(site)
-    }) catch refusal {
-      @problem = words.refusal(refusal)
-      if original is some(was) { @kind = was.kind }
-      return
-    }
+    })
 
-    if is_done { on.close() }
+    // Only a change of kind is ever refused.
+    if not is_allowed and original is some(was) { @kind = was.kind }
   }
 
-  fn remove(site: Site) {
-    is_done = campaign.try_change(plan => plan.remove_site(position_of(site))) catch refusal {
-      @problem = words.refusal(refusal)
-      return
-    }
-
-    if is_done { on.close() }
+  fn remove() {
+    if original is some(site) { @form.submit(plan => plan.remove_site(position_of(site))) }
   }
 
   // A merge that would be refused isn't asked about. The dialog closes when its site has gone.
   fn merge(site: Site, kept: Site) {
-    var trial = copy campaign.plan
-    trial.merge_site(position_of(site), position_of(kept)) catch refusal {
-      @problem = words.refusal(refusal)
-      return
+    @form.clear_problem()
+    if @form.rehearse(plan => plan.merge_site(position_of(site), position_of(kept))) {
+      ask_to_merge(site, kept)
     }
-
-    @problem = ""
-    ask_to_merge(site, kept)
   }
 
-  <Dialog aria-label={@title} on.close={on.close()}>
-    <form on.submit={save()} on.input={@problem = ""}>
-      <h2>{@title}</h2>
-      <div class="pair">
-        <label>"Name" <input value={edit @typed}/></label>
-        <label>
-          "Kind"
-          <select value={edit @kind}>
-            for choice in Kind.all {
-              <option value={choice.name}>{words.kind_name(choice)}</option>
-            }
-          </select>
-        </label>
-      </div>
-      <SpotFields
-        others={@others}
-        latitude={edit @latitude}
-        longitude={edit @longitude}
-        on.point={@problem = ""}
+  <SetupDialog
+    noun="site"
+    is_new={original is none}
+    form={@form}
+    on.save={save()}
+    on.remove={remove()}
+  >
+    <div class="pair">
+      <label>"Name" <input value={edit @typed}/></label>
+      <label>
+        "Kind"
+        <select value={edit @kind}>
+          for choice in Kind.all {
+            <option value={choice.name}>{words.kind_name(choice)}</option>
+          }
+        </select>
+      </label>
+    </div>
+    <SpotFields
+      others={@others}
+      latitude={edit @latitude}
+      longitude={edit @longitude}
+      on.point={@form.clear_problem()}
+    />
+    view actions() {
+      site = original else return
+      <MergeMenu
+        choices={@others.filter(it => it.kind == site.kind)}
+        on.choose={merge(site, value)}
       />
-      if not @problem.is_empty() { <p class="danger" role="alert">{@problem}</p> }
-      <footer>
-        if original is some(site) {
-          <button type="button" class="ghost danger" on.click={remove(site)}>"Remove"</button>
-          <MergeMenu
-            choices={@others.filter(it => it.kind == site.kind)}
-            on.choose={merge(site, value)}
-          />
-        }
-        <button type="button" on.click={on.close()}>"Cancel"</button>
-        <button class="primary">"Save"</button>
-      </footer>
-    </form>
-  </Dialog>
+    }
+  </SetupDialog>
 }
 
 fn by_name(take places: List<Site>) -> List<Site> {
