@@ -1,10 +1,10 @@
 // Each neighborhood's covered weeks, season by season.
 import fields
 import icons { Icon }
-import locale
 import extra/data_table
 import ./campaign
 import ./legend { Legend, Swatch }
+import ./names
 import ./rules/calendar { Season }
 import ./rules/coverage { Report, Score }
 
@@ -13,18 +13,10 @@ Row is fields.Fields
 
 live seasons = calendar.seasons(campaign.plan.settings)
 
-live rows = rows_by_name(campaign.reports)
+live rows = names.alphabetical(campaign.reports.map(row_for), row => row.name)
 
-// Ties keep this order. If the table sorted by name too, it would number its headings.
-fn rows_by_name(reports: [Report]) -> List<Row> {
-  var found = reports.map(report => Row {
-    site: report.site,
-    name: report.name,
-    missed: report.missed().size,
-  })
-
-  locale.sort_by(edit found, row => row.name)
-  found
+fn row_for(report: Report) -> Row {
+  Row { site: report.site, name: report.name, missed: report.missed().size }
 }
 
 fn columns_for(weekly: [Season]) -> List<data_table.Column> {

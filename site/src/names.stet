@@ -1,4 +1,5 @@
-// Reads the name that someone has typed for a sensor or a site.
+// Reads the name that someone has typed for a sensor or a site, and puts names in order.
+import locale
 import unicode
 import ./rules/plan { can_name_sensor, can_name_site }
 import ./rules/sites { Name, name_key }
@@ -30,6 +31,13 @@ pub fn read_site_name(typed: Str, taken: [Name]) -> Name {
   name = read_name(typed, taken)
   if not can_name_site(name) { fail NameError.office }
   name
+}
+
+// Sorts as a reader would. A table's rows go through this first, since it keeps their order for
+// ties, and would number its headings if it sorted by name too.
+pub fn alphabetical<T: Copy + Owned>(take items: List<T>, name_of: fn(T) -> Text) -> List<T> {
+  locale.sort_by(edit items, name_of)
+  items
 }
 
 expect read_name(" मैना ", ["Koel"]) == "मैना"

@@ -1,5 +1,5 @@
 import test_tabs { css, open_tab, role }
-import ./pages { Figures, figures, open_plan, save_elsewhere, saved_plan, saved_rows }
+import ./pages { Figures, figures, first_column, open_plan, save_elsewhere, saved_plan, saved_rows }
 import ./rules/sketches { sketch }
 
 with test_tabs
@@ -46,6 +46,15 @@ test "a sensor's weeks at a site leave out those at the office" {
   tab = open_plan(sketch(["Ma-.b"]))
   tab.click("Setup")
   expect tab.texts(css("tr:has([aria-label='Edit the sensor S1']) td"))[..2] == ["S1", "3"]
+}
+
+test "sorted by their weeks at a site, which go by number, each row still edits its own sensor" {
+  tab = open_plan(sketch(["Maaaaaaaaa", "bb"]))
+  tab.click("Setup")
+  tab.click(css("th button", text: "Weeks at a site"))
+  expect first_column(tab, "Sensors") == ["S2", "S1"]
+  tab.click("Edit the sensor S2")
+  expect tab.value(role(:field, "Name")) == "S2"
 }
 
 test "a name that's being typed isn't lost when another tab changes a week" {

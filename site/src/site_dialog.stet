@@ -1,6 +1,5 @@
 // The dialog that adds, changes, merges or removes a site.
 import icons { Icon }
-import locale
 import widgets/menus { Menu, MenuItem }
 import ./campaign
 import ./delhi { DelhiMap, Pin, PinName }
@@ -106,17 +105,12 @@ pub view SiteDialog(original: Site?, on.close) {
   </SetupDialog>
 }
 
-fn by_name(take places: List<Site>) -> List<Site> {
-  locale.sort_by(edit places, site => site.name)
-  places
-}
-
 view MergeMenu(choices: List<Site>, on.choose: Site) {
   if choices.is_empty() { return }
 
   <Menu class="ghost">
     view label() { "Merge into" <Icon name={icons.chevron_down}/> }
-    for site in by_name(choices) key site.name {
+    for site in names.alphabetical(choices, it => it.name) key site.name {
       <MenuItem on.click={on.choose(site)}>{site.name}</MenuItem>
     }
   </Menu>
