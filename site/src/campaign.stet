@@ -2,7 +2,6 @@
 import router
 import storage
 import extra/undo
-import widgets/dialog
 import widgets/toasts
 import ./old_plans
 import ./rules/coverage { Traced }
@@ -44,27 +43,20 @@ task guard_unsaved_edits {
 
 pub fn weeks_marked(mark: Mark) -> Int { verdicts.weeks_marked(@board, mark) }
 
-// An edit names sensors and sites by position, so it only makes sense for the plan that's shown.
-fn is_up_to_date() -> Bool {
+type Freshness = current | outdated
+
+// Reads the saved plan again, and shows a notice if another tab had changed it unheard. An edit
+// names sensors and sites by position, so it only makes sense for the plan that was shown.
+fn reread_and_warn() -> Freshness {
   shown = copy @plan
   @saved.read_again()
-  if @plan == shown { return true }
+  if @plan == shown { return :current }
   toasts.show("Another tab has just changed the plan. Check it, and try again.", kind: :warning)
-  false
-}
-
-// The answer is about the plan that was shown, which another tab may change while the question
-// waits.
-pub fn confirm(question: Str, detail: Str, accept: Str) -> Bool {
-  shown = copy @plan
-  if not await dialog.confirm(question, detail: detail, accept: accept) { return false }
-  if @plan == shown { return true }
-  toasts.show("The plan has just changed. Check it, and try again.", kind: :warning)
-  false
+  :outdated
 }
 
 // Every edit goes through here, and is one step for Undo. It returns false if the edit is refused,
-// and has then said why.
+// or the plan that was shown is outdated, and has then said why.
 pub fn change(make_change: fn(edit Plan) fails Refusal) -> ignorable Bool {
   try_change(make_change) catch refusal {
     toasts.show(words.refusal(refusal), kind: :warning)
@@ -74,7 +66,7 @@ pub fn change(make_change: fn(edit Plan) fails Refusal) -> ignorable Bool {
 
 // The same, but it fails if the edit would change the record, so that a dialog can say why.
 pub fn try_change(make_change: fn(edit Plan) fails Refusal) -> Bool {
-  if not is_up_to_date() { return false }
+  if reread_and_warn() == :outdated { return false }
   var changed = copy @plan
   make_change(edit changed)
   if changed != @plan {
@@ -86,13 +78,13 @@ pub fn try_change(make_change: fn(edit Plan) fails Refusal) -> Bool {
 }
 
 pub fn undo_change() {
-  if not is_up_to_date() { return }
+  if reread_and_warn() == :outdated { return }
   var earlier = copy @plan
   if @history.undo(edit earlier) { @saved.set(earlier) }
 }
 
 pub fn redo_change() {
-  if not is_up_to_date() { return }
+  if reread_and_warn() == :outdated { return }
   var later = copy @plan
   if @history.redo(edit later) { @saved.set(later) }
 }

@@ -3,11 +3,11 @@ import browser
 import icons { Icon }
 import json
 import uploads { FileButton }
-import widgets/dialog
 import widgets/menus { Menu, MenuItem }
 import widgets/toasts
 import ./campaign
 import ./old_plans
+import ./questions { confirm_clearing, confirm_replacing }
 import ./rules/example
 import ./rules/plan { Plan }
 
@@ -44,33 +44,13 @@ action open_file(file: File) {
 action replace_plan(question: Text, replacement: Plan) {
   skip if running
 
-  // If another tab records more weeks while the question waits, it's asked again.
-  loop {
-    recorded = campaign.plan.recorded_weeks
-    warning = if recorded == 0 { "" } else { "The record through week {recorded} will be lost. " }
-    if not await confirm(question, warning, "Replace") { return }
-    if campaign.plan.recorded_weeks <= recorded { break }
-  }
-
-  campaign.change(plan => plan = copy replacement)
+  if await confirm_replacing(question) { campaign.change(plan => plan = copy replacement) }
 }
 
 action clear_weeks() {
   skip if running
 
-  note = if campaign.plan.recorded_weeks == 0 { "" } else { "Recorded weeks are kept. " }
-  if await confirm("Clear every week?", note, "Clear them") {
-    campaign.change(plan => plan.clear_weeks())
-  }
-}
-
-fn confirm(question: Str, about_record: Str, accept: Str) -> Bool {
-  await dialog.confirm(
-    question,
-    detail: "{about_record}You can undo this until you reload or close the page.",
-    accept: accept,
-    is_destructive: true,
-  )
+  if await confirm_clearing() { campaign.change(plan => plan.clear_weeks()) }
 }
 
 pub view PlanFiles() {

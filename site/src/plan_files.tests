@@ -1,7 +1,5 @@
 import test_tabs { css, role }
-import ./pages {
-  Figures, choose_file, figures, open_plan, running_plan, save_elsewhere, saved_plan, saved_rows,
-}
+import ./pages { Figures, choose_file, figures, open_plan, running_plan, saved_plan, saved_rows }
 import ./rules/sketches { sketch }
 
 with test_tabs
@@ -84,15 +82,4 @@ test "each way of replacing the plan says that its record will be lost, and can 
   expect saved_plan(tab).recorded_weeks == 0
   tab.click("Undo")
   expect saved_plan(tab) == running_plan()
-}
-
-test "a record that another tab makes during the question isn't lost without a warning" {
-  tab = open_plan(sketch(["Ma"]))
-  choose_file(tab, json.encode(sketch(["c"])))
-  expect not tab.has_text(css("dialog"), "record")
-  save_elsewhere(tab, running_plan())
-  tab.click("Replace")
-  expect tab.has_text(css("dialog"), record_is_lost) and saved_plan(tab) == running_plan()
-  tab.click("Replace")
-  expect saved_rows(tab) == ["c"]
 }

@@ -1,7 +1,11 @@
 // What becomes of an answer, if another tab changes the plan while the question waits.
+import json
 import test_tabs { BrowserTab, css, role }
-import ./pages { cell, open_plan, running_plan, save_elsewhere, saved_plan, saved_rows }
+import ./pages {
+  cell, choose_file, open_plan, running_plan, save_elsewhere, saved_plan, saved_rows,
+}
 import ./rules/plan { Plan }
+import ./rules/sketches { sketch }
 
 with test_tabs
 
@@ -61,4 +65,29 @@ test "no answer is applied to a change that this tab hasn't heard of" {
   accept_after_change(tab, question, false)
   expect saved_plan(tab) == other_tabs_plan()
   expect tab.is_visible("Another tab has just changed the plan. Check it, and try again.")
+}
+
+test "a record that another tab makes during the question isn't lost without a warning" {
+  tab = open_plan(sketch(["Ma"]))
+  choose_file(tab, json.encode(sketch(["c"])))
+  expect not tab.has_text(css("dialog"), "record")
+  save_elsewhere(tab, running_plan())
+  tab.click("Replace")
+  expect tab.has_text(css("dialog"), "The record through week 2 will be lost.")
+    and saved_plan(tab) == running_plan()
+  tab.click("Replace")
+  expect saved_rows(tab) == ["c"]
+}
+
+test "an answer isn't applied to a plan that another tab has changed since the question" {
+  is_heard = each(true, false)
+  (week, button, answer) =
+    each((2, "Reopen from week 2", "Reopen"), (4, "Record through week 4", "Record"))
+  tab = open_plan(running_plan())
+  tab.click(cell(1, week))
+  tab.click(button)
+  save_elsewhere(tab, sketch(["c"]), is_heard: is_heard)
+  tab.click(role(:button, answer))
+  expect saved_plan(tab) == sketch(["c"])
+    and tab.has_text(css(".toast"), "Check it, and try again.")
 }

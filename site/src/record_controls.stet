@@ -1,6 +1,7 @@
 // Says where the record ends, and records or reopens the week at the cursor.
 import icons { Icon }
-import ./campaign { confirm }
+import ./campaign
+import ./questions { confirm_if_unchanged }
 import ./rules/calendar
 import ./today { current_date }
 
@@ -9,11 +10,10 @@ action record_through(week: Size) {
 
   settings = copy campaign.plan.settings
   if not calendar.is_over(settings, week, current_date()) {
+    question = "Week {week + 1} isn't over yet. Record it anyway?"
     detail = "Week {week + 1} is {calendar.week_dates(settings, week)}. "
       + "Recording says that every week up to its end happened as the board shows."
-    if not await confirm("Week {week + 1} isn't over yet. Record it anyway?", detail, "Record") {
-      return
-    }
+    if not await confirm_if_unchanged(question, detail, "Record") { return }
   }
 
   campaign.change(plan => plan.record_through(week))
@@ -23,7 +23,7 @@ action reopen_from(week: Size) {
   skip if running
 
   detail = "Week {week + 1} and any later ones will be planned again, and can be changed."
-  if await confirm("Reopen from week {week + 1}?", detail, "Reopen") {
+  if await confirm_if_unchanged("Reopen from week {week + 1}?", detail, "Reopen") {
     campaign.change(plan => plan.reopen_from(week))
   }
 }

@@ -101,19 +101,6 @@ test "both ways of clearing leave the record, and its untrusted reading stays li
   expect saved_rows(tab) == ["Ma..", "-b.."]
 }
 
-test "an answer isn't applied to a plan that another tab has changed since the question" {
-  is_heard = each(true, false)
-  (week, button, answer) =
-    each((2, "Reopen from week 2", "Reopen"), (4, "Record through week 4", "Record"))
-  tab = open_plan(running_plan())
-  tab.click(cell(1, week))
-  tab.click(button)
-  save_elsewhere(tab, sketch(["c"]), is_heard: is_heard)
-  tab.click(role(:button, answer))
-  expect saved_plan(tab) == sketch(["c"])
-    and tab.has_text(css(".toast"), "Check it, and try again.")
-}
-
 test "a record can be reopened after its last sensor is removed" {
   var plan = recorded_through(sketch(["."]), 1)
   plan.remove_sensor(0)

@@ -5,6 +5,7 @@ import ./campaign
 import ./delhi { DelhiMap, Pin, PinName }
 import ./names
 import ./positions
+import ./questions { confirm_if_unchanged }
 import ./rules/sites { Kind, Site, Spot }
 import ./setup_dialog { SetupDialog, dialog_form }
 import ./words
@@ -24,7 +25,7 @@ action ask_to_merge(site: Site, kept: Site) {
   }
 
   detail = "{site.name} will be removed, and {kept.name} will get its visits.{outages}"
-  if await campaign.confirm("Merge {site.name} into {kept.name}?", detail, "Merge") {
+  if await confirm_if_unchanged("Merge {site.name} into {kept.name}?", detail, "Merge") {
     campaign.change(plan => plan.merge_site(position_of(site), position_of(kept)))
   }
 }
