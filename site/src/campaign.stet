@@ -1,4 +1,5 @@
 // The plan that's open, which is saved in the browser, and all that follows from it.
+import page { StorageArea }
 import router
 import storage
 import extra/undo
@@ -10,19 +11,32 @@ import ./rules/plan { Plan, Refusal }
 import ./rules/verdicts { Mark }
 import ./words
 
+const storage_key = "plan"
+
+// Only this area outlasts a crash.
+const saved_area = StorageArea.unsent
+
+// An earlier version of the page may have left a plan here, which is used until the first edit.
+const left_over_area = StorageArea.local
+
 var history = undo.History<Plan>.new(max_steps: 200)
 
-// Only this area outlasts a crash. Once another tab has saved, Undo here would erase its work.
+// Once another tab has saved, Undo here would erase its work.
 live saved = storage.slot(
-  "plan",
+  storage_key,
   example.campaign(),
   from_text: old_plans.read_kept,
-  area: :unsent,
+  area: saved_area,
   on.outside_change: @history.clear(),
 )
 
-// An earlier version of the page may have left a plan here, which is used until the first edit.
-live left_over = storage.slot("plan", example.campaign(), from_text: old_plans.read_kept)
+live left_over = storage.slot(
+  storage_key,
+  example.campaign(),
+  from_text: old_plans.read_kept,
+  area: left_over_area,
+)
+
 live has_saved = @saved.found is not none or @saved.is_unreadable
 
 pub live plan = if @has_saved { @saved.value } else { @left_over.value }
@@ -88,3 +102,24 @@ pub fn redo_change() {
   var later = copy @plan
   if @history.redo(edit later) { @saved.set(later) }
 }
+
+// The text of a kept plan that couldn't be read, and where it is.
+pub type Unread { area: StorageArea, name: Text, pub text: Text }
+
+pub fn find_unread() -> Unread? {
+  // A slot moves what it couldn't read to this name before it saves over it.
+  set_aside = "{storage_key}.unread"
+  for area in [saved_area, left_over_area] {
+    for name in [Text(storage_key), set_aside] {
+      text = Storage.get(area, name) else continue
+      if name == set_aside or old_plans.read_kept(text) is none {
+        return Unread { area, name, text }
+      }
+    }
+  }
+
+  none
+}
+
+// Returns false if the browser wouldn't remove it.
+pub fn discard_unread(unread: Unread) -> Bool { Storage.set(unread.area, unread.name, none) }

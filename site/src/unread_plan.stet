@@ -1,26 +1,8 @@
 // A saved plan that can't be read may need only a small repair, so it's offered as a file until the
 // coordinator discards it.
 import browser
-import page { StorageArea }
 import widgets/dialog
-import ./campaign
-import ./old_plans
-
-data Unread { area: StorageArea, name: Text, text: Text }
-
-// A slot moves what it couldn't read to "plan.unread" before it saves over it.
-fn find_unread() -> Unread? {
-  for area in [StorageArea.unsent, :local] {
-    for name in ["plan", "plan.unread"] {
-      text = Storage.get(area, name) else continue
-      if name == "plan.unread" or old_plans.read_kept(text) is none {
-        return Unread { area, name, text }
-      }
-    }
-  }
-
-  none
-}
+import ./campaign { Unread, discard_unread, find_unread }
 
 pub view UnreadPlan() {
   var unread: Unread? = none
@@ -40,7 +22,7 @@ pub view UnreadPlan() {
       accept: "Discard",
       is_destructive: true,
     )
-    if is_sure and Storage.set(found.area, found.name, none) { @unread = find_unread() }
+    if is_sure and discard_unread(found) { @unread = find_unread() }
   }
 
   if @unread is some(found) {
