@@ -48,8 +48,7 @@ pub view OutageControls() {
 
 view DownControls() {
   live sites = campaign.plan.sites
-  live monitors =
-    List.filled_by(@sites.size, it => Size(it)).filter(it => @sites[it].kind == :monitor)
+  live monitors = campaign.plan.sites_of(:monitor)
 
   monitor = @monitors.min_by(it => unlikeness(@sites[it])) else return
 

@@ -5,7 +5,7 @@ import time { Date }
 import ./calendar { Span }
 import ./merging { is_merge }
 import ./record { Removed, keeps_record }
-import ./sites { Name, Site, name_key, office_name }
+import ./sites { Kind, Name, Site, name_key, office_name }
 
 pub const weeks_in_year = 52
 
@@ -106,6 +106,11 @@ pub fn Plan.new(settings: Settings) -> Plan { Plan { settings, sites: [], sensor
 pub fn Plan.week_count(self) -> WeekCount { @settings.week_count }
 
 pub fn Plan.is_recorded(self, week: Int) -> Bool { week < @recorded_weeks }
+
+// The positions of the sites of this kind, in order.
+pub fn Plan.sites_of(self, kind: Kind) -> List<Size> {
+  List.filled_by(@sites.size, site => Size(site)).filter(site => @sites[site].kind == kind)
+}
 
 // It's none for a sensor at the office, which is where they all are outside the campaign.
 pub fn Plan.site_of(self, sensor: Int, week: Int) -> Size? {

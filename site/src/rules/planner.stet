@@ -1,13 +1,13 @@
 // Fills a plan's unplanned weeks. It's greedy, and takes one week at a time, so it may miss a
 // better plan. What it proposes is judged by the same rules as a plan that's made by hand.
+// planner_outage.stet has what it does when every monitor is down.
 import ./calendar
 import ./chains { Chain, Link, is_trusted, vouches_for }
 import ./coverage { Report, Traced }
 import ./plan { Plan, weeks_in_year }
-import ./sites { Kind }
 import ./trust
 
-part proofs/planner
+part planner_outage, proofs/planner
 
 pub fn fill(edit plan: Plan) {
   // Whatever the coordinator has decided stays as it was.
@@ -27,7 +27,7 @@ pub fn fill(edit plan: Plan) {
     invariant avoids_outages(old plan, plan)
 
     var round = Round(plan, week, reports)
-    round.choose_sites()
+    if round.is_outage[week] { round.choose_sites_in_outage() } else { round.choose_sites() }
     round.record_covers(edit reports)
     round.book(edit plan)
     proof booking_is_safe(old plan, round, plan)
@@ -75,8 +75,8 @@ type Round {
   week: Size,
   chains: List<Chain?>,  // These are each sensor's chain, and the site that it measures.
   chosen: List<Size?>,
-  is_short: List<Bool>,     // This says whether each site needs more weeks this season.
-  has_monitor: List<Bool>,  // This says whether any monitor is working in each week.
+  is_short: List<Bool>,   // This says whether each site needs more weeks this season.
+  is_outage: List<Bool>,  // This says whether every monitor is down in each week.
 }
 
 fn Round.new(plan: Plan, week: Size, reports: [Report]) -> Round {
@@ -97,16 +97,31 @@ fn Round.new(plan: Plan, week: Size, reports: [Report]) -> Round {
   }
 
   chosen = List.filled_by(plan.sensors.size, sensor => plan.measured_site(sensor, week))
-  has_monitor = List.filled_by(plan.week_count(), it => plan.sites.any(site => site.can_check(it)))
-  Round { plan, week, chains: trust.trace_week(plan, week), chosen, is_short, has_monitor }
+  chains = trust.trace_week(plan, week)
+  Round { plan, week, chains, chosen, is_short, is_outage: outage_weeks(plan) }
 }
 
+// The sensors that are due for a check go last, since they may join one of the others.
 fn Round.choose_sites(edit self) {
   proved require @is_sound()
   claim @follows(old self)
 
+  for sensor in @send_ready(@sensors()) {
+    invariant @follows(old self)
+
+    @choose(sensor, @nearest_check(sensor, chain => @is_fresh_enough(chain, sensor)))
+  }
+}
+
+// Takes the unplanned sensors in this order, and sends those that are ready to take readings. It
+// returns the rest, which are due for a check.
+fn Round.send_ready(edit self, order: [Size]) -> List<Size> {
+  proved require @is_sound()
+  claim @follows(old self)
+  claim every it in result { it < @chosen.size and @is_free(it) }
+
   var due = List<Size>(), ready = List<Size>()
-  for sensor in @turns() {
+  for sensor in order {
     invariant every it in ready {
       it < @chosen.size and @is_free(it) and @chains[it] is not none
     }
@@ -122,29 +137,7 @@ fn Round.choose_sites(edit self) {
     if @chosen[sensor] is none { @choose(sensor, @next_neighborhood(sensor)) }
   }
 
-  // These go last, since they may join one of the others.
-  for sensor in due {
-    invariant @follows(old self)
-
-    @choose(sensor, @nearest_check(sensor))
-
-    // With every monitor down, a chain that's still good shouldn't go to waste.
-    if @chosen[sensor] is none and @chains[sensor] is not none {
-      @choose(sensor, @next_neighborhood(sensor))
-    }
-  }
-}
-
-// The order in which sensors get their sites. One can only join another that has a site already, so
-// with every monitor down, those with the best chains to pass on go first.
-fn Round.turns(self) -> List<Size> {
-  listed = List.filled_by(@chains.size, sensor => Size(sensor))
-  if @has_monitor[@week] { return listed }
-
-  listed.sorted_by(sensor => match @chains[sensor] {
-    some(chain) => (chain.age(@week), Int(chain.links.size))
-    none => (Int.max_value(), 0)
-  })
+  due
 }
 
 // A choice is final, since another sensor may be sent to join this one.
@@ -184,18 +177,24 @@ fn Round.is_due(self, sensor: Size, due: [Size]) -> Bool {
   // If many would expire together, some go early, so that the city is never left without readings.
   expires_too = @chains.map(other => other?.monitor_week() == chain.monitor_week())
   waiting = expires_too.count(it => it) - due.count(other => expires_too[other])
-  checks_a_week = @chains.size.ceil_div(@plan.settings.max_age + 1) + 1
-  waiting > checks_a_week * (expiry - @week)
+  waiting > @checks_a_week() * (expiry - @week)
 }
 
-// The last week that the sensor could take readings before its next chance of a check. An unplanned
-// week is such a chance, unless every monitor is down.
+// The most checks that should be left to one week. A check lasts for its own week and the allowed
+// age, so the steady rate would just keep every sensor trusted. An early check wastes the rest of a
+// chain, so a week takes one more than that before any is brought forward.
+fn Round.checks_a_week(self) -> Int {
+  steady_rate = @chains.size.ceil_div(@plan.settings.max_age + 1)
+  steady_rate + 1
+}
+
+// The last week that the sensor could take readings before its next chance of a check.
 fn Round.last_reading(self, sensor: Size) -> Int {
   var last = @week
   for week in @week + 1..@plan.week_count() {
-    is_unplanned = @plan.sensors[sensor].weeks[week] == :unplanned
-    if (is_unplanned and @has_monitor[week]) or @plan.is_checked(sensor, week) { break }
+    if @can_count_on_check(sensor, week) { break }
 
+    is_unplanned = @plan.sensors[sensor].weeks[week] == :unplanned
     if is_unplanned or @plan.measured_site(sensor, week) is not none { last = week }
   }
 
@@ -209,22 +208,24 @@ fn Round.unfinished_visit(self, sensor: Size) -> Size? {
 }
 
 fn Round.next_neighborhood(self, sensor: Size) -> Size? {
-  open = @sites_of(:neighborhood).filter(site => not @is_covered(site))
+  open = @plan.sites_of(:neighborhood).filter(site => not @is_covered(site))
   open.min_by(site => (not @is_short[site], @meters_to(sensor, site)))
 }
 
-// A monitor is best, but a freshly checked sensor will do if it saves a journey.
-fn Round.nearest_check(self, sensor: Size) -> Size? {
+// The nearest site that has a working monitor, or a sensor whose chain is worth borrowing. A check
+// in the last week would serve no later reading.
+fn Round.nearest_check(self, sensor: Size, is_worth_borrowing: pure fn(Chain) -> Bool) -> Size? {
   proved require @is_sound() and sensor < @chosen.size
   claim if result is some(site) { @offers_check(site) }
 
   if @week + 1 == @plan.week_count() { return none }
-  var places = @sites_of(:monitor).filter(site => not @is_down(site))
+  var places = @plan.sites_of(:monitor).filter(site => not @is_down(site))
   for other, chain in @chains {
     invariant every place in places { @offers_check(place) }
 
     if chain is some(offered)
-        and @is_worth_borrowing(offered, sensor)
+        and @would_renew(offered, sensor)
+        and is_worth_borrowing(offered)
         and @chosen[other] is some(site)
         and not @is_down(site) {
       places.push(site)
@@ -234,14 +235,18 @@ fn Round.nearest_check(self, sensor: Size) -> Size? {
   places.min_by(site => @meters_to(sensor, site))
 }
 
-fn Round.is_worth_borrowing(self, chain: Chain, sensor: Size) -> Bool {
-  limits = @plan.settings
-  is_fresh =
-    chain.age(@week) * 4 <= limits.max_age and chain.age(@last_reading(sensor)) <= limits.max_age
-  is_only_way = not @has_monitor[@week] and chain.age(@week) < limits.max_age
-  chain.links.size < limits.max_links
-    and (is_fresh or is_only_way)
+// The chain has a link to spare, and is newer than any that the sensor has.
+fn Round.would_renew(self, chain: Chain, sensor: Size) -> Bool {
+  chain.links.size < @plan.settings.max_links
     and chain.monitor_week() > (@chains[sensor].map(own => Int(own.monitor_week())) else -1)
+}
+
+// A borrowed chain is no newer for it, so the borrower is due again sooner than if it had gone to a
+// monitor. The shorter journey is only worth that if the chain has used at most a quarter of the
+// allowed age, and lasts until the sensor's next chance of a check.
+fn Round.is_fresh_enough(self, chain: Chain, sensor: Size) -> Bool {
+  max_age = @plan.settings.max_age
+  chain.age(@week) <= max_age / 4 and chain.age(@last_reading(sensor)) <= max_age
 }
 
 fn Round.is_covered(self, site: Size) -> Bool {
@@ -252,13 +257,9 @@ fn Round.is_covered(self, site: Size) -> Bool {
   false
 }
 
-fn Round.is_down(self, site: Size) -> Bool { @plan.sites[site].is_down(@week) }
+fn Round.sensors(self) -> List<Size> { List.filled_by(@chains.size, sensor => Size(sensor)) }
 
-fn Round.sites_of(self, kind: Kind) -> List<Size> {
-  List
-    .filled_by(@plan.sites.size, site => Size(site))
-    .filter(site => @plan.sites[site].kind == kind)
-}
+fn Round.is_down(self, site: Size) -> Bool { @plan.sites[site].is_down(@week) }
 
 // The office isn't on the map, so each sensor that's there starts from a different site, which
 // spreads them over the city.

@@ -2,6 +2,7 @@ import random
 import ./calendar { Span }
 import ./sketches { Doodle, rows_of, sketch, with_monitor_down }
 import ./verdicts
+import ./sites
 
 fn filled(take plan: Plan) -> Plan {
   fill(edit plan)
