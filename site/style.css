@@ -11,57 +11,57 @@
 
 html, body { background: var(--paper) }
 
-/* A mark has the same colors on the board, the map and the strips. --fill is for an area that has
+/* A shade has the same colors on the board, the map and the strips. --fill is for an area that has
    text in --ink, and --solid is for a small shape. */
-.mark-monitor {
+.shade-monitor {
   --fill: light-dark(#2b3556, #c5cdf0);
   --ink: light-dark(#fff, #171c31);
   --solid: var(--fill);
 }
 
-.mark-direct, .mark-covered {
+.shade-direct, .shade-covered {
   --fill: light-dark(#bfe5d3, #1c4d3e);
   --ink: light-dark(#0c3d30, #d3f3e4);
   --solid: light-dark(#1f8f70, #43bd98);
 }
 
-.mark-relayed {
+.shade-relayed {
   --fill: light-dark(#d3e4f8, #23415f);
   --ink: light-dark(#16395f, #d9e9fb);
   --solid: light-dark(#4b8bd6, #76aef0);
 }
 
-.mark-untrusted {
+.shade-untrusted {
   --fill: light-dark(#fbd2cb, #6b241d);
   --ink: light-dark(#7d150b, #ffe0db);
   --solid: light-dark(#d63a28, #ff7a68);
 }
 
 /* Dots tell the weeks with no data apart without relying on color. */
-.mark-no_data {
+.shade-no_data {
   --fill: light-dark(#e6dff2, #3b3350);
   --ink: light-dark(#3d2d63, #e9e1fb);
   --solid: light-dark(#8d77bd, #ab96dd);
   --stripes: radial-gradient(light-dark(#8d77bd60, #ab96dd50) 1px, transparent 1.3px) 0 0 / 5px 5px;
 }
 
-.mark-down {
+.shade-down {
   --fill: light-dark(#fde7b0, #574010);
   --ink: light-dark(#5c3d00, #ffecbd);
   --solid: light-dark(#c98a06, #eab53e);
 }
 
-.mark-short { --fill: transparent; --solid: var(--warning-mark) }
-.mark-held { --fill: var(--secondary); --ink: var(--muted-foreground); --solid: var(--input) }
+.shade-short { --fill: transparent; --solid: var(--warning-mark) }
+.shade-held { --fill: var(--secondary); --ink: var(--muted-foreground); --solid: var(--input) }
 
-.mark-unplanned, .mark-empty {
+.shade-unplanned, .shade-empty {
   --fill: transparent;
   --ink: var(--muted-foreground);
   --solid: var(--accent);
 }
 
 /* Stripes tell the untrusted weeks apart without relying on color. */
-.mark-untrusted {
+.shade-untrusted {
   --stripes: repeating-linear-gradient(135deg, transparent 0 4px, light-dark(#ffffff90, #00000050) 4px 7px);
 }
 

@@ -100,7 +100,7 @@
 .starts::before { left: 1px; border-start-start-radius: 6px; border-end-start-radius: 6px }
 .ends::before { right: 1px; border-start-end-radius: 6px; border-end-end-radius: 6px }
 
-.cell.mark-unplanned::before {
+.cell.shade-unplanned::before {
   inset: 2px 1px;
   border: 1px dashed var(--border);
   border-radius: 6px;

@@ -133,7 +133,7 @@ view SensorRow(sensor: Size, row: List<SensorWeek>) {
         entry = row[week]
         cell = Cell { line: sensor, column: week }
         about = if entry.placement.site() is not none {
-          "{place}. {entry.mark.label}"
+          "{place}. {entry.shade.label}"
         } else {
           place
         }
@@ -141,7 +141,7 @@ view SensorRow(sensor: Size, row: List<SensorWeek>) {
         <div
           id={selection.cell_id(cell)}
           role="gridcell"
-          class="cell mark-{entry.mark.name}"
+          class="cell shade-{entry.shade.name}"
           class.starts={week == stay.first}
           class.ends={week == stay.last}
           aria-label="{@name}, week {week + 1}: {about}{status}"
@@ -152,9 +152,9 @@ view SensorRow(sensor: Size, row: List<SensorWeek>) {
           on.pointerup={if event.touch { selection.select(cell) }}
           on.dblclick={selection.select_weeks(sensor, stay)}
         >
-          if week == stay.first and entry.mark != :unplanned {
+          if week == stay.first and entry.shade != :unplanned {
             <span class="place" style.--length={stay.size()}>
-              if entry.mark == :no_data {
+              if entry.shade == :no_data {
                 <b>"No data "</b>
               } else if @is_down[week] {
                 <b>"Down "</b>
@@ -177,7 +177,7 @@ view DownRow(monitor: Site) {
     for span in calendar.runs(@is_down).filter(it => @is_down[it.first]) {
       about = "{monitor.name} is down in {span.label()}"
       <div
-        class="down mark-down"
+        class="down shade-down"
         class.short={span.size() < 3}
         role="gridcell"
         aria-label={about}

@@ -12,7 +12,7 @@ test "the board shows each stay once, and says how each week is trusted" {
   expect tab.name_of(cell(1, 4)) == "S1, week 4: Alipur. Trusted directly"
   expect tab.name_of(cell(1, 5)) == "S1, week 5: Bawana. Not trusted"
   expect tab.name_of(cell(2, 3)) == "S2, week 3: Chhawla. Trusted through another sensor"
-  expect tab.count(css(".cell.mark-relayed")) == 3 and tab.count(css(".cell.mark-untrusted")) == 1
+  expect tab.count(css(".cell.shade-relayed")) == 3 and tab.count(css(".cell.shade-untrusted")) == 1
 }
 
 test "the figures count a shared week once, and leave out the monitor" {
@@ -57,8 +57,8 @@ test "each week has its own color, and the untrusted ones are listed and counted
     "untrusted relayed held relayed unplanned",
   ]
   for sensor, row in colors {
-    for week, mark in row.words().list() {
-      expect tab.count(css("#cell-{sensor}-{week}.mark-{mark}")) == 1
+    for week, shade in row.words().list() {
+      expect tab.count(css("#cell-{sensor}-{week}.shade-{shade}")) == 1
     }
   }
 
@@ -71,7 +71,7 @@ test "a week with no data is shown at its site, and is neither covered nor untru
   tab = open_plan(sketch(["MaAa"]))
   expect tab.texts(css(".place")) == ["Monitor", "Alipur", "No data Alipur", "Alipur"]
   expect tab.name_of(cell(1, 3)) == "S1, week 3: Alipur. No data"
-  expect tab.count(css(".cell.mark-no_data")) == 1
+  expect tab.count(css(".cell.shade-no_data")) == 1
   expect figures(tab) == Figures { every_season: "1 of 3", covered: 2, untrusted: 0, unplanned: 0 }
 }
 

@@ -8,7 +8,7 @@ import ./old_plans
 import ./rules/coverage { Traced }
 import ./rules/example
 import ./rules/plan { Plan, Refusal }
-import ./rules/verdicts { Mark }
+import ./rules/verdicts { Shade }
 import ./words
 
 const storage_key = "plan"
@@ -55,7 +55,7 @@ task guard_unsaved_edits {
   await router.ask_before_leaving("The plan couldn't be saved in this browser. Leave anyway?")
 }
 
-pub fn weeks_marked(mark: Mark) -> Int { verdicts.weeks_marked(@board, mark) }
+pub fn weeks_drawn_as(shade: Shade) -> Int { verdicts.weeks_drawn_as(@board, shade) }
 
 type Freshness = current | outdated
 

@@ -54,7 +54,7 @@ pub view ChainDiagram(sensor: Size, verdicts: List<Verdict>) {
 
       for week, verdict in verdicts key week {
         <rect
-          class="mark-{verdict.mark().name}"
+          class="shade-{verdict.shade().name}"
           x={@layout.x(week) - @layout.week_width / 2.0 + 1.0}
           y={@bottom - 13}
           width={@layout.week_width - 2.0}
@@ -77,7 +77,7 @@ view Lane(name: Str, y: Int) {
 view Flow(layout: Layout, chain: Chain) {
   <path class="descent" d={layout.path(chain)}/>
   <path
-    class="source mark-monitor"
+    class="source shade-monitor"
     d="M{layout.x(chain.monitor_week())} {lane_y(0) - 9} l9 9 -9 9 -9 -9Z"
   />
   for position, link in chain.links key position {

@@ -20,7 +20,7 @@ pub view VerdictBadge(verdict: Verdict) {
   <span
     class="badge"
     class.success={verdict is :trusted(_)}
-    class.danger={verdict.mark() == :untrusted}
+    class.danger={verdict.shade() == :untrusted}
   >
     {words.headline(verdict)}
   </span>

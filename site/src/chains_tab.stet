@@ -10,7 +10,7 @@ import ./chain_steps { ChainSteps, VerdictBadge }
 import ./exports
 import ./legend { Legend, Swatch }
 import ./rules/calendar { Span }
-import ./rules/verdicts { Mark, SensorWeek }
+import ./rules/verdicts { Shade, SensorWeek }
 import ./selection
 import ./words
 
@@ -60,8 +60,8 @@ pub view ChainsTab() {
       }
       <ChainDiagram sensor={@sensor} verdicts={weeks.map(it => it.verdict)}/>
       <Legend>
-        for mark in [Mark.direct, :relayed, :untrusted, :no_data] {
-          <Swatch mark={mark.name}>{mark.label}</Swatch>
+        for shade in [Shade.direct, :relayed, :untrusted, :no_data] {
+          <Swatch shade={shade.name}>{shade.label}</Swatch>
         }
       </Legend>
       <PeriodTable weeks={weeks}/>

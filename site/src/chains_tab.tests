@@ -25,7 +25,7 @@ test "a sensor's record has a row for each chain that it rests on" {
 test "the diagram runs each chain from the monitors' lane to the sensor's" {
   tab = open_second_sensor()
   expect tab.texts(css(".lane")) == ["Monitors", "S1", "S2"]
-  expect tab.count(css("rect.mark-relayed")) == 3 and tab.count(css("rect.mark-direct")) == 2
+  expect tab.count(css("rect.shade-relayed")) == 3 and tab.count(css("rect.shade-direct")) == 2
 
   // A week is 170 wide, so the middles of the first two are at 195 and 365.
   expect tab.count(css(".descent")) == 2
@@ -72,7 +72,7 @@ test "a week with no data has a row of its own, with no chain" {
   tab.click("Chains")
   expect tab.texts(css("h2")) == ["S1 is trusted in 2 of 3 weeks"]
   expect tab.texts(css("td .badge")) == ["Trusted", "No data", "Trusted"]
-  expect tab.count(css(".steps")) == 2 and tab.count(css("rect.mark-no_data")) == 1
+  expect tab.count(css(".steps")) == 2 and tab.count(css("rect.shade-no_data")) == 1
 }
 
 test "the tab says where the record ends, on screen and on paper" {

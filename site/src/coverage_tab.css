@@ -1,7 +1,7 @@
 .strip { display: flex; align-items: end; gap: 1px; width: 100%; height: 1.1rem }
 .strip i { flex: 1; max-width: 2rem; height: 100%; border-radius: 2px; background: var(--solid) }
-.strip .mark-untrusted { height: 60% }
-.strip .mark-no_data { height: 45% }
-.strip .mark-empty { height: 30% }
+.strip .shade-untrusted { height: 60% }
+.strip .shade-no_data { height: 45% }
+.strip .shade-empty { height: 30% }
 .new-season { margin-left: 1.5% }
 .recorded { display: block; font-size: 0.72rem; line-height: 1.2 }

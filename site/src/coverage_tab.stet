@@ -70,10 +70,10 @@ pub view CoverageTab() {
       }
     </data_table.Table>
     <Legend>
-      <Swatch mark="covered">"Covered"</Swatch>
-      <Swatch mark="untrusted">"A sensor is there, but isn't trusted"</Swatch>
-      <Swatch mark="no_data">"No data"</Swatch>
-      <Swatch mark="empty">"No sensor"</Swatch>
+      <Swatch shade="covered">"Covered"</Swatch>
+      <Swatch shade="untrusted">"A sensor is there, but isn't trusted"</Swatch>
+      <Swatch shade="no_data">"No data"</Swatch>
+      <Swatch shade="empty">"No sensor"</Swatch>
     </Legend>
   </section>
 }
@@ -99,7 +99,7 @@ view Strip(report: Report) {
   <div class="strip" role="img" tabindex="0" aria-label={@summary} data-tip="{@summary}">
     for week, cover in report.covers key week {
       <i
-        class="mark-{cover.name}"
+        class="shade-{cover.name}"
         class.new-season={week > 0 and @seasons.get(week - 1) != @seasons.get(week)}
       ></i>
     }

@@ -9,11 +9,11 @@ test "the neighborhoods that miss most come first, with their weeks in each seas
   tab = open_plan(sketch(["Maab.......cc..Maaab"], max_age: 4))
   tab.click("Coverage")
   expect tab.texts(css(".score")) == ["1 of 2", "1 of 2", "0 of 2", "0 of 2", "3", "2"]
-  expect tab.count(css(".strip .mark-untrusted")) == 2
+  expect tab.count(css(".strip .shade-untrusted")) == 2
   tab.type("Find a neighborhood", "alip")
   wait(1s)
   expect tab.name_of(css(".strip")) == "Covered in weeks 2–3, weeks 17–19"
-  expect tab.count(css(".strip .mark-covered")) == 5
+  expect tab.count(css(".strip .shade-covered")) == 5
 }
 
 test "the keyboard can find out which weeks are covered" {
@@ -33,9 +33,9 @@ test "the keyboard can find out which weeks are covered" {
 test "a site whose only sensor has no data isn't shown as covered, untrusted or empty" {
   tab = open_plan(sketch(["MAA", "..a"]))
   tab.click("Coverage")
-  expect tab.count(css(".strip .mark-no_data")) == 1
-    and tab.count(css(".strip .mark-untrusted")) == 1
-  expect tab.count(css(".strip .mark-covered")) == 0
+  expect tab.count(css(".strip .shade-no_data")) == 1
+    and tab.count(css(".strip .shade-untrusted")) == 1
+  expect tab.count(css(".strip .shade-covered")) == 0
 }
 
 test "the total and each season say how many of their covered weeks are recorded" {

@@ -25,8 +25,8 @@ text { font-size: 18px; fill: var(--muted-foreground) }
   stroke-width: 2.5;
 }
 
-.pin.mark-empty > circle { fill: var(--card); stroke: var(--input); scale: 0.75 }
-.pin.mark-empty.short > circle { stroke: var(--warning-mark); stroke-width: 6; scale: 0.85 }
+.pin.shade-empty > circle { fill: var(--card); stroke: var(--input); scale: 0.75 }
+.pin.shade-empty.short > circle { stroke: var(--warning-mark); stroke-width: 6; scale: 0.85 }
 
 /* A monitor that receives a sensor keeps its shape and color. Its size shows in black and white. */
 .pin.arrival > path { stroke: var(--chain); stroke-width: 7; scale: 1.25 }

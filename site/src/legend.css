@@ -18,4 +18,4 @@ li { display: flex; align-items: center; gap: 0.35rem; margin: 0 }
   background: var(--stripes, none), var(--fill);
 }
 
-.mark-recorded { border-width: 0 2px 2px 0; border-radius: 0; --solid: var(--foreground); --fill: var(--secondary) }
+.shade-recorded { border-width: 0 2px 2px 0; border-radius: 0; --solid: var(--foreground); --fill: var(--secondary) }

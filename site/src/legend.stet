@@ -1,18 +1,18 @@
-import ./rules/verdicts { Mark }
+import ./rules/verdicts { Shade }
 
 pub view Legend(children: view()) {
   <ul class="legend" aria-label="Legend">children()</ul>
 }
 
-// `mark` is the name of a Mark or a Cover, or another that style.css has colors for.
-pub view Swatch(mark: Str, children: view()) {
-  <li><span class="swatch mark-{mark}"></span>children()</li>
+// `shade` is the name of a Shade or a Cover, or another that style.css has colors for.
+pub view Swatch(shade: Str, children: view()) {
+  <li><span class="swatch shade-{shade}"></span>children()</li>
 }
 
-pub view MarkLegend() {
+pub view BoardLegend() {
   <Legend>
-    for mark in Mark.all { <Swatch mark={mark.name}>{mark.label}</Swatch> }
-    <Swatch mark="down">"Monitor down"</Swatch>
-    <Swatch mark="recorded">"Recorded, up to the line"</Swatch>
+    for shade in Shade.all { <Swatch shade={shade.name}>{shade.label}</Swatch> }
+    <Swatch shade="down">"Monitor down"</Swatch>
+    <Swatch shade="recorded">"Recorded, up to the line"</Swatch>
   </Legend>
 }

@@ -28,7 +28,7 @@ pub view MovesMap(week: Size) {
         <Pin
           site={site}
           week={if @is_final { none } else { week }}
-          class={if is_arrival { "arrival" } else { "mark-empty" }}
+          class={if is_arrival { "arrival" } else { "shade-empty" }}
         />
       }
     }

@@ -18,13 +18,13 @@ test "the example's first map shows that its monitors receive sensors, and its l
   monitors = ["ITO", "R.K. Puram", "Wazirpur"]
   expect tab.count(css(".arrival")) == 3
   for name in monitors {
-    expect tab.count(css(".arrival[data-tip='{name}'] .mark-monitor")) == 1
+    expect tab.count(css(".arrival[data-tip='{name}'] .shade-monitor")) == 1
   }
 
   widths = monitors.map(name => pin_width(tab, name))
 
   tab.type("Week", "Final collection, 28 Feb 2028")
-  expect tab.count(css(".arrival")) == 0 and tab.count(css(".pin .mark-monitor")) == 3
+  expect tab.count(css(".arrival")) == 0 and tab.count(css(".pin .shade-monitor")) == 3
   for i, name in monitors { expect widths[i] > pin_width(tab, name) * 1.2 }
 }
 
@@ -53,15 +53,15 @@ test "a list's map draws a monitor as down in just the week that it is" {
   tab = open_plan(with_monitor_down(sketch(["MMa", ".Mb"]), 2, 2))
   tab.click("Moving lists")
   tab.type("Week", "Week 1, 1 Mar 2027")
-  for mark in ["mark-monitor", "mark-down", "mark-monitor"] {
-    expect tab.attribute(css(".pin[data-tip=Monitor] path"), "class") == mark
+  for shade in ["shade-monitor", "shade-down", "shade-monitor"] {
+    expect tab.attribute(css(".pin[data-tip=Monitor] path"), "class") == shade
     tab.click("Later week")
   }
 }
 
 fn drawn_down(tab: BrowserTab) -> List<Text> {
   monitors: List<Text> = ["Monitor", "Annex"]
-  monitors.filter(name => tab.count(css(".pin[data-tip={name}] .mark-down")) > 0)
+  monitors.filter(name => tab.count(css(".pin[data-tip={name}] .shade-down")) > 0)
 }
 
 test "both maps of a week draw just its Down marks, whether or not a sensor arrives there" {

@@ -1,7 +1,7 @@
 import ./board { Board }
 import ./campaign
 import ./inspector { Inspector }
-import ./legend { MarkLegend }
+import ./legend { BoardLegend }
 import ./outage_controls { OutageControls }
 import ./picker { Picker }
 import ./problems { Lapses, MissedSeasons }
@@ -27,7 +27,7 @@ pub view PlanTab() {
           <OutageControls/><RecordControls week={selection.cursor.column}/>
         </div>
         <Board is_fitted={@fits_all_weeks}/>
-        <MarkLegend/>
+        <BoardLegend/>
       </section>
       <aside class="panel stack" aria-label="Selection">
         <Inspector entry={entry}/>

@@ -128,7 +128,7 @@ view SpotFields(others: List<Site>, edit latitude: Text, edit longitude: Text, o
 
   <div class="locator" role="presentation" on.click={point_at(event)}>
     <DelhiMap aria-label="Where the site is">
-      for other in others key other.name { <Pin site={other} week={none} class="mark-empty"/> }
+      for other in others key other.name { <Pin site={other} week={none} class="shade-empty"/> }
       if @here is some(spot) { <PinName name="Here" spot={spot}/> }
     </DelhiMap>
   </div>

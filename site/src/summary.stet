@@ -4,7 +4,7 @@ import ./rules/coverage
 
 pub view Summary() {
   live complete = coverage.complete_count(campaign.reports)
-  live untrusted = campaign.weeks_marked(:untrusted)
+  live untrusted = campaign.weeks_drawn_as(:untrusted)
 
   <dl class="summary">
     <div>
@@ -18,6 +18,6 @@ pub view Summary() {
       <dd>{coverage.covered_weeks(campaign.reports)}</dd>
     </div>
     <div><dt>"Untrusted sensor-weeks"</dt><dd class.danger={@untrusted > 0}>{@untrusted}</dd></div>
-    <div><dt>"Unplanned sensor-weeks"</dt><dd>{campaign.weeks_marked(:unplanned)}</dd></div>
+    <div><dt>"Unplanned sensor-weeks"</dt><dd>{campaign.weeks_drawn_as(:unplanned)}</dd></div>
   </dl>
 }

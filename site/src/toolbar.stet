@@ -6,9 +6,9 @@ import ./plan_files { PlanFiles }
 import ./rules/planner
 
 fn fill_weeks() {
-  before = campaign.weeks_marked(:unplanned)
+  before = campaign.weeks_drawn_as(:unplanned)
   if not campaign.change(plan => planner.fill(edit plan)) { return }
-  left = campaign.weeks_marked(:unplanned)
+  left = campaign.weeks_drawn_as(:unplanned)
   filled = "Filled {(before - left).with_noun("sensor-week", "sensor-weeks")}"
   if campaign.plan.sites.all(site => site.kind != :monitor) {
     toasts.show("Nothing can be trusted without a monitor. Add one under Setup.", kind: :warning)
@@ -43,7 +43,7 @@ pub view Toolbar() {
     <button
       class="primary"
       data-tip="Plans checks and visits around what's already decided"
-      disabled={campaign.weeks_marked(:unplanned) == 0}
+      disabled={campaign.weeks_drawn_as(:unplanned) == 0}
       on.click={fill_weeks()}
     >
       <Icon name={icons.sparkles}/>"Fill unplanned weeks"

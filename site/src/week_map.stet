@@ -27,7 +27,7 @@ pub view WeekMap() {
             caption={
               if present > 1 or (present == 1 and site.kind == :monitor) { "{present}" } else { "" }
             }
-            class="mark-{campaign.traced.cover(position, @week).name}"
+            class="shade-{campaign.traced.cover(position, @week).name}"
             class.short={@short_sites.has(position)}
             style.cursor="pointer"
             on.click={selection.assign(:at(position))}
@@ -41,11 +41,11 @@ pub view WeekMap() {
     </DelhiMap>
   </Zoomable>
   <Legend>
-    <Swatch mark="monitor">"Monitor"</Swatch>
-    <Swatch mark="down">"Down"</Swatch>
-    <Swatch mark="covered">"Covered"</Swatch>
-    <Swatch mark="untrusted">"Not trusted"</Swatch>
-    <Swatch mark="no_data">"No data"</Swatch>
-    <Swatch mark="short">"Short this season"</Swatch>
+    <Swatch shade="monitor">"Monitor"</Swatch>
+    <Swatch shade="down">"Down"</Swatch>
+    <Swatch shade="covered">"Covered"</Swatch>
+    <Swatch shade="untrusted">"Not trusted"</Swatch>
+    <Swatch shade="no_data">"No data"</Swatch>
+    <Swatch shade="short">"Short this season"</Swatch>
   </Legend>
 }

@@ -9,23 +9,23 @@ with test_tabs
 test "the map shows what each site gets in the selected week" {
   tab = open_plan(sketch(["Maa", ".a.", ".b."]))
   tab.click(cell(3, 2))
-  expect tab.attribute(css(".pin.mark-covered"), "data-tip") == "Alipur"
-  expect tab.attribute(css(".pin.mark-covered"), "transform") == "translate(391 222)"
-  expect tab.texts(css(".pin.mark-covered")) == ["2"]
-  expect tab.attribute(css(".pin.mark-untrusted"), "data-tip") == "Bawana"
-  expect tab.attribute(css(".pin.mark-empty.short"), "data-tip") == "Chhawla"
+  expect tab.attribute(css(".pin.shade-covered"), "data-tip") == "Alipur"
+  expect tab.attribute(css(".pin.shade-covered"), "transform") == "translate(391 222)"
+  expect tab.texts(css(".pin.shade-covered")) == ["2"]
+  expect tab.attribute(css(".pin.shade-untrusted"), "data-tip") == "Bawana"
+  expect tab.attribute(css(".pin.shade-empty.short"), "data-tip") == "Chhawla"
   expect tab.texts(css(".named")) == ["Bawana"]
 }
 
 test "a monitor is drawn as down in just the weeks that it is" {
   tab = open_plan(annex_plan())
-  for week, annex in ["mark-monitor", "mark-down", "mark-monitor"] {
+  for week, annex in ["shade-monitor", "shade-down", "shade-monitor"] {
     tab.click(cell(1, week + 1))
     expect tab.attribute(css(".pin[data-tip=Annex] path"), "class") == annex
-    expect tab.attribute(css(".pin[data-tip=Monitor] path"), "class") == "mark-monitor"
+    expect tab.attribute(css(".pin[data-tip=Monitor] path"), "class") == "shade-monitor"
   }
 
-  expect tab.texts(css(".week-map ~ .legend li:has(.mark-down)")) == ["Down"]
+  expect tab.texts(css(".week-map ~ .legend li:has(.shade-down)")) == ["Down"]
 }
 
 test "a click on a site sends the selected sensor there" {
@@ -37,7 +37,7 @@ test "a click on a site sends the selected sensor there" {
   expect saved_rows(tab) == ["M.c"]
 }
 
-test "a site is only marked as short in the seasons that it misses" {
+test "a site is only drawn as short in the seasons that it misses" {
   tab = open_plan(sketch(["Maa................"]))
   expect tab.count(css(".pin.short")) == 2
   tab.click(cell(1, 19))

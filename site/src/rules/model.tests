@@ -8,7 +8,7 @@ import ./coverage { Cover, Score, Traced }
 import ./plan { Plan, Refusal }
 import ./sketches { Doodle }
 import ./stakes
-import ./verdicts { Mark }
+import ./verdicts { Shade }
 
 // The sensor has some chain of this many links, which starts in that week.
 data Calibration { sensor: Int, monitor_week: Int, links: Int }
@@ -44,7 +44,7 @@ fn calibrations(plan: Plan, max_links: Int) -> List<List<Calibration>> {
   weeks
 }
 
-fn expected_mark(plan: Plan, good: [Calibration], sensor: Int, week: Int) -> Mark {
+fn expected_shade(plan: Plan, good: [Calibration], sensor: Int, week: Int) -> Shade {
   placement = plan.sensors[sensor].weeks[week]
   if placement is :no_data(_) { return :no_data }
   :at(site) = placement else return if placement == :held { :held } else { :unplanned }
@@ -118,10 +118,10 @@ test "the board and the list of untrusted readings agree with the model" (doodle
   lapses = verdicts.lapses(board)
   for week, good in calibrations(plan, plan.settings.max_links) {
     for sensor, row in plan.sensors {
-      mark = expected_mark(plan, good, sensor, week)
-      expect board[sensor][week].mark == mark
+      shade = expected_shade(plan, good, sensor, week)
+      expect board[sensor][week].shade == shade
       listed = lapses.filter(it => it.sensor == sensor and it.weeks.first <= week <= it.weeks.last)
-      expect listed.size == if mark == :untrusted { 1 } else { 0 }
+      expect listed.size == if shade == :untrusted { 1 } else { 0 }
       expect listed.all(lapse => row.weeks[week] == :at(lapse.site))
     }
   }
@@ -205,10 +205,10 @@ fn merged_by_hand(take plan: Plan, removed: Size, kept: Size) -> Plan {
   plan
 }
 
-// Each sensor's site and mark in each recorded week.
-fn record_of(plan: Plan) -> List<(Text, Mark)> {
+// Each sensor's site and shade in each recorded week.
+fn record_of(plan: Plan) -> List<(Text, Shade)> {
   good = calibrations(plan, plan.settings.max_links)
-  var entries = List<(Text, Mark)>()
+  var entries = List<(Text, Shade)>()
   for week in 0..plan.recorded_weeks {
     for sensor, row in plan.sensors {
       name = if row.weeks[week] is :at(site) | :no_data(site) {
@@ -217,7 +217,7 @@ fn record_of(plan: Plan) -> List<(Text, Mark)> {
         ""
       }
 
-      entries.push((name, expected_mark(plan, good[week], sensor, week)))
+      entries.push((name, expected_shade(plan, good[week], sensor, week)))
     }
   }
 

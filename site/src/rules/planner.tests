@@ -34,7 +34,7 @@ test "filling never adds an untrusted reading, or spoils a trusted one" (doodle:
   before = verdicts.judge(Traced(plan))
   for sensor, row in verdicts.judge(Traced(filled(plan))) {
     for week, entry in row {
-      expect entry.mark != :untrusted or before[sensor][week].mark == :untrusted
+      expect entry.shade != :untrusted or before[sensor][week].shade == :untrusted
     }
   }
 }

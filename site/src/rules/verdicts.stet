@@ -36,18 +36,18 @@ pub spec fn Verdict.is_true_of(self, plan: Plan, sensor: Int, week: Int) -> Bool
 }
 
 // How one week of one sensor is drawn.
-pub table Mark | label: Str {
-  monitor      | "At a monitor"
-  direct       | "Trusted directly"
-  relayed      | "Trusted through another sensor"
-  untrusted    | "Not trusted"
-  no_data      | "No data"
-  held         | "Held at the office"
-  unplanned    | "Unplanned"
+pub table Shade | label: Str {
+  monitor       | "At a monitor"
+  direct        | "Trusted directly"
+  relayed       | "Trusted through another sensor"
+  untrusted     | "Not trusted"
+  no_data       | "No data"
+  held          | "Held at the office"
+  unplanned     | "Unplanned"
 }
 
 // How a reading with this verdict is drawn.
-pub fn Verdict.mark(self) -> Mark {
+pub fn Verdict.shade(self) -> Shade {
   match self {
     :trusted(chain) => if chain.links.size == 1 { :direct } else { :relayed }
     :no_data => :no_data
@@ -55,12 +55,12 @@ pub fn Verdict.mark(self) -> Mark {
   }
 }
 
-pub data SensorWeek { placement: Placement, verdict: Verdict, mark: Mark }
+pub data SensorWeek { placement: Placement, verdict: Verdict, shade: Shade }
 
 // There's a row for each sensor, with an entry for each week of the campaign.
 pub type Board = List<List<SensorWeek>>
 
-// The entry has the plan's placement and the chain that was traced, and its mark means what it
+// The entry has the plan's placement and the chain that was traced, and its shade means what it
 // says.
 pub spec fn SensorWeek.shows(self, traced: Traced, sensor: Int, week: Int) -> Bool {
   found = traced.chains[week][sensor]
@@ -69,7 +69,7 @@ pub spec fn SensorWeek.shows(self, traced: Traced, sensor: Int, week: Int) -> Bo
     and (@verdict == :no_data) == (@placement is :no_data(_))
     and (@verdict == :no_data
       or found == (if @verdict is :trusted(chain) { some(chain) } else { none }))
-    and match @mark {
+    and match @shade {
       :monitor => traced.plan.is_checked(sensor, week) and found is not none
       :direct => is_reading and found is some(chain) and chain.links.size == 1
       :relayed => is_reading and found is some(chain) and chain.links.size > 1
@@ -119,7 +119,7 @@ fn judge_week(traced: Traced, recent: [List<Chain?>], sensor: Size, week: Size) 
 
   placement = traced.plan.sensors[sensor].weeks[week]
   verdict = verdict_for(traced, recent, sensor, week)
-  SensorWeek { placement, verdict, mark: mark_for(traced.plan, placement, verdict, week) }
+  SensorWeek { placement, verdict, shade: shade_for(traced.plan, placement, verdict, week) }
 }
 
 // No week is drawn as trusted without a good chain, or as untrusted if any chain vouches for it.
@@ -127,13 +127,13 @@ pub proof fn colors_are_earned(traced: Traced, sensor: Size, week: Size, links: 
   require sensor < traced.plan.sensors.size and week < traced.plan.week_count()
 
   spec entry = judge(traced)[sensor][week]
-  claim if entry.mark is :monitor | :direct | :relayed {
+  claim if entry.shade is :monitor | :direct | :relayed {
     entry.verdict is :trusted(chain)
       and vouches_for(traced.plan, chain.links, sensor, week)
       and has_no_circle(chain.links)
   }
 
-  claim if vouches_for(traced.plan, links, sensor, week) { entry.mark != :untrusted }
+  claim if vouches_for(traced.plan, links, sensor, week) { entry.shade != :untrusted }
 }
 
 fn verdict_for(traced: Traced, recent: [List<Chain?>], sensor: Size, week: Size) -> Verdict {
@@ -156,12 +156,12 @@ fn verdict_for(traced: Traced, recent: [List<Chain?>], sensor: Size, week: Size)
   :unchecked
 }
 
-fn mark_for(plan: Plan, placement: Placement, verdict: Verdict, week: Size) -> Mark {
+fn shade_for(plan: Plan, placement: Placement, verdict: Verdict, week: Size) -> Shade {
   match (placement, verdict) {
     (:unplanned, _) => :unplanned
     (:held, _) => :held
     (:at(site), _) if plan.sites[site].can_check(week) => :monitor
-    else => verdict.mark()
+    else => verdict.shade()
   }
 }
 
@@ -174,7 +174,7 @@ pub fn Lapse.has(self, sensor: Int, week: Int) -> Bool { @sensor == sensor and @
 // for the same reason.
 spec fn Lapse.is_true_of(self, row: [SensorWeek]) -> Bool {
   @weeks.last < row.size and every week in @weeks.first..=@weeks.last {
-    row[week].mark == :untrusted
+    row[week].shade == :untrusted
       and row[week].placement == :at(@site)
       and row[week].verdict == row[@weeks.first].verdict
   }
@@ -195,7 +195,7 @@ pub fn lapses(board: Board) -> List<Lapse> {
   // Every untrusted reading is listed just once, and nothing else is.
   claim every sensor in 0..board.size {
     every week in 0..board[sensor].size {
-      if board[sensor][week].mark == :untrusted and board[sensor][week].placement is :at(_) {
+      if board[sensor][week].shade == :untrusted and board[sensor][week].placement is :at(_) {
         any lapse in result { lapse.has(sensor, week) }
       }
     }
@@ -220,7 +220,7 @@ pub fn lapses(board: Board) -> List<Lapse> {
 
 fn lapses_of(sensor: Size, row: [SensorWeek]) -> List<Lapse> {
   claim every week in 0..row.size {
-    if row[week].mark == :untrusted and row[week].placement is :at(_) {
+    if row[week].shade == :untrusted and row[week].placement is :at(_) {
       any lapse in result { lapse.has(sensor, week) }
     }
   }
@@ -228,7 +228,7 @@ fn lapses_of(sensor: Size, row: [SensorWeek]) -> List<Lapse> {
   claim are_apart(result)
   claim every lapse in result { lapse.sensor == sensor and lapse.is_true_of(row) }
 
-  spans = calendar.runs(row.map(it => (it.placement, it.mark, it.verdict)))
+  spans = calendar.runs(row.map(it => (it.placement, it.shade, it.verdict)))
   var found = List<Lapse>()
   for at, weeks in spans {
     invariant every lapse in found {
@@ -236,12 +236,12 @@ fn lapses_of(sensor: Size, row: [SensorWeek]) -> List<Lapse> {
     }
 
     invariant every done in spans[..at] {
-      if row[done.first].mark == :untrusted and row[done.first].placement is :at(_) {
+      if row[done.first].shade == :untrusted and row[done.first].placement is :at(_) {
         any lapse in found { lapse.weeks == done }
       }
     }
 
-    if row[weeks.first].mark == :untrusted and row[weeks.first].placement is :at(site) {
+    if row[weeks.first].shade == :untrusted and row[weeks.first].placement is :at(site) {
       found.push(Lapse { sensor, site, weeks })
     }
   }
@@ -264,19 +264,19 @@ pub proof fn lists_what_is_untrusted(traced: Traced, sensor: Size, week: Size) {
   }
 }
 
-pub fn weeks_marked(board: Board, mark: Mark) -> Int {
-  board.sum(row => row.count(entry => entry.mark == mark))
+pub fn weeks_drawn_as(board: Board, shade: Shade) -> Int {
+  board.sum(row => row.count(entry => entry.shade == shade))
 }
 
 pub proof fn counts_what_is_untrusted(traced: Traced) {
-  claim weeks_marked(judge(traced), :untrusted) == range_list(0, traced.plan.sensors.size).sum(
+  claim weeks_drawn_as(judge(traced), :untrusted) == range_list(0, traced.plan.sensors.size).sum(
     sensor => range_list(0, traced.plan.week_count())
       .count(week => is_untrusted_reading(traced, sensor, week))
   )
 
   board = judge(traced)
   prove every sensor in 0..board.size {
-    board[sensor].count(entry => entry.mark == :untrusted)
+    board[sensor].count(entry => entry.shade == :untrusted)
       == range_list(0, traced.plan.week_count())
         .count(week => is_untrusted_reading(traced, sensor, week))
   }

@@ -18,10 +18,10 @@ test "a chain that was too long becomes too old, and isn't forgotten" {
   expect board[1][3].verdict is :too_long(_) and board[1][4].verdict is :too_old(_)
 }
 
-test "a week is marked by where the sensor is, and how it's trusted" {
+test "a week is shaded by where the sensor is, and how it's trusted" {
   board = judge(Traced(relay_plan()))
-  expect board[0][..4].map(it => it.mark) == [:monitor, :direct, :held, :unplanned]
-  expect board[1][2..5].map(it => it.mark) == [:relayed, :relayed, :untrusted]
+  expect board[0][..4].map(it => it.shade) == [:monitor, :direct, :held, :unplanned]
+  expect board[1][2..5].map(it => it.shade) == [:relayed, :relayed, :untrusted]
 }
 
 test "a lapse ends when the sensor moves" {
@@ -32,14 +32,14 @@ test "a lapse ends when the sensor moves" {
 
 test "a week with no data has no chain, and the earlier one still serves afterwards" {
   board = judge(Traced(sketch(["MAaaa", ".abb."])))
-  expect board[0].map(it => it.mark) == [:monitor, :no_data, :direct, :direct, :untrusted]
+  expect board[0].map(it => it.shade) == [:monitor, :no_data, :direct, :direct, :untrusted]
   expect board[0][1].verdict == :no_data and board[0][4].verdict is :too_old(_)
   expect board[1].all(it => it.verdict == :unchecked)
 }
 
 test "sensors at a monitor that's down are only compared with each other" {
   plan = sketch(["MMa", ".Mb"])
-  expect judge(Traced(with_monitor_down(plan, 2, 2))).map(row => row.map(it => it.mark))
+  expect judge(Traced(with_monitor_down(plan, 2, 2))).map(row => row.map(it => it.shade))
     == [[:monitor, :direct, :direct], [:unplanned, :relayed, :relayed]]
-  expect weeks_marked(judge(Traced(with_monitor_down(plan, 1, 2))), :untrusted) == 5
+  expect weeks_drawn_as(judge(Traced(with_monitor_down(plan, 1, 2))), :untrusted) == 5
 }
