@@ -28,7 +28,7 @@ fn periods(weeks: [SensorWeek]) -> List<Period> {
 }
 
 fn download_chains() {
-  Files.download(File([exports.chain_records(campaign.plan, campaign.board)], "chains.csv"))
+  Files.download(File([exports.weekly_chains(campaign.plan, campaign.board)], "chains.csv"))
 }
 
 pub view ChainsTab() {

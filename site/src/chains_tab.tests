@@ -12,7 +12,7 @@ fn open_second_sensor() -> BrowserTab {
   tab
 }
 
-test "a sensor's record has a row for each chain that it rests on" {
+test "a sensor's table has a row for each chain that it rests on" {
   tab = open_second_sensor()
   expect tab.texts(css("h2")) == ["S2 is trusted in 5 of 7 weeks"]
   expect tab.texts(css("tr:has(.badge) td:first-child"))

@@ -26,7 +26,7 @@ pub fn moving_lists(traced: Traced) -> Text {
 
 // There's a row for each week that a sensor is at a site. Each says whether it's recorded or only
 // planned, since it may be read apart from the rest.
-pub fn chain_records(plan: Plan, board: Board) -> Text {
+pub fn weekly_chains(plan: Plan, board: Board) -> Text {
   var sheet = csv.Writer.for_people(',', [:words, :general, :general, :words])
   sheet.write_row(["Sensor", "Week", "Date", "Site", "Verdict", "Chain", "Status"])
   for sensor, row in board {

@@ -62,7 +62,7 @@ test "a plan with one digit changed is refused, or can be judged and listed" (
   digits = List.filled_by(bytes.size, at => at).filter(at => bytes[at].is_digit())
   bytes[digits[choice % digits.size]] = '0' + digit % 10
   traced = Traced(read_kept(bytes.utf8_lossy()) else return)
-  expect exports.chain_records(traced.plan, verdicts.judge(traced)).contains("Verdict")
+  expect exports.weekly_chains(traced.plan, verdicts.judge(traced)).contains("Verdict")
   expect exports.moving_lists(traced).contains("Take to")
 }
 

@@ -8,9 +8,13 @@ import ./selection
 var choice: Site? = none
 
 // Setup or another tab may have changed the chosen monitor, so it's found again by its name, or
-// else by its place on the map.
-fn unlikeness(site: Site) -> (Bool, Bool) {
-  (@choice?.name != site.name, @choice?.spot != site.spot)
+// else by its place on the map. If it's gone, or none was chosen, this falls back to the first
+// monitor. It's none only if the plan has no monitor.
+fn monitor_to_mark(monitors: [Size]) -> Size? {
+  sites = campaign.plan.sites
+  monitors.first_where(it => @choice?.name == sites[it].name)
+    else monitors.first_where(it => @choice?.spot == sites[it].spot)
+    else monitors.first()
 }
 
 fn mark_no_data() {
@@ -50,7 +54,7 @@ view DownControls() {
   live sites = campaign.plan.sites
   live monitors = campaign.plan.sites_of(:monitor)
 
-  monitor = @monitors.min_by(it => unlikeness(@sites[it])) else return
+  monitor = monitor_to_mark(@monitors) else return
 
   <div class="row">
     <select

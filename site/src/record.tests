@@ -85,7 +85,7 @@ fn make(edit plan: Plan, step: Edit, edit rng: random.Rng) {
 
 // The spreadsheet's rows for the first `count` weeks, under their first names.
 fn rows_through(plan: Plan, count: Int) -> List<List<Text>> {
-  sheet = exports.chain_records(plan, verdicts.judge(Traced(plan))).replace("*", "")
+  sheet = exports.weekly_chains(plan, verdicts.judge(Traced(plan))).replace("*", "")
   csv.rows(sheet, ',')[1..].filter(row => (row[1].to_int() else panic("a week")) <= count)
 }
 

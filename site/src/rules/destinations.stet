@@ -1,4 +1,4 @@
-// The places that some sensors could be sent for some weeks, grouped by what it would achieve.
+// The places that some sensors could be sent, grouped by what that would achieve in one week.
 import ./calendar
 import ./coverage { Report, Traced }
 import ./plan { Placement }
@@ -14,7 +14,8 @@ pub table Purpose | heading: Str {
 
 pub data Destination { placement: Placement, purpose: Purpose, name: Text, note: Text = "" }
 
-// `week` is the first week that the sensors from `first` to `last` would be there.
+// The sensors are those from `first` to `last`. If several weeks are selected, the picker asks
+// about just the earliest.
 pub fn destinations(traced: Traced, first: Size, last: Size, week: Size) -> List<Destination> {
   var found = traced.reports().map(report => neighborhood(traced, report, first, last, week))
   for site, place in traced.plan.sites {

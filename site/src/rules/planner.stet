@@ -28,7 +28,7 @@ pub fn fill(edit plan: Plan) {
 
     var round = Round(plan, week, reports)
     if round.is_outage[week] { round.choose_sites_in_outage() } else { round.choose_sites() }
-    round.record_covers(edit reports)
+    round.add_covered_weeks(edit reports)
     round.book(edit plan)
     proof booking_is_safe(old plan, round, plan)
   }
@@ -161,7 +161,7 @@ fn Round.book(self, edit plan: Plan) {
   }
 }
 
-fn Round.record_covers(self, edit reports: List<Report>) {
+fn Round.add_covered_weeks(self, edit reports: List<Report>) {
   for edit report in reports {
     if @is_covered(report.site) { report.covers[@week] = :covered }
   }
