@@ -64,7 +64,10 @@ pub view Pin(site: Site, week: Size?, caption: Str = "", ...g) {
     ...
   >
     if site.kind == :monitor {
-      <path class={if is_down { "shade-down" } else { "shade-monitor" }} d="M0,-17 17,0 0,17 -17,0Z"/>
+      <path
+        class={if is_down { "shade-down" } else { "shade-monitor" }}
+        d="M0,-17 17,0 0,17 -17,0Z"
+      />
     } else {
       <circle r="12"/>
     }

@@ -3,8 +3,8 @@
 import json { Json }
 import time { Date }
 import ./calendar { Span }
-import ./merging { is_merge }
-import ./record { Removed, keeps_record }
+import ./proofs/merging { is_merge }
+import ./proofs/record { Removed, keeps_record }
 import ./sites { Kind, Name, Site, name_key, office_name }
 
 pub const weeks_in_year = 52

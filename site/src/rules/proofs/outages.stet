@@ -1,9 +1,9 @@
 // What the two marks do to chains. This is worded from the plan's own fields, so that it shares no
 // definition of a comparison with the code.
-import ./chains { Link, vouches_for }
-import ./coverage { Traced }
-import ./plan { Plan }
-import ./verdicts
+import ../chains { Link, vouches_for }
+import ../coverage { Traced }
+import ../plan { Plan }
+import ../verdicts
 
 // Each sensor in each comparison was at that site with data, and the monitor wasn't down.
 spec fn is_clear_of_outages(plan: Plan, links: [Link]) -> Bool {

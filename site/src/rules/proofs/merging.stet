@@ -1,9 +1,9 @@
-// What it means to merge one site into another, and what follows from that. plan.stet is proved to
-// follow it.
-import ./chains { Link, vouches_for }
-import ./coverage { Traced }
-import ./plan { Plan, weeks_in_year }
-import ./verdicts { is_untrusted_reading }
+// What it means to merge one site into another, and what follows from that. The merge itself is
+// `Plan.merge_site` in plan.stet, which is proved to follow it.
+import ../chains { Link, vouches_for }
+import ../coverage { Traced }
+import ../plan { Plan, weeks_in_year }
+import ../verdicts { is_untrusted_reading }
 
 // Where the visits to a site end up. The sites after the one that's removed all move up a place.
 spec fn successor(site: Int, removed: Int, kept: Int) -> Int {

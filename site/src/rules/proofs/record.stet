@@ -1,11 +1,11 @@
-// What it means for an edit to leave the record alone, and what follows from that. plan.stet is
-// proved to follow it.
-import ./calendar
-import ./chains { Chain, Link, has_happened, has_no_recent_chain, is_recent, vouches_for }
-import ./coverage { Traced }
-import ./plan { Plan, max_sensors }
-import ./trust
-import ./verdicts { SensorWeek, Verdict }
+// What it means for an edit to leave the record alone, and what follows from that. The edits are in
+// plan.stet, and each is proved to follow it.
+import ../calendar
+import ../chains { Chain, Link, has_happened, has_no_recent_chain, is_recent, vouches_for }
+import ../coverage { Traced }
+import ../plan { Plan, max_sensors }
+import ../trust
+import ../verdicts { SensorWeek, Verdict }
 
 // The positions of any sensor and any site that the edit has removed.
 pub data Removed { sensor: Size? = none, site: Size? = none }
@@ -63,45 +63,6 @@ pub proof fn keeps_chains(
   require keeps_record(before, after, removed) and week < before.recorded_weeks
   require are_same_links(was, now, removed)
   claim has_happened(before, was, week) == has_happened(after, now, week)
-}
-
-// No plan has a sensor as far down as `max_sensors`.
-spec fn former_links(links: [Link], removed: Removed) -> [Link] {
-  links.map(link => Link { ..link, sensor: min(former(link.sensor, removed.sensor), max_sensors) })
-}
-
-spec fn later_links(links: [Link], removed: Removed) -> [Link] {
-  links.map(link => if removed.sensor is some(gone) and link.sensor > gone {
-    Link { ..link, sensor: link.sensor - 1 }
-  } else {
-    link
-  })
-}
-
-proof fn chain_was_there(before: Plan, after: Plan, removed: Removed, links: [Link], week: Size) {
-  require keeps_record(before, after, removed) and week < before.recorded_weeks
-  require has_happened(after, links, week)
-  claim are_same_links(former_links(links, removed), links, removed)
-  claim has_happened(before, former_links(links, removed), week)
-
-  keeps_chains(before, after, removed, former_links(links, removed), links, week)
-}
-
-proof fn chain_is_still_there(
-  before: Plan,
-  after: Plan,
-  removed: Removed,
-  links: [Link],
-  week: Size,
-) {
-  require keeps_record(before, after, removed) and week < before.recorded_weeks
-  require has_happened(before, links, week)
-  claim are_same_links(links, later_links(links, removed), removed)
-  claim has_happened(after, later_links(links, removed), week)
-
-  prove every i in 0..links.size { before.site_of(links[i].sensor, links[i].week) is not none }
-
-  keeps_chains(before, after, removed, links, later_links(links, removed), week)
 }
 
 // Two good chains may be as new and as short as each other, so this doesn't say which is shown.
@@ -167,6 +128,45 @@ pub proof fn keeps_verdicts(
   if one.verdict is not :trusted(_) | :no_data {
     keeps_reason(before.plan, after.plan, removed, was, now, week, one.verdict, other.verdict)
   }
+}
+
+// No plan has a sensor as far down as `max_sensors`.
+spec fn former_links(links: [Link], removed: Removed) -> [Link] {
+  links.map(link => Link { ..link, sensor: min(former(link.sensor, removed.sensor), max_sensors) })
+}
+
+spec fn later_links(links: [Link], removed: Removed) -> [Link] {
+  links.map(link => if removed.sensor is some(gone) and link.sensor > gone {
+    Link { ..link, sensor: link.sensor - 1 }
+  } else {
+    link
+  })
+}
+
+proof fn chain_was_there(before: Plan, after: Plan, removed: Removed, links: [Link], week: Size) {
+  require keeps_record(before, after, removed) and week < before.recorded_weeks
+  require has_happened(after, links, week)
+  claim are_same_links(former_links(links, removed), links, removed)
+  claim has_happened(before, former_links(links, removed), week)
+
+  keeps_chains(before, after, removed, former_links(links, removed), links, week)
+}
+
+proof fn chain_is_still_there(
+  before: Plan,
+  after: Plan,
+  removed: Removed,
+  links: [Link],
+  week: Size,
+) {
+  require keeps_record(before, after, removed) and week < before.recorded_weeks
+  require has_happened(before, links, week)
+  claim are_same_links(links, later_links(links, removed), removed)
+  claim has_happened(after, later_links(links, removed), week)
+
+  prove every i in 0..links.size { before.site_of(links[i].sensor, links[i].week) is not none }
+
+  keeps_chains(before, after, removed, links, later_links(links, removed), week)
 }
 
 proof fn keeps_reason(
