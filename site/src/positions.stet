@@ -3,6 +3,8 @@ import decimal
 import unicode
 import ./rules/sites { Degrees, Latitude, Longitude, Spot }
 
+part rules/proofs/positions
+
 pub table PositionError | message: Str {
   blank                 | "Click the map, or type a latitude and a longitude."
   latitude              | "The latitude must be a number from 28.38 to 28.9."
@@ -62,14 +64,4 @@ fn round_off(digits: [u8], extra: Int) -> Int? {
   kept = try digits[..cut].parse_digits(10)
   proof tail_is_small(digits, cut + 1)
   kept.checked_add(Int(digits[cut] >= '5'))
-}
-
-// However many digits come after `cut`, they're worth less than one in the place before it.
-proof fn tail_is_small(digits: [u8], cut: Int) {
-  require 0 <= cut <= digits.size and digits.all(c => c.is_digit())
-
-  spec place = pow10(digits.size - cut)
-  claim 0 <= value_of_digits(digits, 10) - value_of_digits(digits[..cut], 10) * place < place
-
-  if cut < digits.size { tail_is_small(digits[..digits.size - 1], cut) }
 }

@@ -5,6 +5,8 @@ import ./chains {
 import ./plan { Plan }
 import ./waves { Wave }
 
+part proofs/trust
+
 // There's an entry for each sensor, which is none if it can't be trusted that week.
 pub type WeekOfTrust = List<Chain?>
 
@@ -84,15 +86,6 @@ pub fn trace_any_length(plan: Plan) -> List<List<Chain?>> {
   weeks
 }
 
-// The waves are exact up to `week`, and each one's position is its age.
-spec fn are_current(plan: Plan, waves: [Wave], week: Int) -> Bool {
-  every age in 0..waves.size {
-    waves[age].start == week - age
-      and waves[age].is_sound(plan, week)
-      and waves[age].is_complete(plan, week)
-  }
-}
-
 // Starts this week's wave, and spreads those of last week's that aren't too old.
 fn advance(plan: Plan, waves: [Wave], week: Size) -> List<Wave> {
   proved require are_current(plan, waves, week - 1)
@@ -139,21 +132,4 @@ fn newest_chain(plan: Plan, waves: [Wave], sensor: Size, week: Size) -> Chain? {
   }
 
   none
-}
-
-// A sensor that's in another's chain always has a strictly better chain of its own. So in any one
-// week, no sensors are in each other's chains, as a pair or round a longer circle.
-pub proof fn trust_flows_one_way(
-  plan: Plan,
-  week: Size,
-  chains: [Chain?],
-  sensor: Size,
-  chain: Chain,
-  at: Size,
-) {
-  require is_traced(plan, chains, week) and sensor < chains.size and chains[sensor] == chain
-  require at < chain.links.size - 1
-  claim chains[chain.links[at].sensor] is some(helper) and not is_as_good(chain.links, helper.links)
-
-  prove vouches_for(plan, chain.links[..at + 1], chain.links[at].sensor, week)
 }

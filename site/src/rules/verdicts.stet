@@ -7,6 +7,8 @@ import ./coverage { Traced }
 import ./plan { Placement, Plan }
 import ./trust
 
+part proofs/verdicts
+
 pub type Verdict =
   | trusted(Chain)
   | too_long(Chain)  // It's recent enough, but has too many links.
@@ -101,13 +103,6 @@ pub fn judge(traced: Traced) -> Board {
   })
 }
 
-spec fn can_judge(plan: Plan, recent: [List<Chain?>], sensor: Int, week: Int) -> Bool {
-  sensor < plan.sensors.size
-    and week < recent.size
-    and recent.size == plan.week_count()
-    and every w in 0..recent.size { trust.are_recent(plan, recent[w], w) }
-}
-
 fn judge_week(traced: Traced, recent: [List<Chain?>], sensor: Size, week: Size) -> SensorWeek {
   proved require can_judge(traced.plan, recent, sensor, week)
   claim result.shows(traced, sensor, week) and result.verdict.is_true_of(traced.plan, sensor, week)
@@ -120,20 +115,6 @@ fn judge_week(traced: Traced, recent: [List<Chain?>], sensor: Size, week: Size) 
   placement = traced.plan.sensors[sensor].weeks[week]
   verdict = verdict_for(traced, recent, sensor, week)
   SensorWeek { placement, verdict, shade: shade_for(traced.plan, placement, verdict, week) }
-}
-
-// No week is drawn as trusted without a good chain, or as untrusted if any chain vouches for it.
-pub proof fn colors_are_earned(traced: Traced, sensor: Size, week: Size, links: [Link]) {
-  require sensor < traced.plan.sensors.size and week < traced.plan.week_count()
-
-  spec entry = judge(traced)[sensor][week]
-  claim if entry.shade is :monitor | :direct | :relayed {
-    entry.verdict is :trusted(chain)
-      and vouches_for(traced.plan, chain.links, sensor, week)
-      and has_no_circle(chain.links)
-  }
-
-  claim if vouches_for(traced.plan, links, sensor, week) { entry.shade != :untrusted }
 }
 
 fn verdict_for(traced: Traced, recent: [List<Chain?>], sensor: Size, week: Size) -> Verdict {
@@ -254,30 +235,6 @@ pub spec fn is_untrusted_reading(traced: Traced, sensor: Int, week: Int) -> Bool
   traced.plan.measured_site(sensor, week) is not none and traced.chains[week][sensor] is none
 }
 
-// From the plan to the page's list, which also names the right site.
-pub proof fn lists_what_is_untrusted(traced: Traced, sensor: Size, week: Size) {
-  spec listed = lapses(judge(traced))
-  claim (any lapse in listed { lapse.has(sensor, week) })
-    == is_untrusted_reading(traced, sensor, week)
-  claim every lapse in listed {
-    if lapse.has(sensor, week) { traced.plan.site_of(sensor, week) == lapse.site }
-  }
-}
-
 pub fn weeks_drawn_as(board: Board, shade: Shade) -> Int {
   board.sum(row => row.count(entry => entry.shade == shade))
-}
-
-pub proof fn counts_what_is_untrusted(traced: Traced) {
-  claim weeks_drawn_as(judge(traced), :untrusted) == range_list(0, traced.plan.sensors.size).sum(
-    sensor => range_list(0, traced.plan.week_count())
-      .count(week => is_untrusted_reading(traced, sensor, week))
-  )
-
-  board = judge(traced)
-  prove every sensor in 0..board.size {
-    board[sensor].count(entry => entry.shade == :untrusted)
-      == range_list(0, traced.plan.week_count())
-        .count(week => is_untrusted_reading(traced, sensor, week))
-  }
 }

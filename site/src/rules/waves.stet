@@ -3,6 +3,8 @@
 import ./chains { Chain, Link, has_happened, has_no_circle }
 import ./plan { Plan }
 
+part proofs/waves
+
 // There's an entry for each sensor, which is none until the wave reaches it.
 pub data Wave { start: Size, chains: List<Chain?> }
 
@@ -64,16 +66,6 @@ pub fn Wave.spread(self, plan: Plan, week: Size) -> Wave {
   }
 
   Wave { start: @start, chains }
-}
-
-// The first links of a chain are a chain too, so the wave has reached each sensor along the way.
-proof fn has_reached(wave: Wave, plan: Plan, week: Int, links: [Link], at: Int) {
-  require wave.chains.size == plan.sensors.size and wave.is_complete(plan, week)
-  require has_happened(plan, links, week + 1) and links[0].week == wave.start
-  require 0 <= at < links.size and links[at].week <= week
-  claim is_within(wave.chains[links[at].sensor], at + 1)
-
-  prove has_happened(plan, links[..at + 1], week)
 }
 
 // A sensor keeps its chain, unless one that it's beside this week gives it a shorter one.
