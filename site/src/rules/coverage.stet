@@ -185,40 +185,17 @@ pub fn Traced.reports(self) -> List<Report> {
 
   seasons = calendar.seasons(@plan.settings)
   reached = Season.all.filter(season => seasons.has(season))
-  prove every season: Season { seasons.count(it => it == season) == @weeks_in(season) }
-  prove every season: Season { seasons.has(season) == (@weeks_in(season) > 0) }
-  prove reached == Season.all.filter(season => @weeks_in(season) > 0)
   var reports = List<Report>()
   for site, place in @plan.sites {
     invariant every report in reports { @is_told_by(report) }
 
     if place.kind == :monitor { continue }
     covers = @covers(site)
-    prove every season: Season {
-      range_list(0, covers.size).count(week => seasons[week] == season and covers[week] == :covered)
-        == @covered_in(site, season)
-    }
-
-    prove every season: Season {
-      range_list(0, covers.size).count(
-        week => week < @plan.recorded_weeks and seasons[week] == season and covers[week] == :covered
-      ) == @recorded_in(site, season)
-    }
-
     scores = reached.map(
       season => score(covers, seasons, season, @plan.settings.season_goal, @plan.recorded_weeks)
     )
     report = Report { site, name: place.name, covers, scores }
-    prove report.scores.map(it => it.season) == reached
-    prove every it in report.scores { it.covered == @covered_in(site, it.season) }
-    prove every it in report.scores { it.recorded == @recorded_in(site, it.season) }
-    prove every season: Season {
-      if @weeks_in(season) > 0 {
-        any it in report.scores { it.season == season }
-      }
-    }
-
-    prove @is_told_by(report)
+    proof report_is_true(self, seasons, report)
     reports.push(report)
   }
 

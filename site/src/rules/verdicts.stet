@@ -107,11 +107,7 @@ fn judge_week(traced: Traced, recent: [List<Chain?>], sensor: Size, week: Size) 
   proved require can_judge(traced.plan, recent, sensor, week)
   claim result.shows(traced, sensor, week) and result.verdict.is_true_of(traced.plan, sensor, week)
 
-  // A check at a monitor is a chain by itself.
-  prove if traced.plan.is_checked(sensor, week) {
-    vouches_for(traced.plan, [Link { sensor, week }], sensor, week)
-  }
-
+  proof check_is_a_chain(traced.plan, sensor, week)
   placement = traced.plan.sensors[sensor].weeks[week]
   verdict = verdict_for(traced, recent, sensor, week)
   SensorWeek { placement, verdict, shade: shade_for(traced.plan, placement, verdict, week) }

@@ -54,18 +54,9 @@ pub fn Wave.spread(self, plan: Plan, week: Size) -> Wave {
   claim result.start == @start and result.is_sound(plan, week) and result.is_complete(plan, week)
 
   chains = List.filled_by(@chains.size, sensor => @shortest_to(plan, sensor, week))
-
-  // Any chain was either there last week, or is one link longer than one that was.
-  prove every links: [Link] {
-    if has_happened(plan, links, week) and links[0].week == @start {
-      is_within(chains[links[links.size - 1].sensor], links.size)
-    }
-  } by {
-    last = links.size - 1
-    has_reached(self, plan, week - 1, links, if links[last].week < week { last } else { last - 1 })
-  }
-
-  Wave { start: @start, chains }
+  next = Wave { start: @start, chains }
+  proof misses_no_chain(self, next, plan, week)
+  next
 }
 
 // A sensor keeps its chain, unless one that it's beside this week gives it a shorter one.
@@ -89,11 +80,7 @@ fn Wave.shortest_to(self, plan: Plan, sensor: Size, week: Size) -> Chain? {
     if shortest is some(known) and known.links.size <= offered.links.size + 1 { continue }
     if not plan.are_compared(other, sensor, week) { continue }
 
-    // This makes no circle, since a sensor that's already in the chain would have a shorter one.
-    prove every at in 0..offered.links.size { offered.links[at].sensor != sensor } by {
-      has_reached(self, plan, week - 1, offered.links, at)
-    }
-
+    proof makes_no_circle(self, plan, week - 1, offered.links, sensor)
     shortest = Chain { links: offered.links + [Link { sensor, week }] }
   }
 

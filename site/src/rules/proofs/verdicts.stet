@@ -39,6 +39,13 @@ pub proof fn counts_what_is_untrusted(traced: Traced) {
   }
 }
 
+// A check at a monitor is a chain by itself.
+proof fn check_is_a_chain(plan: Plan, sensor: Size, week: Size) {
+  claim if plan.is_checked(sensor, week) {
+    vouches_for(plan, [Link { sensor, week }], sensor, week)
+  }
+}
+
 spec fn can_judge(plan: Plan, recent: [List<Chain?>], sensor: Int, week: Int) -> Bool {
   sensor < plan.sensors.size
     and week < recent.size
