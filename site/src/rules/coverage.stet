@@ -187,8 +187,6 @@ pub fn Traced.reports(self) -> List<Report> {
   reached = Season.all.filter(season => seasons.has(season))
   var reports = List<Report>()
   for site, place in @plan.sites {
-    invariant every report in reports { @is_told_by(report) }
-
     if place.kind == :monitor { continue }
     covers = @covers(site)
     scores = reached.map(

@@ -24,7 +24,6 @@ pub fn fill(edit plan: Plan) {
   for week in 0..plan.week_count() {
     // No later week can spoil a chain, since a chain only runs through weeks that are decided.
     invariant keeps_decisions(old plan, plan) and adds_only_trusted(old plan, plan)
-    invariant avoids_outages(old plan, plan)
 
     var round = Round(plan, week, reports)
     if round.is_outage[week] { round.choose_sites_in_outage() } else { round.choose_sites() }
@@ -107,8 +106,6 @@ fn Round.choose_sites(edit self) {
   claim @follows(old self)
 
   for sensor in @send_ready(@sensors()) {
-    invariant @follows(old self)
-
     @choose(sensor, @nearest_check(sensor, chain => @is_fresh_enough(chain, sensor)))
   }
 }

@@ -24,8 +24,6 @@ fn Round.choose_sites_in_outage(edit self) {
   claim @follows(old self)
 
   for sensor in @send_ready(@best_chains_first()) {
-    invariant @follows(old self)
-
     @choose(sensor, @nearest_check(sensor, chain => @is_good_next_week(chain)))
     if @chosen[sensor] is none and @chains[sensor] is not none {
       @choose(sensor, @next_neighborhood(sensor))

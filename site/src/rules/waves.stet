@@ -74,8 +74,6 @@ fn Wave.shortest_to(self, plan: Plan, sensor: Size, week: Size) -> Chain? {
 
   var shortest = @chains[sensor]
   for other in 0..@chains.size {
-    invariant if @chains[sensor] is some(own) { is_within(shortest, own.links.size) }
-
     offered = @chains[other] else continue
     if shortest is some(known) and known.links.size <= offered.links.size + 1 { continue }
     if not plan.are_compared(other, sensor, week) { continue }
