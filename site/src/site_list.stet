@@ -9,11 +9,11 @@ import ./words
 
 live sites = campaign.plan.sites
 
-live rows = List.filled_by(@sites.size, position => Row {
-  position,
-  name: Text(@sites[position].name),
-  detail: Text(words.kind_name(@sites[position].kind)),
-})
+live rows = names.alphabetical(List.filled_by(@sites.size, row_for), row => row.name)
+
+fn row_for(position: Size) -> Row<Text> {
+  Row { position, name: @sites[position].name, detail: words.kind_name(@sites[position].kind) }
+}
 
 pub view SiteList() {
   live editor = list_editor(@sites, max_sites)
@@ -22,7 +22,7 @@ pub view SiteList() {
     noun="site"
     label="Sites"
     empty="There are no sites yet. Start with a reference monitor."
-    rows={names.alphabetical(@rows, row => row.name)}
+    rows={@rows}
     detail={data_table.column("detail", "Kind", cell_class: "wrap")}
     editor={@editor}
     default_sort="-detail"
