@@ -16,9 +16,10 @@ test "the help gives this plan's limits" {
   expect tab.count(css(".limits")) == 0
 }
 
-test "the example can be mended by clearing its lapses and filling the gaps" {
+test "the example can be mended, and gives a moving list, as README.md shows" {
   set_time_limit(120s)
   tab = open_tab("/")
+  expect tab.texts(css(".inspector :is(h2, .badge)")) == ["Drongo, week 15", "Check too old"]
   expect figures(tab)
     == Figures { every_season: "27 of 40", covered: 539, untrusted: 30, unplanned: 120 }
   tab.click("Clear these weeks")
@@ -27,6 +28,18 @@ test "the example can be mended by clearing its lapses and filling the gaps" {
   tab.click("Fill unplanned weeks")
   expect figures(tab)
     == Figures { every_season: "40 of 40", covered: 674, untrusted: 0, unplanned: 1 }
+
+  tab.click("Moving lists")
+  tab.type("Week", "Week 45, 3 Jan 2028")
+  tab.click("Copy as a message")
+  expect (tab.copied() else "").lines() == [
+    "Sensor moves: Week 45, 3 Jan 2028",
+    "Drongo: R.K. Puram → Seemapuri. Set it beside Oriole.",
+    "Heron: R.K. Puram → Najafgarh. Set it beside Sunbird.",
+    "Hoopoe: Wazirpur → Burari. Set it beside Myna.",
+    "Koel: Kanjhawala → Jaffarpur. Take readings.",
+    "Lapwing: R.K. Puram → Chanakyapuri. Take readings.",
+  ]
 }
 
 test "the example gets every season, though all its monitors are down in weeks 18 to 30" {
