@@ -18,7 +18,7 @@ pub fn fill(edit plan: Plan) {
   claim adds_only_trusted(old plan, plan)
 
   // Nobody is sent to a monitor that's down.
-  claim avoids_outages(old plan, plan)
+  claim avoids_down_monitors(old plan, plan)
 
   var reports = Traced(plan).reports()
   for week in 0..plan.week_count() {
@@ -58,7 +58,7 @@ spec fn adds_only_trusted(before: Plan, after: Plan) -> Bool {
   }
 }
 
-spec fn avoids_outages(before: Plan, after: Plan) -> Bool {
+spec fn avoids_down_monitors(before: Plan, after: Plan) -> Bool {
   every sensor in 0..before.sensors.size {
     every week in 0..weeks_in_year {
       if after.site_of(sensor, week) is some(site) and before.site_of(sensor, week) is none {
